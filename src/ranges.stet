@@ -80,8 +80,10 @@ pub fn Ranges.highest(self) -> RecordCount {
   @list.last()?.last else 0
 }
 
-pub fn Ranges.union(self, other: Ranges) -> Ranges {
-  claim every record: Int { result.has(record) == (@has(record) or other.has(record)) }
+pub fn Ranges.union(take self, other: Ranges) -> Ranges {
+  claim every record: Int {
+    result.has(record) == ((old self).has(record) or other.has(record))
+  }
 
   Ranges.of(@list + other.list)
 }

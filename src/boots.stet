@@ -1,0 +1,188 @@
+// What's known about one boot of one server, and where that leaves each of its records.
+import json { Json }
+import server/store
+import ./ranges { Ranges, RecordCount }
+
+// An open boot may produce more records. A final one is closed, and is the server's last.
+pub type Ending = open | closed | final
+pub Ending is Json
+
+// What a server says about a boot: it produced the records from 1 through `produced`, and still has
+// those in `held`.
+pub data Declaration { produced: RecordCount, ending: Ending, held: Ranges }
+  where held.highest() <= produced
+
+pub type Boot {
+  pub readonly known: RecordCount = 0,  // The highest record that anyone has spoken of.
+  pub readonly produced: RecordCount = 0,
+  pub readonly produced_earlier: RecordCount = 0,  // As of the check-in before the latest.
+  pub readonly ending: Ending = :open,
+  pub readonly held: Ranges = Ranges(),
+  pub readonly is_on_server: Bool = true,  // False while its server says that it has none of it.
+  pub readonly receipts: Map<Text, Ranges> = Map(),  // by archive
+}
+  claim @held.highest() <= @produced <= @known
+  claim every _, received in @receipts { received.highest() <= @known }
+
+pub Boot is store.Row
+
+pub fn Boot.new() -> Boot { Boot {} }
+
+// Either of these may mean that the server has used a boot's number twice, as after a restore from
+// a snapshot. The archives' receipts would then be for other records than the ones that it holds.
+pub type Contradiction = count_went_down | boot_is_closed
+
+pub fn Boot.declare(edit self, declaration: Declaration) fails Contradiction {
+  claim succeeds
+    == (declaration.produced >= old @produced
+      and (old @ending == :open
+        or (declaration.produced == old @produced and declaration.ending != :open)))
+  claim if fails { identical(self, old self) }
+  claim if succeeds {
+    @produced == declaration.produced and @held == declaration.held
+  }
+
+  claim @known == max(old @known, @produced) and identical(@receipts, old @receipts)
+
+  if declaration.produced < @produced { fail Contradiction.count_went_down }
+  if @ending != :open and (declaration.produced > @produced or declaration.ending == :open) {
+    fail Contradiction.boot_is_closed
+  }
+
+  @known = max(@known, declaration.produced)
+  @produced_earlier = @produced
+  @produced = declaration.produced
+  @ending = declaration.ending
+  @held = declaration.held
+  @is_on_server = true
+}
+
+// Notes that the server has nothing left of this boot.
+pub fn Boot.leave_server(edit self) {
+  claim @known == old @known and identical(@receipts, old @receipts)
+  claim every record: Int { not @server_may_have(record) }
+
+  @held = Ranges()
+  @is_on_server = false
+}
+
+pub fn Boot.received_by(self, archive: Str) -> Ranges { @receipts.get(archive) else Ranges() }
+
+pub fn Boot.add_receipt(edit self, archive: Str, received: Ranges) {
+  claim every record: Int {
+    @is_confirmed_by(archive, record)
+      == ((old self).is_confirmed_by(archive, record) or received.has(record))
+  }
+
+  claim every other: Text {
+    other == archive or @receipts.get(other) == (old @receipts).get(other)
+  }
+
+  claim @known == max(old @known, received.highest())
+
+  @known = max(@known, received.highest())
+  @receipts[archive] = @received_by(archive).union(received)
+}
+
+pub spec fn Boot.is_confirmed_by(self, archive: Str, record: Int) -> Bool {
+  @receipts.get(archive) is some(received) and received.has(record)
+}
+
+// How many of the trusted archives have confirmed the record.
+pub spec fn Boot.copies(self, record: Int, trusted: Set<Text>) -> Int {
+  @receipts.keys().count(archive => trusted.has(archive) and @is_confirmed_by(archive, record))
+}
+
+// An archive may report an open boot's newest records before their server does.
+pub spec fn Boot.server_may_have(self, record: Int) -> Bool {
+  @held.has(record) or (@is_on_server and @ending == :open and @produced < record <= @known)
+}
+
+// A boot's known records, by where they are. The middle two are the pending ones.
+pub data Custody {
+  archived: Ranges,
+  outstanding: Ranges,  // Not archived, but the server can still send them.
+  single_copy: Ranges,  // In one archive, and nowhere else.
+  lost: Ranges,
+}
+
+pub fn Boot.custody(self, trusted: Set<Text>) -> Custody {
+  claim every record: Int {
+    result.archived.has(record) == (1 <= record <= @known and @copies(record, trusted) >= 2)
+  }
+
+  claim every record: Int {
+    result.outstanding.has(record) == (@copies(record, trusted) < 2 and @server_may_have(record))
+  }
+
+  claim every record: Int {
+    result.single_copy.has(record)
+      == (@copies(record, trusted) == 1 and not @server_may_have(record))
+  }
+
+  claim every record: Int {
+    result.lost.has(record)
+      == (1 <= record <= @known and @copies(record, trusted) == 0 and not @server_may_have(record))
+  }
+
+  // Every known record is in exactly one of the four, and no other is in any.
+  claim every record: Int {
+    [result.archived, result.outstanding, result.single_copy, result.lost].count(
+      set => set.has(record)
+    ) == if 1 <= record <= @known { 1 } else { 0 }
+  }
+
+  claim result.archived.count()
+      + result.outstanding.count()
+      + result.single_copy.count()
+      + result.lost.count()
+    == @known
+
+  (once, twice) = @confirmed(trusted)
+  (archived, unarchived) = Ranges.through(@known).split(twice)
+  (outstanding, stranded) = unarchived.split(@on_server())
+  (single_copy, lost) = stranded.split(once)
+  Custody { archived, outstanding, single_copy, lost }
+}
+
+// Returns the records that at least one trusted archive has, and those that at least two have.
+fn Boot.confirmed(self, trusted: Set<Text>) -> (Ranges, Ranges) {
+  claim every record: Int { result.0.has(record) == (@copies(record, trusted) >= 1) }
+  claim every record: Int { result.1.has(record) == (@copies(record, trusted) >= 2) }
+
+  archives = @receipts.keys()
+  var once = Ranges(), twice = Ranges()
+  for done, archive in archives {
+    invariant every record: Int {
+      once.has(record)
+        == (archives[..done].count(each => trusted.has(each) and @is_confirmed_by(each, record))
+          >= 1)
+    }
+
+    invariant every record: Int {
+      twice.has(record)
+        == (archives[..done].count(each => trusted.has(each) and @is_confirmed_by(each, record))
+          >= 2)
+    }
+
+    if not trusted.has(archive) { continue }
+    received = @received_by(archive)
+    twice = twice.union(received.split(once).0)
+    once = once.union(received)
+  }
+
+  (once, twice)
+}
+
+fn Boot.on_server(self) -> Ranges {
+  claim every record: Int { result.has(record) == @server_may_have(record) }
+
+  if @is_on_server and @ending == :open { @held.union(@undeclared()) } else { @held }
+}
+
+// The records that an archive has reported, or that come before one, and the server hasn't.
+pub fn Boot.undeclared(self) -> Ranges {
+  claim every record: Int { result.has(record) == (@produced < record <= @known) }
+
+  Ranges.through(@known).split(Ranges.through(@produced)).1
+}
