@@ -59,7 +59,11 @@ pub fn Ranges.through(count: RecordCount) -> Ranges {
   Ranges { list: if count == 0 { [] } else { [Range { first: 1, last: count }] } }
 }
 
-pub fn Ranges.is_empty(self) -> Bool { @list.is_empty() }
+pub fn Ranges.is_empty(self) -> Bool {
+  claim result or @has(@list[0].first)
+
+  @list.is_empty()
+}
 
 // The number of records.
 pub fn Ranges.size(self) -> Int {
