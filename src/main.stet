@@ -11,11 +11,13 @@ import server/members
 import server/saved_state
 import ./accounts
 import ./people
+import ./history
 import ./state { database, operator_level }
 
 fn add_routes(edit router: http.Router<Text>) {
   accounts.add_routes(edit router)
   people.add_routes(edit router)
+  history.add_routes(edit router)
   router.health("/healthz", () => true)
 }
 

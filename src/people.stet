@@ -1,15 +1,37 @@
-// The operator's routes for the people who use the service.
+// The people who use the service, whom the operator manages.
+import error
 import json { Json }
 import server/auth
-import server/http { Request, Response, Staff }
+import server/http { Request, Response, SignedIn, Staff }
 import server/members
 import server/password_reset
 import server/verbs { Verbs }
-import ./state { database, Person, Role }
+import ./access
+import ./paging { Wanted }
+import ./state { database, Person, Role, State }
 
-pub fn add_routes(edit router: http.Router<Text>) { router.write("POST /people", invite) }
+pub fn add_routes(edit router: http.Router<Text>) {
+  router.read("GET /people", list)
+  router.write("POST /people", invite)
+  router.write("PUT /people/:id/role", change_role)
+  router.write("DELETE /people/:id", remove)
+}
 
-data PersonView is Json { id: Text, name: Text, role: Role }
+data PersonView is Json { id: Text, name: Text, role: Role, has_left: Bool }
+
+fn view(id: Str, person: Person) -> PersonView {
+  PersonView { id, name: person.name, role: person.role, has_left: person.has_left }
+}
+
+fn list(caller: SignedIn<Text>, request: Request, wanted: Wanted) -> Response {
+  database.read(request, state => {
+    access.check_sees_everything(state, caller)
+    paging.respond(
+      state.people.all().page(wanted.from, wanted.limit, (id, person) => view(id, person))
+    )
+  })
+}
+
 data Invitation is Json { name: Text, role: Role }
 
 // People choose their own passwords, since a password is what they sign with.
@@ -19,9 +41,43 @@ fn invite(operator: Staff<Text>, request: Request, invitation: Invitation) -> Re
   response = database.write(request, operator, (state, tx) => {
     member =
       password_reset.invite_by_hand(edit tx, name, code, members.as_staff(operator), database)
-    state.people.insert(member.id, Person { name: member.name, role })
-    http.json_of(201, PersonView { id: member.id, name: member.name, role })
+    person = Person { name: member.name, role }
+    state.people.put(member.id, person)  // Someone who hasn't joined may be invited again.
+    state.record(edit tx, :invited, person.name, role.name)
+    http.json_of(201, view(member.id, person))
   })
 
   response.with_token("code", code)
+}
+
+data NewRole is Json { role: Role }
+
+fn change_role(operator: Staff<Text>, request: Request, id: Str, new: NewRole) -> Response {
+  database.write(request, operator, (state, tx) => {
+    person = Person { ..present_person(state, id), role: new.role }
+    state.people.put(id, person)
+    state.record(edit tx, :changed_role, person.name, new.role.name)
+    tx.withhold_stored_responses(id)
+    http.json_of(200, view(id, person))
+  })
+}
+
+// The account is disabled and not deleted, so that nobody else can take the name on its signatures.
+fn remove(operator: Staff<Text>, request: Request, id: Str) -> Response {
+  database.write(request, operator, (state, tx) => {
+    person = Person { ..present_person(state, id), has_left: true }
+    members.disable(edit tx, id, members.as_staff(operator), database)
+    state.people.put(id, person)
+    state.record(edit tx, :removed_person, person.name)
+    http.empty(204)
+  })
+}
+
+fn present_person(state: State, id: Str) -> Person {
+  person = error.found(state.people.get(id))
+  if person.has_left {
+    fail error.conflict("This person has left.", code: "has_left")
+  }
+
+  person
 }

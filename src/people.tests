@@ -30,3 +30,38 @@ test "a new password replaces the old one" with scenarios {
       == 200
   })
 }
+
+test "someone who hasn't joined can be invited again" with scenarios {
+  with_service(() => {
+    first = operator().post("/people", `{"name":"ann","role":"auditor"}`)
+    second = operator().post("/people", `{"name":"ann","role":"auditor"}`)
+    expect second.status() == 201
+    expect second.text_at("id") == first.text_at("id")
+  })
+}
+
+test "a role applies at once, and so does leaving" with scenarios {
+  with_service(() => {
+    (olga, ann) = (operator(), hire("ann", "administrator"))
+    expect ann.client.get("/people").status() == 403
+    expect ann.client.put("/people/{ann.id}/role", `{"role":"auditor"}`).status() == 403
+    expect olga.put("/people/{ann.id}/role", `{"role":"auditor"}`).status() == 200
+    expect ann.client.get("/people").text_at("items.0.role") == "auditor"
+
+    expect olga.delete("/people/{ann.id}").status() == 204
+    expect ann.client.get("/people").status() == 401
+    expect olga.put("/people/{ann.id}/role", `{"role":"auditor"}`).status() == 409
+  })
+}
+
+test "auditors can page through what the operator did" with scenarios {
+  with_service(() => {
+    (ann, urs) = (hire("ann", "administrator"), hire("urs", "auditor"))
+    expect ann.client.get("/history").status() == 403
+    first = urs.client.get("/history?limit=1")
+    expect first.text_at("items.0.by.name") == "olga" and first.text_at("items.0.subject") == "ann"
+
+    second = urs.client.get("/history?from={first.text_at("next")}")
+    expect second.text_at("items.0.detail") == "auditor" and second.json_at("next") == "null"
+  })
+}

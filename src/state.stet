@@ -1,6 +1,6 @@
 // The stored data, and the rules that every change to it has to pass.
 import json { Json }
-import server/saved_state
+import server/saved_state { Tx }
 import server/store
 
 // The operator isn't one of these. That account comes from the settings, and has no Person.
@@ -10,10 +10,26 @@ pub Role is Json
 // The operator's role in server/members.
 pub const operator_level = 1
 
-pub data Person { name: Text, role: Role }
+pub data Person { name: Text, role: Role, has_left: Bool = false }
+
+// Who did something, and when.
+pub data Stamp { id: Text, name: Text, at: Moment }
+pub Stamp is Json
+
+pub fn stamp(tx: Tx) -> Stamp {
+  member = tx.members.get(tx.user_id) else panic("only a person's change is stamped")
+  Stamp { id: tx.user_id, name: member.name, at: tx.now }
+}
+
+pub type Action = invited | changed_role | removed_person
+
+// Something that a person did. `subject` is the name of the person, archive or server.
+pub data Event { by: Stamp, action: Action, subject: Text, detail: Text? = none }
+pub Event is Json
 
 pub type State {
   pub people: store.Table<Text, Person> = store.Table(),  // by account id
+  pub history: store.Table<Text, Event> = store.Table(),
 }
 
 pub State is store.Tables
@@ -23,12 +39,26 @@ pub const database = saved_state.Database<State>.new()
 pub State is saved_state.Stored {
   keeps_members = true
 
-  fn rules(before: State, after: State, edit tx: saved_state.Tx) {
+  fn rules(before: State, after: State, edit tx: Tx) {
     // A new table won't compile until it's listed here.
-    State { people } = after
+    State { people, history } = after
     is_operator = tx.role >= operator_level
 
     roles_by_operator = people.all_changes(before.people, (_, _, _) => is_operator)
     tx.guard_rule("only the operator gives people their roles", roles_by_operator)
+
+    kept_history =
+      tx.keeps_rule("history is only added to", history.all_old_rows(before.history, _ => false))
+    proved require kept_history
   }
+}
+
+// Returns none for someone who has left, and for a caller who isn't a Person.
+pub fn State.role_of(self, id: Str) -> Role? {
+  person = try @people.get(id)
+  if person.has_left { none } else { person.role }
+}
+
+pub fn State.record(edit self, edit tx: Tx, action: Action, subject: Str, detail: Text? = none) {
+  @history.insert(tx.new_id(), Event { by: stamp(tx), action, subject, detail })
 }

@@ -1,0 +1,34 @@
+// The routes never break a rule in `State.rules`, so these tests break each one on purpose.
+
+// Ann is an administrator, and Urs is an auditor.
+fn sample() -> State {
+  var state = State {}
+  state.people.put("ann", Person { name: "ann", role: :administrator })
+  state.people.put("urs", Person { name: "urs", role: :auditor })
+  state.history.put("1", Event { by: stamp_of("olga"), action: :invited, subject: "ann" })
+  state
+}
+
+fn stamp_of(name: Str) -> Stamp { Stamp { id: name, name, at: Moment.epoch() } }
+
+// Olga is the operator.
+fn allows(before: State, user_id: Str, make_edit: fn(edit State)) -> Bool {
+  level = if user_id == "olga" { operator_level } else { 0 }
+  var after = copy before, tx = saved_state.fake_tx(user_id, Moment.epoch(), level)
+  make_edit(edit after)
+  saved_state.run_rules(before, after, edit tx)
+  tx.broken_rule is none
+}
+
+test "only the operator gives people their roles" {
+  auditor = Person { name: "ann", role: :auditor }
+  expect allows(sample(), "olga", state => state.people.put("ann", auditor))
+  expect not allows(sample(), "ann", state => state.people.put("ann", auditor))
+}
+
+test "history is only added to" {
+  event = Event { by: stamp_of("olga"), action: :invited, subject: "urs" }
+  expect allows(sample(), "olga", state => state.history.put("2", event))
+  expect not allows(sample(), "olga", state => state.history.put("1", event))
+  expect not allows(sample(), "olga", state => state.history.remove("1"))
+}
