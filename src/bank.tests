@@ -19,4 +19,7 @@ pub fn hire(name: Str, role: Str) -> User {
   log_in(name)
 }
 
+// The body of a request that only needs this person's password.
+pub fn signed_by(name: Str) -> Text { json.object().put("password", password_of(name)).finish() }
+
 fn password_of(name: Str) -> Text { "{name}'s password" }

@@ -11,6 +11,7 @@ import server/members
 import server/saved_state
 import ./accounts
 import ./people
+import ./archives
 import ./history
 import ./state { database, operator_level }
 
@@ -18,6 +19,7 @@ fn add_routes(edit router: http.Router<Text>) {
   accounts.add_routes(edit router)
   people.add_routes(edit router)
   history.add_routes(edit router)
+  archives.add_routes(edit router)
   router.health("/healthz", () => true)
 }
 
@@ -30,7 +32,11 @@ fn main() {
   host = settings.host("HOST") else "127.0.0.1"
   port = settings.port("PORT") else 8080
 
-  http_config = http.Config { max_body: 65_536, staff_role: operator_level, logged_params: ["id"] }
+  http_config = http.Config {
+    max_body: 65_536,
+    staff_role: operator_level,
+    logged_params: ["id", "name"],
+  }
 
   // Check the settings first, since opening the data may upgrade it, and that can't be undone.
   http_config.validate(host)

@@ -21,15 +21,38 @@ pub fn stamp(tx: Tx) -> Stamp {
   Stamp { id: tx.user_id, name: member.name, at: tx.now }
 }
 
-pub type Action = invited | changed_role | removed_person
+pub type Action =
+  | invited
+  | changed_role
+  | removed_person
+  | registered_archive
+  | issued_archive_key
+  | withdrew_archive
 
 // Something that a person did. `subject` is the name of the person, archive or server.
 pub data Event { by: Stamp, action: Action, subject: Text, detail: Text? = none }
 pub Event is Json
 
+const name_characters = ascii_set("abcdefghijklmnopqrstuvwxyz0123456789.-_")
+
+// The name of a server or an archive.
+pub type Name = Text
+  where is_name(it),
+    "must be up to 100 of a-z, 0-9, dot, dash and underscore, and not start with a dot"
+
+fn is_name(text: Str) -> Bool {
+  1 <= text.size <= 100
+    and not text.starts_with(".")
+    and text.bytes.all(byte => name_characters.has(byte))
+}
+
+// `key_id` is the caller id of its current key.
+pub data Archive { key_id: Text? = none, is_withdrawn: Bool = false }
+
 pub type State {
   pub people: store.Table<Text, Person> = store.Table(),  // by account id
   pub history: store.Table<Text, Event> = store.Table(),
+  pub archives: store.Table<Text, Archive> = store.Table(),  // by name
 }
 
 pub State is store.Tables
@@ -41,7 +64,7 @@ pub State is saved_state.Stored {
 
   fn rules(before: State, after: State, edit tx: Tx) {
     // A new table won't compile until it's listed here.
-    State { people, history } = after
+    State { people, history, archives } = after
     is_operator = tx.role >= operator_level
 
     roles_by_operator = people.all_changes(before.people, (_, _, _) => is_operator)
@@ -50,6 +73,15 @@ pub State is saved_state.Stored {
     kept_history =
       tx.keeps_rule("history is only added to", history.all_old_rows(before.history, _ => false))
     proved require kept_history
+
+    archives_by_operator = archives.all_changes(before.archives, (_, was, now) => {
+      is_operator and now is not none and was?.is_withdrawn != true
+    })
+
+    tx.guard_rule(
+      "only the operator changes archives, and a withdrawal is final",
+      archives_by_operator,
+    )
   }
 }
 
@@ -61,4 +93,14 @@ pub fn State.role_of(self, id: Str) -> Role? {
 
 pub fn State.record(edit self, edit tx: Tx, action: Action, subject: Str, detail: Text? = none) {
   @history.insert(tx.new_id(), Event { by: stamp(tx), action, subject, detail })
+}
+
+// The archives whose receipts count.
+pub fn State.trusted_archives(self) -> Set<Text> {
+  Set.of(
+    @archives.all()
+      .to_list()
+      .filter(((_, archive)) => not archive.is_withdrawn)
+      .map(((name, _)) => name)
+  )
 }

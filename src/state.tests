@@ -6,6 +6,8 @@ fn sample() -> State {
   state.people.put("ann", Person { name: "ann", role: :administrator })
   state.people.put("urs", Person { name: "urs", role: :auditor })
   state.history.put("1", Event { by: stamp_of("olga"), action: :invited, subject: "ann" })
+  state.archives.put("basel", Archive { key_id: "key:basel" })
+  state.archives.put("closed", Archive { is_withdrawn: true })
   state
 }
 
@@ -31,4 +33,11 @@ test "history is only added to" {
   expect allows(sample(), "olga", state => state.history.put("2", event))
   expect not allows(sample(), "olga", state => state.history.put("1", event))
   expect not allows(sample(), "olga", state => state.history.remove("1"))
+}
+
+test "only the operator changes archives, and a withdrawal is final" {
+  expect allows(sample(), "olga", state => state.archives.put("geneva", Archive {}))
+  expect not allows(sample(), "ann", state => state.archives.put("geneva", Archive {}))
+  expect not allows(sample(), "olga", state => state.archives.put("closed", Archive {}))
+  expect not allows(sample(), "olga", state => state.archives.remove("basel"))
 }

@@ -1,0 +1,31 @@
+// The keys that servers and archives sign in with. Each machine has one at a time.
+import json { Json }
+import client/new_token { NewToken }
+import server/account { Password }
+import server/api_keys
+import server/http { SignedIn }
+import server/saved_state { Tx }
+
+pub type Machine = server | archive
+
+// A key outlasts the session that asks for it, so that takes the password.
+pub data KeyRequest is Json { password: Password }
+
+// Ends the machine's earlier key, and returns the caller id that the new one signs in as.
+pub fn issue(
+  edit tx: Tx,
+  by: SignedIn<Text>,
+  machine: Machine,
+  name: Str,
+  token: NewToken,
+) -> Text {
+  revoke(edit tx, machine, name)
+  key = api_keys.add(edit tx, by, name, token, rights: :team(owner(machine, name)))
+  "key:{key.id}"
+}
+
+pub fn revoke(edit tx: Tx, machine: Machine, name: Str) {
+  api_keys.revoke_team_keys(edit tx, owner(machine, name))
+}
+
+fn owner(machine: Machine, name: Str) -> Text { "{machine.name}:{name}" }
