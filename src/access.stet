@@ -2,7 +2,7 @@
 import error
 import server/http { SignedIn }
 import server/saved_state { Tx }
-import ./state { State, operator_level }
+import ./state { Server, State, operator_level }
 
 // The operator and the auditors may read everything.
 fn sees_everything(state: State, caller: SignedIn<Text>) -> Bool {
@@ -15,4 +15,26 @@ pub fn check_sees_everything(state: State, caller: SignedIn<Text>) {
 
 pub fn check_is_operator(tx: Tx) {
   if tx.role < operator_level { fail error.forbidden(code: "not_allowed") }
+}
+
+fn administers(state: State, person_id: Str, server: Server) -> Bool {
+  server.administrator == person_id and state.role_of(person_id) == :administrator
+}
+
+pub fn may_see(state: State, caller: SignedIn<Text>, server: Server) -> Bool {
+  sees_everything(state, caller) or administers(state, caller.id, server)
+}
+
+// Another administrator's server gets 404, as if it didn't exist.
+pub fn server_to_read(state: State, caller: SignedIn<Text>, name: Str) -> Server {
+  server = error.found(state.servers.get(name))
+  if not may_see(state, caller, server) { fail error.not_found() }
+  server
+}
+
+pub fn server_to_administer(state: State, tx: Tx, name: Str) -> Server {
+  if state.role_of(tx.user_id) != :administrator { fail error.forbidden(code: "not_allowed") }
+  server = error.found(state.servers.get(name))
+  if not administers(state, tx.user_id, server) { fail error.not_found() }
+  server
 }

@@ -23,3 +23,11 @@ pub fn hire(name: Str, role: Str) -> User {
 pub fn signed_by(name: Str) -> Text { json.object().put("password", password_of(name)).finish() }
 
 fn password_of(name: Str) -> Text { "{name}'s password" }
+
+pub fn enrollment(name: Str, administrator: User) -> Text {
+  json.object().put("name", name).put("administrator", administrator.id).finish()
+}
+
+pub fn assignment_to(administrator: User) -> Text {
+  json.object().put("administrator", administrator.id).finish()
+}

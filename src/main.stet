@@ -11,6 +11,7 @@ import server/members
 import server/saved_state
 import ./accounts
 import ./people
+import ./servers
 import ./archives
 import ./history
 import ./state { database, operator_level }
@@ -20,6 +21,7 @@ fn add_routes(edit router: http.Router<Text>) {
   people.add_routes(edit router)
   history.add_routes(edit router)
   archives.add_routes(edit router)
+  servers.add_routes(edit router)
   router.health("/healthz", () => true)
 }
 

@@ -28,6 +28,9 @@ pub type Action =
   | registered_archive
   | issued_archive_key
   | withdrew_archive
+  | enrolled_server
+  | handed_over_server
+  | issued_server_key
 
 // Something that a person did. `subject` is the name of the person, archive or server.
 pub data Event { by: Stamp, action: Action, subject: Text, detail: Text? = none }
@@ -49,10 +52,24 @@ fn is_name(text: Str) -> Bool {
 // `key_id` is the caller id of its current key.
 pub data Archive { key_id: Text? = none, is_withdrawn: Bool = false }
 
+pub data Server {
+  administrator: Text,
+  former_administrators: List<Text> = [],
+  key_id: Text? = none,
+}
+
+pub fn Server.was_ever_run_by(self, person_id: Str) -> Bool {
+  claim result
+    == (person_id == @administrator or any id in @former_administrators { id == person_id })
+
+  person_id == @administrator or @former_administrators.has(person_id)
+}
+
 pub type State {
   pub people: store.Table<Text, Person> = store.Table(),  // by account id
   pub history: store.Table<Text, Event> = store.Table(),
   pub archives: store.Table<Text, Archive> = store.Table(),  // by name
+  pub servers: store.Table<Text, Server> = store.Table(),    // by name
 }
 
 pub State is store.Tables
@@ -64,7 +81,7 @@ pub State is saved_state.Stored {
 
   fn rules(before: State, after: State, edit tx: Tx) {
     // A new table won't compile until it's listed here.
-    State { people, history, archives } = after
+    State { people, history, archives, servers } = after
     is_operator = tx.role >= operator_level
 
     roles_by_operator = people.all_changes(before.people, (_, _, _) => is_operator)
@@ -82,6 +99,17 @@ pub State is saved_state.Stored {
       "only the operator changes archives, and a withdrawal is final",
       archives_by_operator,
     )
+
+    remembers_administrators = servers.all_changes(before.servers, (_, was, now) => {
+      earlier = was else return true
+      later = now else return false
+      later.was_ever_run_by(earlier.administrator)
+        and earlier.former_administrators.all(id => later.was_ever_run_by(id))
+    })
+
+    kept_administrators =
+      tx.keeps_rule("nobody's responsibility for a server is forgotten", remembers_administrators)
+    proved require kept_administrators
   }
 }
 

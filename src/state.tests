@@ -8,6 +8,8 @@ fn sample() -> State {
   state.history.put("1", Event { by: stamp_of("olga"), action: :invited, subject: "ann" })
   state.archives.put("basel", Archive { key_id: "key:basel" })
   state.archives.put("closed", Archive { is_withdrawn: true })
+  server = Server { administrator: "ann", former_administrators: ["bo"], key_id: "key:db" }
+  state.servers.put("db", server)
   state
 }
 
@@ -40,4 +42,17 @@ test "only the operator changes archives, and a withdrawal is final" {
   expect not allows(sample(), "ann", state => state.archives.put("geneva", Archive {}))
   expect not allows(sample(), "olga", state => state.archives.put("closed", Archive {}))
   expect not allows(sample(), "olga", state => state.archives.remove("basel"))
+}
+
+test "nobody's responsibility for a server is forgotten" {
+  for (formers, is_allowed) in [
+    (["bo", "ann"], true),
+    (["bo", "x"], false),
+    (["x", "ann"], false),
+  ] {
+    server = Server { administrator: "cy", former_administrators: formers.map(id => Text(id)) }
+    expect allows(sample(), "olga", state => state.servers.put("db", server)) == is_allowed
+  }
+
+  expect not allows(sample(), "olga", state => state.servers.remove("db"))
 }

@@ -1,0 +1,100 @@
+// Enrolling servers, and saying who is responsible for each.
+import error
+import json { Json }
+import server/auth
+import server/http { Request, Response, SignedIn, Staff }
+import server/members
+import server/verbs { Verbs }
+import ./access
+import ./machine_keys { KeyRequest }
+import ./paging { Wanted }
+import ./state { database, Name, Server, State }
+
+pub fn add_routes(edit router: http.Router<Text>) {
+  router.read("GET /servers", list)
+  router.read("GET /servers/:name", show)
+  router.write("POST /servers", enroll)
+  router.write("PUT /servers/:name/administrator", hand_over)
+  router.with(members.slow, group => group.write("POST /servers/:name/key", issue_key))
+}
+
+data ServerView { name: Text, administrator: Text, former_administrators: List<Text> }
+
+ServerView is Json { writes_null = true }
+
+fn view(name: Str, server: Server) -> ServerView {
+  ServerView {
+    name,
+    administrator: server.administrator,
+    former_administrators: server.former_administrators,
+  }
+}
+
+fn list(caller: SignedIn<Text>, request: Request, wanted: Wanted) -> Response {
+  database.read(request, state => {
+    paging.respond(state.servers.all().page(wanted.from, wanted.limit, (name, server) => {
+      if access.may_see(state, caller, server) { view(name, server) } else { none }
+    }))
+  })
+}
+
+fn show(caller: SignedIn<Text>, request: Request, name: Str) -> ServerView {
+  database.read(request, state => view(name, access.server_to_read(state, caller, name)))
+}
+
+data NewServer is Json { name: Name, administrator: Text }
+
+fn enroll(operator: Staff<Text>, request: Request, new: NewServer) -> Response {
+  database.write(request, operator, (state, tx) => {
+    if state.servers.has(new.name) {
+      fail error.conflict("That name has been used.", code: "taken")
+    }
+
+    administrator_name = name_of_administrator(state, new.administrator)
+    server = Server { administrator: new.administrator }
+    state.servers.insert(new.name, server)
+    state.record(edit tx, :enrolled_server, new.name, administrator_name)
+    http.json_of(201, view(new.name, server))
+  })
+}
+
+data Handover is Json { administrator: Text }
+
+fn hand_over(operator: Staff<Text>, request: Request, name: Str, to: Handover) -> Response {
+  database.write(request, operator, (state, tx) => {
+    var server = error.found(state.servers.get(name))
+    administrator_name = name_of_administrator(state, to.administrator)
+    if to.administrator != server.administrator {
+      tx.withhold_stored_responses(server.administrator)
+      server.former_administrators.push_unique(server.administrator)
+      server.administrator = to.administrator
+      state.servers.put(name, server)
+      state.record(edit tx, :handed_over_server, name, administrator_name)
+    }
+
+    http.json_of(200, view(name, server))
+  })
+}
+
+fn name_of_administrator(state: State, id: Str) -> Text {
+  if state.people.get(id) is some(person) and state.role_of(id) == :administrator {
+    return person.name
+  }
+
+  fail error.conflict("No administrator has that id.", code: "not_an_administrator")
+}
+
+// The administrator asks for this, so the operator, who has the archives' keys, never sees it.
+fn issue_key(caller: SignedIn<Text>, request: Request, name: Str, sent: KeyRequest) -> Response {
+  members.confirm_password(request, caller, sent.password, database)
+  token = auth.new_prefixed_token("key_")
+  response = database.write(request, caller, (state, tx) => {
+    var server = access.server_to_administer(state, tx, name)
+    server.key_id = machine_keys.issue(edit tx, caller, :server, name, token)
+    state.servers.put(name, server)
+    state.record(edit tx, :issued_server_key, name)
+    http.json_of(201, view(name, server))
+  })
+
+  response.with_token("key", token)
+}
