@@ -38,3 +38,9 @@ pub fn server_to_administer(state: State, tx: Tx, name: Str) -> Server {
   if not administers(state, tx.user_id, server) { fail error.not_found() }
   server
 }
+
+// Fails unless the change is being made with this server's key.
+pub fn calling_server(state: State, tx: Tx, name: Str) -> Server {
+  if state.servers.get(name) is some(server) and server.key_id == tx.user_id { return server }
+  fail error.forbidden(code: "not_allowed")
+}

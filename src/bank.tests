@@ -1,6 +1,6 @@
 // The steps that the scenes share.
 import json
-import server/scenarios { TestClient, anonymous, as_user }
+import server/scenarios { Reply, TestClient, anonymous, as_user }
 
 pub data User { id: Text, name: Text, client: TestClient }
 
@@ -30,4 +30,58 @@ pub fn enrollment(name: Str, administrator: User) -> Text {
 
 pub fn assignment_to(administrator: User) -> Text {
   json.object().put("administrator", administrator.id).finish()
+}
+
+// Ann administers the server "db", Urs audits, and there are two archives.
+pub data Bank {
+  olga: TestClient,
+  ann: User,
+  urs: User,
+  db: TestClient,
+  basel: TestClient,
+  geneva: TestClient,
+}
+
+pub fn open_bank() -> Bank {
+  (olga, ann) = (operator(), hire("ann", "administrator"))
+  Bank {
+    olga,
+    ann,
+    urs: hire("urs", "auditor"),
+    db: enroll(olga, "db", ann),
+    basel: register(olga, "basel"),
+    geneva: register(olga, "geneva"),
+  }
+}
+
+// Returns a client that has the new server's key.
+pub fn enroll(olga: TestClient, name: Str, administrator: User) -> TestClient {
+  expect olga.post("/servers", enrollment(name, administrator)).status() == 201
+  machine(name, administrator.client.post("/servers/{name}/key", signed_by(administrator.name)))
+}
+
+// Returns a client that has the new archive's key.
+pub fn register(olga: TestClient, name: Str) -> TestClient {
+  expect olga.post("/archives", json.object().put("name", name).finish()).status() == 201
+  machine(name, olga.post("/archives/{name}/key", signed_by("olga")))
+}
+
+pub fn machine(name: Str, issued: Reply) -> TestClient {
+  as_user(name).with_header("authorization", "Bearer {issued.text_at("key")}")
+}
+
+// Unlike the service's own types, these can hold what it has to refuse.
+pub data AnyRange is json.Json { first: Int, last: Int }
+pub data Entry is json.Json { boot: Int, produced: Int, ending: Text, held: List<AnyRange> }
+
+pub fn ranges(ends: [(Int, Int)]) -> List<AnyRange> {
+  ends.map(((first, last)) => AnyRange { first, last })
+}
+
+pub fn entry(boot: Int, produced: Int, ending: Str, held: [(Int, Int)]) -> Entry {
+  Entry { boot, produced, ending, held: ranges(held) }
+}
+
+pub fn check_in(server: TestClient, boots: List<Entry>) -> Reply {
+  server.post("/servers/{server.name}/check-ins", json.object().put("boots", boots).finish())
 }

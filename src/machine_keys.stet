@@ -6,6 +6,9 @@ import server/api_keys
 import server/http { SignedIn }
 import server/saved_state { Tx }
 
+// For the routes that machines call. People's sessions don't work there.
+pub const route_options = http.Options { caller_kinds: ["team_key"], max_body: 2_000_000, cpu: 1s }
+
 pub type Machine = server | archive
 
 // A key outlasts the session that asks for it, so that takes the password.

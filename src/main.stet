@@ -11,6 +11,7 @@ import server/members
 import server/saved_state
 import ./accounts
 import ./people
+import ./check_ins
 import ./servers
 import ./archives
 import ./history
@@ -22,6 +23,7 @@ fn add_routes(edit router: http.Router<Text>) {
   history.add_routes(edit router)
   archives.add_routes(edit router)
   servers.add_routes(edit router)
+  check_ins.add_routes(edit router)
   router.health("/healthz", () => true)
 }
 

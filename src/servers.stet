@@ -18,7 +18,12 @@ pub fn add_routes(edit router: http.Router<Text>) {
   router.with(members.slow, group => group.write("POST /servers/:name/key", issue_key))
 }
 
-data ServerView { name: Text, administrator: Text, former_administrators: List<Text> }
+data ServerView {
+  name: Text,
+  administrator: Text,
+  former_administrators: List<Text>,
+  last_check_in: Moment?,
+}
 
 ServerView is Json { writes_null = true }
 
@@ -27,6 +32,7 @@ fn view(name: Str, server: Server) -> ServerView {
     name,
     administrator: server.administrator,
     former_administrators: server.former_administrators,
+    last_check_in: server.last_check_in,
   }
 }
 

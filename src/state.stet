@@ -2,6 +2,7 @@
 import json { Json }
 import server/saved_state { Tx }
 import server/store
+import ./boots { Boot }
 
 // The operator isn't one of these. That account comes from the settings, and has no Person.
 pub type Role = administrator | auditor
@@ -56,6 +57,7 @@ pub data Server {
   administrator: Text,
   former_administrators: List<Text> = [],
   key_id: Text? = none,
+  last_check_in: Moment? = none,
 }
 
 pub fn Server.was_ever_run_by(self, person_id: Str) -> Bool {
@@ -65,11 +67,25 @@ pub fn Server.was_ever_run_by(self, person_id: Str) -> Bool {
   person_id == @administrator or @former_administrators.has(person_id)
 }
 
+// A server numbers its boots from 1, so a boot that nobody reported is noticed.
+pub type BootNumber = Int where 1 <= it <= 20_000
+
+pub data BootIndexes { on_server: store.Index<Text> }
+
+pub BootIndexes is store.Indexes<(Text, Int), Boot> {
+  fn add_keys(edit self, key: (Text, Int), boot: Boot) {
+    if boot.is_on_server { @on_server.add(key.0) }
+  }
+}
+
 pub type State {
   pub people: store.Table<Text, Person> = store.Table(),  // by account id
   pub history: store.Table<Text, Event> = store.Table(),
   pub archives: store.Table<Text, Archive> = store.Table(),  // by name
   pub servers: store.Table<Text, Server> = store.Table(),    // by name
+
+  // By server and boot number.
+  pub boots: store.Table<(Text, Int), Boot, store.InMemory, BootIndexes> = store.Table(),
 }
 
 pub State is store.Tables
@@ -81,7 +97,7 @@ pub State is saved_state.Stored {
 
   fn rules(before: State, after: State, edit tx: Tx) {
     // A new table won't compile until it's listed here.
-    State { people, history, archives, servers } = after
+    State { people, history, archives, servers, boots } = after
     is_operator = tx.role >= operator_level
 
     roles_by_operator = people.all_changes(before.people, (_, _, _) => is_operator)
@@ -110,6 +126,20 @@ pub State is saved_state.Stored {
     kept_administrators =
       tx.keeps_rule("nobody's responsibility for a server is forgotten", remembers_administrators)
     proved require kept_administrators
+
+    remembers_records = boots.all_changes(before.boots, (_, was, now) => {
+      now is some(later) and later.known >= (was?.known else 0)
+    })
+
+    kept_records = tx.keeps_rule("a known record is never forgotten", remembers_records)
+    proved require kept_records
+
+    counts_by_server = boots.all_changes(before.boots, ((name, _), was, now) => {
+      is_same = (was?.produced else 0) == now?.produced and (was?.ending else :open) == now?.ending
+      is_same or before.servers.get(name)?.key_id == tx.user_id
+    })
+
+    tx.guard_rule("only a server says what it has produced", counts_by_server)
   }
 }
 
@@ -131,4 +161,11 @@ pub fn State.trusted_archives(self) -> Set<Text> {
       .filter(((_, archive)) => not archive.is_withdrawn)
       .map(((name, _)) => name)
   )
+}
+
+// Notes that the server has nothing left of the boots whose numbers pass `is_gone`.
+pub fn State.leave_server(edit self, name: Str, is_gone: fn(Int) -> Bool) {
+  for key in @boots.all_with_key(it => it.on_server, name).keys() {
+    if is_gone(key.1) { _ = @boots.update(key, boot => boot.leave_server()) }
+  }
 }

@@ -1,4 +1,6 @@
 // The routes never break a rule in `State.rules`, so these tests break each one on purpose.
+import ./boots { declared }
+import ./ranges { Ranges }
 
 // Ann is an administrator, and Urs is an auditor.
 fn sample() -> State {
@@ -10,6 +12,7 @@ fn sample() -> State {
   state.archives.put("closed", Archive { is_withdrawn: true })
   server = Server { administrator: "ann", former_administrators: ["bo"], key_id: "key:db" }
   state.servers.put("db", server)
+  state.boots.put(("db", 1), declared(5, :open, Ranges()))
   state
 }
 
@@ -55,4 +58,18 @@ test "nobody's responsibility for a server is forgotten" {
   }
 
   expect not allows(sample(), "olga", state => state.servers.remove("db"))
+}
+
+test "a known record is never forgotten" {
+  fewer = declared(4, :open, Ranges())
+  expect not allows(sample(), "key:db", state => state.boots.put(("db", 1), fewer))
+  expect not allows(sample(), "key:db", state => state.boots.remove(("db", 1)))
+}
+
+test "only a server says what it has produced" {
+  for boot in [declared(6, :open, Ranges()), declared(5, :final, Ranges())] {
+    expect allows(sample(), "key:db", state => state.boots.put(("db", 1), boot))
+    expect not allows(sample(), "ann", state => state.boots.put(("db", 1), boot))
+    expect not allows(sample(), "key:db", state => state.boots.put(("web", 1), boot))
+  }
 }
