@@ -44,3 +44,8 @@ pub fn calling_server(state: State, tx: Tx, name: Str) -> Server {
   if state.servers.get(name) is some(server) and server.key_id == tx.user_id { return server }
   fail error.forbidden(code: "not_allowed")
 }
+
+// Fails unless the change is being made with this archive's key.
+pub fn check_is_archive(state: State, tx: Tx, name: Str) {
+  if state.archives.get(name)?.key_id != tx.user_id { fail error.forbidden(code: "not_allowed") }
+}

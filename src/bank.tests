@@ -85,3 +85,10 @@ pub fn entry(boot: Int, produced: Int, ending: Str, held: [(Int, Int)]) -> Entry
 pub fn check_in(server: TestClient, boots: List<Entry>) -> Reply {
   server.post("/servers/{server.name}/check-ins", json.object().put("boots", boots).finish())
 }
+
+pub fn confirm(archive: TestClient, boot: Int, ends: [(Int, Int)], server: Str = "db") -> Reply {
+  receipt = json.object().put("server", server).put("boot", boot).put("records", ranges(ends))
+  archive.post("/archives/{archive.name}/receipts", receipt.finish())
+}
+
+pub fn Bank.tally(self) -> Text { @urs.client.get("/servers/db/custody").json_at("tally") }

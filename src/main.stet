@@ -11,6 +11,7 @@ import server/members
 import server/saved_state
 import ./accounts
 import ./people
+import ./receipts
 import ./check_ins
 import ./servers
 import ./archives
@@ -24,6 +25,7 @@ fn add_routes(edit router: http.Router<Text>) {
   archives.add_routes(edit router)
   servers.add_routes(edit router)
   check_ins.add_routes(edit router)
+  receipts.add_routes(edit router)
   router.health("/healthz", () => true)
 }
 

@@ -8,11 +8,13 @@ import server/verbs { Verbs }
 import ./access
 import ./machine_keys { KeyRequest }
 import ./paging { Wanted }
+import ./reports { Report }
 import ./state { database, Name, Server, State }
 
 pub fn add_routes(edit router: http.Router<Text>) {
   router.read("GET /servers", list)
   router.read("GET /servers/:name", show)
+  router.read("GET /servers/:name/custody", show_custody)
   router.write("POST /servers", enroll)
   router.write("PUT /servers/:name/administrator", hand_over)
   router.with(members.slow, group => group.write("POST /servers/:name/key", issue_key))
@@ -46,6 +48,13 @@ fn list(caller: SignedIn<Text>, request: Request, wanted: Wanted) -> Response {
 
 fn show(caller: SignedIn<Text>, request: Request, name: Str) -> ServerView {
   database.read(request, state => view(name, access.server_to_read(state, caller, name)))
+}
+
+fn show_custody(caller: SignedIn<Text>, request: Request, name: Str) -> Report {
+  database.read(request, state => {
+    _ = access.server_to_read(state, caller, name)
+    state.report(name)
+  })
 }
 
 data NewServer is Json { name: Name, administrator: Text }

@@ -3,6 +3,7 @@ import json { Json }
 import server/saved_state { Tx }
 import server/store
 import ./boots { Boot }
+import ./reports { Report, report_on }
 
 // The operator isn't one of these. That account comes from the settings, and has no Person.
 pub type Role = administrator | auditor
@@ -86,6 +87,9 @@ pub type State {
 
   // By server and boot number.
   pub boots: store.Table<(Text, Int), Boot, store.InMemory, BootIndexes> = store.Table(),
+
+  // By server and archive. It's only for the limit in receipts.stet.
+  pub holes: store.Table<(Text, Text), Int> = store.Table(),
 }
 
 pub State is store.Tables
@@ -97,7 +101,7 @@ pub State is saved_state.Stored {
 
   fn rules(before: State, after: State, edit tx: Tx) {
     // A new table won't compile until it's listed here.
-    State { people, history, archives, servers, boots } = after
+    State { people, history, archives, servers, boots, holes: _ } = after
     is_operator = tx.role >= operator_level
 
     roles_by_operator = people.all_changes(before.people, (_, _, _) => is_operator)
@@ -140,7 +144,24 @@ pub State is saved_state.Stored {
     })
 
     tx.guard_rule("only a server says what it has produced", counts_by_server)
+
+    receipts_by_archive = boots.all_changes(before.boots, (_, was, now) => {
+      before.may_change_receipts(tx.user_id, was else Boot(), now else Boot())
+    })
+
+    tx.guard_rule(
+      "only an archive adds to its receipts, and none is taken back",
+      receipts_by_archive,
+    )
   }
+}
+
+fn State.may_change_receipts(self, caller_id: Str, was: Boot, now: Boot) -> Bool {
+  (was.receipts.keys() + now.receipts.keys()).all(archive => {
+    (earlier, later) = (was.received_by(archive), now.received_by(archive))
+    earlier == later
+      or (@archives.get(archive)?.key_id == caller_id and earlier.split(later).1.is_empty())
+  })
 }
 
 // Returns none for someone who has left, and for a caller who isn't a Person.
@@ -168,4 +189,15 @@ pub fn State.leave_server(edit self, name: Str, is_gone: fn(Int) -> Bool) {
   for key in @boots.all_with_key(it => it.on_server, name).keys() {
     if is_gone(key.1) { _ = @boots.update(key, boot => boot.leave_server()) }
   }
+}
+
+// Where the server's records are now.
+pub fn State.report(self, name: Str) -> Report {
+  var boots = List<Boot?>()
+  for row in @boots.all().under(name) {
+    boots.grow_to(row.key().1 - 1, none)
+    boots.push(row.value())
+  }
+
+  report_on(boots, @trusted_archives())
 }

@@ -13,7 +13,14 @@ fn sample() -> State {
   server = Server { administrator: "ann", former_administrators: ["bo"], key_id: "key:db" }
   state.servers.put("db", server)
   state.boots.put(("db", 1), declared(5, :open, Ranges()))
+  state.boots.put(("db", 2), confirmed("basel", 2))
   state
+}
+
+fn confirmed(archive: Str, count: Int) -> Boot {
+  var boot = declared(5, :open, Ranges())
+  boot.add_receipt(archive, Ranges.through(count))
+  boot
 }
 
 fn stamp_of(name: Str) -> Stamp { Stamp { id: name, name, at: Moment.epoch() } }
@@ -72,4 +79,19 @@ test "only a server says what it has produced" {
     expect not allows(sample(), "ann", state => state.boots.put(("db", 1), boot))
     expect not allows(sample(), "key:db", state => state.boots.put(("web", 1), boot))
   }
+}
+
+test "only an archive adds to its receipts, and none is taken back" {
+  expect allows(sample(), "key:basel", state => state.boots.put(("db", 2), confirmed("basel", 3)))
+  expect not allows(sample(), "key:db", state => state.boots.put(("db", 2), confirmed("basel", 3)))
+  expect not allows(
+    sample(),
+    "key:basel",
+    state => state.boots.put(("db", 2), confirmed("basel", 1)),
+  )
+  expect not allows(
+    sample(),
+    "key:basel",
+    state => state.boots.put(("db", 1), confirmed("geneva", 1)),
+  )
 }
