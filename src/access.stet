@@ -36,13 +36,16 @@ pub fn server_to_administer(state: State, tx: Tx, name: Str) -> Server {
   if state.role_of(tx.user_id) != :administrator { fail error.forbidden(code: "not_allowed") }
   server = error.found(state.servers.get(name))
   if not administers(state, tx.user_id, server) { fail error.not_found() }
+  server.check_not_retired()
   server
 }
 
 // Fails unless the change is being made with this server's key.
 pub fn calling_server(state: State, tx: Tx, name: Str) -> Server {
-  if state.servers.get(name) is some(server) and server.key_id == tx.user_id { return server }
-  fail error.forbidden(code: "not_allowed")
+  server = state.servers.get(name) else fail error.forbidden(code: "not_allowed")
+  if server.key_id != tx.user_id { fail error.forbidden(code: "not_allowed") }
+  server.check_not_retired()
+  server
 }
 
 // Fails unless the change is being made with this archive's key.

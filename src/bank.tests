@@ -92,3 +92,6 @@ pub fn confirm(archive: TestClient, boot: Int, ends: [(Int, Int)], server: Str =
 }
 
 pub fn Bank.tally(self) -> Text { @urs.client.get("/servers/db/custody").json_at("tally") }
+
+pub fn Bank.retire(self) -> Reply { @ann.client.post("/servers/db/retirement", "") }
+pub fn Bank.statement(self) -> Reply { @urs.client.get("/servers/db/statement") }

@@ -11,6 +11,7 @@ import server/members
 import server/saved_state
 import ./accounts
 import ./people
+import ./retirement
 import ./receipts
 import ./check_ins
 import ./servers
@@ -26,6 +27,7 @@ fn add_routes(edit router: http.Router<Text>) {
   servers.add_routes(edit router)
   check_ins.add_routes(edit router)
   receipts.add_routes(edit router)
+  retirement.add_routes(edit router)
   router.health("/healthz", () => true)
 }
 

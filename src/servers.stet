@@ -9,7 +9,7 @@ import ./access
 import ./machine_keys { KeyRequest }
 import ./paging { Wanted }
 import ./reports { Report }
-import ./state { database, Name, Server, State }
+import ./state { database, Name, Server, Stage, State }
 
 pub fn add_routes(edit router: http.Router<Text>) {
   router.read("GET /servers", list)
@@ -22,6 +22,7 @@ pub fn add_routes(edit router: http.Router<Text>) {
 
 data ServerView {
   name: Text,
+  stage: Stage,
   administrator: Text,
   former_administrators: List<Text>,
   last_check_in: Moment?,
@@ -32,16 +33,20 @@ ServerView is Json { writes_null = true }
 fn view(name: Str, server: Server) -> ServerView {
   ServerView {
     name,
+    stage: server.stage,
     administrator: server.administrator,
     former_administrators: server.former_administrators,
     last_check_in: server.last_check_in,
   }
 }
 
-fn list(caller: SignedIn<Text>, request: Request, wanted: Wanted) -> Response {
+data Filter is http.Query { stage: Stage? }
+
+fn list(caller: SignedIn<Text>, request: Request, wanted: Wanted, filter: Filter) -> Response {
   database.read(request, state => {
     paging.respond(state.servers.all().page(wanted.from, wanted.limit, (name, server) => {
-      if access.may_see(state, caller, server) { view(name, server) } else { none }
+      is_wanted = filter.stage is none or filter.stage == server.stage
+      if is_wanted and access.may_see(state, caller, server) { view(name, server) } else { none }
     }))
   })
 }
@@ -78,6 +83,7 @@ data Handover is Json { administrator: Text }
 fn hand_over(operator: Staff<Text>, request: Request, name: Str, to: Handover) -> Response {
   database.write(request, operator, (state, tx) => {
     var server = error.found(state.servers.get(name))
+    server.check_not_retired()
     administrator_name = name_of_administrator(state, to.administrator)
     if to.administrator != server.administrator {
       tx.withhold_stored_responses(server.administrator)

@@ -1,4 +1,5 @@
 // The stored data, and the rules that every change to it has to pass.
+import error
 import json { Json }
 import server/saved_state { Tx }
 import server/store
@@ -33,6 +34,10 @@ pub type Action =
   | enrolled_server
   | handed_over_server
   | issued_server_key
+  | wrote_off_server
+  | requested_retirement
+  | canceled_retirement
+  | retired_server
 
 // Something that a person did. `subject` is the name of the person, archive or server.
 pub data Event { by: Stamp, action: Action, subject: Text, detail: Text? = none }
@@ -54,11 +59,22 @@ fn is_name(text: Str) -> Bool {
 // `key_id` is the caller id of its current key.
 pub data Archive { key_id: Text? = none, is_withdrawn: Bool = false }
 
+// A server is retiring while its gaps wait for an approved explanation.
+pub type Stage = in_service | retiring | retired
+pub Stage is Json
+
 pub data Server {
   administrator: Text,
   former_administrators: List<Text> = [],
   key_id: Text? = none,
+  stage: Stage = :in_service,
   last_check_in: Moment? = none,
+}
+
+pub fn Server.check_not_retired(self) {
+  if @stage == :retired {
+    fail error.conflict("This server is retired.", code: "retired")
+  }
 }
 
 pub fn Server.was_ever_run_by(self, person_id: Str) -> Bool {
@@ -79,6 +95,9 @@ pub BootIndexes is store.Indexes<(Text, Int), Boot> {
   }
 }
 
+// Where a server's records were when it was retired.
+pub data Statement { report: Report, issued: Stamp }
+
 pub type State {
   pub people: store.Table<Text, Person> = store.Table(),  // by account id
   pub history: store.Table<Text, Event> = store.Table(),
@@ -90,6 +109,8 @@ pub type State {
 
   // By server and archive. It's only for the limit in receipts.stet.
   pub holes: store.Table<(Text, Text), Int> = store.Table(),
+
+  pub statements: store.Table<Text, Statement> = store.Table(),  // by server
 }
 
 pub State is store.Tables
@@ -101,7 +122,7 @@ pub State is saved_state.Stored {
 
   fn rules(before: State, after: State, edit tx: Tx) {
     // A new table won't compile until it's listed here.
-    State { people, history, archives, servers, boots, holes: _ } = after
+    State { people, history, archives, servers, boots, holes: _, statements } = after
     is_operator = tx.role >= operator_level
 
     roles_by_operator = people.all_changes(before.people, (_, _, _) => is_operator)
@@ -153,7 +174,33 @@ pub State is saved_state.Stored {
       "only an archive adds to its receipts, and none is taken back",
       receipts_by_archive,
     )
+
+    retires_with_statement = servers.all_changes(before.servers, (name, was, now) => {
+      was?.stage != :retired and (now?.stage != :retired or statements.has(name))
+    })
+
+    kept_retirement =
+      tx.keeps_rule("a retired server has a statement, and never changes", retires_with_statement)
+    proved require kept_retirement
+
+    all_accounted_for = statements.all_changes(before.statements, (name, was, now) => {
+      was is none and now is some(statement) and after.is_accounted_for(name, statement)
+    })
+
+    kept_accounted_for =
+      tx.keeps_rule("a statement accounts for every record, and never changes", all_accounted_for)
+    proved require kept_accounted_for
+
+    statements_are_true = statements.all_changes(before.statements, (name, _, now) => {
+      now?.report == after.report(name)
+    })
+
+    tx.guard_rule("a statement is true when it's issued", statements_are_true)
   }
+}
+
+fn State.is_accounted_for(self, name: Str, statement: Statement) -> Bool {
+  @servers.get(name)?.stage == :retired and statement.report.is_complete()
 }
 
 fn State.may_change_receipts(self, caller_id: Str, was: Boot, now: Boot) -> Bool {

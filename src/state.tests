@@ -95,3 +95,39 @@ test "only an archive adds to its receipts, and none is taken back" {
     state => state.boots.put(("db", 1), confirmed("geneva", 1)),
   )
 }
+
+fn State.retire(edit self, name: Str, take report: Report) {
+  _ = @servers.update(name, server => server.stage = :retired)
+  @statements.put(name, Statement { report, issued: stamp_of("ann") })
+}
+
+// "idle" has signed off without producing a record, so its custody is complete.
+fn with_idle_server() -> State {
+  var state = sample()
+  state.servers.put("idle", Server { administrator: "ann" })
+  state.boots.put(("idle", 1), declared(0, :final, Ranges()))
+  state
+}
+
+test "a retired server has a statement, and neither ever changes" {
+  var before = with_idle_server()
+  expect allows(before, "ann", state => state.retire("idle", before.report("idle")))
+  expect not allows(
+    before,
+    "ann",
+    state => _ = state.servers.update("idle", server => server.stage = :retired),
+  )
+
+  before.retire("idle", before.report("idle"))
+  expect not allows(before, "olga", state => state.servers.put("idle", Server {
+    administrator: "ann",
+  }))
+
+  expect not allows(before, "olga", state => state.statements.remove("idle"))
+}
+
+test "a statement accounts for every record, and is true" {
+  before = with_idle_server()
+  expect not allows(before, "ann", state => state.retire("db", before.report("db")))
+  expect not allows(before, "ann", state => state.retire("db", before.report("idle")))
+}

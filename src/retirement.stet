@@ -1,0 +1,105 @@
+// Retiring a server, and the custody statement that it leaves.
+import error
+import json { Json }
+import server/http { Request, Response, SignedIn }
+import server/saved_state { Tx }
+import server/verbs { Verbs }
+import ./access
+import ./machine_keys
+import ./reports { Gap, Report }
+import ./state { database, Server, Stage, Stamp, State, Statement, stamp }
+
+pub fn add_routes(edit router: http.Router<Text>) {
+  router.read("GET /servers/:name/statement", show_statement)
+  router.write("POST /servers/:name/retirement", request_retirement)
+  router.write("DELETE /servers/:name/retirement", cancel_retirement)
+  router.write("POST /servers/:name/write-off", write_off)
+}
+
+data Outcome is Json { stage: Stage, gaps: List<Gap> }
+
+fn request_retirement(caller: SignedIn<Text>, request: Request, name: Str) -> Response {
+  database.write(request, caller, (state, tx) => {
+    server = access.server_to_administer(state, tx, name)
+    report = settled_report(state, name)
+    if report.gaps.is_empty() {
+      retire(edit state, edit tx, name, server, Statement { report, issued: stamp(tx) })
+      return http.json_of(200, Outcome { stage: :retired, gaps: [] })
+    }
+
+    state.servers.put(name, Server { ..server, stage: :retiring })
+    state.record(edit tx, :requested_retirement, name)
+    http.json_of(202, Outcome { stage: :retiring, gaps: report.gaps })
+  })
+}
+
+// Fails while there are records that a resend could save, since no explanation stands in for those.
+fn settled_report(state: State, name: Str) -> Report {
+  report = state.report(name)
+  if report.outstanding.first() is some(first) {
+    fail error.conflict(
+      "The server still has to send records of boot {first.boot}.",
+      code: "records_outstanding",
+    )
+  }
+
+  report
+}
+
+fn retire(edit state: State, edit tx: Tx, name: Str, server: Server, take statement: Statement) {
+  machine_keys.revoke(edit tx, :server, name)
+  state.servers.put(name, Server { ..server, stage: :retired, key_id: none })
+  state.statements.insert(name, statement)
+  state.record(edit tx, :retired_server, name)
+}
+
+fn cancel_retirement(caller: SignedIn<Text>, request: Request, name: Str) -> Response {
+  database.write(request, caller, (state, tx) => {
+    server = access.server_to_administer(state, tx, name)
+    check_is_retiring(server)
+    state.servers.put(name, Server { ..server, stage: :in_service })
+    state.record(edit tx, :canceled_retirement, name)
+    http.empty(204)
+  })
+}
+
+fn check_is_retiring(server: Server) {
+  if server.stage != :retiring {
+    fail error.conflict("This server isn't waiting to be retired.", code: "not_retiring")
+  }
+}
+
+// For a machine that can't check in again. What only it had is then lost, and needs explaining.
+fn write_off(caller: SignedIn<Text>, request: Request, name: Str) -> Response {
+  database.write(request, caller, (state, tx) => {
+    _ = access.server_to_administer(state, tx, name)
+    state.leave_server(name, _ => true)
+    state.record(edit tx, :wrote_off_server, name)
+    http.empty(204)
+  })
+}
+
+data StatementView {
+  server: Text,
+  issued: Stamp,
+  is_complete: Bool,
+  has_changed: Bool,  // A later receipt or withdrawal has changed the counts or the gaps.
+  custody: Report,
+}
+
+StatementView is Json { writes_null = true }
+
+fn show_statement(caller: SignedIn<Text>, request: Request, name: Str) -> StatementView {
+  database.read(request, state => {
+    _ = access.server_to_read(state, caller, name)
+    Statement { report, issued } = error.found(state.statements.get(name))
+    current = state.report(name)
+    StatementView {
+      server: name,
+      issued,
+      is_complete: report.is_complete(),
+      has_changed: current.tally != report.tally or current.gaps != report.gaps,
+      custody: report,
+    }
+  })
+}
