@@ -52,3 +52,15 @@ pub fn calling_server(state: State, tx: Tx, name: Str) -> Server {
 pub fn check_is_archive(state: State, tx: Tx, name: Str) {
   if state.archives.get(name)?.key_id != tx.user_id { fail error.forbidden(code: "not_allowed") }
 }
+
+// Returns the server, if the change is made by someone who may decide on its explanation.
+pub fn server_to_judge(state: State, tx: Tx, name: Str) -> Server {
+  if state.role_of(tx.user_id) != :auditor { fail error.forbidden(code: "not_allowed") }
+  server = error.found(state.servers.get(name))
+  if server.was_ever_run_by(tx.user_id) {
+    fail error.forbidden("You have been responsible for this server.", code: "own_server")
+  }
+
+  server.check_not_retired()
+  server
+}

@@ -95,3 +95,34 @@ pub fn Bank.tally(self) -> Text { @urs.client.get("/servers/db/custody").json_at
 
 pub fn Bank.retire(self) -> Reply { @ann.client.post("/servers/db/retirement", "") }
 pub fn Bank.statement(self) -> Reply { @urs.client.get("/servers/db/statement") }
+
+// Records 4 and 5 of the server's only boot are lost.
+pub fn retiring_with_a_gap() -> Bank {
+  bank = open_bank()
+  _ = check_in(bank.db, [entry(1, 5, "final", [])])
+  for archive in [bank.basel, bank.geneva] { _ = confirm(archive, 1, [(1, 3)]) }
+  expect bank.retire().status() == 202
+  bank
+}
+
+// The body of an explanation for the gaps that the server has now.
+pub fn explanation_by(author: User, server: Str = "db") -> Text {
+  json.object()
+    .put("text", "The disk failed.")
+    .put("gaps_digest", author.client.get("/servers/{server}/gaps").text_at("gaps_digest"))
+    .put("password", password_of(author.name))
+    .finish()
+}
+
+pub fn User.explain(self, server: Str = "db") -> Reply {
+  @client.post("/servers/{server}/explanations", explanation_by(self, server))
+}
+
+pub fn User.approve(self, number: Int, server: Str = "db") -> Reply {
+  @client.post("/servers/{server}/explanations/{number}/approval", signed_by(@name))
+}
+
+pub fn User.reject(self, number: Int, server: Str = "db") -> Reply {
+  rejection = json.object().put("comment", "Say more.").put("password", password_of(@name))
+  @client.post("/servers/{server}/explanations/{number}/rejection", rejection.finish())
+}

@@ -11,6 +11,7 @@ import server/members
 import server/saved_state
 import ./accounts
 import ./people
+import ./explanations
 import ./retirement
 import ./receipts
 import ./check_ins
@@ -28,6 +29,7 @@ fn add_routes(edit router: http.Router<Text>) {
   check_ins.add_routes(edit router)
   receipts.add_routes(edit router)
   retirement.add_routes(edit router)
+  explanations.add_routes(edit router)
   router.health("/healthz", () => true)
 }
 

@@ -7,7 +7,7 @@ import server/verbs { Verbs }
 import ./access
 import ./machine_keys
 import ./reports { Gap, Report }
-import ./state { database, Server, Stage, Stamp, State, Statement, stamp }
+import ./state { database, Decision, Server, Stage, Stamp, State, Statement, stamp }
 
 pub fn add_routes(edit router: http.Router<Text>) {
   router.read("GET /servers/:name/statement", show_statement)
@@ -34,7 +34,7 @@ fn request_retirement(caller: SignedIn<Text>, request: Request, name: Str) -> Re
 }
 
 // Fails while there are records that a resend could save, since no explanation stands in for those.
-fn settled_report(state: State, name: Str) -> Report {
+pub fn settled_report(state: State, name: Str) -> Report {
   report = state.report(name)
   if report.outstanding.first() is some(first) {
     fail error.conflict(
@@ -46,7 +46,13 @@ fn settled_report(state: State, name: Str) -> Report {
   report
 }
 
-fn retire(edit state: State, edit tx: Tx, name: Str, server: Server, take statement: Statement) {
+pub fn retire(
+  edit state: State,
+  edit tx: Tx,
+  name: Str,
+  server: Server,
+  take statement: Statement,
+) {
   machine_keys.revoke(edit tx, :server, name)
   state.servers.put(name, Server { ..server, stage: :retired, key_id: none })
   state.statements.insert(name, statement)
@@ -63,7 +69,7 @@ fn cancel_retirement(caller: SignedIn<Text>, request: Request, name: Str) -> Res
   })
 }
 
-fn check_is_retiring(server: Server) {
+pub fn check_is_retiring(server: Server) {
   if server.stage != :retiring {
     fail error.conflict("This server isn't waiting to be retired.", code: "not_retiring")
   }
@@ -79,11 +85,14 @@ fn write_off(caller: SignedIn<Text>, request: Request, name: Str) -> Response {
   })
 }
 
+data SignedExplanation { number: Int, text: Text, author: Stamp, decision: Decision? }
+
 data StatementView {
   server: Text,
   issued: Stamp,
   is_complete: Bool,
   has_changed: Bool,  // A later receipt or withdrawal has changed the counts or the gaps.
+  explanation: SignedExplanation?,
   custody: Report,
 }
 
@@ -92,14 +101,20 @@ StatementView is Json { writes_null = true }
 fn show_statement(caller: SignedIn<Text>, request: Request, name: Str) -> StatementView {
   database.read(request, state => {
     _ = access.server_to_read(state, caller, name)
-    Statement { report, issued } = error.found(state.statements.get(name))
+    Statement { report, issued, explanation_number } = error.found(state.statements.get(name))
     current = state.report(name)
     StatementView {
       server: name,
       issued,
       is_complete: report.is_complete(),
       has_changed: current.tally != report.tally or current.gaps != report.gaps,
+      explanation: explanation_number.map(number => signed_explanation(state, name, number)),
       custody: report,
     }
   })
+}
+
+fn signed_explanation(state: State, name: Str, number: Int) -> SignedExplanation {
+  row = state.explanations.get((name, number)) else panic("explanations are never removed")
+  SignedExplanation { number, text: row.text, author: row.author, decision: row.decision }
 }

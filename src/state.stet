@@ -1,10 +1,11 @@
 // The stored data, and the rules that every change to it has to pass.
 import error
 import json { Json }
+import unicode
 import server/saved_state { Tx }
 import server/store
 import ./boots { Boot }
-import ./reports { Report, report_on }
+import ./reports { Gap, Report, report_on }
 
 // The operator isn't one of these. That account comes from the settings, and has no Person.
 pub type Role = administrator | auditor
@@ -38,6 +39,9 @@ pub type Action =
   | requested_retirement
   | canceled_retirement
   | retired_server
+  | explained_gaps
+  | approved_explanation
+  | rejected_explanation
 
 // Something that a person did. `subject` is the name of the person, archive or server.
 pub data Event { by: Stamp, action: Action, subject: Text, detail: Text? = none }
@@ -95,8 +99,17 @@ pub BootIndexes is store.Indexes<(Text, Int), Boot> {
   }
 }
 
+pub type Prose = Text
+  where it.size <= 20_000 and not unicode.trim(it).is_empty(),
+    "can't be blank, or over 20,000 bytes"
+
+pub data Decision { is_approved: Bool, by: Stamp, comment: Prose? }
+pub Decision is Json
+
+pub data Explanation { text: Prose, gaps: List<Gap>, author: Stamp, decision: Decision? = none }
+
 // Where a server's records were when it was retired.
-pub data Statement { report: Report, issued: Stamp }
+pub data Statement { report: Report, issued: Stamp, explanation_number: Int? = none }
 
 pub type State {
   pub people: store.Table<Text, Person> = store.Table(),  // by account id
@@ -111,6 +124,9 @@ pub type State {
   pub holes: store.Table<(Text, Text), Int> = store.Table(),
 
   pub statements: store.Table<Text, Statement> = store.Table(),  // by server
+
+  // By server and number, from 1.
+  pub explanations: store.Table<(Text, Int), Explanation> = store.Table(),
 }
 
 pub State is store.Tables
@@ -122,7 +138,7 @@ pub State is saved_state.Stored {
 
   fn rules(before: State, after: State, edit tx: Tx) {
     // A new table won't compile until it's listed here.
-    State { people, history, archives, servers, boots, holes: _, statements } = after
+    State { people, history, archives, servers, boots, holes: _, statements, explanations } = after
     is_operator = tx.role >= operator_level
 
     roles_by_operator = people.all_changes(before.people, (_, _, _) => is_operator)
@@ -196,11 +212,47 @@ pub State is saved_state.Stored {
     })
 
     tx.guard_rule("a statement is true when it's issued", statements_are_true)
+
+    signed_is_fixed = explanations.all_changes(before.explanations, ((name, _), was, now) => {
+      later = now else return false
+      earlier = was
+        else return later.decision is none
+          and later.author.id == tx.user_id
+          and before.servers.get(name)?.administrator == tx.user_id
+      earlier.decision is none and later == Explanation { ..earlier, decision: later.decision }
+    })
+
+    kept_signed = tx.keeps_rule(
+      "the administrator signs an explanation, and it's decided once",
+      signed_is_fixed,
+    )
+    proved require kept_signed
+
+    // An approved server is retired, so its approver can't become its administrator afterward.
+    decided_by_outsider = explanations.all_changes(before.explanations, ((name, _), _, now) => {
+      decision = now?.decision else return true
+      server = servers.get(name) else return false
+      decision.by.id == tx.user_id
+        and before.role_of(tx.user_id) == :auditor
+        and not server.was_ever_run_by(tx.user_id)
+        and (server.stage == :retired or not decision.is_approved)
+    })
+
+    kept_outsider = tx.keeps_rule(
+      "only an auditor who never ran a server decides on its gaps",
+      decided_by_outsider,
+    )
+    proved require kept_outsider
   }
 }
 
 fn State.is_accounted_for(self, name: Str, statement: Statement) -> Bool {
-  @servers.get(name)?.stage == :retired and statement.report.is_complete()
+  if @servers.get(name)?.stage != :retired { return false }
+  number = statement.explanation_number else return statement.report.is_complete()
+  explanation = @explanations.get((name, number)) else return false
+  explanation.decision?.is_approved == true
+    and explanation.gaps == statement.report.gaps
+    and statement.report.outstanding.is_empty()
 }
 
 fn State.may_change_receipts(self, caller_id: Str, was: Boot, now: Boot) -> Bool {

@@ -131,3 +131,53 @@ test "a statement accounts for every record, and is true" {
   expect not allows(before, "ann", state => state.retire("db", before.report("db")))
   expect not allows(before, "ann", state => state.retire("db", before.report("idle")))
 }
+
+// Ann has explained the gaps of "db". Bo, who ran it before her, is now an auditor.
+fn with_explanation() -> State {
+  var state = sample()
+  state.people.put("bo", Person { name: "bo", role: :auditor })
+  _ = state.boots.update(("db", 1), boot => boot.leave_server())
+  gaps = state.report("db").gaps
+  state.explanations.put(("db", 1), Explanation { text: "Fire.", gaps, author: stamp_of("ann") })
+  state
+}
+
+fn State.decide(edit self, by: Str, is_approved: Bool) {
+  decision = Decision { is_approved, by: stamp_of(by), comment: none }
+  _ = @explanations.update(("db", 1), explanation => explanation.decision = decision)
+}
+
+fn State.decide_and_retire(edit self, by: Str, is_approved: Bool) {
+  @decide(by, is_approved)
+  @retire("db", @report("db"))
+  _ = @statements.update("db", statement => statement.explanation_number = 1)
+}
+
+test "only an auditor who never ran a server decides on its gaps" {
+  for (by, is_allowed) in [("urs", true), ("ann", false), ("bo", false), ("olga", false)] {
+    expect allows(with_explanation(), by, state => state.decide_and_retire(by, true)) == is_allowed
+  }
+
+  expect not allows(with_explanation(), "urs", state => state.decide("vera", false))
+  expect not allows(with_explanation(), "urs", state => state.decide("urs", true))
+}
+
+test "a statement's gaps are the ones that were approved" {
+  var before = with_explanation()
+  expect not allows(before, "urs", state => state.decide_and_retire("urs", false))
+
+  before.boots.put(("db", 3), declared(1, :closed, Ranges()))
+  expect not allows(before, "urs", state => state.decide_and_retire("urs", true))
+}
+
+test "the administrator signs an explanation, and it's decided once" {
+  var before = with_explanation()
+  other = Explanation { text: "Flood.", gaps: [], author: stamp_of("ann") }
+  expect allows(before, "ann", state => state.explanations.put(("db", 2), other))
+  expect not allows(before, "urs", state => state.explanations.put(("db", 2), other))
+  expect not allows(before, "ann", state => state.explanations.put(("db", 1), other))
+  expect not allows(before, "ann", state => state.explanations.remove(("db", 1)))
+
+  before.decide("urs", false)
+  expect not allows(before, "urs", state => state.decide_and_retire("urs", true))
+}

@@ -1,0 +1,100 @@
+import server/scenarios
+import ./bank {
+  assignment_to, check_in, confirm, entry, explanation_by, hire, log_in, retiring_with_a_gap,
+  signed_by,
+}
+import ./main { with_service }
+
+test "an approved explanation retires the server, and is on its statement" with scenarios {
+  with_service(() => {
+    bank = retiring_with_a_gap()
+    expect bank.ann.explain().int_at("number") == 1
+    expect bank.retire().text_at("stage") == "retiring"
+    expect bank.urs.approve(1).status() == 200
+
+    statement = bank.statement()
+    expect statement.json_at("is_complete") == "false"
+    expect statement.json_at("custody.gaps")
+      == `[{"boot":1,"kind":"lost","records":[{"first":4,"last":5}]}]`
+    expect statement.text_at("explanation.text") == "The disk failed."
+    expect statement.text_at("explanation.author.name") == "ann"
+    expect statement.text_at("explanation.decision.by.name") == "urs"
+    expect bank.urs.reject(1).text_at("error") == "retired"
+  })
+}
+
+test "nobody who is or was responsible approves, even as an auditor" with scenarios {
+  with_service(() => {
+    (bank, bo) = (retiring_with_a_gap(), hire("bo", "administrator"))
+    _ = bank.ann.explain()
+    for user in [bank.ann, bo, log_in("olga")] { expect user.approve(1).status() == 403 }
+
+    _ = bank.olga.put("/people/{bank.ann.id}/role", `{"role":"auditor"}`)
+    expect bank.ann.approve(1).text_at("error") == "own_server"
+
+    _ = bank.olga.put("/servers/db/administrator", assignment_to(bo))
+    expect bo.explain().int_at("number") == 2
+    expect bank.ann.approve(2).text_at("error") == "own_server"
+    expect bank.urs.approve(2).status() == 200
+  })
+}
+
+test "a signature takes the signer's own password" with scenarios {
+  with_service(() => {
+    bank = retiring_with_a_gap()
+    unsigned = `{"text":"Trust me.","gaps_digest":"","password":"a guess"}`
+    expect bank.ann.client.post("/servers/db/explanations", unsigned).text_at("error")
+      == "bad_password"
+    _ = bank.ann.explain()
+    approval = bank.urs.client.post("/servers/db/explanations/1/approval", signed_by("ann"))
+    expect approval.text_at("error") == "bad_password"
+  })
+}
+
+test "an explanation covers only the gaps that its author saw" with scenarios {
+  with_service(() => {
+    bank = retiring_with_a_gap()
+    stale = explanation_by(bank.ann)
+    _ = bank.ann.explain()
+    _ = confirm(bank.basel, 1, [(9, 9)])
+    expect bank.urs.approve(1).text_at("error") == "gaps_changed"
+    expect bank.ann.client.post("/servers/db/explanations", stale).text_at("error")
+      == "gaps_changed"
+
+    _ = bank.ann.explain()
+    expect bank.urs.approve(1).text_at("error") == "superseded"
+    expect bank.urs.approve(3).status() == 404
+    expect bank.urs.approve(2).status() == 200
+  })
+}
+
+test "records that turn up again have to be resent, and not explained" with scenarios {
+  with_service(() => {
+    bank = retiring_with_a_gap()
+    _ = bank.ann.explain()
+    _ = check_in(bank.db, [entry(1, 5, "final", [(4, 5)])])
+    expect bank.urs.approve(1).text_at("error") == "records_outstanding"
+
+    for archive in [bank.basel, bank.geneva] { _ = confirm(archive, 1, [(4, 5)]) }
+    expect bank.ann.explain().text_at("error") == "no_gaps"
+    expect bank.retire().text_at("stage") == "retired"
+    expect bank.statement().json_at("explanation") == "null"
+  })
+}
+
+test "a rejection is final, and a canceled retirement can't be approved" with scenarios {
+  with_service(() => {
+    bank = retiring_with_a_gap()
+    _ = bank.ann.explain()
+    expect bank.urs.reject(1).text_at("decision.comment") == "Say more."
+    expect hire("vera", "auditor").approve(1).text_at("error") == "already_decided"
+
+    _ = bank.ann.explain()
+    _ = bank.ann.client.delete("/servers/db/retirement")
+    expect bank.urs.approve(2).text_at("error") == "not_retiring"
+    expect bank.ann.explain().text_at("error") == "not_retiring"
+    expect bank.urs.client.get("/servers/db/explanations").int_at("items.size") == 2
+  })
+}
+
+expect Prose.of("") is none and Prose.of(" \n\u{a0}") is none
