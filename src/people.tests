@@ -65,3 +65,13 @@ test "auditors can page through what the operator did" with scenarios {
     expect second.text_at("items.0.detail") == "auditor" and second.json_at("next") == "null"
   })
 }
+
+test "removing someone ends their invitation" with scenarios {
+  with_service(() => {
+    invited = operator().post("/people", `{"name":"ann","role":"auditor"}`)
+    expect operator().delete("/people/{invited.text_at("id")}").status() == 204
+    acceptance = json.object().put("code", invited.text_at("code")).put("password", "a password!")
+    expect anonymous().post("/join", acceptance.finish()).status() == 403
+    expect operator().post("/people", `{"name":"ann","role":"auditor"}`).status() == 409
+  })
+}

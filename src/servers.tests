@@ -20,7 +20,11 @@ test "an administrator has only their own servers, and an auditor sees all" with
     expect ann.client.get("/servers").int_at("items.size") == 1
     expect urs.client.get("/servers").int_at("items.size") == 1
     expect bo.client.get("/servers").int_at("items.size") == 0
-    expect bo.client.get("/servers/db").status() == 404
+    for part in ["", "/custody", "/gaps", "/explanations"] {
+      expect ann.client.get("/servers/db{part}").status() == 200
+      expect bo.client.get("/servers/db{part}").status() == 404
+    }
+
     expect bo.client.post("/servers/db/key", signed_by("bo")).status() == 404
     expect urs.client.post("/servers/db/key", signed_by("urs")).status() == 403
     expect olga.post("/servers/db/key", signed_by("olga")).status() == 403
