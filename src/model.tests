@@ -1,0 +1,112 @@
+// Plays a server and three archives against the service, and keeps the truth record by record.
+import json { Json }
+import server/scenarios
+import ./bank { AnyRange, Bank, Entry, check_in, confirm, entry, open_bank, register }
+import ./main { with_service }
+
+type Site = basel | geneva | lugano
+type Pick = Int where 0 <= it < 12
+
+type Step =
+  | produce
+  | deliver(Site, Pick)
+  | lose(Pick)  // The server's disk loses a record.
+  | reboot
+  | check_in_and_erase
+  | withdraw_lugano
+
+data Record { boot: Int, number: Int, is_on_disk: Bool = true, sites: List<Site> = [] }
+data World { boot: Int = 1, records: List<Record> = [], trusts_lugano: Bool = true }
+
+data Orders is Json { boots: List<BootOrders> }
+data BootOrders { erase: List<AnyRange>, keep: List<AnyRange>, resend: List<Resend> }
+data Resend { archive: Text, records: List<AnyRange> }
+
+fn includes(ranges: [AnyRange], number: Int) -> Bool {
+  ranges.any(range => range.first <= number <= range.last)
+}
+
+fn World.copies(self, record: Record) -> Int {
+  record.sites.count(site => site != :lugano or @trusts_lugano)
+}
+
+fn World.produced_in(self, boot: Int) -> Int { @records.count(record => record.boot == boot) }
+
+fn World.inventory(self, last_ending: Str) -> List<Entry> {
+  List.filled_by(@boot, i => {
+    held = @records.filter(record => record.boot == i + 1 and record.is_on_disk)
+    ending = if i + 1 == @boot { last_ending } else { "closed" }
+    entry(i + 1, @produced_in(i + 1), ending, held.map(record => (record.number, record.number)))
+  })
+}
+
+fn World.deliver(edit self, archives: [scenarios.TestClient], site: Site, at: Int) {
+  Record { boot, number, is_on_disk, .. } = copy @records[at]
+  if not is_on_disk or (site == :lugano and not @trusts_lugano) { return }
+  expect confirm(archives[Int(site)], boot, [(number, number)]).status() == 204
+  @records[at].sites.push_unique(site)
+}
+
+// Checks in, compares the orders and the counts with the truth, and erases as it's told to.
+fn World.check_in(edit self, bank: Bank, last_ending: Str) -> Orders {
+  orders = json.decode<Orders>(check_in(bank.db, @inventory(last_ending)).body)
+  known = @records.size
+  archived = @records.count(record => @copies(record) >= 2)
+  lost = @records.count(record => @copies(record) == 0 and not record.is_on_disk)
+  tally = json.object()
+    .put("known", known)
+    .put("archived", archived)
+    .put("pending", known - archived - lost)
+    .put("lost", lost)
+  expect bank.tally() == tally.finish()
+
+  for at in 0..known {
+    record = copy @records[at]
+    BootOrders { erase, keep, .. } = orders.boots[record.boot - 1]
+    expect includes(erase, record.number) == (record.is_on_disk and @copies(record) >= 2)
+    expect includes(keep, record.number) == (record.is_on_disk and @copies(record) < 2)
+    if includes(erase, record.number) { @records[at].is_on_disk = false }
+  }
+
+  orders
+}
+
+test "orders, counts and retirement agree with what really happened" (steps: List<Step>)
+    with scenarios {
+  set_time_limit(2m)
+  with_service(() => {
+    bank = open_bank()
+    archives = [bank.basel, bank.geneva, register(bank.olga, "lugano")]
+    var world = World { records: List.filled_by(3, i => Record { boot: 1, number: i + 1 }) }
+    for step in steps {
+      match step {
+        :produce =>
+          world.records.push(Record { boot: world.boot, number: world.produced_in(world.boot) + 1 })
+        :deliver(site, pick) => world.deliver(archives, site, pick % world.records.size)
+        :lose(pick) => world.records[pick % world.records.size].is_on_disk = false
+        :reboot => world.boot += 1
+        :check_in_and_erase => _ = world.check_in(bank, "open")
+        :withdraw_lugano => {
+          _ = bank.olga.delete("/archives/lugano")
+          world.trusts_lugano = false
+        }
+      }
+    }
+
+    // A server that signs off and obeys one round of resends has nothing left on its disk.
+    _ = world.check_in(bank, "final")
+    orders = world.check_in(bank, "final")
+    for at, record in copy world.records {
+      for order in orders.boots[record.boot - 1].resend {
+        site = Site.from_name(order.archive) else panic("there's no such archive")
+        if includes(order.records, record.number) { world.deliver(archives, site, at) }
+      }
+    }
+
+    _ = world.check_in(bank, "final")
+    expect world.records.all(record => not record.is_on_disk)
+
+    is_whole = world.records.all(record => world.copies(record) >= 2)
+    expect bank.retire().text_at("stage") == if is_whole { "retired" } else { "retiring" }
+  })
+}
