@@ -7,7 +7,7 @@ import server/http { SignedIn }
 import server/saved_state { Tx }
 
 // For the routes that machines call. People's sessions don't work there.
-pub const route_options = http.Options { caller_kinds: ["team_key"], max_body: 2_000_000, cpu: 1s }
+pub const route_options = http.Options { caller_kinds: ["team_key"], max_body: 2_000_000 }
 
 pub type Machine = server | archive
 

@@ -25,11 +25,16 @@ fn add_routes(edit router: http.Router<Text>) {
   people.add_routes(edit router)
   history.add_routes(edit router)
   archives.add_routes(edit router)
-  servers.add_routes(edit router)
-  check_ins.add_routes(edit router)
-  receipts.add_routes(edit router)
-  retirement.add_routes(edit router)
-  explanations.add_routes(edit router)
+
+  // These reconcile a server's whole log, which takes over half a second at the largest size.
+  router.with(http.Options { cpu: 5s }, group => {
+    servers.add_routes(edit group)
+    check_ins.add_routes(edit group)
+    receipts.add_routes(edit group)
+    retirement.add_routes(edit group)
+    explanations.add_routes(edit group)
+  })
+
   router.health("/healthz", () => true)
 }
 

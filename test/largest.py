@@ -1,0 +1,114 @@
+#!/usr/bin/env python3
+"""Takes the built service through one server's life at the largest sizes that it allows."""
+import json
+import os
+import subprocess
+import time
+import urllib.error
+import urllib.request
+
+BOOTS, ARCHIVES, HOLES, RECORDS = 20_000, 16, 20_000, 100_000_000_000
+PASSWORD = "a long enough password"
+opener = urllib.request.build_opener(urllib.request.ProxyHandler({}))
+
+
+def start():
+    settings = dict(os.environ, OPERATOR_NAME="olga", OPERATOR_PASSWORD=PASSWORD)
+    service = subprocess.Popen([os.environ["PROGRAM"]], env=settings, stdout=subprocess.PIPE)
+    assert service.stdout.readline(), "the service didn't start"
+    return service
+
+
+def call(token, path, body=None, status=200):
+    """Sends a GET, or a POST if there's a body."""
+    headers = {"content-type": "application/json"}
+    if token:
+        headers["authorization"] = "Bearer " + token
+    data = None if body is None else json.dumps(body, separators=(",", ":")).encode()
+    began = time.monotonic()
+    try:
+        reply = opener.open(urllib.request.Request(os.environ["URL"] + path, data, headers))
+    except urllib.error.HTTPError as refusal:
+        reply = refusal
+    text = reply.read()
+    print(f"{time.monotonic() - began:5.2f} s {len(data or ''):8} in {len(text):9} out {path}")
+    assert reply.status == status, (path, reply.status, text[:300])
+    return json.loads(text) if text else None
+
+
+def log_in(name):
+    return call(None, "/login", {"name": name, "password": PASSWORD})["token"]
+
+
+def hire(operator, name, role):
+    invited = call(operator, "/people", {"name": name, "role": role}, 201)
+    call(None, "/join", {"code": invited["code"], "password": PASSWORD}, 204)
+    return invited["id"], log_in(name)
+
+
+def singles(records):
+    return [{"first": record, "last": record} for record in records]
+
+
+def retire_the_largest_server():
+    """Returns the auditor's token and the statement."""
+    signed = {"password": PASSWORD}
+    olga = log_in("olga")
+    ann_id, ann = hire(olga, "ann", "administrator")
+    _, urs = hire(olga, "urs", "auditor")
+    call(olga, "/servers", {"name": "db", "administrator": ann_id}, 201)
+    db = call(ann, "/servers/db/key", signed, 201)["key"]
+
+    # In boot 1, every archive has the most holes. Only the first two have the same records.
+    for i in range(ARCHIVES):
+        call(olga, "/archives", {"name": f"a{i}"}, 201)
+        key = call(olga, f"/archives/a{i}/key", signed, 201)["key"]
+        records = singles(32 * n + 2 * max(i, 1) for n in range(HOLES + 1))
+        call(key, f"/archives/a{i}/receipts", {"server": "db", "boot": 1, "records": records}, 204)
+
+    # The most ranges that fit in a check-in, all to be resent to every archive.
+    held = singles(range(1, 130_000, 2))
+    for _ in range(2):
+        boots = [{"boot": 1, "produced": RECORDS, "ending": "open", "held": held}]
+        orders = call(db, "/servers/db/check-ins", {"boots": boots})["boots"][0]
+    assert [order["records"] for order in orders["resend"]] == [held] * ARCHIVES
+
+    # The most boots, each with the most records.
+    held = [{"first": 1, "last": RECORDS}]
+    boots = [
+        {"boot": number, "produced": RECORDS, "ending": "open", "held": held}
+        for number in range(1, BOOTS + 1)
+    ]
+    for _ in range(2):
+        orders = call(db, "/servers/db/check-ins", {"boots": boots})["boots"]
+    assert len(orders) == BOOTS and len(orders[0]["erase"]) == HOLES + 1
+    assert call(urs, "/servers/db/custody")["tally"]["pending"] == BOOTS * RECORDS - HOLES - 1
+    assert call(ann, "/servers/db/retirement", {}, 409)["error"] == "records_outstanding"
+
+    call(ann, "/servers/db/write-off", {}, 204)
+    call(ann, "/servers/db/retirement", {}, 202)
+    digest = call(ann, "/servers/db/gaps")["gaps_digest"]
+    explanation = {"text": "x" * 20_000, "gaps_digest": digest, **signed}
+    call(ann, "/servers/db/explanations", explanation, 201)
+    assert len(call(urs, "/servers/db/explanations")["items"]) == 1
+    call(urs, "/servers/db/explanations/1/approval", signed)
+
+    statement = call(urs, "/servers/db/statement")
+    archived, pending = HOLES + 1, (ARCHIVES - 2) * (HOLES + 1)
+    lost = BOOTS * RECORDS - archived - pending
+    tally = {"known": BOOTS * RECORDS, "archived": archived, "pending": pending, "lost": lost}
+    assert statement["custody"]["tally"] == tally
+    return urs, statement
+
+
+service = start()
+try:
+    auditor, statement = retire_the_largest_server()
+    service.kill()
+    service.wait()
+    service = start()
+    assert call(auditor, "/servers/db/statement") == statement
+    service.terminate()
+    assert service.wait(30) == 0, "the service didn't stop cleanly"
+finally:
+    service.kill()
