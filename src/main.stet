@@ -10,14 +10,14 @@ import server/http
 import server/members
 import server/saved_state
 import ./accounts
-import ./people
-import ./explanations
-import ./retirement
-import ./receipts
-import ./check_ins
-import ./servers
 import ./archives
+import ./check_ins
+import ./explanations
 import ./history
+import ./people
+import ./receipts
+import ./retirement
+import ./servers
 import ./state { database, operator_level }
 
 fn add_routes(edit router: http.Router<Text>) {
@@ -55,7 +55,8 @@ fn main() {
 
   // Check the settings first, since opening the data may upgrade it, and that can't be undone.
   http_config.validate(host)
-  with saved_state.Store = database.open() {
+  store_options = saved_state.Options { members: members.Options { lifetime: 12h } }
+  with saved_state.Store = database.open(store_options) {
     members.add_admin_from_env("OPERATOR_NAME", "OPERATOR_PASSWORD", database, operator_level)
     cores.each(config.core_count(port), _ => {
       http.serve(

@@ -2,7 +2,7 @@
 import tasks
 import server/access_test { Customer }
 import server/request_search
-import server/scenarios { power_loss, start }
+import server/scenarios { power_loss, start, wait }
 import ./bank {
   assignment_to, check_in, confirm, enroll, entry, hire, log_in, open_bank, operator, register,
   retiring_with_a_gap,
@@ -24,6 +24,15 @@ test "a statement and its signatures outlast a power failure" with scenarios {
     start([])
     expect bank.statement().body == issued
     expect check_in(bank.db, []).status() == 401
+  })
+}
+
+test "a session lasts for a working day, and a machine's key goes on" with scenarios {
+  with_service(() => {
+    bank = open_bank()
+    wait(13h)
+    expect bank.urs.client.get("/servers").status() == 401
+    expect check_in(bank.db, []).status() == 200
   })
 }
 
