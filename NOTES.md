@@ -22,3 +22,31 @@
 5. Nobody who is or was responsible for a server approves the explanation for its gaps.
 6. A server speaks only for itself, and an archive confirms only for itself.
 7. What was signed, and a custody statement that was issued, never change.
+
+## Other rules
+
+- A boot that a check-in leaves out is taken to be gone from the server. Lost isn't final: a later
+  check-in or receipt can bring a record back, even after a write-off.
+- A record is resent from the check-in after the one that first reported it, since until then it may
+  be on its way. It's resent to every archive in use that lacks it.
+- A check-in is refused whole, with 409, if it lowers a boot's count, raises a closed boot's, or
+  reopens one. A server that loses its newest records has to keep its count, and leave them out of
+  `held`.
+- Records are known by number alone. A server must never reuse one, as after a restore from a
+  snapshot, since the service only notices if a count goes down or a closed boot changes.
+- A receipt makes every lower record of its boot known, and every lower boot. They stay known if the
+  archive is withdrawn, so a mistaken receipt ends up as a gap to explain.
+- Records past an open boot's reported count are outstanding, while the boot is still on its server.
+- Only a server's latest explanation can be decided, once, and it can be approved only while the
+  server's gaps are exactly the ones that it was written for.
+- Retiring a server ends its key. Receipts for it are still accepted, and its statement has
+  `has_changed` set if they, or a withdrawal, have changed its counts or gaps.
+- A handover doesn't end the server's key, so the new administrator should ask for another.
+- A name is never used again, for a person, a server or an archive.
+- The operator can't be an administrator or an auditor, but is trusted: they see each invitation's
+  code and each archive's key. Auditors can read what they did in the history.
+- An invitation lasts a week, and a session twelve hours. A forgotten password can't be reset, since
+  whoever reset it could sign as its owner.
+- The limits are 16 archives in use, 20,000 boots for a server, 100 billion records in a boot, 20,000
+  holes in one archive's copy of one server's log, 100 explanations for a server, 20,000 bytes of
+  text in one, and 2 MB in a check-in or a receipt.
