@@ -97,4 +97,13 @@ test "a rejection is final, and a canceled retirement can't be approved" with sc
   })
 }
 
+test "the last explanation that's allowed can still be approved" with scenarios {
+  with_service(() => {
+    bank = retiring_with_a_gap()
+    for _ in 0..100 { expect bank.ann.explain().status() == 201 }
+    expect bank.ann.explain().text_at("error") == "too_many_explanations"
+    expect bank.urs.approve(100).status() == 200
+  })
+}
+
 expect Prose.of("") is none and Prose.of(" \n\u{a0}") is none

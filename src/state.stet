@@ -265,6 +265,11 @@ fn State.may_change_receipts(self, caller_id: Str, was: Boot, now: Boot) -> Bool
 
 // Returns none for someone who has left, and for a caller who isn't a Person.
 pub fn State.role_of(self, id: Str) -> Role? {
+  // The rules and the routes both call this, so only this claim would notice a mistake in it.
+  claim every role: Role {
+    (result == role) == (@people.row(id) is some(row) and row.role == role and not row.has_left)
+  }
+
   person = try @people.get(id)
   if person.has_left { none } else { person.role }
 }
