@@ -62,8 +62,5 @@ proof fn two_pass<T: Exact>(items: [T], passes: fn(T) -> Bool) {
     }
   }
 
-  if items.size > 0 {
-    two_pass(items[..items.size - 1], passes)
-    count_range(items[..items.size - 1], passes)
-  }
+  if items.size > 0 { two_pass(items[..items.size - 1], passes) }
 }

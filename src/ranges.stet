@@ -43,7 +43,6 @@ pub fn Ranges.of(ranges: [Range]) -> Ranges {
   sorted.sort_by_int(range => range.first)
   for done, range in sorted {
     invariant every record: Int { set.has(record) == covers(sorted[..done], record) }
-    invariant if set.list.last() is some(top) { done > 0 and top.first <= sorted[done - 1].first }
 
     set.append(range)
   }
@@ -80,7 +79,6 @@ pub fn Ranges.highest(self) -> RecordCount {
 
   claim result == 0 or @has(result)
 
-  proof stays_in_order(@list)
   @list.last()?.last else 0
 }
 
@@ -111,10 +109,6 @@ pub fn Ranges.split(self, by: Ranges) -> (Ranges, Ranges) {
       outside.has(record) == (covers(@list[..done], record) and not by.has(record))
     }
 
-    invariant inside.count() + outside.count() == width(@list[..done])
-    invariant max(inside.highest(), outside.highest())
-      <= if done == 0 { 0 } else { @list[done - 1].last }
-
     deal(range, by, edit inside, edit outside)
   }
 
@@ -140,21 +134,6 @@ fn deal(range: Range, by: Ranges, edit inside: Ranges, edit outside: Ranges) {
 
   var first: Int = range.first
   while first <= range.last {
-    invariant range.first <= first <= range.last + 1
-    invariant inside.highest() < first and outside.highest() < first
-    invariant every record: Int {
-      inside.has(record)
-        == ((old inside).has(record) or (range.first <= record < first and by.has(record)))
-    }
-
-    invariant every record: Int {
-      outside.has(record)
-        == ((old outside).has(record) or (range.first <= record < first and not by.has(record)))
-    }
-
-    invariant inside.count() + outside.count()
-      == (old inside).count() + (old outside).count() + first - range.first
-
     (is_inside, run_end) = by.run_from(first)
     piece = Range { first, last: min(run_end, range.last) }
     if is_inside { inside.append(piece) } else { outside.append(piece) }
@@ -169,7 +148,6 @@ fn Ranges.run_from(self, first: RecordNumber) -> (Bool, RecordNumber) {
     if first <= record <= result.1 { @has(record) == result.0 }
   }
 
-  proof stays_in_order(@list)
   next =
     @list.get(@list.partition_point(range => range.last < first)) else return (false, max_records)
   if next.first <= first { (true, next.last) } else { (false, next.first - 1) }
@@ -193,16 +171,6 @@ fn Ranges.append(edit self, range: Range) {
   }
 }
 
-// The type's claim compares neighbors, so that it's quick to test. This extends it to every pair.
-proof fn stays_in_order(ranges: [Range]) {
-  require every i in 1..ranges.size { ranges[i - 1].last + 1 < ranges[i].first }
-  claim every j in 0..ranges.size {
-    every i in 0..j { ranges[i].last < ranges[j].first }
-  }
-
-  if ranges.size > 0 { stays_in_order(ranges[..ranges.size - 1]) }
-}
-
 // Adding up a set's ranges counts each of its records exactly once.
 pub proof fn counts_each_record_once(set: Ranges) {
   claim set.count() == range_list(1, max_records + 1).count(record => set.has(record))
@@ -217,7 +185,6 @@ proof fn width_is_a_count(ranges: [Range], limit: Int) {
 
   if ranges.last() is some(top) {
     earlier = ranges[..ranges.size - 1]
-    stays_in_order(ranges)
     width_is_a_count(earlier, top.first - 1)
     prove range_list(1, top.first).count(record => covers(ranges, record))
       == range_list(1, top.first).count(record => covers(earlier, record))

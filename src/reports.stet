@@ -49,6 +49,7 @@ pub fn report_on(boots: [Boot?], trusted: Set<Text>) -> Report {
 
   var report = Report {}
   for done, boot in boots {
+    // Each claim above holds of the boots so far.
     invariant report.tally.known == boots[..done].sum(each => each?.known else 0)
     invariant report.tally.archived == boots[..done].sum(each => archived_in(each, trusted))
     invariant report.tally.lost == boots[..done].sum(each => lost_in(each, trusted))
@@ -85,6 +86,8 @@ fn report_on_boot(number: Int, slot: Boot?, trusted: Set<Text>) -> Report {
 
   boot = slot else return Report { gaps: [Gap { boot: number, kind: :missing_boot }] }
   custody = boot.custody(trusted)
+
+  // The sizes of these sets are the numbers of records that the claims count.
   proof ranges.counts_each_record_once(custody.archived)
   proof ranges.counts_each_record_once(custody.lost)
   prove is_whole(boot, trusted)
