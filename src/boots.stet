@@ -39,7 +39,11 @@ pub fn Boot.declare(edit self, declaration: Declaration) fails Contradiction {
         or (declaration.produced == old @produced and declaration.ending != :open)))
   claim if fails { identical(self, old self) }
   claim if succeeds {
-    @produced == declaration.produced and @held == declaration.held
+    @produced == declaration.produced
+      and @ending == declaration.ending
+      and @held == declaration.held
+      and @is_on_server
+      and @produced_earlier == old @produced
   }
 
   claim @known == max(old @known, @produced) and identical(@receipts, old @receipts)

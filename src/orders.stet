@@ -21,6 +21,28 @@ pub fn orders_for(boot: Boot, trusted: Set<Text>) -> Orders {
     if result.erase.has(record) { is_in_two_archives(boot, record, trusted) }
   }
 
+  // An overdue record is resent to each archive in use that lacks it, and nothing else is resent.
+  claim every order in result.resend {
+    trusted.has(order.archive) and not order.records.is_empty() and every record: Int {
+      order.records.has(record) == is_owed(boot, record, order.archive, trusted)
+    }
+  }
+
+  claim every archive in trusted {
+    every record: Int {
+      if is_owed(boot, record, archive, trusted) {
+        any order in result.resend { order.archive == archive }
+      }
+    }
+  }
+
+  // A server is never asked for a record that it lacks, or that it's told to erase.
+  claim every order in result.resend {
+    every record: Int {
+      if order.records.has(record) { result.keep.has(record) }
+    }
+  }
+
   prove every record: Int {
     if boot.copies(record, trusted) >= 2 { is_in_two_archives(boot, record, trusted) }
   } by {
@@ -36,6 +58,15 @@ pub fn orders_for(boot: Boot, trusted: Set<Text>) -> Orders {
     .map(archive => Resend { archive, records: overdue.split(boot.received_by(archive)).1 })
     .filter(order => not order.records.is_empty())
   Orders { erase, keep, resend }
+}
+
+// The server has had the record since before this check-in, it isn't archived, and this archive
+// lacks it.
+pub spec fn is_owed(boot: Boot, record: Int, archive: Str, trusted: Set<Text>) -> Bool {
+  boot.held.has(record)
+    and record <= boot.produced_earlier
+    and boot.copies(record, trusted) < 2
+    and not boot.is_confirmed_by(archive, record)
 }
 
 spec fn is_in_two_archives(boot: Boot, record: Int, trusted: Set<Text>) -> Bool {

@@ -28,3 +28,12 @@ test "nothing is resent that's archived, or that the server no longer has" {
   boot.declare(Declaration { produced: 10, ending: :open, held: between(6, 10) })
   expect orders_for(boot, Set.of(["basel", "geneva", "lugano"])).resend.is_empty()
 }
+
+test "a withdrawn archive gets no resends, and what only it made safe is resent to the others" {
+  var boot = declared(10, :open, between(1, 10))
+  for archive in both() { boot.add_receipt(archive, between(1, 10)) }
+  boot.declare(Declaration { produced: 10, ending: :open, held: between(1, 10) })
+  expect orders_for(boot, Set.of(["basel", "lugano"])).resend
+    == [Resend { archive: "lugano", records: between(1, 10) }]
+  expect orders_for(boot, Set()) == Orders { erase: Ranges(), keep: between(1, 10), resend: [] }
+}
