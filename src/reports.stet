@@ -42,6 +42,13 @@ pub fn report_on(boots: [Boot?], trusted: Set<Text>) -> Report {
     accounts_for(result.outstanding, result.gaps, i + 1, boots[i], trusted)
   }
 
+  // It lists nothing else, and gives each gap its true kind, once.
+  claim every item in result.outstanding { is_true_outstanding(item, boots, trusted) }
+  claim every gap in result.gaps { is_true_gap(gap, boots, trusted) }
+  claim every i in 0..boots.size { has_gaps_of(result.gaps, i + 1, boots[i], trusted) }
+  claim is_signed_off(boots) or any gap in result.gaps { gap.kind == :no_sign_off }
+  claim has_no_repeats(result.outstanding, result.gaps)
+
   // A report calls a server's custody complete exactly when nothing could be missing.
   claim result.is_complete()
     == (is_signed_off(boots)
@@ -58,6 +65,13 @@ pub fn report_on(boots: [Boot?], trusted: Set<Text>) -> Report {
       accounts_for(report.outstanding, report.gaps, i + 1, boots[i], trusted)
     }
 
+    invariant every item in report.outstanding {
+      item.boot <= done and is_true_outstanding(item, boots, trusted)
+    }
+
+    invariant every gap in report.gaps { gap.boot <= done and is_true_gap(gap, boots, trusted) }
+    invariant every i in 0..done { has_gaps_of(report.gaps, i + 1, boots[i], trusted) }
+    invariant has_no_repeats(report.outstanding, report.gaps)
     invariant report.is_complete()
       == every each in boots[..done] { each is some(found) and is_whole(found, trusted) }
 
@@ -82,6 +96,13 @@ fn report_on_boot(number: Int, slot: Boot?, trusted: Set<Text>) -> Report {
   claim result.tally.archived == archived_in(slot, trusted)
   claim result.tally.lost == lost_in(slot, trusted)
   claim accounts_for(result.outstanding, result.gaps, number, slot, trusted)
+  claim every item in result.outstanding {
+    item.boot == number and is_outstanding_in(slot, item, trusted)
+  }
+
+  claim every gap in result.gaps { gap.boot == number and is_gap_in(slot, gap, trusted) }
+  claim has_gaps_of(result.gaps, number, slot, trusted)
+  claim has_no_repeats(result.outstanding, result.gaps)
   claim result.is_complete() == (slot is some(found) and is_whole(found, trusted))
 
   boot = slot else return Report { gaps: [Gap { boot: number, kind: :missing_boot }] }
@@ -131,6 +152,26 @@ fn gaps_in(number: Int, boot: Boot, custody: Custody) -> List<Gap> {
       any gap in result { gap.boot == number and covers(gap.records, record) }
     }
   }
+
+  claim every gap in result {
+    gap.boot == number and match gap.kind {
+      :lost => is_listed_as(gap.records, custody.lost)
+      :single_copy => is_listed_as(gap.records, custody.single_copy)
+      :undeclared => boot.ending != :open and is_listed_as(gap.records, boot.undeclared())
+      :open_boot => boot.ending == :open and gap.records.is_empty()
+      :missing_boot | :no_sign_off => false
+    }
+  }
+
+  claim custody.lost.is_empty() or has_gap(result, number, :lost)
+  claim custody.single_copy.is_empty() or has_gap(result, number, :single_copy)
+  claim if boot.ending == :open {
+    has_gap(result, number, :open_boot)
+  } else {
+    boot.known == boot.produced or has_gap(result, number, :undeclared)
+  }
+
+  claim has_no_repeats([], result)
 
   ending_gaps = if boot.ending == :open {
     [Gap { boot: number, kind: :open_boot }]
@@ -202,4 +243,71 @@ spec fn accounts_for(
       }
     }
   }
+}
+
+spec fn is_listed_as(records: [Range], set: Ranges) -> Bool {
+  not records.is_empty() and records == set.list
+}
+
+spec fn is_true_outstanding(item: Outstanding, boots: [Boot?], trusted: Set<Text>) -> Bool {
+  1 <= item.boot <= boots.size and is_outstanding_in(boots[item.boot - 1], item, trusted)
+}
+
+spec fn is_outstanding_in(slot: Boot?, item: Outstanding, trusted: Set<Text>) -> Bool {
+  slot is some(boot) and not item.records.is_empty() and every record: Int {
+    covers(item.records, record)
+      == (boot.copies(record, trusted) < 2 and boot.server_may_have(record))
+  }
+}
+
+spec fn is_true_gap(gap: Gap, boots: [Boot?], trusted: Set<Text>) -> Bool {
+  if gap.kind == :no_sign_off {
+    gap.boot == boots.size + 1 and not is_signed_off(boots) and gap.records.is_empty()
+  } else {
+    1 <= gap.boot <= boots.size and is_gap_in(boots[gap.boot - 1], gap, trusted)
+  }
+}
+
+// The boot has a gap of this kind, with just these records.
+spec fn is_gap_in(slot: Boot?, gap: Gap, trusted: Set<Text>) -> Bool {
+  boot = slot else return gap.kind == :missing_boot and gap.records.is_empty()
+  match gap.kind {
+    :lost | :single_copy | :undeclared => not gap.records.is_empty() and every record: Int {
+      covers(gap.records, record) == belongs_in(gap.kind, boot, record, trusted)
+    }
+    :open_boot => boot.ending == :open and gap.records.is_empty()
+    :missing_boot | :no_sign_off => false
+  }
+}
+
+spec fn belongs_in(kind: GapKind, boot: Boot, record: Int, trusted: Set<Text>) -> Bool {
+  1 <= record <= boot.known and match kind {
+    :lost => boot.copies(record, trusted) == 0 and not boot.server_may_have(record)
+    :single_copy => boot.copies(record, trusted) == 1 and not boot.server_may_have(record)
+    :undeclared => boot.ending != :open and record > boot.produced
+    :open_boot | :missing_boot | :no_sign_off => false
+  }
+}
+
+// None of the boot's gaps is left out.
+spec fn has_gaps_of(gaps: [Gap], number: Int, slot: Boot?, trusted: Set<Text>) -> Bool {
+  boot = slot else return has_gap(gaps, number, :missing_boot)
+  (boot.ending != :open or has_gap(gaps, number, :open_boot)) and every kind: GapKind {
+    every record: Int {
+      if belongs_in(kind, boot, record, trusted) { has_gap(gaps, number, kind) }
+    }
+  }
+}
+
+spec fn has_gap(gaps: [Gap], number: Int, kind: GapKind) -> Bool {
+  any gap in gaps { gap.boot == number and gap.kind == kind }
+}
+
+spec fn has_no_repeats(outstanding: [Outstanding], gaps: [Gap]) -> Bool {
+  (every j in 0..outstanding.size {
+    every i in 0..j { outstanding[i].boot != outstanding[j].boot }
+  })
+    and every j in 0..gaps.size {
+      every i in 0..j { gaps[i].boot != gaps[j].boot or gaps[i].kind != gaps[j].kind }
+    }
 }
