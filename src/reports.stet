@@ -49,6 +49,14 @@ pub fn report_on(boots: [Boot?], trusted: Set<Text>) -> Report {
   claim is_signed_off(boots) or any gap in result.gaps { gap.kind == :no_sign_off }
   claim has_no_repeats(result.outstanding, result.gaps)
 
+  // Each known boot has one entry, with its own counts and the receipts that they rest on.
+  claim every entry in result.boots { is_true_entry(entry, boots, trusted) }
+  claim every i in 0..boots.size {
+    boots[i] is none or any entry in result.boots { entry.boot == i + 1 }
+  }
+
+  claim is_in_order(result.boots)
+
   // A report calls a server's custody complete exactly when nothing could be missing.
   claim result.is_complete()
     == (is_signed_off(boots)
@@ -72,6 +80,15 @@ pub fn report_on(boots: [Boot?], trusted: Set<Text>) -> Report {
     invariant every gap in report.gaps { gap.boot <= done and is_true_gap(gap, boots, trusted) }
     invariant every i in 0..done { has_gaps_of(report.gaps, i + 1, boots[i], trusted) }
     invariant has_no_repeats(report.outstanding, report.gaps)
+    invariant every entry in report.boots {
+      entry.boot <= done and is_true_entry(entry, boots, trusted)
+    }
+
+    invariant every i in 0..done {
+      boots[i] is none or any entry in report.boots { entry.boot == i + 1 }
+    }
+
+    invariant is_in_order(report.boots)
     invariant report.is_complete()
       == every each in boots[..done] { each is some(found) and is_whole(found, trusted) }
 
@@ -103,6 +120,8 @@ fn report_on_boot(number: Int, slot: Boot?, trusted: Set<Text>) -> Report {
   claim every gap in result.gaps { gap.boot == number and is_gap_in(slot, gap, trusted) }
   claim has_gaps_of(result.gaps, number, slot, trusted)
   claim has_no_repeats(result.outstanding, result.gaps)
+  claim result.boots.size == if slot is none { 0 } else { 1 }
+  claim every entry in result.boots { entry.boot == number and is_entry_for(slot, entry, trusted) }
   claim result.is_complete() == (slot is some(found) and is_whole(found, trusted))
 
   boot = slot else return Report { gaps: [Gap { boot: number, kind: :missing_boot }] }
@@ -125,10 +144,7 @@ fn report_on_boot(number: Int, slot: Boot?, trusted: Set<Text>) -> Report {
     lost: custody.lost.size(),
   }
 
-  receipts = boot.receipts.keys()
-    .filter(archive => trusted.has(archive))
-    .sorted()
-    .map(archive => Receipt { archive, records: boot.received_by(archive).list })
+  receipts = receipts_in(boot, trusted)
   Report {
     tally,
     outstanding: if custody.outstanding.is_empty() {
@@ -139,6 +155,15 @@ fn report_on_boot(number: Int, slot: Boot?, trusted: Set<Text>) -> Report {
     gaps: gaps_in(number, boot, custody),
     boots: [BootReport { boot: number, ending: boot.ending, tally, receipts }],
   }
+}
+
+fn receipts_in(boot: Boot, trusted: Set<Text>) -> List<Receipt> {
+  claim are_receipts_of(boot, result, trusted)
+
+  boot.receipts.keys()
+    .filter(archive => trusted.has(archive))
+    .sorted()
+    .map(archive => Receipt { archive, records: boot.received_by(archive).list })
 }
 
 fn gaps_in(number: Int, boot: Boot, custody: Custody) -> List<Gap> {
@@ -310,4 +335,34 @@ spec fn has_no_repeats(outstanding: [Outstanding], gaps: [Gap]) -> Bool {
     and every j in 0..gaps.size {
       every i in 0..j { gaps[i].boot != gaps[j].boot or gaps[i].kind != gaps[j].kind }
     }
+}
+
+spec fn is_true_entry(entry: BootReport, boots: [Boot?], trusted: Set<Text>) -> Bool {
+  1 <= entry.boot <= boots.size and is_entry_for(boots[entry.boot - 1], entry, trusted)
+}
+
+spec fn is_entry_for(slot: Boot?, entry: BootReport, trusted: Set<Text>) -> Bool {
+  slot is some(boot)
+    and entry.ending == boot.ending
+    and entry.tally.known == boot.known
+    and entry.tally.archived == archived_in(slot, trusted)
+    and entry.tally.lost == lost_in(slot, trusted)
+    and adds_up(entry.tally)
+    and are_receipts_of(boot, entry.receipts, trusted)
+}
+
+// These are the receipts of the archives in use, and no others.
+spec fn are_receipts_of(boot: Boot, receipts: [Receipt], trusted: Set<Text>) -> Bool {
+  (every receipt in receipts {
+    trusted.has(receipt.archive) and boot.receipts.get(receipt.archive)?.list == receipt.records
+  })
+    and every archive in trusted {
+      if boot.receipts.has(archive) {
+        any receipt in receipts { receipt.archive == archive }
+      }
+    }
+}
+
+spec fn is_in_order(entries: [BootReport]) -> Bool {
+  every i in 1..entries.size { entries[i - 1].boot < entries[i].boot }
 }
