@@ -97,6 +97,14 @@ pub spec fn Boot.copies(self, record: Int, trusted: Set<Text>) -> Int {
   @receipts.keys().count(archive => trusted.has(archive) and @is_confirmed_by(archive, record))
 }
 
+pub spec fn Boot.is_in_two_archives(self, record: Int, trusted: Set<Text>) -> Bool {
+  any one in trusted {
+    any other in trusted {
+      one != other and @is_confirmed_by(one, record) and @is_confirmed_by(other, record)
+    }
+  }
+}
+
 // An archive may report an open boot's newest records before their server does.
 pub spec fn Boot.server_may_have(self, record: Int) -> Bool {
   @held.has(record) or (@is_on_server and @ending == :open and @produced < record <= @known)
@@ -189,4 +197,23 @@ pub fn Boot.undeclared(self) -> Ranges {
   claim every record: Int { result.has(record) == (@produced < record <= @known) }
 
   Ranges.through(@known).split(Ranges.through(@produced)).1
+}
+
+pub proof fn copies_are_separate(boot: Boot, record: Int, trusted: Set<Text>) {
+  claim if boot.copies(record, trusted) >= 2 { boot.is_in_two_archives(record, trusted) }
+
+  two_pass(
+    boot.receipts.keys(),
+    archive => trusted.has(archive) and boot.is_confirmed_by(archive, record),
+  )
+}
+
+proof fn two_pass<T: Exact>(items: [T], passes: fn(T) -> Bool) {
+  claim if items.count(passes) >= 2 {
+    any j in 0..items.size {
+      any i in 0..j { passes(items[i]) and passes(items[j]) }
+    }
+  }
+
+  if items.size > 0 { two_pass(items[..items.size - 1], passes) }
 }

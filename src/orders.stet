@@ -1,5 +1,5 @@
 // What a server is told to do with the records that it holds.
-import ./boots { Boot }
+import ./boots { Boot, copies_are_separate }
 import ./ranges { Ranges }
 
 pub data Resend { archive: Text, records: Ranges }
@@ -18,7 +18,7 @@ pub fn orders_for(boot: Boot, trusted: Set<Text>) -> Orders {
 
   // A record is never erased on the word of one archive, or of one that's no longer trusted.
   claim every record: Int {
-    if result.erase.has(record) { is_in_two_archives(boot, record, trusted) }
+    if result.erase.has(record) { boot.is_in_two_archives(record, trusted) }
   }
 
   // An overdue record is resent to each archive in use that lacks it, and nothing else is resent.
@@ -44,7 +44,7 @@ pub fn orders_for(boot: Boot, trusted: Set<Text>) -> Orders {
   }
 
   prove every record: Int {
-    if boot.copies(record, trusted) >= 2 { is_in_two_archives(boot, record, trusted) }
+    if boot.copies(record, trusted) >= 2 { boot.is_in_two_archives(record, trusted) }
   } by {
     copies_are_separate(boot, record, trusted)
   }
@@ -67,31 +67,4 @@ pub spec fn is_owed(boot: Boot, record: Int, archive: Str, trusted: Set<Text>) -
     and record <= boot.produced_earlier
     and boot.copies(record, trusted) < 2
     and not boot.is_confirmed_by(archive, record)
-}
-
-spec fn is_in_two_archives(boot: Boot, record: Int, trusted: Set<Text>) -> Bool {
-  any one in trusted {
-    any other in trusted {
-      one != other and boot.is_confirmed_by(one, record) and boot.is_confirmed_by(other, record)
-    }
-  }
-}
-
-proof fn copies_are_separate(boot: Boot, record: Int, trusted: Set<Text>) {
-  claim if boot.copies(record, trusted) >= 2 { is_in_two_archives(boot, record, trusted) }
-
-  two_pass(
-    boot.receipts.keys(),
-    archive => trusted.has(archive) and boot.is_confirmed_by(archive, record),
-  )
-}
-
-proof fn two_pass<T: Exact>(items: [T], passes: fn(T) -> Bool) {
-  claim if items.count(passes) >= 2 {
-    any j in 0..items.size {
-      any i in 0..j { passes(items[i]) and passes(items[j]) }
-    }
-  }
-
-  if items.size > 0 { two_pass(items[..items.size - 1], passes) }
 }

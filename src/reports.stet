@@ -32,6 +32,11 @@ pub Gap is Json
 
 pub fn Report.is_complete(self) -> Bool { @outstanding.is_empty() and @gaps.is_empty() }
 
+pub spec fn Report.lists(self, number: Int, record: Int) -> Bool {
+  (any item in @outstanding { item.boot == number and covers(item.records, record) })
+    or any gap in @gaps { gap.boot == number and covers(gap.records, record) }
+}
+
 // `boots` has a place for each boot from the first to the highest that's known.
 pub fn report_on(boots: [Boot?], trusted: Set<Text>) -> Report {
   claim result.tally.known == boots.sum(boot => boot?.known else 0)

@@ -4,7 +4,7 @@ import json { Json }
 import unicode
 import server/saved_state { Tx }
 import server/store
-import ./boots { Boot }
+import ./boots { Boot, copies_are_separate }
 import ./reports { Gap, Report, report_on }
 
 // The operator isn't one of these. That account comes from the settings, and has no Person.
@@ -278,8 +278,27 @@ pub fn State.record(edit self, edit tx: Tx, action: Action, subject: Str, detail
   @history.insert(tx.new_id(), Event { by: stamp(tx), action, subject, detail })
 }
 
+pub spec fn State.is_in_use(self, archive: Str) -> Bool {
+  @archives.row(archive) is some(row) and not row.is_withdrawn
+}
+
+// Two different archives that are in use have confirmed this record of the boot.
+pub spec fn State.is_safe(self, boot: Boot, record: Int) -> Bool {
+  any one: Text {
+    any other: Text {
+      one != other
+        and @is_in_use(one)
+        and @is_in_use(other)
+        and boot.is_confirmed_by(one, record)
+        and boot.is_confirmed_by(other, record)
+    }
+  }
+}
+
 // The archives whose receipts count.
 pub fn State.trusted_archives(self) -> Set<Text> {
+  claim every name: Text { result.has(name) == @is_in_use(name) }
+
   Set.of(
     @archives.all()
       .to_list()
@@ -297,11 +316,50 @@ pub fn State.leave_server(edit self, name: Str, is_gone: fn(Int) -> Bool) {
 
 // Where the server's records are now.
 pub fn State.report(self, name: Str) -> Report {
-  var boots = List<Boot?>()
-  for row in @boots.all().under(name) {
-    boots.grow_to(row.key().1 - 1, none)
-    boots.push(row.value())
+  claim result == report_on(@boots_of(name), @trusted_archives())
+
+  // No stored record goes missing without the auditors being told.
+  claim every number: BootNumber {
+    every record: Int {
+      if @boots.row((name, number)) is some(boot) and 1 <= record <= boot.known {
+        @is_safe(boot, record) or result.lists(number, record)
+      }
+    }
   }
 
-  report_on(boots, @trusted_archives())
+  (slots, trusted) = (@boots_of(name), @trusted_archives())
+  prove every boot: Boot {
+    every record: Int {
+      if boot.copies(record, trusted) >= 2 { @is_safe(boot, record) }
+    }
+  } by {
+    copies_are_separate(boot, record, trusted)
+  }
+
+  report = report_on(slots, trusted)
+  prove every number: BootNumber {
+    every record: Int {
+      if @boots.row((name, number)) is some(boot) and 1 <= record <= boot.known {
+        boot.copies(record, trusted) >= 2 or report.lists(number, record)
+      }
+    }
+  } by {
+    prove number <= slots.size
+    prove identical(slots[number - 1], @boots.row((name, number)))
+  }
+
+  report
+}
+
+// Has a place for each of the server's boots, from the first to the highest that's known.
+fn State.boots_of(self, name: Str) -> List<Boot?> {
+  claim every i in 0..result.size { identical(result[i], @boots.row((name, i + 1))) }
+  claim every number: Int {
+    if number > result.size { @boots.row((name, number)) is none }
+  }
+
+  claim result.is_empty() or result[result.size - 1] is not none
+
+  highest = @boots.all().under(name).keys().map(key => key.1).max() else 0
+  List.filled_by(highest, i => @boots.get((name, i + 1)))
 }
