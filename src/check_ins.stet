@@ -3,12 +3,13 @@ import error
 import json { Json }
 import server/http { Request, Response, SignedIn }
 import server/rules
+import server/saved_state { Tx }
 import server/verbs { Verbs }
 import ./access
 import ./boots { Boot, Declaration, Ending }
 import ./machine_keys
 import ./orders { orders_for }
-import ./ranges { Range, Ranges, RecordCount }
+import ./ranges { Range, Ranges, RecordCount, covers }
 import ./state { BootNumber, database, State }
 
 pub fn add_routes(edit router: http.Router<Text>) {
@@ -30,20 +31,22 @@ fn receive(caller: SignedIn<Text>, request: Request, name: Str, sent: CheckIn) -
 
   // A stored reply could order an erasure on the word of an archive that's since been withdrawn.
   database.write(request, rules.caller(caller).ignore_idempotency_key(), (state, tx) => {
-    var server = access.calling_server(state, tx, name)
-    server.last_check_in = tx.now
-    state.servers.put(name, server)
-    state.leave_server(name, number => not declarations.has(number))
-
-    trusted = state.trusted_archives()
-    var reply = OrdersView { boots: [] }
-    for number, declaration in declarations {
-      boot = declare(edit state, name, number, declaration)
-      reply.boots.push(orders_view(number, boot, trusted))
-    }
-
-    http.json_of(200, reply)
+    answer(edit state, tx, name, declarations)
   })
+}
+
+fn answer(edit state: State, tx: Tx, name: Str, declarations: Map<Int, Declaration>) -> Response {
+  // The reply has the orders for the state that's saved, for just the boots that were declared.
+  claim if succeeds {
+    identical(result, http.json_of(200, orders_view(state, name, declarations.keys())))
+  }
+
+  var server = access.calling_server(state, tx, name)
+  server.last_check_in = tx.now
+  state.servers.put(name, server)
+  state.leave_server(name, number => not declarations.has(number))
+  for number, declaration in declarations { declare(edit state, name, number, declaration) }
+  http.json_of(200, orders_view(state, name, declarations.keys()))
 }
 
 fn declarations_in(sent: CheckIn) -> Map<Int, Declaration> {
@@ -67,7 +70,7 @@ fn declarations_in(sent: CheckIn) -> Map<Int, Declaration> {
   declarations
 }
 
-fn declare(edit state: State, name: Str, number: Int, declaration: Declaration) -> Boot {
+fn declare(edit state: State, name: Str, number: Int, declaration: Declaration) {
   var boot = state.boots.get((name, number)) else Boot()
   boot.declare(declaration) catch contradiction {
     fail error.conflict(
@@ -77,10 +80,44 @@ fn declare(edit state: State, name: Str, number: Int, declaration: Declaration) 
   }
 
   state.boots.put((name, number), boot)
-  boot
 }
 
-fn orders_view(number: Int, boot: Boot, trusted: Set<Text>) -> BootOrders {
+fn orders_view(state: State, name: Str, numbers: [Int]) -> OrdersView {
+  claim result.boots.size == numbers.size
+  claim every i, orders in result.boots {
+    orders.boot == numbers[i]
+      and state.boots.row((name, orders.boot)) is some(boot)
+      and orders == boot_orders(orders.boot, boot, state.trusted_archives())
+  }
+
+  // No server is told to erase a record that the stored receipts don't put in two archives in use.
+  claim every orders in result.boots {
+    every record: Int {
+      if covers(orders.erase, record) {
+        state.boots.row((name, orders.boot)) is some(boot) and state.is_safe(boot, record)
+      }
+    }
+  }
+
+  trusted = state.trusted_archives()
+  OrdersView {
+    boots: numbers.map(number => {
+      boot = state.boots.get((name, number)) else panic("a declared boot is stored")
+      boot_orders(number, boot, trusted)
+    }),
+  }
+}
+
+fn boot_orders(number: Int, boot: Boot, trusted: Set<Text>) -> BootOrders {
+  claim result.boot == number
+  claim result.erase == orders_for(boot, trusted).erase.list
+  claim result.keep == orders_for(boot, trusted).keep.list
+  claim result.resend.map(order => (order.archive, order.records))
+    == orders_for(boot, trusted).resend.map(order => (order.archive, order.records.list))
+  claim every record: Int {
+    if covers(result.erase, record) { boot.is_in_two_archives(record, trusted) }
+  }
+
   orders = orders_for(boot, trusted)
   BootOrders {
     boot: number,
