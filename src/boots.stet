@@ -22,6 +22,7 @@ pub type Boot {
   pub readonly receipts: Map<Text, Ranges> = Map(),  // by archive
 }
   claim @held.highest() <= @produced <= @known
+  claim @is_on_server or @held.list.is_empty()
   claim every _, received in @receipts { received.highest() <= @known }
 
 pub Boot is store.Row
@@ -32,20 +33,26 @@ pub fn Boot.new() -> Boot { Boot {} }
 // a snapshot. The archives' receipts would then be for other records than the ones that it holds.
 pub type Contradiction = count_went_down | boot_is_closed
 
-pub fn Boot.declare(edit self, declaration: Declaration) fails Contradiction {
-  claim succeeds
-    == (declaration.produced >= old @produced
-      and (old @ending == :open
-        or (declaration.produced == old @produced and declaration.ending != :open)))
-  claim if fails { identical(self, old self) }
-  claim if succeeds {
-    @produced == declaration.produced
-      and @ending == declaration.ending
-      and @held == declaration.held
-      and @is_on_server
-      and @produced_earlier == old @produced
-  }
+// A count never falls, and a closed boot stays closed, with the same count.
+pub spec fn Boot.may_become(self, produced: Int, ending: Ending) -> Bool {
+  produced >= @produced and (@ending == :open or (produced == @produced and ending != :open))
+}
 
+// This is what `earlier` becomes when its server makes the declaration.
+pub spec fn Boot.follows(self, earlier: Boot, declaration: Declaration) -> Bool {
+  @produced == declaration.produced
+    and @ending == declaration.ending
+    and @held == declaration.held
+    and @is_on_server
+    and @produced_earlier == earlier.produced
+    and @known == max(earlier.known, declaration.produced)
+    and identical(@receipts, earlier.receipts)
+}
+
+pub fn Boot.declare(edit self, declaration: Declaration) fails Contradiction {
+  claim succeeds == (old self).may_become(declaration.produced, declaration.ending)
+  claim if fails { identical(self, old self) }
+  claim if succeeds { @follows(old self, declaration) }
   claim @known == max(old @known, @produced) and identical(@receipts, old @receipts)
 
   if declaration.produced < @produced { fail Contradiction.count_went_down }
@@ -61,9 +68,20 @@ pub fn Boot.declare(edit self, declaration: Declaration) fails Contradiction {
   @is_on_server = true
 }
 
+// This is `earlier`, except that its server has none of it.
+pub spec fn Boot.has_left(self, earlier: Boot) -> Bool {
+  not @is_on_server
+    and @held.list.is_empty()
+    and @known == earlier.known
+    and @produced == earlier.produced
+    and @produced_earlier == earlier.produced_earlier
+    and @ending == earlier.ending
+    and identical(@receipts, earlier.receipts)
+}
+
 // Notes that the server has nothing left of this boot.
 pub fn Boot.leave_server(edit self) {
-  claim @known == old @known and identical(@receipts, old @receipts)
+  claim @has_left(old self)
   claim every record: Int { not @server_may_have(record) }
 
   @held = Ranges()

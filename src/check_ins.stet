@@ -41,17 +41,48 @@ fn answer(edit state: State, tx: Tx, name: Str, declarations: Map<Int, Declarati
     identical(result, http.json_of(200, orders_view(state, name, declarations.keys())))
   }
 
+  // What's saved is what was declared, and the server has nothing of a boot that it left out.
+  claim if succeeds {
+    every number: Int {
+      (was, now) = ((old state).boots.row((name, number)), state.boots.row((name, number)))
+      if declarations.get(number) is some(declaration) {
+        now is some(boot) and boot.follows(was else Boot(), declaration)
+      } else if was is some(earlier) {
+        now is some(boot) and boot.has_left(earlier)
+      } else {
+        now is none
+      }
+    }
+  }
+
+  // It's accepted if it has the server's key, and contradicts nothing that the server has said.
+  claim succeeds
+    == ((old state).servers.row(name) is some(caller)
+      and caller.key_id == tx.user_id
+      and caller.stage != :retired
+      and every number, declaration in declarations {
+        ((old state).boots.row((name, number)) else Boot()).may_become(
+          declaration.produced, declaration.ending,
+        )
+      })
+
   var server = access.calling_server(state, tx, name)
   server.last_check_in = tx.now
   state.servers.put(name, server)
-  state.leave_server(name, number => not declarations.has(number))
+  state.leave_server(name, kept: Set.of(declarations.keys()))
   for number, declaration in declarations { declare(edit state, name, number, declaration) }
   http.json_of(200, orders_view(state, name, declarations.keys()))
 }
 
 fn declarations_in(sent: CheckIn) -> Map<Int, Declaration> {
+  claim succeeds == is_well_formed(sent.boots)
+  claim if succeeds { are_declared_in(result, sent.boots) }
+
   var declarations = Map<Int, Declaration>()
-  for entry in sent.boots {
+  for done, entry in sent.boots {
+    invariant is_well_formed(sent.boots[..done])
+    invariant are_declared_in(declarations, sent.boots[..done])
+
     if declarations.has(entry.boot) {
       fail error.bad_request("Boot {entry.boot} is listed twice.", code: "repeated_boot")
     }
@@ -64,10 +95,28 @@ fn declarations_in(sent: CheckIn) -> Map<Int, Declaration> {
       )
     }
 
+    prove every range in entry.held { held.has(range.last) }
     declarations[entry.boot] = Declaration { produced: entry.produced, ending: entry.ending, held }
   }
 
   declarations
+}
+
+spec fn is_well_formed(entries: [BootEntry]) -> Bool {
+  every j, entry in entries {
+    (every i in 0..j { entries[i].boot != entry.boot })
+      and every range in entry.held { range.last <= entry.produced }
+  }
+}
+
+// There's a declaration for each entry, in order, and it says what that entry does.
+spec fn are_declared_in(declarations: Map<Int, Declaration>, entries: [BootEntry]) -> Bool {
+  declarations.keys() == entries.map(entry => Int(entry.boot)) and every entry in entries {
+    declarations.get(entry.boot) is some(declaration)
+      and declaration.produced == entry.produced
+      and declaration.ending == entry.ending
+      and every record: Int { declaration.held.has(record) == covers(entry.held, record) }
+  }
 }
 
 fn declare(edit state: State, name: Str, number: Int, declaration: Declaration) {

@@ -79,7 +79,7 @@ pub fn check_is_retiring(server: Server) {
 fn write_off(caller: SignedIn<Text>, request: Request, name: Str) -> Response {
   database.write(request, caller, (state, tx) => {
     _ = access.server_to_administer(state, tx, name)
-    state.leave_server(name, _ => true)
+    state.leave_server(name, kept: Set())
     state.record(edit tx, :wrote_off_server, name)
     http.empty(204)
   })

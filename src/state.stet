@@ -307,10 +307,29 @@ pub fn State.trusted_archives(self) -> Set<Text> {
   )
 }
 
-// Notes that the server has nothing left of the boots whose numbers pass `is_gone`.
-pub fn State.leave_server(edit self, name: Str, is_gone: fn(Int) -> Bool) {
-  for key in @boots.all_with_key(it => it.on_server, name).keys() {
-    if is_gone(key.1) { _ = @boots.update(key, boot => boot.leave_server()) }
+// Notes that the server has nothing left of its boots, apart from those in `kept`.
+pub fn State.leave_server(edit self, name: Str, kept: Set<Int>) {
+  claim every key: (Text, Int) {
+    if key.0 == name and not kept.has(key.1) and (old self).boots.row(key) is some(earlier) {
+      @boots.row(key) is some(boot) and boot.has_left(earlier)
+    } else {
+      identical(@boots.row(key), (old self).boots.row(key))
+    }
+  }
+
+  keys = @boots.all_with_key(it => it.on_server, name).keys()
+  for done, key in keys {
+    invariant every other: (Text, Int) {
+      if keys[..done].has(other) and not kept.has(other.1) {
+        (old self).boots.row(other) is some(earlier)
+          and @boots.row(other) is some(boot)
+          and boot.has_left(earlier)
+      } else {
+        identical(@boots.row(other), (old self).boots.row(other))
+      }
+    }
+
+    if not kept.has(key.1) { _ = @boots.update(key, boot => boot.leave_server()) }
   }
 }
 
