@@ -22,6 +22,8 @@ pub fn add_routes(edit router: http.Router<Text>) {
 data CheckIn is Json { boots: List<BootEntry> }
 data BootEntry { boot: BootNumber, produced: RecordCount, ending: Ending, held: List<Range> }
 
+type Declarations = Map<BootNumber, Declaration>
+
 data OrdersView is Json { boots: List<BootOrders> }
 data BootOrders { boot: Int, erase: List<Range>, keep: List<Range>, resend: List<ResendView> }
 data ResendView { archive: Text, records: List<Range> }
@@ -35,7 +37,7 @@ fn receive(caller: SignedIn<Text>, request: Request, name: Str, sent: CheckIn) -
   })
 }
 
-fn answer(edit state: State, tx: Tx, name: Str, declarations: Map<Int, Declaration>) -> Response {
+fn answer(edit state: State, tx: Tx, name: Str, declarations: Declarations) -> Response {
   // The reply has the orders for the state that's saved, for just the boots that were declared.
   claim if succeeds {
     identical(result, http.json_of(200, orders_view(state, name, declarations.keys())))
@@ -43,7 +45,7 @@ fn answer(edit state: State, tx: Tx, name: Str, declarations: Map<Int, Declarati
 
   // What's saved is what was declared, and the server has nothing of a boot that it left out.
   claim if succeeds {
-    every number: Int {
+    every number: BootNumber {
       (was, now) = ((old state).boots.row((name, number)), state.boots.row((name, number)))
       if declarations.get(number) is some(declaration) {
         now is some(boot) and boot.follows(was else Boot(), declaration)
@@ -74,11 +76,11 @@ fn answer(edit state: State, tx: Tx, name: Str, declarations: Map<Int, Declarati
   http.json_of(200, orders_view(state, name, declarations.keys()))
 }
 
-fn declarations_in(sent: CheckIn) -> Map<Int, Declaration> {
+fn declarations_in(sent: CheckIn) -> Declarations {
   claim succeeds == is_well_formed(sent.boots)
   claim if succeeds { are_declared_in(result, sent.boots) }
 
-  var declarations = Map<Int, Declaration>()
+  var declarations: Declarations = Map()
   for done, entry in sent.boots {
     invariant is_well_formed(sent.boots[..done])
     invariant are_declared_in(declarations, sent.boots[..done])
@@ -110,8 +112,8 @@ spec fn is_well_formed(entries: [BootEntry]) -> Bool {
 }
 
 // There's a declaration for each entry, in order, and it says what that entry does.
-spec fn are_declared_in(declarations: Map<Int, Declaration>, entries: [BootEntry]) -> Bool {
-  declarations.keys() == entries.map(entry => Int(entry.boot)) and every entry in entries {
+spec fn are_declared_in(declarations: Declarations, entries: [BootEntry]) -> Bool {
+  declarations.keys() == entries.map(entry => entry.boot) and every entry in entries {
     declarations.get(entry.boot) is some(declaration)
       and declaration.produced == entry.produced
       and declaration.ending == entry.ending
@@ -119,7 +121,7 @@ spec fn are_declared_in(declarations: Map<Int, Declaration>, entries: [BootEntry
   }
 }
 
-fn declare(edit state: State, name: Str, number: Int, declaration: Declaration) {
+fn declare(edit state: State, name: Str, number: BootNumber, declaration: Declaration) {
   var boot = state.boots.get((name, number)) else Boot()
   boot.declare(declaration) catch contradiction {
     fail error.conflict(
@@ -131,7 +133,7 @@ fn declare(edit state: State, name: Str, number: Int, declaration: Declaration) 
   state.boots.put((name, number), boot)
 }
 
-fn orders_view(state: State, name: Str, numbers: [Int]) -> OrdersView {
+fn orders_view(state: State, name: Str, numbers: [BootNumber]) -> OrdersView {
   claim result.boots.size == numbers.size
   claim every i, orders in result.boots {
     orders.boot == numbers[i]

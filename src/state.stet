@@ -175,21 +175,62 @@ pub State is saved_state.Stored {
     kept_records = tx.keeps_rule("a known record is never forgotten", remembers_records)
     proved require kept_records
 
+    // A report would leave out any other boot.
+    boots_have_places = boots.all_changes(before.boots, ((name, number), was, _) => {
+      was is not none or (servers.has(name) and number >= 1)
+    })
+
+    kept_places =
+      tx.keeps_rule("a boot is an enrolled server's, and is numbered from 1", boots_have_places)
+    proved require kept_places
+
+    counts_stand = boots.all_changes(before.boots, (_, was, now) => {
+      earlier = was else return true
+      later = now else return false
+      if earlier.ending == :open { return later.produced >= earlier.produced }
+      later.ending != :open and later.produced == earlier.produced
+    })
+
+    kept_counts =
+      tx.keeps_rule("a count never falls, and a closed boot stays as it closed", counts_stand)
+    proved require kept_counts
+
     counts_by_server = boots.all_changes(before.boots, ((name, _), was, now) => {
-      is_same = (was?.produced else 0) == now?.produced and (was?.ending else :open) == now?.ending
+      (earlier, later) = (was else Boot(), now else Boot())
+      is_same = later.produced == earlier.produced
+        and later.produced_earlier == earlier.produced_earlier
+        and later.ending == earlier.ending
       is_same or before.servers.get(name)?.key_id == tx.user_id
     })
 
-    tx.guard_rule("only a server says what it has produced", counts_by_server)
+    kept_counts_by_server =
+      tx.keeps_rule("only a server says what it has produced", counts_by_server)
+    proved require kept_counts_by_server
+
+    // These fields decide between pending and lost, and so whether a server can retire.
+    holdings_by_server = boots.all_changes(before.boots, ((name, _), was, now) => {
+      (earlier, later) = (was else Boot(), now else Boot())
+      is_same = later.held == earlier.held and later.is_on_server == earlier.is_on_server
+      server = before.servers.get(name) else return is_same
+      is_write_off = not later.is_on_server and before.is_administrator_of(server, tx.user_id)
+      is_same or (server.stage != :retired and (server.key_id == tx.user_id or is_write_off))
+    })
+
+    kept_holdings = tx.keeps_rule(
+      "only a server says what it holds, unless its administrator writes it off",
+      holdings_by_server,
+    )
+    proved require kept_holdings
 
     receipts_by_archive = boots.all_changes(before.boots, (_, was, now) => {
       before.may_change_receipts(tx.user_id, was else Boot(), now else Boot())
     })
 
-    tx.guard_rule(
+    kept_receipts = tx.keeps_rule(
       "only an archive adds to its receipts, and none is taken back",
       receipts_by_archive,
     )
+    proved require kept_receipts
 
     retires_with_statement = servers.all_changes(before.servers, (name, was, now) => {
       was?.stage != :retired and (now?.stage != :retired or statements.has(name))
@@ -246,6 +287,10 @@ pub State is saved_state.Stored {
   }
 }
 
+fn State.is_administrator_of(self, server: Server, id: Str) -> Bool {
+  server.administrator == id and @role_of(id) == :administrator
+}
+
 fn State.is_accounted_for(self, name: Str, statement: Statement) -> Bool {
   if @servers.get(name)?.stage != :retired { return false }
   number = statement.explanation_number else return statement.report.is_complete()
@@ -256,6 +301,7 @@ fn State.is_accounted_for(self, name: Str, statement: Statement) -> Bool {
 }
 
 fn State.may_change_receipts(self, caller_id: Str, was: Boot, now: Boot) -> Bool {
+  if was.receipts == now.receipts { return true }
   (was.receipts.keys() + now.receipts.keys()).all(archive => {
     (earlier, later) = (was.received_by(archive), now.received_by(archive))
     earlier == later

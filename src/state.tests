@@ -1,5 +1,5 @@
 // The routes never break a rule in `State.rules`, so these tests break each one on purpose.
-import ./boots { declared }
+import ./boots { Ending, declared }
 import ./ranges { Ranges }
 
 // Ann is an administrator, and Urs is an auditor.
@@ -78,6 +78,56 @@ test "only a server says what it has produced" {
     expect allows(sample(), "key:db", state => state.boots.put(("db", 1), boot))
     expect not allows(sample(), "ann", state => state.boots.put(("db", 1), boot))
     expect not allows(sample(), "key:db", state => state.boots.put(("web", 1), boot))
+  }
+}
+
+test "a boot is an enrolled server's, and is numbered from 1" {
+  var boot = Boot()
+  boot.add_receipt("basel", Ranges.through(1))
+  expect allows(sample(), "key:basel", state => state.boots.put(("db", 3), boot))
+  expect not allows(sample(), "key:basel", state => state.boots.put(("db", 0), boot))
+  expect not allows(sample(), "key:basel", state => state.boots.put(("web", 1), boot))
+}
+
+// An archive knows of 9 records, so a lower count forgets none.
+fn behind_its_archive(produced: Int, ending: Ending) -> Boot {
+  var boot = declared(produced, ending, Ranges())
+  boot.add_receipt("basel", Ranges.through(9))
+  boot
+}
+
+fn allows_recount(ending: Ending, produced: Int, new_ending: Ending) -> Bool {
+  var before = sample()
+  before.boots.put(("db", 1), behind_its_archive(5, ending))
+  later = behind_its_archive(produced, new_ending)
+  allows(before, "key:db", state => state.boots.put(("db", 1), later))
+}
+
+test "a count never falls, and a closed boot stays as it closed" {
+  expect allows_recount(:open, 6, :closed) and not allows_recount(:open, 4, :open)
+  for ending in [Ending.closed, :final] {
+    expect allows_recount(ending, 5, :closed) and allows_recount(ending, 5, :final)
+    expect not allows_recount(ending, 5, :open)
+    expect not allows_recount(ending, each(4, 6), ending)
+  }
+}
+
+test "only a server says what it holds, unless its administrator writes it off" {
+  holding = declared(5, :open, Ranges.through(5))
+  var gone = declared(5, :open, Ranges())
+  gone.leave_server()
+  for (earlier, later, may_ann) in [
+    (holding, declared(5, :open, Ranges.through(2)), false),
+    (holding, gone, true),
+    (gone, holding, false),
+    (gone, declared(5, :open, Ranges()), false),
+  ] {
+    var before = sample()
+    before.boots.put(("db", 1), earlier)
+    for user_id in ["key:db", "ann", "bo", "urs", "olga", "key:basel", ""] {
+      expect allows(before, user_id, state => state.boots.put(("db", 1), later))
+        == (user_id == "key:db" or (user_id == "ann" and may_ann))
+    }
   }
 }
 
