@@ -142,7 +142,8 @@ pub State is saved_state.Stored {
     is_operator = tx.role >= operator_level
 
     roles_by_operator = people.all_changes(before.people, (_, _, _) => is_operator)
-    tx.guard_rule("only the operator gives people their roles", roles_by_operator)
+    kept_roles = tx.keeps_rule("only the operator gives people their roles", roles_by_operator)
+    proved require kept_roles
 
     kept_history =
       tx.keeps_rule("history is only added to", history.all_old_rows(before.history, _ => false))
@@ -152,10 +153,11 @@ pub State is saved_state.Stored {
       is_operator and now is not none and was?.is_withdrawn != true
     })
 
-    tx.guard_rule(
+    kept_archives = tx.keeps_rule(
       "only the operator changes archives, and a withdrawal is final",
       archives_by_operator,
     )
+    proved require kept_archives
 
     remembers_administrators = servers.all_changes(before.servers, (_, was, now) => {
       earlier = was else return true
@@ -284,6 +286,50 @@ pub State is saved_state.Stored {
       decided_by_outsider,
     )
     proved require kept_outsider
+
+    assigned_by_operator = servers.all_changes(before.servers, (_, was, now) => {
+      later = now else return false
+      is_same = was?.administrator == later.administrator
+        and was?.former_administrators == later.former_administrators
+      is_same or (is_operator and after.role_of(later.administrator) == :administrator)
+    })
+
+    kept_assignments = tx.keeps_rule(
+      "only the operator assigns a server, and only to an administrator",
+      assigned_by_operator,
+    )
+    proved require kept_assignments
+
+    // Whoever has the key can say what the server produced.
+    keys_by_administrator = servers.all_changes(before.servers, (_, was, now) => {
+      later = now else return false
+      if later.stage == :retired { return later.key_id is none }
+      earlier = was else return later.key_id is none
+      later.key_id == earlier.key_id or before.is_administrator_of(earlier, tx.user_id)
+    })
+
+    kept_keys = tx.keeps_rule(
+      "only its administrator gives a server a key, and retirement ends it",
+      keys_by_administrator,
+    )
+    proved require kept_keys
+
+    stages_by_administrator = servers.all_changes(before.servers, (name, was, now) => {
+      later = now else return false
+      earlier = was else return later.stage == :in_service
+      if later.stage == earlier.stage { return true }
+      if later.stage == :retired and statements.get(name)?.explanation_number is not none {
+        return earlier.stage == :retiring and before.role_of(tx.user_id) == :auditor
+      }
+
+      before.is_administrator_of(earlier, tx.user_id)
+    })
+
+    kept_stages = tx.keeps_rule(
+      "its administrator decides to retire a server, and an auditor only completes that",
+      stages_by_administrator,
+    )
+    proved require kept_stages
   }
 }
 

@@ -2,10 +2,11 @@
 import ./boots { Ending, declared }
 import ./ranges { Ranges }
 
-// Ann is an administrator, and Urs is an auditor.
+// Ann and Cy are administrators, and Urs is an auditor.
 fn sample() -> State {
   var state = State {}
   state.people.put("ann", Person { name: "ann", role: :administrator })
+  state.people.put("cy", Person { name: "cy", role: :administrator })
   state.people.put("urs", Person { name: "urs", role: :auditor })
   state.history.put("1", Event { by: stamp_of("olga"), action: :invited, subject: "ann" })
   state.archives.put("basel", Archive { key_id: "key:basel" })
@@ -25,59 +26,141 @@ fn confirmed(archive: Str, count: Int) -> Boot {
 
 fn stamp_of(name: Str) -> Stamp { Stamp { id: name, name, at: Moment.epoch() } }
 
-// Olga is the operator.
-fn allows(before: State, user_id: Str, make_edit: fn(edit State)) -> Bool {
+// Returns the name of the first rule that the change breaks. Olga is the operator.
+fn broken_rule(before: State, user_id: Str, make_edit: fn(edit State)) -> Text? {
   level = if user_id == "olga" { operator_level } else { 0 }
   var after = copy before, tx = saved_state.fake_tx(user_id, Moment.epoch(), level)
   make_edit(edit after)
   saved_state.run_rules(before, after, edit tx)
-  tx.broken_rule is none
+  tx.broken_rule.map(refusal => "{refusal.text()}")
+}
+
+fn allows(before: State, user_id: Str, make_edit: fn(edit State)) -> Bool {
+  broken_rule(before, user_id, make_edit) is none
+}
+
+// `words` are from the rule's name, so that another rule can't pass a test in its place.
+fn breaks(words: Str, before: State, user_id: Str, make_edit: fn(edit State)) -> Bool {
+  broken_rule(before, user_id, make_edit) is some(rule) and rule.contains(words)
 }
 
 test "only the operator gives people their roles" {
   auditor = Person { name: "ann", role: :auditor }
   expect allows(sample(), "olga", state => state.people.put("ann", auditor))
-  expect not allows(sample(), "ann", state => state.people.put("ann", auditor))
+  expect breaks("their roles", sample(), "ann", state => state.people.put("ann", auditor))
 }
 
 test "history is only added to" {
   event = Event { by: stamp_of("olga"), action: :invited, subject: "urs" }
   expect allows(sample(), "olga", state => state.history.put("2", event))
-  expect not allows(sample(), "olga", state => state.history.put("1", event))
-  expect not allows(sample(), "olga", state => state.history.remove("1"))
+  expect breaks("only added to", sample(), "olga", state => state.history.put("1", event))
+  expect breaks("only added to", sample(), "olga", state => state.history.remove("1"))
 }
 
 test "only the operator changes archives, and a withdrawal is final" {
   expect allows(sample(), "olga", state => state.archives.put("geneva", Archive {}))
-  expect not allows(sample(), "ann", state => state.archives.put("geneva", Archive {}))
-  expect not allows(sample(), "olga", state => state.archives.put("closed", Archive {}))
-  expect not allows(sample(), "olga", state => state.archives.remove("basel"))
+  expect breaks(
+    "changes archives",
+    sample(),
+    "ann",
+    state => state.archives.put("geneva", Archive {}),
+  )
+  expect breaks(
+    "changes archives",
+    sample(),
+    "olga",
+    state => state.archives.put("closed", Archive {}),
+  )
+  expect breaks("changes archives", sample(), "olga", state => state.archives.remove("basel"))
+}
+
+fn State.edit_server(edit self, make_edit: fn(edit Server)) { _ = @servers.update("db", make_edit) }
+
+fn State.hand_over(edit self, to: Str, formers: [Str]) {
+  @edit_server(server => {
+    server.administrator = to
+    server.former_administrators = formers.map(id => Text(id))
+  })
 }
 
 test "nobody's responsibility for a server is forgotten" {
-  for (formers, is_allowed) in [
-    (["bo", "ann"], true),
-    (["bo", "x"], false),
-    (["x", "ann"], false),
-  ] {
-    server = Server { administrator: "cy", former_administrators: formers.map(id => Text(id)) }
-    expect allows(sample(), "olga", state => state.servers.put("db", server)) == is_allowed
+  expect allows(sample(), "olga", state => state.hand_over("cy", ["bo", "ann"]))
+  for formers in [["bo", "x"], ["x", "ann"]] {
+    expect breaks("responsibility", sample(), "olga", state => state.hand_over("cy", formers))
   }
 
-  expect not allows(sample(), "olga", state => state.servers.remove("db"))
+  expect breaks("responsibility", sample(), "olga", state => state.servers.remove("db"))
+}
+
+test "only the operator assigns a server, and only to an administrator" {
+  (rule, web) = ("assigns a server", Server { administrator: "ann" })
+  expect allows(sample(), "olga", state => state.servers.put("web", web))
+  expect breaks(rule, sample(), "olga", state => state.hand_over("urs", ["bo", "ann"]))
+
+  user_id = each("ann", "cy", "urs", "key:db", "")
+  expect breaks(rule, sample(), user_id, state => state.servers.put("web", web))
+  expect breaks(rule, sample(), user_id, state => state.hand_over("cy", ["bo", "ann"]))
+  expect breaks(rule, sample(), user_id, state => state.hand_over("ann", ["bo", "urs"]))
+}
+
+fn State.set_key(edit self, key_id: Text?) { @edit_server(server => server.key_id = key_id) }
+
+test "only its administrator gives a server a key, and retirement ends it" {
+  rule = "gives a server a key"
+  expect allows(sample(), "ann", state => state.set_key("key:new"))
+  for user_id in ["olga", "bo", "cy", "urs", "key:db", ""] {
+    expect breaks(rule, sample(), user_id, state => state.set_key("key:new"))
+    expect breaks(rule, sample(), user_id, state => state.set_key(none))
+  }
+
+  var demoted = sample()
+  demoted.people.put("ann", Person { name: "ann", role: :auditor })
+  expect breaks(rule, demoted, "ann", state => state.set_key("key:new"))
+
+  with_key = Server { administrator: "ann", key_id: "key:new" }
+  expect breaks(rule, sample(), "olga", state => state.servers.put("web", with_key))
+  expect breaks(rule, with_explanation(), "urs", state => {
+    state.decide_and_retire("urs", true)
+    state.set_key("key:db")
+  })
+}
+
+fn State.set_stage(edit self, stage: Stage) { @edit_server(server => server.stage = stage) }
+
+test "its administrator decides to retire a server, and an auditor only completes that" {
+  (rule, idle) = ("decides to retire", with_idle_server())
+  expect allows(sample(), "ann", state => state.set_stage(:retiring))
+  expect allows(with_explanation(), "ann", state => state.set_stage(:in_service))
+  for user_id in ["olga", "cy", "urs", "key:db", ""] {
+    expect breaks(rule, sample(), user_id, state => state.set_stage(:retiring))
+    expect breaks(rule, with_explanation(), user_id, state => state.set_stage(:in_service))
+    expect breaks(rule, idle, user_id, state => state.retire("idle", idle.report("idle")))
+  }
+
+  var canceled = with_explanation()
+  canceled.set_stage(:in_service)
+  expect breaks(rule, canceled, "urs", state => state.decide_and_retire("urs", true))
+
+  retiring = Server { administrator: "ann", stage: :retiring }
+  expect breaks(rule, sample(), "olga", state => state.servers.put("web", retiring))
 }
 
 test "a known record is never forgotten" {
   fewer = declared(4, :open, Ranges())
-  expect not allows(sample(), "key:db", state => state.boots.put(("db", 1), fewer))
-  expect not allows(sample(), "key:db", state => state.boots.remove(("db", 1)))
+  expect breaks("never forgotten", sample(), "key:db", state => state.boots.put(("db", 1), fewer))
+  expect breaks("never forgotten", sample(), "key:db", state => state.boots.remove(("db", 1)))
 }
 
 test "only a server says what it has produced" {
   for boot in [declared(6, :open, Ranges()), declared(5, :final, Ranges())] {
     expect allows(sample(), "key:db", state => state.boots.put(("db", 1), boot))
-    expect not allows(sample(), "ann", state => state.boots.put(("db", 1), boot))
-    expect not allows(sample(), "key:db", state => state.boots.put(("web", 1), boot))
+    expect breaks("has produced", sample(), "ann", state => state.boots.put(("db", 1), boot))
+    expect breaks(
+      "enrolled server's",
+      sample(),
+      "key:db",
+      state => state.boots.put(("web", 1), boot),
+    )
   }
 }
 
@@ -85,8 +168,13 @@ test "a boot is an enrolled server's, and is numbered from 1" {
   var boot = Boot()
   boot.add_receipt("basel", Ranges.through(1))
   expect allows(sample(), "key:basel", state => state.boots.put(("db", 3), boot))
-  expect not allows(sample(), "key:basel", state => state.boots.put(("db", 0), boot))
-  expect not allows(sample(), "key:basel", state => state.boots.put(("web", 1), boot))
+  expect breaks("numbered from 1", sample(), "key:basel", state => state.boots.put(("db", 0), boot))
+  expect breaks(
+    "numbered from 1",
+    sample(),
+    "key:basel",
+    state => state.boots.put(("web", 1), boot),
+  )
 }
 
 // An archive knows of 9 records, so a lower count forgets none.
@@ -96,19 +184,21 @@ fn behind_its_archive(produced: Int, ending: Ending) -> Boot {
   boot
 }
 
-fn allows_recount(ending: Ending, produced: Int, new_ending: Ending) -> Bool {
+fn refuses_recount(ending: Ending, produced: Int, new_ending: Ending) -> Bool {
   var before = sample()
   before.boots.put(("db", 1), behind_its_archive(5, ending))
   later = behind_its_archive(produced, new_ending)
-  allows(before, "key:db", state => state.boots.put(("db", 1), later))
+  broken = broken_rule(before, "key:db", state => state.boots.put(("db", 1), later))
+  expect broken is none or broken == "a count never falls, and a closed boot stays as it closed"
+  broken is not none
 }
 
 test "a count never falls, and a closed boot stays as it closed" {
-  expect allows_recount(:open, 6, :closed) and not allows_recount(:open, 4, :open)
+  expect not refuses_recount(:open, 6, :closed) and refuses_recount(:open, 4, :open)
   for ending in [Ending.closed, :final] {
-    expect allows_recount(ending, 5, :closed) and allows_recount(ending, 5, :final)
-    expect not allows_recount(ending, 5, :open)
-    expect not allows_recount(ending, each(4, 6), ending)
+    expect not refuses_recount(ending, 5, :closed) and not refuses_recount(ending, 5, :final)
+    expect refuses_recount(ending, 5, :open)
+    expect refuses_recount(ending, each(4, 6), ending)
   }
 }
 
@@ -125,21 +215,31 @@ test "only a server says what it holds, unless its administrator writes it off" 
     var before = sample()
     before.boots.put(("db", 1), earlier)
     for user_id in ["key:db", "ann", "bo", "urs", "olga", "key:basel", ""] {
-      expect allows(before, user_id, state => state.boots.put(("db", 1), later))
-        == (user_id == "key:db" or (user_id == "ann" and may_ann))
+      if user_id == "key:db" or (user_id == "ann" and may_ann) {
+        expect allows(before, user_id, state => state.boots.put(("db", 1), later))
+      } else {
+        expect breaks("what it holds", before, user_id, state => state.boots.put(("db", 1), later))
+      }
     }
   }
 }
 
 test "only an archive adds to its receipts, and none is taken back" {
   expect allows(sample(), "key:basel", state => state.boots.put(("db", 2), confirmed("basel", 3)))
-  expect not allows(sample(), "key:db", state => state.boots.put(("db", 2), confirmed("basel", 3)))
-  expect not allows(
+  expect breaks(
+    "its receipts",
+    sample(),
+    "key:db",
+    state => state.boots.put(("db", 2), confirmed("basel", 3)),
+  )
+  expect breaks(
+    "its receipts",
     sample(),
     "key:basel",
     state => state.boots.put(("db", 2), confirmed("basel", 1)),
   )
-  expect not allows(
+  expect breaks(
+    "its receipts",
     sample(),
     "key:basel",
     state => state.boots.put(("db", 1), confirmed("geneva", 1)),
@@ -147,7 +247,11 @@ test "only an archive adds to its receipts, and none is taken back" {
 }
 
 fn State.retire(edit self, name: Str, take report: Report) {
-  _ = @servers.update(name, server => server.stage = :retired)
+  _ = @servers.update(name, server => {
+    server.stage = :retired
+    server.key_id = none
+  })
+
   @statements.put(name, Statement { report, issued: stamp_of("ann") })
 }
 
@@ -162,24 +266,25 @@ fn with_idle_server() -> State {
 test "a retired server has a statement, and neither ever changes" {
   var before = with_idle_server()
   expect allows(before, "ann", state => state.retire("idle", before.report("idle")))
-  expect not allows(
+  expect breaks(
+    "has a statement",
     before,
     "ann",
     state => _ = state.servers.update("idle", server => server.stage = :retired),
   )
 
   before.retire("idle", before.report("idle"))
-  expect not allows(before, "olga", state => state.servers.put("idle", Server {
+  expect breaks("has a statement", before, "olga", state => state.servers.put("idle", Server {
     administrator: "ann",
   }))
 
-  expect not allows(before, "olga", state => state.statements.remove("idle"))
+  expect breaks("accounts for", before, "olga", state => state.statements.remove("idle"))
 }
 
 test "a statement accounts for every record, and is true" {
   before = with_idle_server()
-  expect not allows(before, "ann", state => state.retire("db", before.report("db")))
-  expect not allows(before, "ann", state => state.retire("db", before.report("idle")))
+  expect breaks("accounts for", before, "ann", state => state.retire("db", before.report("db")))
+  expect breaks("is true", before, "ann", state => state.retire("db", before.report("idle")))
 }
 
 // Ann has explained the gaps of "db". Bo, who ran it before her, is now an auditor.
@@ -187,6 +292,7 @@ fn with_explanation() -> State {
   var state = sample()
   state.people.put("bo", Person { name: "bo", role: :auditor })
   _ = state.boots.update(("db", 1), boot => boot.leave_server())
+  state.set_stage(:retiring)
   gaps = state.report("db").gaps
   state.explanations.put(("db", 1), Explanation { text: "Fire.", gaps, author: stamp_of("ann") })
   state
@@ -204,30 +310,31 @@ fn State.decide_and_retire(edit self, by: Str, is_approved: Bool) {
 }
 
 test "only an auditor who never ran a server decides on its gaps" {
-  for (by, is_allowed) in [("urs", true), ("ann", false), ("bo", false), ("olga", false)] {
-    expect allows(with_explanation(), by, state => state.decide_and_retire(by, true)) == is_allowed
+  expect allows(with_explanation(), "urs", state => state.decide_and_retire("urs", true))
+  for by in ["ann", "bo", "olga"] {
+    expect breaks("never ran", with_explanation(), by, state => state.decide_and_retire(by, true))
   }
 
-  expect not allows(with_explanation(), "urs", state => state.decide("vera", false))
-  expect not allows(with_explanation(), "urs", state => state.decide("urs", true))
+  expect breaks("never ran", with_explanation(), "urs", state => state.decide("vera", false))
+  expect breaks("never ran", with_explanation(), "urs", state => state.decide("urs", true))
 }
 
 test "a statement's gaps are the ones that were approved" {
   var before = with_explanation()
-  expect not allows(before, "urs", state => state.decide_and_retire("urs", false))
+  expect breaks("accounts for", before, "urs", state => state.decide_and_retire("urs", false))
 
   before.boots.put(("db", 3), declared(1, :closed, Ranges()))
-  expect not allows(before, "urs", state => state.decide_and_retire("urs", true))
+  expect breaks("accounts for", before, "urs", state => state.decide_and_retire("urs", true))
 }
 
 test "the administrator signs an explanation, and it's decided once" {
   var before = with_explanation()
   other = Explanation { text: "Flood.", gaps: [], author: stamp_of("ann") }
   expect allows(before, "ann", state => state.explanations.put(("db", 2), other))
-  expect not allows(before, "urs", state => state.explanations.put(("db", 2), other))
-  expect not allows(before, "ann", state => state.explanations.put(("db", 1), other))
-  expect not allows(before, "ann", state => state.explanations.remove(("db", 1)))
+  expect breaks("decided once", before, "urs", state => state.explanations.put(("db", 2), other))
+  expect breaks("decided once", before, "ann", state => state.explanations.put(("db", 1), other))
+  expect breaks("decided once", before, "ann", state => state.explanations.remove(("db", 1)))
 
   before.decide("urs", false)
-  expect not allows(before, "urs", state => state.decide_and_retire("urs", true))
+  expect breaks("decided once", before, "urs", state => state.decide_and_retire("urs", true))
 }
