@@ -254,7 +254,8 @@ pub State is saved_state.Stored {
       now?.report == after.report(name)
     })
 
-    tx.guard_rule("a statement is true when it's issued", statements_are_true)
+    kept_true = tx.keeps_rule("a statement is true when it's issued", statements_are_true)
+    proved require kept_true
 
     signed_is_fixed = explanations.all_changes(before.explanations, ((name, _), was, now) => {
       later = now else return false
@@ -330,8 +331,46 @@ pub State is saved_state.Stored {
       stages_by_administrator,
     )
     proved require kept_stages
+
+    decides_latest = explanations.all_changes(before.explanations, ((name, number), was, _) => {
+      count = before.explanations.count_under(name)
+      number == if was is none { count + 1 } else { count }
+    })
+
+    kept_latest =
+      tx.keeps_rule("explanations are numbered, and only the latest is decided", decides_latest)
+    proved require kept_latest
+
+    stamps_are_true = history.all_changes(before.history, (_, _, now) => is_stamp_of(tx, now?.by))
+      and statements.all_changes(before.statements, (_, _, now) => is_stamp_of(tx, now?.issued))
+      and explanations.all_changes(before.explanations, (_, was, now) => {
+        is_stamp_of(tx, if was is none { now?.author } else { now?.decision?.by })
+      })
+
+    kept_stamps = tx.keeps_rule("a stamp has its maker's id, and the time", stamps_are_true)
+    proved require kept_stamps
+
+    // Of the changes to these tables, the history leaves out only check-ins and receipts.
+    is_by_machine = people.all_changes(before.people, (_, _, _) => false)
+      and archives.all_changes(before.archives, (_, _, _) => false)
+      and explanations.all_changes(before.explanations, (_, _, _) => false)
+      and servers.all_changes(before.servers, (_, was, now) => {
+        was is some(earlier)
+          and now == Server { ..earlier, last_check_in: now?.last_check_in }
+          and earlier.key_id == tx.user_id
+      })
+      and boots.all_changes(before.boots, ((name, _), was, now) => {
+        now?.is_on_server == (was?.is_on_server else true)
+          or before.servers.get(name)?.key_id == tx.user_id
+      })
+
+    is_recorded = is_by_machine or history.size() > before.history.size()
+    kept_recorded = tx.keeps_rule("what a person changes is in the history", is_recorded)
+    proved require kept_recorded
   }
 }
+
+fn is_stamp_of(tx: Tx, made: Stamp?) -> Bool { made?.id == tx.user_id and made?.at == tx.now }
 
 fn State.is_administrator_of(self, server: Server, id: Str) -> Bool {
   server.administrator == id and @role_of(id) == :administrator

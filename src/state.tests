@@ -27,12 +27,20 @@ fn confirmed(archive: Str, count: Int) -> Boot {
 fn stamp_of(name: Str) -> Stamp { Stamp { id: name, name, at: Moment.epoch() } }
 
 // Returns the name of the first rule that the change breaks. Olga is the operator.
-fn broken_rule(before: State, user_id: Str, make_edit: fn(edit State)) -> Text? {
+fn broken_by_just(before: State, user_id: Str, make_edit: fn(edit State)) -> Text? {
   level = if user_id == "olga" { operator_level } else { 0 }
   var after = copy before, tx = saved_state.fake_tx(user_id, Moment.epoch(), level)
   make_edit(edit after)
   saved_state.run_rules(before, after, edit tx)
   tx.broken_rule.map(refusal => "{refusal.text()}")
+}
+
+// The same, for a change that's also put in the history.
+fn broken_rule(before: State, user_id: Str, make_edit: fn(edit State)) -> Text? {
+  broken_by_just(before, user_id, state => {
+    make_edit(edit state)
+    state.history.put("new", Event { by: stamp_of(user_id), action: :invited, subject: "" })
+  })
 }
 
 fn allows(before: State, user_id: Str, make_edit: fn(edit State)) -> Bool {
@@ -246,13 +254,13 @@ test "only an archive adds to its receipts, and none is taken back" {
   )
 }
 
-fn State.retire(edit self, name: Str, take report: Report) {
+fn State.retire(edit self, name: Str, take report: Report, by: Str = "ann") {
   _ = @servers.update(name, server => {
     server.stage = :retired
     server.key_id = none
   })
 
-  @statements.put(name, Statement { report, issued: stamp_of("ann") })
+  @statements.put(name, Statement { report, issued: stamp_of(by) })
 }
 
 // "idle" has signed off without producing a record, so its custody is complete.
@@ -305,7 +313,7 @@ fn State.decide(edit self, by: Str, is_approved: Bool) {
 
 fn State.decide_and_retire(edit self, by: Str, is_approved: Bool) {
   @decide(by, is_approved)
-  @retire("db", @report("db"))
+  @retire("db", @report("db"), by)
   _ = @statements.update("db", statement => statement.explanation_number = 1)
 }
 
@@ -337,4 +345,48 @@ test "the administrator signs an explanation, and it's decided once" {
 
   before.decide("urs", false)
   expect breaks("decided once", before, "urs", state => state.decide_and_retire("urs", true))
+}
+
+test "explanations are numbered, and only the latest is decided" {
+  var before = with_explanation()
+  other = Explanation { text: "Flood.", gaps: [], author: stamp_of("ann") }
+  expect breaks("numbered", before, "ann", state => state.explanations.put(("db", 3), other))
+
+  before.explanations.put(("db", 2), other)
+  expect breaks("the latest", before, "urs", state => state.decide("urs", false))
+  expect breaks("the latest", before, "urs", state => state.decide_and_retire("urs", true))
+}
+
+test "a stamp has its maker's id, and the time" {
+  (rule, idle) = ("a stamp has", with_idle_server())
+  expect breaks(rule, idle, "ann", state => state.retire("idle", idle.report("idle"), by: "urs"))
+
+  backdated = Stamp { ..stamp_of("ann"), at: Moment.epoch() - 24h }
+  for by in [backdated, stamp_of("urs")] {
+    event = Event { by, action: :wrote_off_server, subject: "db" }
+    expect breaks(rule, sample(), "ann", state => state.history.put("2", event))
+  }
+
+  explanation = Explanation { text: "Fire.", gaps: [], author: backdated }
+  expect breaks(rule, sample(), "ann", state => state.explanations.put(("db", 1), explanation))
+
+  decision = Decision { is_approved: false, by: Stamp { ..backdated, id: "urs" }, comment: none }
+  expect breaks(rule, with_explanation(), "urs", state => {
+    _ = state.explanations.update(("db", 1), row => row.decision = decision)
+  })
+}
+
+fn is_missed(before: State, user_id: Str, make_edit: fn(edit State)) -> Bool {
+  broken_by_just(before, user_id, make_edit) == "what a person changes is in the history"
+}
+
+test "what a person changes is in the history" {
+  auditor = Person { name: "cy", role: :auditor }
+  expect is_missed(sample(), "olga", state => state.people.put("cy", auditor))
+  expect is_missed(sample(), "olga", state => state.archives.put("geneva", Archive {}))
+  expect is_missed(sample(), "olga", state => state.hand_over("cy", ["bo", "ann"]))
+  expect is_missed(sample(), "ann", state => state.set_key("key:new"))
+  expect is_missed(sample(), "ann", state => state.leave_server("db", kept: Set()))
+  expect is_missed(with_explanation(), "urs", state => state.decide("urs", false))
+  expect broken_by_just(sample(), "key:db", state => state.leave_server("db", kept: Set())) is none
 }
