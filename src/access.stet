@@ -1,6 +1,8 @@
 // Who may do what. The operator's own routes say so by taking an `http.Staff`.
 import error
+import server/account { Password }
 import server/http { SignedIn }
+import server/members
 import server/saved_state { Tx }
 import ./state { Server, State, operator_level }
 
@@ -63,4 +65,9 @@ pub fn server_to_judge(state: State, tx: Tx, name: Str) -> Server {
 
   server.check_not_retired()
   server
+}
+
+// This request has checked that the password is the caller's.
+pub spec fn is_signed(caller: SignedIn<Text>, password: Password) -> Bool {
+  members.confirm_password(_, caller, password, _) returned _
 }

@@ -5,8 +5,9 @@ import json { Json }
 import server/auth
 import server/http { Request, Response, SignedIn, Staff }
 import server/members
+import server/saved_state
 import server/verbs { Verbs }
-import ./access
+import ./access { is_signed }
 import ./machine_keys { KeyRequest }
 import ./paging { Wanted }
 import ./state { Archive, database, Name, State }
@@ -54,6 +55,8 @@ fn register(operator: Staff<Text>, request: Request, new: NewArchive) -> Respons
 
 // An archive keeps its name when it gets a new key, so it can't be counted twice.
 fn issue_key(caller: SignedIn<Text>, request: Request, name: Str, sent: KeyRequest) -> Response {
+  claim before saved_state.Database<State>.write(_, _, _, _) { is_signed(caller, sent.password) }
+
   members.confirm_password(request, caller, sent.password, database)
   token = auth.new_prefixed_token("key_")
   response = database.write(request, caller, (state, tx) => {

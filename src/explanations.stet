@@ -7,8 +7,9 @@ import sha256
 import server/account { Password }
 import server/http { Request, Response, SignedIn }
 import server/members
+import server/saved_state
 import server/verbs { Verbs }
-import ./access
+import ./access { is_signed }
 import ./paging { Wanted }
 import ./reports { Gap }
 import ./retirement
@@ -65,6 +66,8 @@ fn list(caller: SignedIn<Text>, request: Request, name: Str, wanted: Wanted) -> 
 data NewExplanation is Json { text: Prose, gaps_digest: Text, password: Password }
 
 fn explain(caller: SignedIn<Text>, request: Request, name: Str, sent: NewExplanation) -> Response {
+  claim before saved_state.Database<State>.write(_, _, _, _) { is_signed(caller, sent.password) }
+
   members.confirm_password(request, caller, sent.password, database)
   database.write(request, caller, (state, tx) => {
     retirement.check_is_retiring(access.server_to_administer(state, tx, name))
@@ -99,6 +102,8 @@ fn approve(
   number: Int,
   sent: Approval,
 ) -> Response {
+  claim before saved_state.Database<State>.write(_, _, _, _) { is_signed(caller, sent.password) }
+
   members.confirm_password(request, caller, sent.password, database)
   database.write(request, caller, (state, tx) => {
     server = access.server_to_judge(state, tx, name)
@@ -125,6 +130,8 @@ fn reject(
   number: Int,
   sent: Rejection,
 ) -> Response {
+  claim before saved_state.Database<State>.write(_, _, _, _) { is_signed(caller, sent.password) }
+
   members.confirm_password(request, caller, sent.password, database)
   database.write(request, caller, (state, tx) => {
     _ = access.server_to_judge(state, tx, name)

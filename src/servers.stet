@@ -4,8 +4,9 @@ import json { Json }
 import server/auth
 import server/http { Request, Response, SignedIn, Staff }
 import server/members
+import server/saved_state
 import server/verbs { Verbs }
-import ./access
+import ./access { is_signed }
 import ./machine_keys { KeyRequest }
 import ./paging { Wanted }
 import ./reports { Report }
@@ -107,6 +108,8 @@ fn name_of_administrator(state: State, id: Str) -> Text {
 
 // The administrator asks for this, so the operator, who has the archives' keys, never sees it.
 fn issue_key(caller: SignedIn<Text>, request: Request, name: Str, sent: KeyRequest) -> Response {
+  claim before saved_state.Database<State>.write(_, _, _, _) { is_signed(caller, sent.password) }
+
   members.confirm_password(request, caller, sent.password, database)
   token = auth.new_prefixed_token("key_")
   response = database.write(request, caller, (state, tx) => {
