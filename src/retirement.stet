@@ -99,19 +99,42 @@ data StatementView {
 StatementView is Json { writes_null = true }
 
 fn show_statement(caller: SignedIn<Text>, request: Request, name: Str) -> StatementView {
-  database.read(request, state => {
-    _ = access.server_to_read(state, caller, name)
-    Statement { report, issued, explanation_number } = error.found(state.statements.get(name))
-    current = state.report(name)
-    StatementView {
-      server: name,
-      issued,
-      is_complete: report.is_complete(),
-      has_changed: current.tally != report.tally or current.gaps != report.gaps,
-      explanation: explanation_number.map(number => signed_explanation(state, name, number)),
-      custody: report,
-    }
-  })
+  database.read(request, state => statement_for(state, caller, name))
+}
+
+fn statement_for(state: State, caller: SignedIn<Text>, name: Str) -> StatementView {
+  // It shows what was issued and signed, and says so if the counts or the gaps are now different.
+  claim if succeeds {
+    state.statements.row(name) is some(stored)
+      and result.server == name
+      and result.custody == stored.report
+      and result.issued == stored.issued
+      and result.is_complete
+        == (stored.report.outstanding.is_empty() and stored.report.gaps.is_empty())
+      and result.has_changed
+        == (state.report(name).tally != stored.report.tally
+          or state.report(name).gaps != stored.report.gaps)
+      and result.explanation?.number == stored.explanation_number
+  }
+
+  claim if succeeds and result.explanation is some(shown) {
+    state.explanations.row((name, shown.number)) is some(row)
+      and shown.text == row.text
+      and shown.author == row.author
+      and shown.decision == row.decision
+  }
+
+  _ = access.server_to_read(state, caller, name)
+  Statement { report, issued, explanation_number } = error.found(state.statements.get(name))
+  current = state.report(name)
+  StatementView {
+    server: name,
+    issued,
+    is_complete: report.is_complete(),
+    has_changed: current.tally != report.tally or current.gaps != report.gaps,
+    explanation: explanation_number.map(number => signed_explanation(state, name, number)),
+    custody: report,
+  }
 }
 
 fn signed_explanation(state: State, name: Str, number: Int) -> SignedExplanation {

@@ -55,6 +55,16 @@ test "later evidence flags a statement, and doesn't rewrite it" with scenarios {
   })
 }
 
+test "a statement is flagged when one of its two archives is withdrawn" with scenarios {
+  with_service(() => {
+    bank = retire_with_five_records()
+    expect bank.olga.delete("/archives/geneva").status() == 204
+    expect bank.statement().json_at("has_changed") == "true"
+    expect bank.statement().int_at("custody.tally.archived") == 5
+    expect bank.tally() == `{"known":5,"archived":0,"pending":5,"lost":0}`
+  })
+}
+
 test "a dead machine is written off, and waits with its gaps" with scenarios {
   with_service(() => {
     bank = open_bank()
