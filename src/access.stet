@@ -24,11 +24,18 @@ fn administers(state: State, person_id: Str, server: Server) -> Bool {
 }
 
 pub fn may_see(state: State, caller: SignedIn<Text>, server: Server) -> Bool {
+  claim result
+    == (caller.role >= operator_level
+      or state.role_of(caller.id) == :auditor
+      or (state.role_of(caller.id) == :administrator and server.administrator == caller.id))
+
   sees_everything(state, caller) or administers(state, caller.id, server)
 }
 
 // Another administrator's server gets 404, as if it didn't exist.
 pub fn server_to_read(state: State, caller: SignedIn<Text>, name: Str) -> Server {
+  claim succeeds == (state.servers.row(name) is some(row) and may_see(state, caller, row))
+
   server = error.found(state.servers.get(name))
   if not may_see(state, caller, server) { fail error.not_found() }
   server

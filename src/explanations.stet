@@ -27,17 +27,21 @@ pub fn add_routes(edit router: http.Router<Text>) {
   })
 }
 
-data GapsView is Json { gaps: List<Gap>, gaps_digest: Text }
+pub data GapsView is Json { gaps: List<Gap>, gaps_digest: Text }
 
 // An explanation is sent with this, so that nobody signs for gaps that they haven't seen.
 fn digest_of(gaps: List<Gap>) -> Text { codec.hex(sha256.sha256(json.encode(gaps))) }
 
 fn show_gaps(caller: SignedIn<Text>, request: Request, name: Str) -> GapsView {
-  database.read(request, state => {
-    _ = access.server_to_read(state, caller, name)
-    gaps = state.report(name).gaps
-    GapsView { gaps, gaps_digest: digest_of(gaps) }
-  })
+  database.read(request, state => gaps_for(state, caller, name))
+}
+
+pub fn gaps_for(state: State, caller: SignedIn<Text>, name: Str) -> GapsView {
+  claim if succeeds { result.gaps == state.report(name).gaps }
+
+  _ = access.server_to_read(state, caller, name)
+  gaps = state.report(name).gaps
+  GapsView { gaps, gaps_digest: digest_of(gaps) }
 }
 
 data ExplanationView {
@@ -56,11 +60,13 @@ fn view(number: Int, explanation: Explanation) -> ExplanationView {
 }
 
 fn list(caller: SignedIn<Text>, request: Request, name: Str, wanted: Wanted) -> Response {
-  database.read(request, state => {
-    _ = access.server_to_read(state, caller, name)
-    rows = state.explanations.all().under(name)
-    paging.respond(rows.page(wanted.from, wanted.limit, ((_, number), row) => view(number, row)))
-  })
+  database.read(request, state => list_for(state, caller, name, wanted))
+}
+
+pub fn list_for(state: State, caller: SignedIn<Text>, name: Str, wanted: Wanted) -> Response {
+  _ = access.server_to_read(state, caller, name)
+  rows = state.explanations.all().under(name)
+  paging.respond(rows.page(wanted.from, wanted.limit, ((_, number), row) => view(number, row)))
 }
 
 data NewExplanation is Json { text: Prose, gaps_digest: Text, password: Password }

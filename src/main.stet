@@ -15,6 +15,7 @@ import ./check_ins
 import ./explanations
 import ./history
 import ./people
+import ./privacy
 import ./receipts
 import ./retirement
 import ./servers

@@ -85,9 +85,9 @@ fn write_off(caller: SignedIn<Text>, request: Request, name: Str) -> Response {
   })
 }
 
-data SignedExplanation { number: Int, text: Text, author: Stamp, decision: Decision? }
+pub data SignedExplanation { number: Int, text: Text, author: Stamp, decision: Decision? }
 
-data StatementView {
+pub data StatementView {
   server: Text,
   issued: Stamp,
   is_complete: Bool,
@@ -102,7 +102,7 @@ fn show_statement(caller: SignedIn<Text>, request: Request, name: Str) -> Statem
   database.read(request, state => statement_for(state, caller, name))
 }
 
-fn statement_for(state: State, caller: SignedIn<Text>, name: Str) -> StatementView {
+pub fn statement_for(state: State, caller: SignedIn<Text>, name: Str) -> StatementView {
   // It shows what was issued and signed, and says so if the counts or the gaps are now different.
   claim if succeeds {
     state.statements.row(name) is some(stored)

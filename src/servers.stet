@@ -5,6 +5,7 @@ import server/auth
 import server/http { Request, Response, SignedIn, Staff }
 import server/members
 import server/saved_state
+import server/store
 import server/verbs { Verbs }
 import ./access { is_signed }
 import ./machine_keys { KeyRequest }
@@ -21,7 +22,7 @@ pub fn add_routes(edit router: http.Router<Text>) {
   router.with(members.slow, group => group.write("POST /servers/:name/key", issue_key))
 }
 
-data ServerView {
+pub data ServerView {
   name: Text,
   stage: Stage,
   administrator: Text,
@@ -44,23 +45,42 @@ fn view(name: Str, server: Server) -> ServerView {
 data Filter is http.Query { stage: Stage? }
 
 fn list(caller: SignedIn<Text>, request: Request, wanted: Wanted, filter: Filter) -> Response {
-  database.read(request, state => {
-    paging.respond(state.servers.all().page(wanted.from, wanted.limit, (name, server) => {
-      is_wanted = filter.stage is none or filter.stage == server.stage
-      if is_wanted and access.may_see(state, caller, server) { view(name, server) } else { none }
-    }))
+  database.read(request, state => paging.respond(page_for(state, caller, wanted, filter)))
+}
+
+fn page_for(
+  state: State,
+  caller: SignedIn<Text>,
+  wanted: Wanted,
+  filter: Filter,
+) -> store.Page<ServerView> {
+  claim every item in result.items {
+    state.servers.row(item.name) is some(server) and access.may_see(state, caller, server)
+  }
+
+  state.servers.all().page(wanted.from, wanted.limit, (name, server) => {
+    is_wanted = filter.stage is none or filter.stage == server.stage
+    if is_wanted and access.may_see(state, caller, server) { view(name, server) } else { none }
   })
 }
 
 fn show(caller: SignedIn<Text>, request: Request, name: Str) -> ServerView {
-  database.read(request, state => view(name, access.server_to_read(state, caller, name)))
+  database.read(request, state => view_for(state, caller, name))
+}
+
+pub fn view_for(state: State, caller: SignedIn<Text>, name: Str) -> ServerView {
+  view(name, access.server_to_read(state, caller, name))
 }
 
 fn show_custody(caller: SignedIn<Text>, request: Request, name: Str) -> Report {
-  database.read(request, state => {
-    _ = access.server_to_read(state, caller, name)
-    state.report(name)
-  })
+  database.read(request, state => custody_for(state, caller, name))
+}
+
+pub fn custody_for(state: State, caller: SignedIn<Text>, name: Str) -> Report {
+  claim if succeeds { result == state.report(name) }
+
+  _ = access.server_to_read(state, caller, name)
+  state.report(name)
 }
 
 data NewServer is Json { name: Name, administrator: Text }
