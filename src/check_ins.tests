@@ -1,5 +1,5 @@
 import server/scenarios
-import ./bank { check_in, enroll, entry, open_bank, signed_by }
+import ./bank { assignment_to, check_in, enroll, entry, hire, open_bank, signed_by }
 import ./main { with_service }
 
 test "with no receipts, a server keeps everything and is then told to resend it" with scenarios {
@@ -63,5 +63,31 @@ test "only a server's current key checks in for it" with scenarios {
     expect bank.db.post(path, body).status() == 200
     expect bank.ann.client.post("/servers/db/key", signed_by("ann")).status() == 201
     expect bank.db.post(path, body).status() == 401
+  })
+}
+
+test "a server's key outlasts a handover, and the person who asked for it" with scenarios {
+  with_service(() => {
+    (bank, bo) = (open_bank(), hire("bo", "administrator"))
+    expect bank.olga.put("/servers/db/administrator", assignment_to(bo)).status() == 200
+    expect bank.olga.delete("/people/{bank.ann.id}").status() == 204
+    expect check_in(bank.db, []).status() == 200
+
+    expect bo.client.post("/servers/db/key", signed_by("bo")).status() == 201
+    expect check_in(bank.db, []).status() == 401
+  })
+}
+
+test "a server that was written off, or had signed off, can come back" with scenarios {
+  with_service(() => {
+    bank = open_bank()
+    _ = check_in(bank.db, [entry(1, 5, "final", [(1, 5)])])
+    expect bank.ann.client.post("/servers/db/write-off", "").status() == 204
+    expect bank.tally() == `{"known":5,"archived":0,"pending":0,"lost":5}`
+
+    expect check_in(bank.db, [entry(1, 5, "closed", [(1, 5)])]).status() == 200
+    expect bank.tally() == `{"known":5,"archived":0,"pending":5,"lost":0}`
+    expect bank.urs.client.get("/servers/db/gaps").json_at("gaps")
+      == `[{"boot":2,"kind":"no_sign_off","records":[]}]`
   })
 }

@@ -15,19 +15,45 @@ type Step =
   | check_in_and_erase
   | withdraw_lugano
 
-data Record { boot: Int, number: Int, is_on_disk: Bool = true, sites: List<Site> = [] }
+data Record {
+  boot: Int,
+  number: Int,
+  is_on_disk: Bool = true,
+  is_reported: Bool = false,
+  sites: List<Site> = [],
+}
+
 data World { boot: Int = 1, records: List<Record> = [], trusts_lugano: Bool = true }
 
 data Orders is Json { boots: List<BootOrders> }
 data BootOrders { erase: List<AnyRange>, keep: List<AnyRange>, resend: List<Resend> }
 data Resend { archive: Text, records: List<AnyRange> }
 
+data Gaps is Json { gaps: List<Gap> }
+data Gap { boot: Int, kind: Text, records: List<AnyRange> }
+
 fn includes(ranges: [AnyRange], number: Int) -> Bool {
   ranges.any(range => range.first <= number <= range.last)
 }
 
-fn World.copies(self, record: Record) -> Int {
-  record.sites.count(site => site != :lugano or @trusts_lugano)
+fn World.trusts(self, site: Site) -> Bool { site != :lugano or @trusts_lugano }
+
+fn World.copies(self, record: Record) -> Int { record.sites.count(site => @trusts(site)) }
+
+// The archives that the record should be resent to.
+fn World.owed(self, record: Record) -> List<Text> {
+  if not record.is_on_disk or not record.is_reported or @copies(record) >= 2 { return [] }
+  Site.all.filter(site => @trusts(site) and not record.sites.has(site)).map(site => Text(site.name))
+}
+
+// The kinds of gap that the record should be in.
+fn World.gap_kinds(self, record: Record) -> List<Text> {
+  if record.is_on_disk { return [] }
+  match @copies(record) {
+    0 => ["lost"]
+    1 => ["single_copy"]
+    else => []
+  }
 }
 
 fn World.produced_in(self, boot: Int) -> Int { @records.count(record => record.boot == boot) }
@@ -47,7 +73,7 @@ fn World.deliver(edit self, archives: [scenarios.TestClient], site: Site, at: In
   @records[at].sites.push_unique(site)
 }
 
-// Checks in, compares the orders and the counts with the truth, and erases as it's told to.
+// Checks in, compares the orders, counts and gaps with the truth, and erases as it's told to.
 fn World.check_in(edit self, bank: Bank, last_ending: Str) -> Orders {
   orders = json.decode<Orders>(check_in(bank.db, @inventory(last_ending)).body)
   known = @records.size
@@ -60,11 +86,22 @@ fn World.check_in(edit self, bank: Bank, last_ending: Str) -> Orders {
     .put("lost", lost)
   expect bank.tally() == tally.finish()
 
+  gaps = json.decode<Gaps>(bank.urs.client.get("/servers/db/gaps").body).gaps
   for at in 0..known {
     record = copy @records[at]
-    BootOrders { erase, keep, .. } = orders.boots[record.boot - 1]
+    BootOrders { erase, keep, resend } = orders.boots[record.boot - 1]
     expect includes(erase, record.number) == (record.is_on_disk and @copies(record) >= 2)
     expect includes(keep, record.number) == (record.is_on_disk and @copies(record) < 2)
+    expect resend
+        .filter(order => includes(order.records, record.number))
+        .map(order => order.archive)
+      == @owed(record)
+    expect gaps
+        .filter(gap => gap.boot == record.boot and includes(gap.records, record.number))
+        .map(gap => gap.kind)
+      == @gap_kinds(record)
+
+    @records[at].is_reported = true
     if includes(erase, record.number) { @records[at].is_on_disk = false }
   }
 

@@ -1,4 +1,4 @@
-import server/scenarios { anonymous }
+import server/scenarios { anonymous, wait }
 import ./bank { hire, operator }
 import ./main { with_service }
 
@@ -9,6 +9,16 @@ test "an invitation works once" with scenarios {
     expect anonymous().post("/join", acceptance).status() == 204
     expect anonymous().post("/join", acceptance).status() == 403
     expect operator().post("/people", `{"name":"Ann","role":"auditor"}`).status() == 409
+  })
+}
+
+test "an invitation lasts a week" with scenarios {
+  with_service(() => {
+    (hours, status) = each((167, 204), (169, 403))
+    code = operator().post("/people", `{"name":"ann","role":"auditor"}`).text_at("code")
+    wait(1h * hours)
+    acceptance = json.object().put("code", code).put("password", "ann's password").finish()
+    expect anonymous().post("/join", acceptance).status() == status
   })
 }
 
