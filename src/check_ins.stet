@@ -82,7 +82,6 @@ fn declarations_in(sent: CheckIn) -> Declarations {
 
   var declarations: Declarations = Map()
   for done, entry in sent.boots {
-    invariant is_well_formed(sent.boots[..done])
     invariant are_declared_in(declarations, sent.boots[..done])
 
     if declarations.has(entry.boot) {

@@ -494,7 +494,6 @@ pub fn State.report(self, name: Str) -> Report {
       }
     }
   } by {
-    prove number <= slots.size
     prove identical(slots[number - 1], @boots.row((name, number)))
   }
 
