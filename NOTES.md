@@ -4,6 +4,10 @@
 
 - **What is a record that one archive has, and its server no longer does?** It's counted as pending,
   since a copy exists and a second archive may still get it. At retirement it's a gap.
+- **Can a retired server still have records?** It's taken to hold what it last said it did, and any
+  boot that an archive reports later. So if those records turn out not to be archived, they're shown
+  as pending and outstanding, though it can't check in or be written off any more. Its statement has
+  `has_changed` set. The owner may prefer them shown as gaps.
 - **What does "signed" mean?** The administrator who writes an explanation and the auditor who
   approves it each enter their password again, and the service keeps who signed what, and when.
   It isn't a qualified electronic signature, and can't be checked outside the service.
@@ -20,8 +24,15 @@
 4. A server is retired only when every record is archived, or is in a gap that an approved
    explanation covers.
 5. Nobody who is or was responsible for a server approves the explanation for its gaps.
-6. A server speaks only for itself, and an archive confirms only for itself.
+6. A server speaks only for itself, and an archive confirms only for itself. The one exception is
+   that a server's administrator may write it off.
 7. What was signed, and a custody statement that was issued, never change.
+8. A boot's count never falls, and a closed boot stays closed, with the same count.
+9. Only the operator assigns a server, and only its administrator gives it a key or asks to retire
+   it.
+10. A report's gaps are exactly the true ones, since that list is what gets signed.
+11. Every change that a person makes to roles, archives, servers or explanations is in the history.
+12. An administrator can read nothing about another's server, not even that it exists.
 
 ## Other rules
 
@@ -32,6 +43,7 @@
 - A check-in is refused whole, with 409, if it lowers a boot's count, raises a closed boot's, or
   reopens one. A server that loses its newest records has to keep its count, and leave them out of
   `held`.
+- A `final` boot may be reported as `closed` later, for a machine that's kept after all.
 - Records are known by number alone. A server must never reuse one, as after a restore from a
   snapshot, since the service only notices if a count goes down or a closed boot changes.
 - A receipt makes every lower record of its boot known, and every lower boot. They stay known if the
@@ -41,12 +53,13 @@
   server's gaps are exactly the ones that it was written for.
 - Retiring a server ends its key. Receipts for it are still accepted, and its statement has
   `has_changed` set if they, or a withdrawal, have changed its counts or gaps.
-- A handover doesn't end the server's key, so the new administrator should ask for another.
+- Neither a handover nor its administrator's leaving ends a server's key, so the new administrator
+  should ask for another.
 - A name is never used again, for a person, a server or an archive.
 - The operator can't be an administrator or an auditor, but is trusted: they see each invitation's
   code and each archive's key. Auditors can read what they did in the history.
 - An invitation lasts a week, and a session twelve hours. A forgotten password can't be reset, since
   whoever reset it could sign as its owner.
-- The limits are 16 archives in use, 20,000 boots for a server, 100 billion records in a boot, 20,000
-  holes in one archive's copy of one server's log, 100 explanations for a server, 20,000 bytes of
-  text in one, and 2 MB in a check-in or a receipt.
+- The limits are 16 archives in use, 20,000 boots for a server, 100 billion records in a boot,
+  20,000 holes in one archive's copy of one server's log, 100 explanations for a server, 20,000
+  bytes of text in one, and 2 MB in a check-in or a receipt.

@@ -65,6 +65,15 @@ test "a statement is flagged when one of its two archives is withdrawn" with sce
   })
 }
 
+test "records of a boot that turns up after retirement are pending, and not lost" with scenarios {
+  with_service(() => {
+    bank = retire_with_five_records()
+    expect confirm(bank.basel, 2, [(3, 3)]).status() == 204
+    expect bank.tally() == `{"known":8,"archived":5,"pending":3,"lost":0}`
+    expect bank.statement().json_at("has_changed") == "true"
+  })
+}
+
 test "a dead machine is written off, and waits with its gaps" with scenarios {
   with_service(() => {
     bank = open_bank()
