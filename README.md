@@ -106,28 +106,61 @@ JSON, and a refusal is `{"error": code, "message": …}`. A list is `{"items", "
 
 ## What's proved, and what isn't
 
-**Proved,** for any stored boots and any set of archives in use:
-- The records to erase are exactly the held ones that two different archives in use have confirmed,
-  and every other held record is kept.
-- Each known record is in exactly one of archived, pending and lost, and a report's totals count
-  each once.
-- A report lists every record that isn't archived, as outstanding or in a gap. It's complete exactly
-  when every boot is known and closed, the last is final, and two archives have every record, with
-  none undeclared.
+The proofs take the server library's code on trust. They're about requests that run to their end,
+and not those that a limit on size, time, memory or disk stops.
 
-**Proved of every route,** taking the store's own code on trust:
-- A boot is never removed, and its count of known records never falls.
-- A server is retired only with a statement that has nothing outstanding, and either no gaps or just
-  those of an approved explanation.
-- Only an auditor who has never been the server's administrator decides on its explanation.
+**Proved of check-ins and receipts,** from the request as it was parsed to the reply before it's
+written as JSON:
+- A server is told to erase exactly the records that it holds and that two different archives in
+  use have confirmed, by the stored receipts. It's told to keep every other record that it holds.
+- It's told to resend exactly the kept records that its previous report of the boot had counted, to
+  each archive in use that lacks them.
+- A well-formed check-in is accepted if it has the server's key and contradicts no earlier one.
+  What's saved is what it declared, and a boot that it leaves out is no longer on the server.
+- A receipt that's accepted confirms just the records that it names, for that archive and boot.
+
+**Proved of a report,** which is what `/custody` and `/gaps` show and a statement keeps:
+- It's made from all of the server's stored boots, each at its own number, and the archives in use.
+- Each known record is in exactly one of archived, pending and lost, and the totals count each once,
+  for the server and for each boot. Each boot shows the receipts of just the archives in use.
+- It lists every record that isn't archived, as outstanding or in a gap. Its outstanding records and
+  gaps are exactly those that "How records are tracked" describes, each gap once and with its true
+  kind. So only an `undeclared` gap can name an archived record.
+- It's complete exactly when every boot is known and closed, the last is final, and two archives
+  have every record, with none undeclared.
+- A statement is shown as it was issued and signed, with `has_changed` set exactly when the counts
+  or the gaps are now different.
+
+**Proved of every route,** including any that's added later. These are also checked on every change:
+- A boot is never removed, its counts never fall, and once closed it stays closed with the same
+  count.
+- Only a server's key changes what it has produced or holds, except that its administrator may write
+  it off. Only an archive's key adds to its receipts, and no receipt is taken back.
+- Only the operator changes people and archives, or assigns a server, and a withdrawal is final.
+- Only a server's administrator gives it a key, or starts or cancels its retirement.
+- A server is retired only with a statement that is its report at that moment, and that has nothing
+  outstanding, and either no gaps or just those of an approved explanation.
+- Only an auditor who has never been the server's administrator decides on its explanation, and only
+  on the latest.
 - A statement, a retired server, a decision, an explanation's text and gaps, and the history's
-  entries are never changed or removed.
+  entries are never changed or removed. Each stamp on them has its maker's id and the time.
+- A person's change to any of these adds to the history. What the entry says is only tested.
 
-**Checked on every change,** which is refused if it fails: only a server's key changes its counts,
-only an archive's key adds to its receipts, no receipt is taken back, only the operator changes
-people and archives, and a statement matches the report on the stored boots as it's issued.
+**Proved of access,** for the routes that exist today:
+- Explaining, approving, rejecting and asking for a key each call `database.write` only after the
+  caller's password has passed its check.
+- Anyone but the operator, an auditor and its administrator who asks for a server, or its custody,
+  gaps, explanations or statement, gets just what they would if there were no data at all.
+  `GET /servers` lists only servers that the caller may read.
 
-**Only tested:** fetching a server's boots and the archives in use for those proved functions,
-reading requests and writing replies, which records to resend, the kind that a gap is given, the
-list of receipts in a report, passwords, keys, who may read what, and surviving crashes and races.
-test/largest.py takes the built service through a server of the largest size.
+**Only tested:**
+- Parsing requests and writing JSON, and the few lines of each handler that pass the caller and the
+  request to the proved functions and send their answer.
+- That valid requests other than check-ins are accepted, and that what they save is what was asked
+  for, such as an explanation's text, a withdrawal or a write-off.
+- Signing in: passwords, sessions, invitations, and that each key stands for one machine.
+- The digest of the gaps, the limits in NOTES.md, and who may read people, archives and the history.
+- That refused writes and the paging of lists give away nothing about another's server. Timing isn't
+  tested.
+- Surviving crashes and races. test/largest.py takes the built service through a server of the
+  largest size.
