@@ -97,3 +97,13 @@ test "custody follows records from pending to archived or lost" with scenarios {
       == `[{"archive":"basel","records":[{"first":1,"last":2}]}]`
   })
 }
+
+test "a late receipt doesn't put back a boot that a check-in left out" with scenarios {
+  with_service(() => {
+    bank = open_bank()
+    _ = check_in(bank.db, [entry(2, 0, "final", [])])
+    _ = confirm(bank.basel, 1, [(4, 5)])
+    expect bank.tally() == `{"known":5,"archived":0,"pending":2,"lost":3}`
+    expect bank.retire().text_at("stage") == "retiring"
+  })
+}
