@@ -1,0 +1,54 @@
+// Archives report in their own time, so what a server is taken to have mustn't depend on that.
+// "db" and "twin" do just the same, but the receipts for "twin" are on time.
+import server/scenarios
+import ./bank { Bank, Entry, check_in, confirm, enroll, entry, open_bank }
+import ./main { with_service }
+
+type Number = Int where 1 <= it <= 4
+type Inventory = List<Number>  // The boots that a check-in lists.
+
+data Receipt { is_from_basel: Bool, boot: Number, record: Number }
+
+// Each boot has produced three records, and its server holds the first.
+fn entries_for(inventory: Inventory) -> List<Entry> {
+  Set.of(inventory)
+    .map(boot => entry(boot, 3, if boot % 2 == 0 { "open" } else { "closed" }, [(1, 1)]))
+}
+
+fn Bank.send(self, receipts: [Receipt], server: Str) {
+  for receipt in receipts {
+    archive = if receipt.is_from_basel { @basel } else { @geneva }
+    expect confirm(archive, receipt.boot, [(receipt.record, receipt.record)], server).status()
+      == 204
+  }
+}
+
+fn Bank.custody_of(self, server: Str) -> Text { @urs.client.get("/servers/{server}/custody").body }
+
+test "a receipt for a boot that came before a check-in counts the same, however late it is" (
+  inventories: List<Inventory>,
+  receipts: List<Receipt>,
+) with scenarios {
+  set_time_limit(2m)
+  with_service(() => {
+    bank = open_bank()
+    twin = enroll(bank.olga, "twin", bank.ann)
+    latest = inventories.flat_map(inventory => inventory).max() else 0
+    overdue = receipts.filter(receipt => receipt.boot <= latest)
+
+    bank.send(overdue, "twin")
+    for inventory in inventories {
+      for server in [bank.db, twin] {
+        expect check_in(server, entries_for(inventory)).status() == 200
+      }
+    }
+
+    bank.send(overdue, "db")
+    expect bank.custody_of("db") == bank.custody_of("twin")
+
+    // The next boot may have begun since, so none of it is lost.
+    lost = bank.urs.client.get("/servers/db/custody").int_at("tally.lost")
+    expect confirm(bank.basel, latest + 1, [(9, 9)]).status() == 204
+    expect bank.urs.client.get("/servers/db/custody").int_at("tally.lost") == lost
+  })
+}
