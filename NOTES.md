@@ -36,8 +36,9 @@
 
 ## Other rules
 
-- A boot that a check-in leaves out is taken to be gone from the server. Lost isn't final: a later
-  check-in or receipt can bring a record back, even after a write-off.
+- A boot that a check-in leaves out is taken to be gone from the server, even if an archive only
+  reports it later. But a new boot that's past all those listed may have begun since.
+- Lost isn't final: a later check-in or receipt can bring a record back, even after a write-off.
 - A record is resent from the check-in after the one that first reported it, since until then it may
   be on its way. It's resent to every archive in use that lacks it.
 - A check-in is refused whole, with 409, if it lowers a boot's count, raises a closed boot's, or

@@ -10,7 +10,7 @@ import ./boots { Boot, Declaration, Ending }
 import ./machine_keys
 import ./orders { orders_for }
 import ./ranges { Range, Ranges, RecordCount, covers }
-import ./state { BootNumber, database, State }
+import ./state { BootNumber, database, Server, State }
 
 pub fn add_routes(edit router: http.Router<Text>) {
   router.with(machine_keys.route_options, group => {
@@ -57,6 +57,12 @@ fn answer(edit state: State, tx: Tx, name: Str, declarations: Declarations) -> R
     }
   }
 
+  // So a boot that it left out is known to be gone, even if no archive has reported it yet.
+  claim if succeeds {
+    state.servers.row(name) is some(saved)
+      and every number in declarations.keys() { number <= saved.latest_boot }
+  }
+
   // It's accepted if it has the server's key, and contradicts nothing that the server has said.
   claim succeeds
     == ((old state).servers.row(name) is some(caller)
@@ -68,12 +74,23 @@ fn answer(edit state: State, tx: Tx, name: Str, declarations: Declarations) -> R
         )
       })
 
-  var server = access.calling_server(state, tx, name)
-  server.last_check_in = tx.now
-  state.servers.put(name, server)
+  server = access.calling_server(state, tx, name)
+  state.servers.put(name, checked_in(server, tx.now, declarations.keys()))
   state.leave_server(name, kept: Set.of(declarations.keys()))
   for number, declaration in declarations { declare(edit state, name, number, declaration) }
   http.json_of(200, orders_view(state, name, declarations.keys()))
+}
+
+fn checked_in(server: Server, now: Moment, numbers: [BootNumber]) -> Server {
+  claim every number in numbers { number <= result.latest_boot }
+  claim result.latest_boot >= server.latest_boot
+  claim result == Server { ..server, last_check_in: now, latest_boot: result.latest_boot }
+
+  Server {
+    ..server,
+    last_check_in: now,
+    latest_boot: max(server.latest_boot, numbers.max() else 0),
+  }
 }
 
 fn declarations_in(sent: CheckIn) -> Declarations {

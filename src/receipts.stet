@@ -72,8 +72,8 @@ fn add_receipt(edit state: State, tx: Tx, name: Str, sent: Confirmation) {
   }
 
   access.check_is_archive(state, tx, name)
-  if not state.servers.has(sent.server) { fail error.not_found() }
-  var boot = state.boots.get((sent.server, sent.boot)) else Boot()
+  server = error.found(state.servers.get(sent.server))
+  var boot = state.boots.get((sent.server, sent.boot)) else server.unlisted_boot(sent.boot)
   holes_elsewhere = (state.holes.get((sent.server, name)) else 0) - holes_in(boot, name)
   boot.add_receipt(name, sent.records)
 

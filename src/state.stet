@@ -73,6 +73,15 @@ pub data Server {
   key_id: Text? = none,
   stage: Stage = :in_service,
   last_check_in: Moment? = none,
+  latest_boot: Int = 0,  // The highest that any of its check-ins has listed.
+}
+
+// A boot that only an archive knows of. If it came before one that the server has listed, the
+// server left it out. Otherwise it may have begun since the last check-in.
+pub fn Server.unlisted_boot(self, number: Int) -> Boot {
+  var boot = Boot()
+  if number <= @latest_boot { boot.leave_server() }
+  boot
 }
 
 pub fn Server.check_not_retired(self) {
@@ -210,10 +219,11 @@ pub State is saved_state.Stored {
     proved require kept_counts_by_server
 
     // These fields decide between pending and lost, and so whether a server can retire.
-    holdings_by_server = boots.all_changes(before.boots, ((name, _), was, now) => {
+    holdings_by_server = boots.all_changes(before.boots, ((name, number), was, now) => {
+      server = before.servers.get(name) else return false
       (earlier, later) = (was else Boot(), now else Boot())
-      is_same = later.held == earlier.held and later.is_on_server == earlier.is_on_server
-      server = before.servers.get(name) else return is_same
+      was_on_server = was?.is_on_server else (number > server.latest_boot)
+      is_same = later.held == earlier.held and later.is_on_server == was_on_server
       is_write_off = not later.is_on_server and before.is_administrator_of(server, tx.user_id)
       is_same or (server.stage != :retired and (server.key_id == tx.user_id or is_write_off))
     })
@@ -223,6 +233,15 @@ pub State is saved_state.Stored {
       holdings_by_server,
     )
     proved require kept_holdings
+
+    latest_by_server = servers.all_changes(before.servers, (_, was, now) => {
+      (earlier, later) = (was?.latest_boot else 0, now?.latest_boot else 0)
+      later == earlier or (later > earlier and was?.key_id == tx.user_id)
+    })
+
+    kept_latest_boot =
+      tx.keeps_rule("only a server says which boot it has reached", latest_by_server)
+    proved require kept_latest_boot
 
     receipts_by_archive = boots.all_changes(before.boots, (_, was, now) => {
       before.may_change_receipts(tx.user_id, was else Boot(), now else Boot())
@@ -355,12 +374,14 @@ pub State is saved_state.Stored {
       and archives.all_changes(before.archives, (_, _, _) => false)
       and explanations.all_changes(before.explanations, (_, _, _) => false)
       and servers.all_changes(before.servers, (_, was, now) => {
-        was is some(earlier)
-          and now == Server { ..earlier, last_check_in: now?.last_check_in }
-          and earlier.key_id == tx.user_id
+        earlier = was else return false
+        later = now else return false
+        Server { last_check_in, latest_boot, .. } = later
+        later == Server { ..earlier, last_check_in, latest_boot } and earlier.key_id == tx.user_id
       })
       and boots.all_changes(before.boots, ((name, _), was, now) => {
-        now?.is_on_server == (was?.is_on_server else true)
+        was is none
+          or now?.is_on_server == was?.is_on_server
           or before.servers.get(name)?.key_id == tx.user_id
       })
 

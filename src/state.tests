@@ -232,6 +232,39 @@ test "only a server says what it holds, unless its administrator writes it off" 
   }
 }
 
+test "a boot that only an archive knows of is on its server unless a check-in left it out" {
+  var before = sample()
+  before.edit_server(server => server.latest_boot = 4)
+  var present = Boot()
+  present.add_receipt("basel", Ranges.through(1))
+  var gone = copy present
+  gone.leave_server()
+  for (number, right, wrong) in [(3, gone, present), (5, present, gone)] {
+    expect allows(before, "key:basel", state => state.boots.put(("db", number), right))
+    expect breaks(
+      "what it holds",
+      before,
+      "key:basel",
+      state => state.boots.put(("db", number), wrong),
+    )
+  }
+}
+
+fn State.reach_boot(edit self, number: Int) { @edit_server(server => server.latest_boot = number) }
+
+test "only a server says which boot it has reached" {
+  var before = sample()
+  before.reach_boot(2)
+  expect allows(before, "key:db", state => state.reach_boot(3))
+  expect breaks("has reached", before, "key:db", state => state.reach_boot(1))
+  expect breaks(
+    "has reached",
+    before,
+    each("ann", "olga", "key:basel"),
+    state => state.reach_boot(3),
+  )
+}
+
 test "only an archive adds to its receipts, and none is taken back" {
   expect allows(sample(), "key:basel", state => state.boots.put(("db", 2), confirmed("basel", 3)))
   expect breaks(
