@@ -65,12 +65,34 @@ test "a statement is flagged when one of its two archives is withdrawn" with sce
   })
 }
 
-test "records of a boot that turns up after retirement are pending, and not lost" with scenarios {
+test "a retired server's records are lost once both of their archives are withdrawn"
+    with scenarios {
+  with_service(() => {
+    bank = retire_with_five_records()
+    for name in ["basel", "geneva"] { expect bank.olga.delete("/archives/{name}").status() == 204 }
+    expect bank.urs.client.get("/servers/db/gaps").json_at("gaps")
+      == `[{"boot":1,"kind":"lost","records":[{"first":1,"last":5}]}]`
+    expect bank.tally() == `{"known":5,"archived":0,"pending":0,"lost":5}`
+  })
+}
+
+test "of a boot that turns up after retirement, what no archive has is lost" with scenarios {
   with_service(() => {
     bank = retire_with_five_records()
     expect confirm(bank.basel, 2, [(3, 3)]).status() == 204
-    expect bank.tally() == `{"known":8,"archived":5,"pending":3,"lost":0}`
+    expect bank.tally() == `{"known":8,"archived":5,"pending":1,"lost":2}`
     expect bank.statement().json_at("has_changed") == "true"
+  })
+}
+
+test "a write-off covers a boot that an archive only reports afterward" with scenarios {
+  with_service(() => {
+    bank = open_bank()
+    _ = check_in(bank.db, [entry(1, 0, "closed", [])])
+    expect bank.ann.client.post("/servers/db/write-off", "").status() == 204
+    _ = confirm(bank.basel, 2, [(4, 5)])
+    expect bank.tally() == `{"known":5,"archived":0,"pending":2,"lost":3}`
+    expect bank.retire().text_at("stage") == "retiring"
   })
 }
 
