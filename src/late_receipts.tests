@@ -1,5 +1,5 @@
 // Archives report in their own time, so what a server is taken to have mustn't depend on that.
-// "db" and "twin" do just the same, but the receipts for "twin" are on time.
+// Each test compares "db" with a "twin", which checks in after its receipts have come.
 import server/scenarios
 import ./bank { Bank, Entry, check_in, confirm, enroll, entry, open_bank }
 import ./main { with_service }
@@ -50,5 +50,38 @@ test "a receipt for a boot that came before a check-in counts the same, however 
     lost = bank.urs.client.get("/servers/db/custody").int_at("tally.lost")
     expect confirm(bank.basel, latest + 1, [(9, 9)]).status() == 204
     expect bank.urs.client.get("/servers/db/custody").int_at("tally.lost") == lost
+  })
+}
+
+test "a server that's written off or retired has nothing, whatever the archives say later" (
+  inventory: Inventory,
+  receipts: List<Receipt>,
+  is_retired: Bool,
+) with scenarios {
+  set_time_limit(2m)
+  with_service(() => {
+    bank = open_bank()
+    twin = enroll(bank.olga, "twin", bank.ann)
+    for server in [bank.db, twin] { _ = check_in(server, entries_for(inventory)) }
+
+    if is_retired {
+      // It still holds records when it's retired, but they're archived.
+      held = inventory.map(boot => Receipt { is_from_basel: true, boot, record: 1 })
+      both = held + held.map(receipt => Receipt { ..receipt, is_from_basel: false })
+      for server in ["db", "twin"] { bank.send(both, server) }
+      expect bank.retire().status() == 202 and bank.ann.explain().status() == 201
+      expect bank.urs.approve(1).status() == 200
+      expect bank.statement().json_at("has_changed") == "false"
+    } else {
+      expect bank.ann.client.post("/servers/db/write-off", "").status() == 204
+    }
+
+    for server in ["db", "twin"] { bank.send(receipts, server) }
+    expect check_in(twin, []).status() == 200  // It says that it has nothing.
+    expect bank.custody_of("db") == bank.custody_of("twin")
+
+    expect bank.olga.delete("/archives/geneva").status() == 204
+    expect bank.custody_of("db") == bank.custody_of("twin")
+    expect bank.urs.client.get("/servers/db/custody").json_at("outstanding") == "[]"
   })
 }

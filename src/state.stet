@@ -498,6 +498,9 @@ pub fn State.report(self, name: Str) -> Report {
     }
   }
 
+  // Auditors are never told to wait for a server that can't send anything.
+  claim if @servers.row(name)?.stage == :retired { result.outstanding.is_empty() }
+
   (slots, trusted) = (@boots_of(name), @trusted_archives())
   prove every boot: Boot {
     every record: Int {
