@@ -4,10 +4,6 @@
 
 - **What is a record that one archive has, and its server no longer does?** It's counted as pending,
   since a copy exists and a second archive may still get it. At retirement it's a gap.
-- **Can a retired server still have records?** It's taken to hold what it last said it did, and any
-  boot that an archive reports later. So if those records turn out not to be archived, they're shown
-  as pending and outstanding, though it can't check in or be written off any more. Its statement has
-  `has_changed` set. The owner may prefer them shown as gaps.
 - **What does "signed" mean?** The administrator who writes an explanation and the auditor who
   approves it each enter their password again, and the service keeps who signed what, and when.
   It isn't a qualified electronic signature, and can't be checked outside the service.
@@ -38,6 +34,8 @@
 
 - A boot that a check-in leaves out is taken to be gone from the server, even if an archive only
   reports it later. But a new boot that's past all those listed may have begun since.
+- A server that's retired or written off has no records, even of a boot that's reported later. So
+  what isn't archived is a gap, and never outstanding. A check-in ends a write-off.
 - Lost isn't final: a later check-in or receipt can bring a record back, even after a write-off.
 - A record is resent from the check-in after the one that first reported it, since until then it may
   be on its way. It's resent to every archive in use that lacks it.

@@ -116,11 +116,13 @@ written as JSON:
 - It's told to resend exactly the kept records that its previous report of the boot had counted, to
   each archive in use that lacks them.
 - A well-formed check-in is accepted if it has the server's key and contradicts no earlier one.
-  What's saved is what it declared, and a boot that it leaves out is no longer on the server.
+  What's saved is what it declared, a boot that it leaves out is no longer on the server, and any
+  write-off ends.
 - A receipt that's accepted confirms just the records that it names, for that archive and boot.
 
 **Proved of a report,** which is what `/custody` and `/gaps` show and a statement keeps:
 - It's made from all of the server's stored boots, each at its own number, and the archives in use.
+  A server that's retired or written off is taken to hold none of them, so nothing is outstanding.
 - Each known record is in exactly one of archived, pending and lost, and the totals count each once,
   for the server and for each boot. Each boot shows the receipts of just the archives in use.
 - It lists every record that isn't archived, as outstanding or in a gap. Its outstanding records and
@@ -134,11 +136,13 @@ written as JSON:
 **Proved of every route,** including any that's added later. These are also checked on every change:
 - A boot is never removed, its counts never fall, and once closed it stays closed with the same
   count.
-- Only a server's key changes what it has produced or holds, except that its administrator may write
-  it off. Only an archive's key adds to its receipts, and no receipt is taken back.
+- Only a server's key changes what it has produced or holds. A boot that only an archive knows of
+  starts out as on the server exactly when it's past all that the server has listed.
+- Only its administrator writes a server off, and only its key undoes that.
+- Only an archive's key adds to its receipts, and no receipt is taken back.
 - Only the operator changes people and archives, or assigns a server, and a withdrawal is final.
 - Only a server's administrator gives it a key, or starts or cancels its retirement.
-- A server is retired only with a statement that is its report at that moment, and that has nothing
+- A server is retired only with a statement that is its report from just before, and that has nothing
   outstanding, and either no gaps or just those of an approved explanation.
 - Only an auditor who has never been the server's administrator decides on its explanation, and only
   on the latest.
@@ -159,6 +163,7 @@ written as JSON:
 - That valid requests other than check-ins are accepted, and that what they save is what was asked
   for, such as an explanation's text, a withdrawal or a write-off.
 - Signing in: passwords, sessions, invitations, and that each key stands for one machine.
+- That retiring a server leaves its report as it was, so a new statement isn't flagged.
 - The digest of the gaps, the limits in NOTES.md, and who may read people, archives and the history.
 - That refused writes and the paging of lists give away nothing about another's server. Timing isn't
   tested.

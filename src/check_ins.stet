@@ -57,9 +57,11 @@ fn answer(edit state: State, tx: Tx, name: Str, declarations: Declarations) -> R
     }
   }
 
-  // So a boot that it left out is known to be gone, even if no archive has reported it yet.
+  // A write-off no longer hides what it holds. A boot that it left out is known to be gone, even if
+  // no archive has reported it yet.
   claim if succeeds {
     state.servers.row(name) is some(saved)
+      and not saved.is_written_off
       and every number in declarations.keys() { number <= saved.latest_boot }
   }
 
@@ -84,12 +86,18 @@ fn answer(edit state: State, tx: Tx, name: Str, declarations: Declarations) -> R
 fn checked_in(server: Server, now: Moment, numbers: [BootNumber]) -> Server {
   claim every number in numbers { number <= result.latest_boot }
   claim result.latest_boot >= server.latest_boot
-  claim result == Server { ..server, last_check_in: now, latest_boot: result.latest_boot }
+  claim result == Server {
+    ..server,
+    last_check_in: now,
+    latest_boot: result.latest_boot,
+    is_written_off: false,
+  }
 
   Server {
     ..server,
     last_check_in: now,
     latest_boot: max(server.latest_boot, numbers.max() else 0),
+    is_written_off: false,
   }
 }
 

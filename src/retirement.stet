@@ -78,8 +78,8 @@ pub fn check_is_retiring(server: Server) {
 // For a machine that can't check in again. What only it had is then lost, and needs explaining.
 fn write_off(caller: SignedIn<Text>, request: Request, name: Str) -> Response {
   database.write(request, caller, (state, tx) => {
-    _ = access.server_to_administer(state, tx, name)
-    state.leave_server(name, kept: Set())
+    server = access.server_to_administer(state, tx, name)
+    state.servers.put(name, Server { ..server, is_written_off: true })
     state.record(edit tx, :wrote_off_server, name)
     http.empty(204)
   })

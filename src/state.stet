@@ -73,8 +73,12 @@ pub data Server {
   key_id: Text? = none,
   stage: Stage = :in_service,
   last_check_in: Moment? = none,
-  latest_boot: Int = 0,  // The highest that any of its check-ins has listed.
+  latest_boot: Int = 0,          // The highest that any of its check-ins has listed.
+  is_written_off: Bool = false,  // Until it checks in again.
 }
+
+// It has no records any more, whatever it last said that it held.
+fn Server.is_gone(self) -> Bool { @stage == :retired or @is_written_off }
 
 // A boot that only an archive knows of. If it came before one that the server has listed, the
 // server left it out. Otherwise it may have begun since the last check-in.
@@ -224,15 +228,25 @@ pub State is saved_state.Stored {
       (earlier, later) = (was else Boot(), now else Boot())
       was_on_server = was?.is_on_server else (number > server.latest_boot)
       is_same = later.held == earlier.held and later.is_on_server == was_on_server
-      is_write_off = not later.is_on_server and before.is_administrator_of(server, tx.user_id)
-      is_same or (server.stage != :retired and (server.key_id == tx.user_id or is_write_off))
+      is_same or (server.stage != :retired and server.key_id == tx.user_id)
     })
 
-    kept_holdings = tx.keeps_rule(
-      "only a server says what it holds, unless its administrator writes it off",
-      holdings_by_server,
-    )
+    kept_holdings = tx.keeps_rule("only a server says what it holds", holdings_by_server)
     proved require kept_holdings
+
+    write_offs_by_administrator = servers.all_changes(before.servers, (_, was, now) => {
+      later = now else return false
+      earlier = was else return not later.is_written_off
+      if later.is_written_off == earlier.is_written_off { return true }
+      if later.is_written_off { return before.is_administrator_of(earlier, tx.user_id) }
+      earlier.key_id == tx.user_id
+    })
+
+    kept_write_offs = tx.keeps_rule(
+      "only its administrator writes a server off, and only the server undoes that",
+      write_offs_by_administrator,
+    )
+    proved require kept_write_offs
 
     latest_by_server = servers.all_changes(before.servers, (_, was, now) => {
       (earlier, later) = (was?.latest_boot else 0, now?.latest_boot else 0)
@@ -269,8 +283,11 @@ pub State is saved_state.Stored {
       tx.keeps_rule("a statement accounts for every record, and never changes", all_accounted_for)
     proved require kept_accounted_for
 
+    // It's the report from just before, since retiring turns whatever is outstanding into gaps.
     statements_are_true = statements.all_changes(before.statements, (name, _, now) => {
-      now?.report == after.report(name)
+      now?.report == before.report(name)
+        and boots.all_changes(before.boots, (_, _, _) => false)
+        and archives.all_changes(before.archives, (_, _, _) => false)
     })
 
     kept_true = tx.keeps_rule("a statement is true when it's issued", statements_are_true)
@@ -376,13 +393,9 @@ pub State is saved_state.Stored {
       and servers.all_changes(before.servers, (_, was, now) => {
         earlier = was else return false
         later = now else return false
-        Server { last_check_in, latest_boot, .. } = later
-        later == Server { ..earlier, last_check_in, latest_boot } and earlier.key_id == tx.user_id
-      })
-      and boots.all_changes(before.boots, ((name, _), was, now) => {
-        was is none
-          or now?.is_on_server == was?.is_on_server
-          or before.servers.get(name)?.key_id == tx.user_id
+        Server { last_check_in, latest_boot, is_written_off, .. } = later
+        later == Server { ..earlier, last_check_in, latest_boot, is_written_off }
+          and earlier.key_id == tx.user_id
       })
 
     is_recorded = is_by_machine or history.size() > before.history.size()
@@ -499,7 +512,10 @@ pub fn State.report(self, name: Str) -> Report {
   }
 
   // Auditors are never told to wait for a server that can't send anything.
-  claim if @servers.row(name)?.stage == :retired { result.outstanding.is_empty() }
+  claim if @servers.row(name) is some(server)
+      and (server.stage == :retired or server.is_written_off) {
+    result.outstanding.is_empty()
+  }
 
   (slots, trusted) = (@boots_of(name), @trusted_archives())
   prove every boot: Boot {
@@ -518,7 +534,7 @@ pub fn State.report(self, name: Str) -> Report {
       }
     }
   } by {
-    prove identical(slots[number - 1], @boots.row((name, number)))
+    prove @stands_as(name, number, slots[number - 1])
   }
 
   report
@@ -526,7 +542,7 @@ pub fn State.report(self, name: Str) -> Report {
 
 // Has a place for each of the server's boots, from the first to the highest that's known.
 fn State.boots_of(self, name: Str) -> List<Boot?> {
-  claim every i in 0..result.size { identical(result[i], @boots.row((name, i + 1))) }
+  claim every i in 0..result.size { @stands_as(name, i + 1, result[i]) }
   claim every number: Int {
     if number > result.size { @boots.row((name, number)) is none }
   }
@@ -534,5 +550,20 @@ fn State.boots_of(self, name: Str) -> List<Boot?> {
   claim result.is_empty() or result[result.size - 1] is not none
 
   highest = @boots.all().under(name).keys().map(key => key.1).max() else 0
-  List.filled_by(highest, i => @boots.get((name, i + 1)))
+  is_gone = @servers.get(name) is some(server) and server.is_gone()
+  List.filled_by(highest, i => {
+    var boot = try @boots.get((name, i + 1))
+    if is_gone { boot.leave_server() }
+    boot
+  })
+}
+
+// The slot has the stored boot, but a server that's retired or written off has none of its records.
+spec fn State.stands_as(self, name: Str, number: Int, slot: Boot?) -> Bool {
+  stored = @boots.row((name, number)) else return slot is none
+  if @servers.row(name) is some(server) and (server.stage == :retired or server.is_written_off) {
+    slot is some(boot) and boot.has_left(stored)
+  } else {
+    identical(slot, some(stored))
+  }
 }

@@ -210,26 +210,46 @@ test "a count never falls, and a closed boot stays as it closed" {
   }
 }
 
-test "only a server says what it holds, unless its administrator writes it off" {
+test "only a server says what it holds" {
   holding = declared(5, :open, Ranges.through(5))
   var gone = declared(5, :open, Ranges())
   gone.leave_server()
-  for (earlier, later, may_ann) in [
-    (holding, declared(5, :open, Ranges.through(2)), false),
-    (holding, gone, true),
-    (gone, holding, false),
-    (gone, declared(5, :open, Ranges()), false),
+  for (earlier, later) in [
+    (holding, declared(5, :open, Ranges.through(2))),
+    (holding, gone),
+    (gone, holding),
+    (gone, declared(5, :open, Ranges())),
   ] {
     var before = sample()
     before.boots.put(("db", 1), earlier)
     for user_id in ["key:db", "ann", "bo", "urs", "olga", "key:basel", ""] {
-      if user_id == "key:db" or (user_id == "ann" and may_ann) {
+      if user_id == "key:db" {
         expect allows(before, user_id, state => state.boots.put(("db", 1), later))
       } else {
         expect breaks("what it holds", before, user_id, state => state.boots.put(("db", 1), later))
       }
     }
   }
+}
+
+fn State.set_written_off(edit self, is_written_off: Bool) {
+  @edit_server(server => server.is_written_off = is_written_off)
+}
+
+test "only its administrator writes a server off, and only the server undoes that" {
+  var dead = sample()
+  dead.set_written_off(true)
+  expect allows(sample(), "ann", state => state.set_written_off(true))
+  expect allows(dead, "key:db", state => state.set_written_off(false))
+
+  rule = "writes a server off"
+  for user_id in ["bo", "cy", "urs", "olga", "key:basel", ""] {
+    expect breaks(rule, sample(), user_id, state => state.set_written_off(true))
+    expect breaks(rule, dead, user_id, state => state.set_written_off(false))
+  }
+
+  expect breaks(rule, sample(), "key:db", state => state.set_written_off(true))
+  expect breaks(rule, dead, "ann", state => state.set_written_off(false))
 }
 
 test "a boot that only an archive knows of is on its server unless a check-in left it out" {
@@ -350,6 +370,17 @@ fn State.decide_and_retire(edit self, by: Str, is_approved: Bool) {
   _ = @statements.update("db", statement => statement.explanation_number = 1)
 }
 
+test "retiring a server doesn't turn its outstanding records into gaps that were approved" {
+  var before = with_explanation()
+  explained = before.report("db")
+  before.boots.put(("db", 1), declared(5, :open, Ranges.through(5)))
+  expect breaks("is true", before, "urs", state => {
+    state.decide_and_retire("urs", true)
+    expect state.report("db") == explained
+    _ = state.statements.update("db", statement => statement.report = explained)
+  })
+}
+
 test "only an auditor who never ran a server decides on its gaps" {
   expect allows(with_explanation(), "urs", state => state.decide_and_retire("urs", true))
   for by in ["ann", "bo", "olga"] {
@@ -419,7 +450,7 @@ test "what a person changes is in the history" {
   expect is_missed(sample(), "olga", state => state.archives.put("geneva", Archive {}))
   expect is_missed(sample(), "olga", state => state.hand_over("cy", ["bo", "ann"]))
   expect is_missed(sample(), "ann", state => state.set_key("key:new"))
-  expect is_missed(sample(), "ann", state => state.leave_server("db", kept: Set()))
+  expect is_missed(sample(), "ann", state => state.set_written_off(true))
   expect is_missed(with_explanation(), "urs", state => state.decide("urs", false))
   expect broken_by_just(sample(), "key:db", state => state.leave_server("db", kept: Set())) is none
 }
