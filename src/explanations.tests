@@ -106,4 +106,16 @@ test "the last explanation that's allowed can still be approved" with scenarios 
   })
 }
 
+test "the longest text is accepted, however its JSON is escaped" with scenarios {
+  with_service(() => {
+    bank = retiring_with_a_gap()
+    escaped = `\u003c`.repeat(20_000)  // This is how Go writes "<".
+    body = explanation_by(bank.ann).replace("The disk failed.", escaped)
+    expect bank.ann.client.post("/servers/db/explanations", body).text_at("text").size == 20_000
+
+    rejection = "\{\"comment\":\"{escaped}\",\"password\":\"urs's password\"}"
+    expect bank.urs.client.post("/servers/db/explanations/1/rejection", rejection).status() == 200
+  })
+}
+
 expect Prose.of("") is none and Prose.of(" \n\u{a0}") is none
