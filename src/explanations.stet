@@ -17,10 +17,13 @@ import ./state { database, Decision, Explanation, Prose, Stamp, State, Statement
 
 const max_explanations = 100
 
+// There's room for the longest text and password, though JSON may take six bytes to write one.
+const signing_options = http.Options { ..members.slow, max_body: 256 << 10 }
+
 pub fn add_routes(edit router: http.Router<Text>) {
   router.read("GET /servers/:name/gaps", show_gaps)
   router.read("GET /servers/:name/explanations", list)
-  router.with(members.slow, group => {
+  router.with(signing_options, group => {
     group.write("POST /servers/:name/explanations", explain)
     group.write("POST /servers/:name/explanations/:number/approval", approve)
     group.write("POST /servers/:name/explanations/:number/rejection", reject)
