@@ -101,14 +101,15 @@ def retire_the_largest_server():
     return urs, statement
 
 
-service = start()
-try:
-    auditor, statement = retire_the_largest_server()
-    service.kill()
-    service.wait()
+if __name__ == "__main__":
     service = start()
-    assert call(auditor, "/servers/db/statement") == statement
-    service.terminate()
-    assert service.wait(30) == 0, "the service didn't stop cleanly"
-finally:
-    service.kill()
+    try:
+        auditor, statement = retire_the_largest_server()
+        service.kill()
+        service.wait()
+        service = start()
+        assert call(auditor, "/servers/db/statement") == statement
+        service.terminate()
+        assert service.wait(30) == 0, "the service didn't stop cleanly"
+    finally:
+        service.kill()
