@@ -1,5 +1,6 @@
 #!/usr/bin/env python3
 """Takes the built service through the life of a server whose every boot is in every archive.
+All the limits are reached at once, and each request that grows with them has to succeed.
 
 That takes 320,000 receipts, so it's too slow for test/. Run `stet build`, and then this.
 """
@@ -36,7 +37,8 @@ def send_receipts(archive, key, records):
 
 
 def retire_the_fullest_server(copies):
-    """Each record that's confirmed is in `copies` archives."""
+    """Each record that's confirmed is in `copies` archives. Returns the auditor's token and the
+    statement."""
     olga = log_in("olga")
     ann_id, ann = hire(olga, "ann", "administrator")
     _, urs = hire(olga, "urs", "auditor")
@@ -45,7 +47,7 @@ def retire_the_fullest_server(copies):
 
     # Each archive has one hole in each boot, which is as many as it may have.
     for i in range(ARCHIVES):
-        name = f"a{i}"
+        name = f"a{i}".ljust(100, "-")  # A report repeats the name for each boot.
         call(olga, "/archives", {"name": name}, 201)
         key = call(olga, f"/archives/{name}/key", SIGNED, 201)["key"]
         first = RECORDS // 2 + 4 * (i // copies)
@@ -60,11 +62,25 @@ def retire_the_fullest_server(copies):
         orders = call(db, "/servers/db/check-ins", {"boots": boots})["boots"]
     assert [len(boot["resend"]) for boot in orders] == [ARCHIVES] * BOOTS
 
+    known, confirmed = BOOTS * RECORDS, BOOTS * 2 * ARCHIVES // copies
+    archived = confirmed if copies > 1 else 0
+    tally = {"known": known, "archived": archived, "pending": known - archived, "lost": 0}
+    assert call(urs, "/servers/db/custody")["tally"] == tally
+
     call(ann, "/servers/db/write-off", {}, 204)
     call(ann, "/servers/db/retirement", {}, 202)
     digest = call(ann, "/servers/db/gaps")["gaps_digest"]
-    call(ann, "/servers/db/explanations", {"text": "Fire.", "gaps_digest": digest, **SIGNED}, 201)
-    call(urs, "/servers/db/explanations/1/approval", SIGNED)
+    explanation = {"text": "x" * 20_000, "gaps_digest": digest, **SIGNED}
+    call(ann, "/servers/db/explanations", explanation, 201)
+    call(urs, "/servers/db/explanations/1/rejection", {"comment": "Say more.", **SIGNED})
+    call(ann, "/servers/db/explanations", explanation, 201)
+    assert call(urs, "/servers/db/explanations")["items"][0]["number"] == 1
+    call(urs, "/servers/db/explanations/2/approval", SIGNED)
+
+    statement = call(urs, "/servers/db/statement")
+    tally.update(pending=confirmed - archived, lost=known - confirmed)
+    assert statement["custody"]["tally"] == tally and not statement["has_changed"]
+    return urs, statement
 
 
 os.environ.update(PORT=str(PORT), URL=f"http://127.0.0.1:{PORT}")
@@ -76,7 +92,11 @@ for copies in map(int, sys.argv[1:] or [1, 2]):
         os.environ["DATA"] = folder + "/data"
         service = start()
         try:
-            retire_the_fullest_server(copies)
+            auditor, statement = retire_the_fullest_server(copies)
+            service.kill()
+            service.wait()
+            service = start()
+            assert call(auditor, "/servers/db/statement") == statement
         finally:
             service.kill()
             service.wait()
