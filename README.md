@@ -12,7 +12,8 @@ explanation for. The service sees record numbers, and never the logs themselves.
 
 It listens on `HOST` and `PORT` (127.0.0.1:8080), and saves to the folder `DATA` (data/). The
 operator's account is made the first time that its name is seen. Beyond one machine, put TLS in
-front of it, set `HOSTS` to its names, and back up `DATA`.
+front of it, set `HOSTS` to its names, and back up `DATA`. For a server that's at all the limits in
+NOTES.md, one request may take up to 1 GiB of memory, and hold up other writes for about two seconds.
 
 This takes a server from enrollment to a complete statement:
 
@@ -168,4 +169,4 @@ written as JSON:
 - That refused writes and the paging of lists give away nothing about another's server. Timing isn't
   tested.
 - Surviving crashes and races. test/largest.py takes the built service through a server of the
-  largest size.
+  largest size, and slow/fullest.py, which is run by hand, through one with the most receipts.

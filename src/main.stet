@@ -27,8 +27,9 @@ fn add_routes(edit router: http.Router<Text>) {
   history.add_routes(edit router)
   archives.add_routes(edit router)
 
-  // These reconcile a server's whole log, which takes over half a second at the largest size.
-  router.with(http.Options { cpu: 5s }, group => {
+  // These reconcile a server's whole log. slow/fullest.py shows what that takes at the largest
+  // size.
+  router.with(http.Options { cpu: 5s, memory: 1 << 30 }, group => {
     servers.add_routes(edit group)
     check_ins.add_routes(edit group)
     receipts.add_routes(edit group)
@@ -56,7 +57,11 @@ fn main() {
 
   // Check the settings first, since opening the data may upgrade it, and that can't be undone.
   http_config.validate(host)
-  store_options = saved_state.Options { members: members.Options { lifetime: 12h } }
+  store_options = saved_state.Options {
+    members: members.Options { lifetime: 12h },
+    max_change_bytes: 256 << 20,  // An approval saves the explanation and the whole statement.
+  }
+
   with saved_state.Store = database.open(store_options) {
     members.add_admin_from_env("OPERATOR_NAME", "OPERATOR_PASSWORD", database, operator_level)
     cores.each(config.core_count(port), _ => {
