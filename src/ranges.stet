@@ -60,6 +60,7 @@ pub fn Ranges.through(count: RecordCount) -> Ranges {
 
 pub fn Ranges.is_empty(self) -> Bool {
   claim result or @has(@list[0].first)
+  claim every record: Int { not (result and @has(record)) }
 
   @list.is_empty()
 }
