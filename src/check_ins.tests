@@ -1,5 +1,5 @@
 import server/scenarios
-import ./bank { assignment_to, check_in, enroll, entry, hire, open_bank, signed_by }
+import ./bank { assignment_to, check_in, confirm, enroll, entry, hire, open_bank, signed_by }
 import ./main { with_service }
 
 test "with no receipts, a server keeps everything and is then told to resend it" with scenarios {
@@ -75,6 +75,22 @@ test "a server's key outlasts a handover, and the person who asked for it" with 
 
     expect bo.client.post("/servers/db/key", signed_by("bo")).status() == 201
     expect check_in(bank.db, []).status() == 401
+  })
+}
+
+test "machines' keys outlast a new password for the people who asked for them" with scenarios {
+  with_service(() => {
+    bank = open_bank()
+    for (client, old_password) in [
+      (bank.ann.client, "ann's password"),
+      (bank.olga, "olga's password"),
+    ] {
+      change = json.object().put("password", old_password).put("new_password", "another password")
+      expect client.post("/password", change.finish()).status() == 200
+    }
+
+    expect check_in(bank.db, []).status() == 200
+    expect confirm(bank.basel, 1, [(1, 1)]).status() == 204
   })
 }
 

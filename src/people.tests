@@ -50,6 +50,16 @@ test "someone who hasn't joined can be invited again" with scenarios {
   })
 }
 
+test "a code that the operator kept can't replace the password that someone signs with"
+    with scenarios {
+  with_service(() => {
+    kept = operator().post("/people", `{"name":"urs","role":"auditor"}`).text_at("code")
+    _ = hire("urs", "auditor")
+    takeover = json.object().put("code", kept).put("password", "olga's choice").finish()
+    expect anonymous().post("/join", takeover).status() == 403
+  })
+}
+
 test "a role applies at once, and so does leaving" with scenarios {
   with_service(() => {
     (olga, ann) = (operator(), hire("ann", "administrator"))
