@@ -2,6 +2,25 @@
 
 ## Open questions about the spec
 
+- **Should an auditor see every retirement?** A server's word is taken on its key, and its
+  administrator can always get one. So they can sign off in a dead machine's name, even after
+  writing it off, and get a complete statement with no auditor. That can clear `open_boot`,
+  `missing_boot` and `no_sign_off`, but can't hide a known record that isn't archived. The history
+  shows the write-off and the new key, but the statement doesn't. The alternative is an approval for
+  every retirement, or for each that follows a write-off.
+- **Should a handover, or its administrator's leaving, end a server's key?** It doesn't, so that the
+  server goes on checking in, and the new administrator should ask for another. Until then, the old
+  one can speak for the server. If they close its running boot, that can't be undone, and the real
+  server's check-ins are refused for as long as they list that boot's true count.
+- **How is an operator removed?** They can't be. Starting with another `OPERATOR_NAME` adds a second
+  one, which isn't in the history or in `/people`, and the first can still sign in. For now, an
+  operator who leaves has to hand over the account, and its password has to be changed.
+- **Should a withdrawn archive's receipts still make records known?** They do, so that a withdrawal
+  can't hide a gap. So a mistaken receipt ends up as a gap to explain, and if it's for a boot that
+  never happened, a server that has signed off has to check in again or be written off first.
+- **Should people have quotas?** They have none, and nothing that they sign or do is ever removed.
+  An administrator can add some 1,500 entries a second to the history, or about 220 MB of
+  explanations for each of their servers. A full store refuses everyone's new data.
 - **What is a record that one archive has, and its server no longer does?** It's counted as pending,
   since a copy exists and a second archive may still get it. At retirement it's a gap.
 - **What does "signed" mean?** The administrator who writes an explanation and the auditor who
@@ -45,15 +64,12 @@
 - A `final` boot may be reported as `closed` later, for a machine that's kept after all.
 - Records are known by number alone. A server must never reuse one, as after a restore from a
   snapshot, since the service only notices if a count goes down or a closed boot changes.
-- A receipt makes every lower record of its boot known, and every lower boot. They stay known if the
-  archive is withdrawn, so a mistaken receipt ends up as a gap to explain.
+- A receipt makes every lower record of its boot known, and every lower boot.
 - Records past an open boot's reported count are outstanding, while the boot is still on its server.
 - Only a server's latest explanation can be decided, once, and it can be approved only while the
   server's gaps are exactly the ones that it was written for.
 - Retiring a server ends its key. Receipts for it are still accepted, and its statement has
   `has_changed` set if they, or a withdrawal, have changed its counts or gaps.
-- Neither a handover nor its administrator's leaving ends a server's key, so the new administrator
-  should ask for another.
 - A name is never used again, for a person, a server or an archive.
 - The operator can't be an administrator or an auditor, but is trusted: they see each invitation's
   code and each archive's key. Auditors can read what they did in the history.
