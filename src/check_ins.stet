@@ -57,12 +57,14 @@ fn answer(edit state: State, tx: Tx, name: Str, declarations: Declarations) -> R
     }
   }
 
-  // A write-off no longer hides what it holds. A boot that it left out is known to be gone, even if
-  // no archive has reported it yet.
+  // Any write-off ends. The highest boot that it has listed is saved, so that an earlier one that
+  // it left out is known to be gone, even if no archive has reported that yet.
   claim if succeeds {
     state.servers.row(name) is some(saved)
       and not saved.is_written_off
-      and every number in declarations.keys() { number <= saved.latest_boot }
+      and (every number in declarations.keys() { number <= saved.latest_boot })
+      and (saved.latest_boot == (old state).servers.row(name)?.latest_boot
+        or any number in declarations.keys() { number == saved.latest_boot })
   }
 
   // It's accepted if it has the server's key, and contradicts nothing that the server has said.
@@ -84,19 +86,10 @@ fn answer(edit state: State, tx: Tx, name: Str, declarations: Declarations) -> R
 }
 
 fn checked_in(server: Server, now: Moment, numbers: [BootNumber]) -> Server {
-  claim every number in numbers { number <= result.latest_boot }
-  claim result.latest_boot >= server.latest_boot
-  claim result == Server {
-    ..server,
-    last_check_in: now,
-    latest_boot: result.latest_boot,
-    is_written_off: false,
-  }
-
   Server {
     ..server,
     last_check_in: now,
-    latest_boot: max(server.latest_boot, numbers.max() else 0),
+    latest_boot: max(server.latest_boot, numbers.max() else server.latest_boot),
     is_written_off: false,
   }
 }

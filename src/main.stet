@@ -27,8 +27,7 @@ fn add_routes(edit router: http.Router<Text>) {
   history.add_routes(edit router)
   archives.add_routes(edit router)
 
-  // These reconcile a server's whole log. slow/fullest.py shows what that takes at the largest
-  // size.
+  // These reconcile a server's whole log. The limits leave room for slow/fullest.py.
   router.with(http.Options { cpu: 5s, memory: 1 << 30 }, group => {
     servers.add_routes(edit group)
     check_ins.add_routes(edit group)
