@@ -1,6 +1,7 @@
-import server/scenarios
+import server/scenarios { start }
 import ./bank {
-  Bank, assignment_to, check_in, confirm, entry, hire, open_bank, register, signed_by,
+  Bank, assignment_to, check_in, confirm, enroll, entry, hire, machine, open_bank, register,
+  signed_by,
 }
 import ./main { with_service }
 
@@ -120,5 +121,97 @@ test "gaps that are mended need no explanation" with scenarios {
     expect bank.retire().text_at("stage") == "retiring"
     _ = check_in(bank.db, [entry(1, 0, "final", [])])
     expect bank.retire().text_at("stage") == "retired"
+  })
+}
+
+fn Bank.archive(self, count: Int) {
+  for archive in [@basel, @geneva] { expect confirm(archive, 1, [(1, count)]).status() == 204 }
+}
+
+fn waits_with_no_gaps(reply: scenarios.Reply) -> Bool {
+  reply.status() == 202 and reply.body == `{"stage":"retiring","gaps":[]}`
+}
+
+test "signing off in a dead machine's name doesn't get round the auditor" with scenarios {
+  with_service(() => {
+    bank = open_bank()
+    _ = check_in(bank.db, [entry(1, 100, "open", [(1, 100)])])
+    bank.archive(100)
+    _ = bank.ann.client.post("/servers/db/write-off", "")
+    waiting = bank.retire()
+    expect waiting.status() == 202
+    expect waiting.json_at("gaps")
+      == `[{"boot":1,"kind":"open_boot","records":[]},{"boot":2,"kind":"no_sign_off","records":[]}]`
+    expect bank.ann.explain().status() == 201 and bank.urs.reject(1).status() == 200
+
+    stand_in = machine("db", bank.ann.client.post("/servers/db/key", signed_by("ann")))
+    expect check_in(stand_in, [entry(1, 100, "final", [])]).status() == 200
+    expect waits_with_no_gaps(bank.retire()) and bank.statement().status() == 404
+
+    explained = bank.ann.explain()
+    expect explained.status() == 201 and explained.int_at("number") == 2
+    expect bank.urs.approve(2).status() == 200
+
+    statement = bank.statement()
+    expect statement.json_at("is_complete") == "true"
+    expect statement.json_at("has_changed") == "false"
+    expect statement.json_at("custody.tally") == `{"known":100,"archived":100,"pending":0,"lost":0}`
+    expect statement.int_at("explanation.number") == 2
+    expect statement.json_at("explanation.decision.is_approved") == "true"
+    expect statement.text_at("explanation.decision.by.name") == "urs"
+  })
+}
+
+test "a write-off calls for an approval, whatever happens afterward" with scenarios {
+  with_service(() => {
+    (bank, bo) = (open_bank(), hire("bo", "administrator"))
+    _ = bank.ann.client.post("/servers/db/write-off", "")
+    _ = check_in(bank.db, [entry(1, 10, "final", [(1, 10)])])
+    refused = bank.retire()
+    expect refused.status() == 409 and refused.text_at("error") == "records_outstanding"
+
+    bank.archive(10)
+    expect waits_with_no_gaps(bank.retire())
+    expect bank.ann.client.delete("/servers/db/retirement").status() == 204
+    start([])
+    expect bank.olga.put("/servers/db/administrator", assignment_to(bo)).status() == 200
+    expect waits_with_no_gaps(bo.client.post("/servers/db/retirement", ""))
+  })
+}
+
+test "an explanation calls for an approval, even once its gaps are mended" with scenarios {
+  with_service(() => {
+    bank = open_bank()
+    _ = check_in(bank.db, [entry(1, 10, "final", [])])
+    _ = confirm(bank.basel, 1, [(1, 10)])
+    waiting = bank.retire()
+    expect waiting.status() == 202 and waiting.text_at("gaps.0.kind") == "single_copy"
+    expect bank.ann.explain().status() == 201
+
+    _ = confirm(bank.geneva, 1, [(1, 10)])
+    refused = bank.urs.approve(1)
+    expect refused.status() == 409 and refused.text_at("error") == "gaps_changed"
+    expect waits_with_no_gaps(bank.retire())
+  })
+}
+
+test "a server that was never written off or explained has nothing to explain" with scenarios {
+  with_service(() => {
+    bank = open_bank()
+    _ = enroll(bank.olga, "db2", bank.ann)
+    expect bank.ann.client.post("/servers/db2/write-off", "").status() == 204
+
+    _ = check_in(bank.db, [entry(1, 10, "open", [(1, 10)])])
+    bank.archive(10)
+    waiting = bank.retire()
+    expect waiting.status() == 202 and waiting.int_at("gaps.size") == 2
+
+    _ = check_in(bank.db, [entry(1, 10, "final", [])])
+    refused = bank.ann.explain()
+    expect refused.status() == 409 and refused.text_at("error") == "no_gaps"
+    retired = bank.retire()
+    expect retired.status() == 200 and retired.text_at("stage") == "retired"
+    expect bank.statement().json_at("is_complete") == "true"
+    expect bank.statement().json_at("explanation") == "null"
   })
 }
