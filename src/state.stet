@@ -47,6 +47,14 @@ pub type Action =
 pub data Event { by: Stamp, action: Action, subject: Text, detail: Text? = none }
 pub Event is Json
 
+pub data EventIndexes { write_offs: store.Index<Text> }  // by server
+
+pub EventIndexes is store.Indexes<Text, Event> {
+  fn add_keys(edit self, _id: Text, event: Event) {
+    if event.action == :wrote_off_server { @write_offs.add(event.subject) }
+  }
+}
+
 const name_characters = ascii_set("abcdefghijklmnopqrstuvwxyz0123456789.-_")
 
 // The name of a server or an archive.
@@ -126,7 +134,7 @@ pub data Statement { report: Report, issued: Stamp, explanation_number: Int? = n
 
 pub type State {
   pub people: store.Table<Text, Person> = store.Table(),  // by account id
-  pub history: store.Table<Text, Event> = store.Table(),
+  pub history: store.Table<Text, Event, store.InMemory, EventIndexes> = store.Table(),
   pub archives: store.Table<Text, Archive> = store.Table(),  // by name
   pub servers: store.Table<Text, Server> = store.Table(),    // by name
 
@@ -367,6 +375,31 @@ pub State is saved_state.Stored {
       stages_by_administrator,
     )
     proved require kept_stages
+
+    // A check-in ends a write-off, so only the history remembers it.
+    write_offs_on_record = servers.all_changes(before.servers, (name, was, now) => {
+      is_new = now?.is_written_off == true and was?.is_written_off != true
+      not is_new or history.count_by(it => it.write_offs, name) > 0
+    })
+
+    kept_on_record = tx.keeps_rule("a write-off is on record for good", write_offs_on_record)
+    proved require kept_on_record
+
+    retired_by_outsider = servers.all_changes(before.servers, (name, _, now) => {
+      later = now else return false
+      was_in_doubt =
+        history.count_by(it => it.write_offs, name) > 0 or explanations.count_under(name) > 0
+      if later.stage != :retired or not was_in_doubt { return true }
+      statements.get(name)?.explanation_number is not none
+        and before.role_of(tx.user_id) == :auditor
+        and not later.was_ever_run_by(tx.user_id)
+    })
+
+    kept_retired_by_outsider = tx.keeps_rule(
+      "only an outside auditor retires a server that was ever written off or explained",
+      retired_by_outsider,
+    )
+    proved require kept_retired_by_outsider
 
     decides_latest = explanations.all_changes(before.explanations, ((name, number), was, _) => {
       count = before.explanations.count_under(name)

@@ -236,10 +236,18 @@ fn State.set_written_off(edit self, is_written_off: Bool) {
   @edit_server(server => server.is_written_off = is_written_off)
 }
 
+fn State.note_write_off(edit self, name: Str) {
+  @history.put("2", Event { by: stamp_of("ann"), action: :wrote_off_server, subject: name })
+}
+
 test "only its administrator writes a server off, and only the server undoes that" {
   var dead = sample()
   dead.set_written_off(true)
-  expect allows(sample(), "ann", state => state.set_written_off(true))
+  expect allows(sample(), "ann", state => {
+    state.set_written_off(true)
+    state.note_write_off("db")
+  })
+
   expect allows(dead, "key:db", state => state.set_written_off(false))
 
   rule = "writes a server off"
@@ -250,6 +258,14 @@ test "only its administrator writes a server off, and only the server undoes tha
 
   expect breaks(rule, sample(), "key:db", state => state.set_written_off(true))
   expect breaks(rule, dead, "ann", state => state.set_written_off(false))
+}
+
+test "a write-off is on record for good" {
+  expect breaks("on record", sample(), "ann", state => state.set_written_off(true))
+  expect breaks("on record", sample(), "ann", state => {
+    state.set_written_off(true)
+    state.note_write_off("web")
+  })
 }
 
 test "a boot that only an archive knows of is on its server unless a check-in left it out" {
@@ -391,6 +407,18 @@ test "only an auditor who never ran a server decides on its gaps" {
   expect breaks("never ran", with_explanation(), "urs", state => state.decide("urs", true))
 }
 
+test "only an outside auditor retires a server that was ever written off or explained" {
+  var written_off = with_idle_server(), explained = with_idle_server()
+  written_off.note_write_off("idle")
+  explanation = Explanation { text: "Fire.", gaps: [], author: stamp_of("ann") }
+  explained.explanations.put(("idle", 1), explanation)
+  for before in [written_off, explained] {
+    expect breaks("outside auditor", before, "ann", state => {
+      state.retire("idle", before.report("idle"))
+    })
+  }
+}
+
 test "a statement's gaps are the ones that were approved" {
   var before = with_explanation()
   expect breaks("accounts for", before, "urs", state => state.decide_and_retire("urs", false))
@@ -450,7 +478,10 @@ test "what a person changes is in the history" {
   expect is_missed(sample(), "olga", state => state.archives.put("geneva", Archive {}))
   expect is_missed(sample(), "olga", state => state.hand_over("cy", ["bo", "ann"]))
   expect is_missed(sample(), "ann", state => state.set_key("key:new"))
-  expect is_missed(sample(), "ann", state => state.set_written_off(true))
   expect is_missed(with_explanation(), "urs", state => state.decide("urs", false))
   expect broken_by_just(sample(), "key:db", state => state.leave_server("db", kept: Set())) is none
+
+  var revived = sample()
+  revived.note_write_off("db")
+  expect is_missed(revived, "ann", state => state.set_written_off(true))
 }
