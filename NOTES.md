@@ -2,12 +2,6 @@
 
 ## Open questions about the spec
 
-- **Should an auditor see every retirement?** A server's word is taken on its key, and its
-  administrator can always get one. So they can sign off in a dead machine's name, even after
-  writing it off, and get a complete statement with no auditor. That can clear `open_boot`,
-  `missing_boot` and `no_sign_off`, but can't hide a known record that isn't archived. The history
-  shows the write-off and the new key, but the statement doesn't. The alternative is an approval for
-  every retirement, or for each that follows a write-off.
 - **Should a handover, or its administrator's leaving, end a server's key?** It doesn't, so that the
   server goes on checking in, and the new administrator should ask for another. Until then, the old
   one can speak for the server. If they close its running boot, that can't be undone, and the real
@@ -48,6 +42,8 @@
 10. A report's gaps are exactly the true ones, since that list is what gets signed.
 11. Every change that a person makes to roles, archives, servers or explanations is in the history.
 12. An administrator can read nothing about another's server, not even that it exists.
+13. A server that was ever written off or explained is retired only by an auditor who was never
+    responsible for it.
 
 ## Other rules
 

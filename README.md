@@ -60,8 +60,15 @@ archive.
 | lost | Nobody has it |
 
 **Retirement** is refused while there are `outstanding` records, which the server can still send.
-Otherwise, a server with no gaps is retired at once. One with gaps is `retiring` until its
-administrator signs an explanation and an auditor approves it, which retires it.
+Otherwise, a server with gaps is `retiring` until its administrator signs an explanation and an
+auditor approves it, which retires it. So is one that has ever been written off or had an
+explanation signed, even if it has no gaps now. Any other server is retired at once.
+
+**The service can't tell a machine from a person who has its key,** and a server's administrator can
+always get one. So an administrator who neither writes a dead machine off nor explains it can sign
+off in its name, and get a complete statement with no auditor. That can clear `open_boot`,
+`missing_boot` and `no_sign_off`, but can't hide a known record that isn't archived. The history
+shows each key that was asked for.
 
 | Gap | Meaning |
 |-|-|
@@ -93,7 +100,7 @@ JSON, and a refusal is `{"error": code, "message": …}`. A list is `{"items", "
 | Archive | `POST /archives/:name/receipts` | `{server, boot, records}` |
 | Administrator | `POST /servers/:name/key` | `{password}`. Replies with a `key`, and ends the old one |
 | | `POST /servers/:name/write-off` | For a dead machine: it holds nothing any more |
-| | `POST /servers/:name/retirement` | 200 if it's retired, or 202 with its gaps. `DELETE` cancels |
+| | `POST /servers/:name/retirement` | 200 if it's retired, or 202 with any gaps. `DELETE` cancels |
 | | `POST /servers/:name/explanations` | `{text, gaps_digest, password}` |
 | Auditor | `POST /servers/:name/explanations/:number/approval` | `{password}`, and a `comment` if wanted |
 | | `POST /servers/:name/explanations/:number/rejection` | `{comment, password}` |
@@ -145,6 +152,8 @@ written as JSON:
 - Only a server's administrator gives it a key, or starts or cancels its retirement.
 - A server is retired only with a statement that is its report from just before, and that has nothing
   outstanding, and either no gaps or just those of an approved explanation.
+- A server that was ever written off or explained is retired only with an approved explanation, by
+  an auditor who has never been its administrator.
 - Only an auditor who has never been the server's administrator decides on its explanation, and only
   on the latest.
 - A statement, a retired server, a decision, an explanation's text and gaps, and the history's

@@ -82,7 +82,7 @@ fn explain(caller: SignedIn<Text>, request: Request, name: Str, sent: NewExplana
     retirement.check_is_retiring(access.server_to_administer(state, tx, name))
     gaps = retirement.settled_report(state, name).gaps
     if digest_of(gaps) != sent.gaps_digest { fail gaps_changed() }
-    if gaps.is_empty() {
+    if not retirement.needs_approval(state, name, gaps) {
       fail error.conflict("There's nothing to explain.", code: "no_gaps")
     }
 

@@ -1,7 +1,7 @@
 import server/scenarios
 import ./bank {
-  assignment_to, check_in, confirm, entry, explanation_by, hire, log_in, retiring_with_a_gap,
-  signed_by,
+  assignment_to, check_in, confirm, entry, explanation_by, hire, log_in, open_bank,
+  retiring_with_a_gap, signed_by,
 }
 import ./main { with_service }
 
@@ -76,9 +76,29 @@ test "records that turn up again have to be resent, and not explained" with scen
     expect bank.urs.approve(1).text_at("error") == "records_outstanding"
 
     for archive in [bank.basel, bank.geneva] { _ = confirm(archive, 1, [(4, 5)]) }
-    expect bank.ann.explain().text_at("error") == "no_gaps"
-    expect bank.retire().text_at("stage") == "retired"
-    expect bank.statement().json_at("explanation") == "null"
+    expect bank.retire().text_at("stage") == "retiring"
+    expect bank.ann.explain().json_at("gaps") == "[]"
+    expect bank.urs.approve(2).status() == 200
+    expect bank.statement().json_at("is_complete") == "true"
+  })
+}
+
+test "an explanation of no gaps is decided as any other is" with scenarios {
+  with_service(() => {
+    (bank, bo) = (open_bank(), hire("bo", "administrator"))
+    _ = bank.ann.client.post("/servers/db/write-off", "")
+    _ = check_in(bank.db, [entry(1, 0, "final", [])])
+    _ = bank.retire()
+    expect bank.ann.explain().status() == 201 and bank.urs.reject(1).status() == 200
+    expect bank.retire().text_at("stage") == "retiring"
+
+    expect bank.ann.explain().status() == 201
+    _ = bank.olga.put("/servers/db/administrator", assignment_to(bo))
+    _ = bank.olga.put("/people/{bank.ann.id}/role", `{"role":"auditor"}`)
+    expect bank.ann.approve(2).text_at("error") == "own_server"
+
+    _ = confirm(bank.basel, 1, [(1, 1)])
+    expect bank.urs.approve(2).status() == 409 and bank.statement().status() == 404
   })
 }
 

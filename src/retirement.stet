@@ -22,7 +22,7 @@ fn request_retirement(caller: SignedIn<Text>, request: Request, name: Str) -> Re
   database.write(request, caller, (state, tx) => {
     server = access.server_to_administer(state, tx, name)
     report = settled_report(state, name)
-    if report.gaps.is_empty() {
+    if not needs_approval(state, name, report.gaps) {
       retire(edit state, edit tx, name, server, Statement { report, issued: stamp(tx) })
       return http.json_of(200, Outcome { stage: :retired, gaps: [] })
     }
@@ -31,6 +31,14 @@ fn request_retirement(caller: SignedIn<Text>, request: Request, name: Str) -> Re
     state.record(edit tx, :requested_retirement, name)
     http.json_of(202, Outcome { stage: :retiring, gaps: report.gaps })
   })
+}
+
+// Whoever has a server's key can make some gaps go away, and its administrator can always get one.
+// So a server that was ever written off or explained needs an approval even if it has none now.
+pub fn needs_approval(state: State, name: Str, gaps: [Gap]) -> Bool {
+  not gaps.is_empty()
+    or state.history.count_by(it => it.write_offs, name) > 0
+    or state.explanations.count_under(name) > 0
 }
 
 // Fails while there are records that a resend could save, since no explanation stands in for those.

@@ -71,7 +71,7 @@ fn is_name(text: Str) -> Bool {
 // `key_id` is the caller id of its current key.
 pub data Archive { key_id: Text? = none, is_withdrawn: Bool = false }
 
-// A server is retiring while its gaps wait for an approved explanation.
+// A server is retiring while it waits for an approved explanation.
 pub type Stage = in_service | retiring | retired
 pub Stage is Json
 
