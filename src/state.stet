@@ -85,6 +85,15 @@ pub data Server {
   is_written_off: Bool = false,  // Until it checks in again.
 }
 
+// The servers that have a key, by the administrator who asked for it.
+pub data ServerIndexes { keys: store.Index<Text> }
+
+pub ServerIndexes is store.Indexes<Text, Server> {
+  fn add_keys(edit self, _name: Text, server: Server) {
+    if server.key_id is not none and server.stage != :retired { @keys.add(server.administrator) }
+  }
+}
+
 // It has no records any more, whatever it last said that it held.
 fn Server.is_gone(self) -> Bool { @stage == :retired or @is_written_off }
 
@@ -136,7 +145,9 @@ pub type State {
   pub people: store.Table<Text, Person> = store.Table(),  // by account id
   pub history: store.Table<Text, Event, store.InMemory, EventIndexes> = store.Table(),
   pub archives: store.Table<Text, Archive> = store.Table(),  // by name
-  pub servers: store.Table<Text, Server> = store.Table(),    // by name
+
+  // By name.
+  pub servers: store.Table<Text, Server, store.InMemory, ServerIndexes> = store.Table(),
 
   // By server and boot number.
   pub boots: store.Table<(Text, Int), Boot, store.InMemory, BootIndexes> = store.Table(),
@@ -350,7 +361,9 @@ pub State is saved_state.Stored {
       later = now else return false
       if later.stage == :retired { return later.key_id is none }
       earlier = was else return later.key_id is none
-      later.key_id == earlier.key_id or before.is_administrator_of(earlier, tx.user_id)
+      later.key_id == earlier.key_id
+        or before.is_administrator_of(earlier, tx.user_id)
+        or (later.key_id is none and not after.is_administrator_of(later, earlier.administrator))
     })
 
     kept_keys = tx.keeps_rule(
@@ -358,6 +371,18 @@ pub State is saved_state.Stored {
       keys_by_administrator,
     )
     proved require kept_keys
+
+    // By the rule above, a server's key was asked for by its administrator.
+    server_keys_end = servers.all_changes(before.servers, (_, was, now) => {
+      was?.administrator == now?.administrator or now?.key_id is none
+    })
+      and people.all_changes(before.people, (id, _, _) => {
+        after.role_of(id) == :administrator or servers.count_by(it => it.keys, id) == 0
+      })
+
+    kept_server_keys_end =
+      tx.keeps_rule("a server's key ends with its administrator's job", server_keys_end)
+    proved require kept_server_keys_end
 
     stages_by_administrator = servers.all_changes(before.servers, (name, was, now) => {
       later = now else return false

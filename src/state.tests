@@ -53,9 +53,9 @@ fn breaks(words: Str, before: State, user_id: Str, make_edit: fn(edit State)) ->
 }
 
 test "only the operator gives people their roles" {
-  auditor = Person { name: "ann", role: :auditor }
-  expect allows(sample(), "olga", state => state.people.put("ann", auditor))
-  expect breaks("their roles", sample(), "ann", state => state.people.put("ann", auditor))
+  auditor = Person { name: "cy", role: :auditor }
+  expect allows(sample(), "olga", state => state.people.put("cy", auditor))
+  expect breaks("their roles", sample(), "cy", state => state.people.put("cy", auditor))
 }
 
 test "history is only added to" {
@@ -86,6 +86,7 @@ fn State.edit_server(edit self, make_edit: fn(edit Server)) { _ = @servers.updat
 
 fn State.hand_over(edit self, to: Str, formers: [Str]) {
   @edit_server(server => {
+    if to != server.administrator { server.key_id = none }
     server.administrator = to
     server.former_administrators = formers.map(id => Text(id))
   })
@@ -131,6 +132,25 @@ test "only its administrator gives a server a key, and retirement ends it" {
     state.decide_and_retire("urs", true)
     state.set_key("key:db")
   })
+}
+
+test "a server's key ends with its administrator's job" {
+  rule = "administrator's job"
+  expect breaks(rule, sample(), "olga", state => {
+    state.hand_over("cy", ["bo", "ann"])
+    state.set_key("key:db")
+  })
+
+  for ann in [
+    Person { name: "ann", role: :auditor },
+    Person { name: "ann", role: :administrator, has_left: true },
+  ] {
+    expect breaks(rule, sample(), "olga", state => state.people.put("ann", ann))
+    expect allows(sample(), "olga", state => {
+      state.people.put("ann", ann)
+      state.set_key(none)
+    })
+  }
 }
 
 fn State.set_stage(edit self, stage: Stage) { @edit_server(server => server.stage = stage) }
