@@ -2,10 +2,6 @@
 
 ## Open questions about the spec
 
-- **Should a handover, or its administrator's leaving, end a server's key?** It doesn't, so that the
-  server goes on checking in, and the new administrator should ask for another. Until then, the old
-  one can speak for the server. If they close its running boot, that can't be undone, and the real
-  server's check-ins are refused for as long as they list that boot's true count.
 - **How is an operator removed?** They can't be. Starting with another `OPERATOR_NAME` adds a second
   one, which isn't in the history or in `/people`, and the first can still sign in. For now, an
   operator who leaves has to hand over the account, and its password has to be changed.
@@ -44,6 +40,7 @@
 12. An administrator can read nothing about another's server, not even that it exists.
 13. A server that was ever written off or explained is retired only by an auditor who was never
     responsible for it.
+14. A machine's key ends when whoever asked for it stops being responsible for that machine.
 
 ## Other rules
 

@@ -79,6 +79,12 @@ shows each key that was asked for.
 | `missing_boot` | A later boot is known, but nothing of this one |
 | `no_sign_off` | The highest known boot isn't `final`, so the next one may have happened |
 
+## When a key ends
+
+A server's key ends, for good, when the server is retired or handed to someone else, or its
+administrator is removed or made an auditor. Its stage, records and gaps stay as they were, and it
+gets 401 until its administrator asks for a new key. Each server and archive shows `has_key`.
+
 ## Routes
 
 People send their session's token, and machines their key, as `Authorization: Bearer …`. Bodies are
@@ -150,6 +156,7 @@ written as JSON:
 - Only an archive's key adds to its receipts, and no receipt is taken back.
 - Only the operator changes people and archives, or assigns a server, and a withdrawal is final.
 - Only a server's administrator gives it a key, or starts or cancels its retirement.
+- A server has no key once it's been handed over, or its administrator has left or changed role.
 - A server is retired only with a statement that is its report from just before, and that has nothing
   outstanding, and either no gaps or just those of an approved explanation.
 - A server that was ever written off or explained is retired only with an approved explanation, by

@@ -21,14 +21,18 @@ pub fn add_routes(edit router: http.Router<Text>) {
   router.with(members.slow, group => group.write("POST /archives/:name/key", issue_key))
 }
 
-data ArchiveView is Json { name: Text, is_withdrawn: Bool }
+data ArchiveView is Json { name: Text, is_withdrawn: Bool, has_key: Bool }
+
+fn view(name: Str, archive: Archive) -> ArchiveView {
+  ArchiveView { name, is_withdrawn: archive.is_withdrawn, has_key: archive.key_id is not none }
+}
 
 fn list(caller: SignedIn<Text>, request: Request, wanted: Wanted) -> Response {
   database.read(request, state => {
     access.check_sees_everything(state, caller)
-    paging.respond(state.archives.all().page(wanted.from, wanted.limit, (name, archive) => {
-      ArchiveView { name, is_withdrawn: archive.is_withdrawn }
-    }))
+    paging.respond(
+      state.archives.all().page(wanted.from, wanted.limit, (name, archive) => view(name, archive))
+    )
   })
 }
 
@@ -49,7 +53,7 @@ fn register(operator: Staff<Text>, request: Request, new: NewArchive) -> Respons
 
     state.archives.insert(new.name, Archive {})
     state.record(edit tx, :registered_archive, new.name)
-    http.json_of(201, ArchiveView { name: new.name, is_withdrawn: false })
+    http.json_of(201, view(new.name, Archive {}))
   })
 }
 
@@ -62,10 +66,10 @@ fn issue_key(caller: SignedIn<Text>, request: Request, name: Str, sent: KeyReque
   response = database.write(request, caller, (state, tx) => {
     access.check_is_operator(tx)
     check_in_use(state, name)
-    key_id = machine_keys.issue(edit tx, caller, :archive, name, token)
-    state.archives.put(name, Archive { key_id })
+    archive = Archive { key_id: machine_keys.issue(edit tx, caller, :archive, name, token) }
+    state.archives.put(name, archive)
     state.record(edit tx, :issued_archive_key, name)
-    http.json_of(201, ArchiveView { name, is_withdrawn: false })
+    http.json_of(201, view(name, archive))
   })
 
   response.with_token("key", token)

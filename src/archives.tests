@@ -28,7 +28,8 @@ test "an archive's name has one spelling, and is never used again" with scenario
     expect olga.delete("/archives/basel").status() == 204
     expect olga.post("/archives", `{"name":"basel"}`).status() == 409
     expect olga.post("/archives/basel/key", signed_by("olga")).status() == 409
-    expect olga.get("/archives").json_at("items") == `[{"name":"basel","is_withdrawn":true}]`
+    expect olga.get("/archives").json_at("items")
+      == `[{"name":"basel","is_withdrawn":true,"has_key":false}]`
   })
 }
 

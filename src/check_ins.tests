@@ -66,18 +66,6 @@ test "only a server's current key checks in for it" with scenarios {
   })
 }
 
-test "a server's key outlasts a handover, and the person who asked for it" with scenarios {
-  with_service(() => {
-    (bank, bo) = (open_bank(), hire("bo", "administrator"))
-    expect bank.olga.put("/servers/db/administrator", assignment_to(bo)).status() == 200
-    expect bank.olga.delete("/people/{bank.ann.id}").status() == 204
-    expect check_in(bank.db, []).status() == 200
-
-    expect bo.client.post("/servers/db/key", signed_by("bo")).status() == 201
-    expect check_in(bank.db, []).status() == 401
-  })
-}
-
 test "machines' keys outlast a new password for the people who asked for them" with scenarios {
   with_service(() => {
     bank = open_bank()

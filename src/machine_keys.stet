@@ -5,6 +5,7 @@ import server/account { Password }
 import server/api_keys
 import server/http { SignedIn }
 import server/saved_state { Tx }
+import ./state { State }
 
 // For the routes that machines call. People's sessions don't work there.
 pub const route_options = http.Options { caller_kinds: ["team_key"], max_body: 2_000_000 }
@@ -29,6 +30,17 @@ pub fn issue(
 
 pub fn revoke(edit tx: Tx, machine: Machine, name: Str) {
   api_keys.revoke_team_keys(edit tx, owner(machine, name))
+}
+
+// Ends the keys of the servers that this person administers.
+pub fn end_server_keys(edit state: State, edit tx: Tx, person_id: Str) {
+  for name in state.servers.all_with_key(it => it.keys, person_id).keys() {
+    revoke(edit tx, :server, name)
+    _ = state.servers.update(name, server => server.key_id = none)
+  }
+
+  // The proof of `State.rules` can't see that the loop misses none.
+  if state.servers.count_by(it => it.keys, person_id) != 0 { panic("a key was left") }
 }
 
 fn owner(machine: Machine, name: Str) -> Text { "{machine.name}:{name}" }

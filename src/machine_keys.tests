@@ -1,7 +1,9 @@
 // A machine's key ends when whoever asked for it stops being responsible for that machine.
 import tasks
 import server/scenarios { start }
-import ./bank { assignment_to, check_in, enroll, entry, hire, machine, open_bank, signed_by }
+import ./bank {
+  assignment_to, check_in, enroll, enrollment, entry, hire, machine, open_bank, signed_by,
+}
 import ./main { with_service }
 
 test "a handover ends a server's key for good, and changes nothing else" with scenarios {
@@ -48,6 +50,16 @@ test "an administrator's keys end for good with their job" with scenarios {
   })
 }
 
+test "a successor's key outlasts the administrator who handed the server over" with scenarios {
+  with_service(() => {
+    (bank, bo) = (open_bank(), hire("bo", "administrator"))
+    expect bank.olga.put("/servers/db/administrator", assignment_to(bo)).status() == 200
+    db = machine("db", bo.client.post("/servers/db/key", signed_by("bo")))
+    expect bank.olga.delete("/people/{bank.ann.id}").status() == 204
+    expect check_in(db, []).status() == 200 and check_in(bank.db, []).status() == 401
+  })
+}
+
 test "a key that's asked for just as its administrator's job ends doesn't work" with scenarios {
   set_time_limit(2m)
   with_service(() => {
@@ -67,5 +79,22 @@ test "a key that's asked for just as its administrator's job ends doesn't work" 
     expect replies[1].status() == [200, 200, 204][ending]
     latest = if replies[0].status() == 201 { machine("db", replies[0]) } else { bank.db }
     expect check_in(latest, []).status() == 401
+  })
+}
+
+test "each machine shows whether it has a key" with scenarios {
+  with_service(() => {
+    bank = open_bank()
+    expect bank.olga.post("/archives", `{"name":"lugano"}`).json_at("has_key") == "false"
+    expect bank.olga.post("/archives/lugano/key", signed_by("olga")).json_at("has_key") == "true"
+    expect bank.olga.delete("/archives/geneva").status() == 204
+    listed = bank.urs.client.get("/archives")
+    expect List.filled_by(3, i => listed.json_at("items.{i}.has_key")) == ["true", "false", "true"]
+
+    expect bank.olga.post("/servers", enrollment("web", bank.ann)).json_at("has_key") == "false"
+    expect bank.urs.client.get("/servers/db").json_at("has_key") == "true"
+    _ = check_in(bank.db, [entry(1, 0, "final", [])])
+    expect bank.retire().status() == 200
+    expect bank.urs.client.get("/servers/db").json_at("has_key") == "false"
   })
 }

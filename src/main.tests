@@ -4,8 +4,8 @@ import server/access_test { Customer }
 import server/request_search
 import server/scenarios { power_loss, start, wait }
 import ./bank {
-  assignment_to, check_in, confirm, enroll, entry, hire, log_in, open_bank, operator, register,
-  retiring_with_a_gap,
+  assignment_to, check_in, confirm, enroll, entry, hire, log_in, machine, open_bank, operator,
+  register, retiring_with_a_gap, signed_by,
 }
 
 pub fn with_service(scene: fn()) {
@@ -106,10 +106,9 @@ fn set_up_administrator(name: Str, with_keys: Bool) -> Customer {
   // Archives serve the whole bank, so their names aren't the administrator's secret.
   archives = List.filled_by(2, _ => register(olga, "a{olga.get("/archives").int_at("items.size")}"))
   (live, waiting, retired) = ("{name}-live", "{name}-waiting", "{name}-retired")
-  machines = [live, waiting, retired].map(server => enroll(olga, server, administrator))
-  for machine in machines {
-    _ = check_in(machine, [entry(1, 3, "open", [(1, 3)])])
-    for archive in archives { _ = confirm(archive, 1, [(1, 2)], machine.name) }
+  for server in [live, waiting, retired] {
+    _ = check_in(enroll(olga, server, administrator), [entry(1, 3, "open", [(1, 3)])])
+    for archive in archives { _ = confirm(archive, 1, [(1, 2)], server) }
   }
 
   for server in [waiting, retired] {
@@ -125,9 +124,13 @@ fn set_up_administrator(name: Str, with_keys: Bool) -> Customer {
     _ = olga.put("/servers/{live}/administrator", assignment_to(to))
   }
 
+  // The handovers ended its first key.
+  live_key = machine(live, administrator.client.post("/servers/{live}/key", signed_by(name)))
+  _ = check_in(live_key, [entry(1, 3, "open", [(1, 3)])])
+
   spare = log_in(name).client
   Customer {
-    people: if with_keys { [administrator.client, machines[0]] } else { [administrator.client] },
+    people: if with_keys { [administrator.client, live_key] } else { [administrator.client] },
     staff: if with_keys { [olga, auditor.client, archives[0]] } else { [olga, auditor.client] },
     staff_only: [
       "/people/*",

@@ -5,8 +5,10 @@ import server/auth
 import server/http { Request, Response, SignedIn, Staff }
 import server/members
 import server/password_reset
+import server/saved_state { Tx }
 import server/verbs { Verbs }
 import ./access
+import ./machine_keys
 import ./paging { Wanted }
 import ./state { database, Person, Role, State }
 
@@ -42,7 +44,7 @@ fn invite(operator: Staff<Text>, request: Request, invitation: Invitation) -> Re
     member =
       password_reset.invite_by_hand(edit tx, name, code, members.as_staff(operator), database)
     person = Person { name: member.name, role }
-    state.people.put(member.id, person)  // Someone who hasn't joined may be invited again.
+    save(edit state, edit tx, member.id, person)  // Someone who hasn't joined may be invited again.
     state.record(edit tx, :invited, person.name, role.name)
     http.json_of(201, view(member.id, person))
   })
@@ -55,7 +57,7 @@ data NewRole is Json { role: Role }
 fn change_role(operator: Staff<Text>, request: Request, id: Str, new: NewRole) -> Response {
   database.write(request, operator, (state, tx) => {
     person = Person { ..present_person(state, id), role: new.role }
-    state.people.put(id, person)
+    save(edit state, edit tx, id, person)
     state.record(edit tx, :changed_role, person.name, new.role.name)
     tx.withhold_stored_responses(id)
     http.json_of(200, view(id, person))
@@ -67,10 +69,16 @@ fn remove(operator: Staff<Text>, request: Request, id: Str) -> Response {
   database.write(request, operator, (state, tx) => {
     person = Person { ..present_person(state, id), has_left: true }
     members.disable(edit tx, id, members.as_staff(operator), database)
-    state.people.put(id, person)
+    save(edit state, edit tx, id, person)
     state.record(edit tx, :removed_person, person.name)
     http.empty(204)
   })
+}
+
+// The keys that someone asked for end with their job.
+fn save(edit state: State, edit tx: Tx, id: Str, person: Person) {
+  state.people.put(id, person)
+  if state.role_of(id) != :administrator { machine_keys.end_server_keys(edit state, edit tx, id) }
 }
 
 fn present_person(state: State, id: Str) -> Person {

@@ -25,6 +25,7 @@ pub fn add_routes(edit router: http.Router<Text>) {
 pub data ServerView {
   name: Text,
   stage: Stage,
+  has_key: Bool,
   administrator: Text,
   former_administrators: List<Text>,
   last_check_in: Moment?,
@@ -36,6 +37,7 @@ fn view(name: Str, server: Server) -> ServerView {
   ServerView {
     name,
     stage: server.stage,
+    has_key: server.key_id is not none,
     administrator: server.administrator,
     former_administrators: server.former_administrators,
     last_check_in: server.last_check_in,
@@ -108,6 +110,8 @@ fn hand_over(operator: Staff<Text>, request: Request, name: Str, to: Handover) -
     administrator_name = name_of_administrator(state, to.administrator)
     if to.administrator != server.administrator {
       tx.withhold_stored_responses(server.administrator)
+      machine_keys.revoke(edit tx, :server, name)
+      server.key_id = none
       server.former_administrators.push_unique(server.administrator)
       server.administrator = to.administrator
       state.servers.put(name, server)
