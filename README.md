@@ -85,6 +85,16 @@ A server's key ends, for good, when the server is retired or handed to someone e
 administrator is removed or made an auditor. Its stage, records and gaps stay as they were, and it
 gets 401 until its administrator asks for a new key. Each server and archive shows `has_key`.
 
+## Data from an earlier release
+
+The first start on it brings it under today's rules, and adds nothing to the history. An earlier
+release can't open it afterward, so take a backup first.
+- **Keys:** a server's key ends at that start if, since it was asked for, the server was handed over
+  or its administrator was removed or made an auditor, even if that was later undone. The log names
+  those servers, and they show `has_key` false. Every other key goes on working.
+- **Past write-offs and explanations** count as new ones do, even if the server has checked in
+  since. A server that's already retired stays retired, and its statement stays as it was issued.
+
 ## Routes
 
 People send their session's token, and machines their key, as `Authorization: Bearer …`. Bodies are

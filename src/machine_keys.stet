@@ -32,11 +32,15 @@ pub fn revoke(edit tx: Tx, machine: Machine, name: Str) {
   api_keys.revoke_team_keys(edit tx, owner(machine, name))
 }
 
+pub fn end_server_key(edit state: State, edit tx: Tx, name: Str) {
+  revoke(edit tx, :server, name)
+  _ = state.servers.update(name, server => server.key_id = none)
+}
+
 // Ends the keys of the servers that this person administers.
 pub fn end_server_keys(edit state: State, edit tx: Tx, person_id: Str) {
   for name in state.servers.all_with_key(it => it.keys, person_id).keys() {
-    revoke(edit tx, :server, name)
-    _ = state.servers.update(name, server => server.key_id = none)
+    end_server_key(edit state, edit tx, name)
   }
 
   // The proof of `State.rules` can't see that the loop misses none.

@@ -20,6 +20,7 @@ import ./receipts
 import ./retirement
 import ./servers
 import ./state { database, operator_level }
+import ./upgrade
 
 fn add_routes(edit router: http.Router<Text>) {
   accounts.add_routes(edit router)
@@ -62,6 +63,7 @@ fn main() {
   }
 
   with saved_state.Store = database.open(store_options) {
+    upgrade.run_once()
     members.add_admin_from_env("OPERATOR_NAME", "OPERATOR_PASSWORD", database, operator_level)
     cores.each(config.core_count(port), _ => {
       http.serve(

@@ -159,6 +159,8 @@ pub type State {
 
   // By server and number, from 1.
   pub explanations: store.Table<(Text, Int), Explanation> = store.Table(),
+
+  pub is_upgraded: Bool = false,  // upgrade.stet sets it before any request is served.
 }
 
 pub State is store.Tables
@@ -170,7 +172,28 @@ pub State is saved_state.Stored {
 
   fn rules(before: State, after: State, edit tx: Tx) {
     // A new table won't compile until it's listed here.
-    State { people, history, archives, servers, boots, holes: _, statements, explanations } = after
+    State {
+      people,
+      history,
+      archives,
+      servers,
+      boots,
+      holes: _,
+      statements,
+      explanations,
+      is_upgraded,
+    } = after
+
+    // No person makes the upgrade, so it has this rule in place of the others.
+    if is_upgraded != before.is_upgraded {
+      kept_upgrade = tx.keeps_rule(
+        "earlier data is upgraded once, and no evidence changes",
+        is_upgraded and after.is_upgrade_of(before),
+      )
+      proved require kept_upgrade
+      return
+    }
+
     is_operator = tx.role >= operator_level
 
     roles_by_operator = people.all_changes(before.people, (_, _, _) => is_operator)
@@ -460,6 +483,18 @@ pub State is saved_state.Stored {
     kept_recorded = tx.keeps_rule("what a person changes is in the history", is_recorded)
     proved require kept_recorded
   }
+}
+
+fn State.is_upgrade_of(self, before: State) -> Bool {
+  @people.all_changes(before.people, (_, _, _) => false)
+    and @history.all_changes(before.history, (_, _, _) => false)
+    and @archives.all_changes(before.archives, (_, _, _) => false)
+    and @servers.all_changes(before.servers, (_, was, now) => {
+      was is some(earlier) and now == Server { ..earlier, key_id: none }
+    })
+    and @boots.all_changes(before.boots, (_, _, _) => false)
+    and @statements.all_changes(before.statements, (_, _, _) => false)
+    and @explanations.all_changes(before.explanations, (_, _, _) => false)
 }
 
 fn is_stamp_of(tx: Tx, made: Stamp?) -> Bool { made?.id == tx.user_id and made?.at == tx.now }

@@ -505,3 +505,28 @@ test "what a person changes is in the history" {
   revived.note_write_off("db")
   expect is_missed(revived, "ann", state => state.set_written_off(true))
 }
+
+fn breaks_upgrade(make_edit: fn(edit State)) -> Bool {
+  broken = broken_by_just(with_explanation(), "", state => {
+    state.is_upgraded = true
+    make_edit(edit state)
+  })
+
+  broken is not none
+}
+
+test "earlier data is upgraded once, and no evidence changes" {
+  expect not breaks_upgrade(state => state.set_key(none))
+  expect breaks_upgrade(state => state.set_key("key:new"))
+  expect breaks_upgrade(state => state.set_stage(:in_service))
+  expect breaks_upgrade(state => state.people.remove("ann"))
+  expect breaks_upgrade(state => state.history.remove("1"))
+  expect breaks_upgrade(state => state.archives.put("closed", Archive {}))
+  expect breaks_upgrade(state => state.boots.remove(("db", 1)))
+  expect breaks_upgrade(state => state.decide("urs", false))
+  statement = Statement { report: Report {}, issued: stamp_of("") }
+  expect breaks_upgrade(state => state.statements.put("db", statement))
+
+  upgraded = State { ..sample(), is_upgraded: true }
+  expect broken_by_just(upgraded, "", state => state.is_upgraded = false) is not none
+}

@@ -12,22 +12,23 @@ PASSWORD = "a long enough password"
 opener = urllib.request.build_opener(urllib.request.ProxyHandler({}))
 
 
-def start():
-    settings = dict(os.environ, OPERATOR_NAME="olga", OPERATOR_PASSWORD=PASSWORD)
+def start(operator="olga"):
+    settings = dict(os.environ, OPERATOR_NAME=operator, OPERATOR_PASSWORD=PASSWORD)
     service = subprocess.Popen([os.environ["PROGRAM"]], env=settings, stdout=subprocess.PIPE)
     assert service.stdout.readline(), "the service didn't start"
     return service
 
 
-def call(token, path, body=None, status=200):
-    """Sends a GET, or a POST if there's a body."""
+def call(token, path, body=None, status=200, method=None):
+    """The method is GET by default, or POST if there's a body."""
     headers = {"content-type": "application/json"}
     if token:
         headers["authorization"] = "Bearer " + token
     data = None if body is None else json.dumps(body, separators=(",", ":")).encode()
+    request = urllib.request.Request(os.environ["URL"] + path, data, headers, method=method)
     began = time.monotonic()
     try:
-        reply = opener.open(urllib.request.Request(os.environ["URL"] + path, data, headers))
+        reply = opener.open(request)
     except urllib.error.HTTPError as refusal:
         reply = refusal
     text = reply.read()

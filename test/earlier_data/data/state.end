@@ -1,0 +1,2 @@
+
+2638554777 28627 63 3 5889
