@@ -1,0 +1,139 @@
+// Auditors can see every operator, and one always remains.
+import json { Json }
+import tasks
+import server/scenarios { anonymous, start }
+import ./bank {
+  User, assignment_to, check_in, confirm, enrollment, entry, hire, log_in, machine, open_bank,
+  signed_by,
+}
+import ./main { with_service }
+
+fn start_with(name: Str) {
+  start(["OPERATOR_NAME={name}", "OPERATOR_PASSWORD={name}'s password"])
+}
+
+data People is Json { items: List<Listed> }
+data Listed { name: Text, role: Text, has_left: Bool }
+
+// Each operator's name, and whether they have left.
+fn operators(reader: User) -> List<(Text, Bool)> {
+  json.decode<People>(reader.client.get("/people").body).items
+    .filter(person => person.role == "operator")
+    .map(person => (person.name, person.has_left))
+}
+
+data History is Json { items: List<Done> }
+data Done { by: Doer, action: Text, subject: Text }
+data Doer { name: Text }
+
+// Who has done this, and to whom.
+fn entries(reader: User, action: Str) -> List<(Text, Text)> {
+  json.decode<History>(reader.client.get("/history").body).items
+    .filter(done => done.action == action)
+    .map(done => (done.by.name, done.subject))
+}
+
+fn is_conflict(reply: scenarios.Reply, code: Str) -> Bool {
+  reply.status() == 409 and reply.text_at("error") == code
+}
+
+test "operators are listed, and one removes another for good" with scenarios {
+  with_service(() => {
+    bank = open_bank()
+    for _ in 0..2 { start_with("otto") }
+    expect operators(bank.urs) == [("olga", false), ("otto", false)]
+    expect entries(bank.urs, "added_operator") == [("olga", "olga"), ("otto", "otto")]
+
+    (olga, otto) = (log_in("olga"), log_in("otto"))
+    expect is_conflict(otto.client.delete("/people/{otto.id}"), "is_operator")
+    demotion = otto.client.put("/people/{olga.id}/role", `{"role":"auditor"}`)
+    expect is_conflict(demotion, "is_operator")
+    handover = otto.client.put("/servers/db/administrator", assignment_to(olga))
+    expect is_conflict(handover, "not_an_administrator")
+
+    expect otto.client.delete("/people/{olga.id}").status() == 204
+    expect olga.client.get("/people").status() == 401
+    expect entries(bank.urs, "removed_person") == [("otto", "olga")]
+    expect is_conflict(otto.client.delete("/people/{olga.id}"), "has_left")
+
+    start_with(each("olga", "Olga"))
+    login = anonymous().post("/login", `{"name":"olga","password":"olga's password"}`)
+    expect login.status() == 403
+    expect operators(bank.urs) == [("olga", true), ("otto", false)]
+    expect entries(bank.urs, "added_operator").size == 2
+  })
+}
+
+test "a removed operator's archive keys end, and the receipts still count" with scenarios {
+  with_service(() => {
+    bank = open_bank()
+    running = [entry(1, 10, "open", [(1, 10)])]
+    _ = check_in(bank.db, running)
+    for archive in [bank.basel, bank.geneva] { _ = confirm(archive, 1, [(1, 10)]) }
+
+    start_with("otto")
+    otto = log_in("otto").client
+    basel = machine("basel", otto.post("/archives/basel/key", signed_by("otto")))
+    expect otto.delete("/people/{log_in("olga").id}").status() == 204
+    expect confirm(basel, 1, [(1, 10)]).status() == 204
+    expect confirm(bank.geneva, 1, [(1, 10)]).status() == 401
+    expect bank.urs.client.get("/archives").json_at("items.1")
+      == `{"name":"geneva","is_withdrawn":false,"has_key":false}`
+    expect check_in(bank.db, running).json_at("boots.0.erase") == `[{"first":1,"last":10}]`
+
+    geneva = machine("geneva", otto.post("/archives/geneva/key", signed_by("otto")))
+    expect confirm(geneva, 1, [(1, 10)]).status() == 204
+  })
+}
+
+test "people whom a removed operator invited stay, even if they haven't joined" with scenarios {
+  with_service(() => {
+    (olga, urs) = (log_in("olga"), hire("urs", "auditor"))
+    code = olga.client.post("/people", `{"name":"ann","role":"auditor"}`).text_at("code")
+    start_with("otto")
+    expect log_in("otto").client.delete("/people/{olga.id}").status() == 204
+
+    expect urs.client.get("/people").status() == 200
+    acceptance = json.object().put("code", code).put("password", "ann's password").finish()
+    expect anonymous().post("/join", acceptance).status() == 204
+  })
+}
+
+test "of two operators who remove each other at once, one remains" with scenarios {
+  with_service(() => {
+    urs = hire("urs", "auditor")
+    start_with("otto")
+    both = [log_in("olga"), log_in("otto")]
+    were_removed = simulate(only: [], () => tasks.map_index(2, i => {
+      both[1 - i].client.delete("/people/{both[i].id}").status() == 204
+    }))
+
+    expect were_removed[0] != were_removed[1]
+    expect operators(urs) == [("olga", were_removed[0]), ("otto", were_removed[1])]
+    for i, user in both {
+      expect user.client.get("/people").status() == if were_removed[i] { 401 } else { 200 }
+    }
+  })
+}
+
+test "no request makes an operator, or gives one another job" with scenarios {
+  with_service(() => {
+    (olga, urs) = (log_in("olga"), hire("urs", "auditor"))
+    expect olga.client.post("/people", `{"name":"otto","role":"operator"}`).status() == 400
+    expect olga.client.put("/people/{urs.id}/role", `{"role":"operator"}`).status() == 400
+    expect olga.client.post("/people", `{"name":"olga","role":"administrator"}`).status() == 409
+    expect is_conflict(olga.client.post("/servers", enrollment("db", olga)), "not_an_administrator")
+    expect urs.client.delete("/people/{olga.id}").status() == 403
+    expect operators(urs) == [("olga", false)]
+  })
+}
+
+test "a start with someone else's name adds no operator" with scenarios {
+  with_service(() => {
+    urs = hire("urs", "auditor")
+    _ = log_in("olga").client.post("/people", `{"name":"ann","role":"administrator"}`)
+    start_with(each("urs", "ann"))
+    expect operators(urs) == [("olga", false)]
+    expect entries(urs, "added_operator") == [("olga", "olga")]
+  })
+}
