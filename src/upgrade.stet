@@ -5,8 +5,8 @@ import ./machine_keys
 import ./state { database, State }
 
 pub fn run_once() {
-  if database.state().is_upgraded { return }
   database.change(rules.no_caller(), (state, tx) => {
+    if state.is_upgraded { return }
     tx.allow_when_full()
     end_outdated_keys(edit state, edit tx)
     state.is_upgraded = true
