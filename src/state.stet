@@ -7,11 +7,10 @@ import server/store
 import ./boots { Boot, copies_are_separate }
 import ./reports { Gap, Report, report_on }
 
-// The operator isn't one of these. That account comes from the settings, and has no Person.
-pub type Role = administrator | auditor
+pub type Role = administrator | auditor | operator
 pub Role is Json
 
-// The operator's role in server/members.
+// An operator's role in server/members.
 pub const operator_level = 1
 
 pub data Person { name: Text, role: Role, has_left: Bool = false }
@@ -68,8 +67,18 @@ fn is_name(text: Str) -> Bool {
     and text.bytes.all(byte => name_characters.has(byte))
 }
 
-// `key_id` is the caller id of its current key.
-pub data Archive { key_id: Text? = none, is_withdrawn: Bool = false }
+// `key_id` is the caller id of its current key, and `key_issuer` is the operator who asked for
+// that.
+pub data Archive { key_id: Text? = none, is_withdrawn: Bool = false, key_issuer: Text? = none }
+
+// The archives that have a key, by the operator who asked for it.
+pub data ArchiveIndexes { keys: store.Index<Text> }
+
+pub ArchiveIndexes is store.Indexes<Text, Archive> {
+  fn add_keys(edit self, _name: Text, archive: Archive) {
+    if archive.key_issuer is some(id) and not archive.is_withdrawn { @keys.add(id) }
+  }
+}
 
 // A server is retiring while it waits for an approved explanation.
 pub type Stage = in_service | retiring | retired
@@ -144,9 +153,9 @@ pub data Statement { report: Report, issued: Stamp, explanation_number: Int? = n
 pub type State {
   pub people: store.Table<Text, Person> = store.Table(),  // by account id
   pub history: store.Table<Text, Event, store.InMemory, EventIndexes> = store.Table(),
-  pub archives: store.Table<Text, Archive> = store.Table(),  // by name
 
   // By name.
+  pub archives: store.Table<Text, Archive, store.InMemory, ArchiveIndexes> = store.Table(),
   pub servers: store.Table<Text, Server, store.InMemory, ServerIndexes> = store.Table(),
 
   // By server and boot number.
@@ -194,11 +203,27 @@ pub State is saved_state.Stored {
       return
     }
 
-    is_operator = tx.role >= operator_level
+    // Only someone whom auditors see as an operator acts as one. They're still one after the
+    // change, so whoever is removed, an operator remains.
+    is_operator = tx.role >= operator_level and after.role_of(tx.user_id) == :operator
 
     roles_by_operator = people.all_changes(before.people, (_, _, _) => is_operator)
-    kept_roles = tx.keeps_rule("only the operator gives people their roles", roles_by_operator)
+    kept_roles = tx.keeps_rule("only an operator gives people their roles", roles_by_operator)
     proved require kept_roles
+
+    // An operator's row is added as their own change, by the start that makes their account.
+    operators_are_fixed = people.all_changes(before.people, (id, was, now) => {
+      later = now else return false
+      earlier = was else return later.role != :operator or id == tx.user_id
+      if earlier.role != :operator { return later.role != :operator }
+      later == Person { ..earlier, has_left: true }
+    })
+
+    kept_operators = tx.keeps_rule(
+      "nobody is made an operator, and an operator can only leave",
+      operators_are_fixed,
+    )
+    proved require kept_operators
 
     kept_history =
       tx.keeps_rule("history is only added to", history.all_old_rows(before.history, _ => false))
@@ -209,10 +234,21 @@ pub State is saved_state.Stored {
     })
 
     kept_archives = tx.keeps_rule(
-      "only the operator changes archives, and a withdrawal is final",
+      "only an operator changes archives, and a withdrawal is final",
       archives_by_operator,
     )
     proved require kept_archives
+
+    archive_keys_end = archives.all_changes(before.archives, (_, _, now) => {
+      now?.key_id is none or now?.key_issuer == tx.user_id
+    })
+      and people.all_changes(before.people, (id, _, _) => {
+        after.role_of(id) == :operator or archives.count_by(it => it.keys, id) == 0
+      })
+
+    kept_archive_keys_end =
+      tx.keeps_rule("an archive's key ends with its issuer's job", archive_keys_end)
+    proved require kept_archive_keys_end
 
     remembers_administrators = servers.all_changes(before.servers, (_, was, now) => {
       earlier = was else return true
@@ -374,7 +410,7 @@ pub State is saved_state.Stored {
     })
 
     kept_assignments = tx.keeps_rule(
-      "only the operator assigns a server, and only to an administrator",
+      "only an operator assigns a server, and only to an administrator",
       assigned_by_operator,
     )
     proved require kept_assignments

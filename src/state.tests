@@ -2,14 +2,15 @@
 import ./boots { Ending, declared }
 import ./ranges { Ranges }
 
-// Ann and Cy are administrators, and Urs is an auditor.
+// Olga and Otto are operators, Ann and Cy are administrators, and Urs is an auditor.
 fn sample() -> State {
   var state = State {}
+  for name in ["olga", "otto"] { state.people.put(name, Person { name, role: :operator }) }
   state.people.put("ann", Person { name: "ann", role: :administrator })
   state.people.put("cy", Person { name: "cy", role: :administrator })
   state.people.put("urs", Person { name: "urs", role: :auditor })
   state.history.put("1", Event { by: stamp_of("olga"), action: :invited, subject: "ann" })
-  state.archives.put("basel", Archive { key_id: "key:basel" })
+  state.archives.put("basel", Archive { key_id: "key:basel", key_issuer: "olga" })
   state.archives.put("closed", Archive { is_withdrawn: true })
   server = Server { administrator: "ann", former_administrators: ["bo"], key_id: "key:db" }
   state.servers.put("db", server)
@@ -26,9 +27,9 @@ fn confirmed(archive: Str, count: Int) -> Boot {
 
 fn stamp_of(name: Str) -> Stamp { Stamp { id: name, name, at: Moment.epoch() } }
 
-// Returns the name of the first rule that the change breaks. Olga is the operator.
+// Returns the name of the first rule that the change breaks.
 fn broken_by_just(before: State, user_id: Str, make_edit: fn(edit State)) -> Text? {
-  level = if user_id == "olga" { operator_level } else { 0 }
+  level = if user_id is "olga" | "otto" { operator_level } else { 0 }
   var after = copy before, tx = saved_state.fake_tx(user_id, Moment.epoch(), level)
   make_edit(edit after)
   saved_state.run_rules(before, after, edit tx)
@@ -52,10 +53,57 @@ fn breaks(words: Str, before: State, user_id: Str, make_edit: fn(edit State)) ->
   broken_rule(before, user_id, make_edit) is some(rule) and rule.contains(words)
 }
 
-test "only the operator gives people their roles" {
+test "only an operator gives people their roles" {
   auditor = Person { name: "cy", role: :auditor }
   expect allows(sample(), "olga", state => state.people.put("cy", auditor))
   expect breaks("their roles", sample(), "cy", state => state.people.put("cy", auditor))
+}
+
+fn State.dismiss(edit self, id: Str) { _ = @people.update(id, person => person.has_left = true) }
+
+test "an operator is one whom auditors can see, and who remains" {
+  expect allows(sample(), "olga", state => state.dismiss("otto"))
+  expect breaks("their roles", sample(), "otto", state => state.dismiss("otto"))
+
+  var unlisted = sample(), removed = sample()
+  unlisted.people.remove("otto")
+  removed.dismiss("otto")
+  for before in [unlisted, removed] {
+    expect breaks("their roles", before, "otto", state => state.dismiss("olga"))
+    expect breaks("archives", before, "otto", state => state.archives.put("geneva", Archive {}))
+    expect breaks("assigns", before, "otto", state => state.hand_over("cy", ["bo", "ann"]))
+  }
+}
+
+test "nobody is made an operator, and an operator can only leave" {
+  (rule, otto) = ("made an operator", Person { name: "otto", role: :operator })
+  var unlisted = sample(), removed = sample()
+  unlisted.people.remove("otto")
+  removed.dismiss("otto")
+  expect allows(unlisted, "otto", state => state.people.put("otto", otto))
+  expect breaks(rule, unlisted, "olga", state => state.people.put("otto", otto))
+  expect breaks(rule, removed, each("olga", "otto"), state => state.people.put("otto", otto))
+  expect breaks(rule, sample(), "olga", state => state.people.put("cy", otto))
+  expect breaks(rule, sample(), "olga", state => state.people.remove("otto"))
+
+  auditor = Person { ..otto, role: :auditor }
+  expect breaks(rule, sample(), "olga", state => state.people.put("otto", auditor))
+}
+
+test "an archive's key ends with its issuer's job" {
+  rule = "issuer's job"
+  expect breaks(rule, sample(), "otto", state => state.dismiss("olga"))
+  expect allows(sample(), "otto", state => {
+    state.dismiss("olga")
+    state.archives.put("basel", Archive {})
+  })
+
+  issued = Archive { key_id: "key:new", key_issuer: "otto" }
+  expect allows(sample(), "otto", state => state.archives.put("basel", issued))
+  expect breaks(rule, sample(), "olga", state => state.archives.put("basel", issued))
+
+  unsigned = Archive { key_id: "key:new" }
+  expect breaks(rule, sample(), "olga", state => state.archives.put("basel", unsigned))
 }
 
 test "history is only added to" {
@@ -65,7 +113,7 @@ test "history is only added to" {
   expect breaks("only added to", sample(), "olga", state => state.history.remove("1"))
 }
 
-test "only the operator changes archives, and a withdrawal is final" {
+test "only an operator changes archives, and a withdrawal is final" {
   expect allows(sample(), "olga", state => state.archives.put("geneva", Archive {}))
   expect breaks(
     "changes archives",
@@ -101,7 +149,7 @@ test "nobody's responsibility for a server is forgotten" {
   expect breaks("responsibility", sample(), "olga", state => state.servers.remove("db"))
 }
 
-test "only the operator assigns a server, and only to an administrator" {
+test "only an operator assigns a server, and only to an administrator" {
   (rule, web) = ("assigns a server", Server { administrator: "ann" })
   expect allows(sample(), "olga", state => state.servers.put("web", web))
   expect breaks(rule, sample(), "olga", state => state.hand_over("urs", ["bo", "ann"]))
