@@ -2,9 +2,6 @@
 
 ## Open questions about the spec
 
-- **How is an operator removed?** They can't be. Starting with another `OPERATOR_NAME` adds a second
-  one, which isn't in the history or in `/people`, and the first can still sign in. For now, an
-  operator who leaves has to hand over the account, and its password has to be changed.
 - **Should a withdrawn archive's receipts still make records known?** They do, so that a withdrawal
   can't hide a gap. So a mistaken receipt ends up as a gap to explain, and if it's for a boot that
   never happened, a server that has signed off has to check in again or be written off first.
@@ -33,7 +30,7 @@
    that a server's administrator may write it off.
 7. What was signed, and a custody statement that was issued, never change.
 8. A boot's count never falls, and a closed boot stays closed, with the same count.
-9. Only the operator assigns a server, and only its administrator gives it a key or asks to retire
+9. Only an operator assigns a server, and only its administrator gives it a key or asks to retire
    it.
 10. A report's gaps are exactly the true ones, since that list is what gets signed.
 11. Every change that a person makes to roles, archives, servers or explanations is in the history.
@@ -41,6 +38,7 @@
 13. A server that was ever written off or explained is retired only by an auditor who was never
     responsible for it.
 14. A machine's key ends when whoever asked for it stops being responsible for that machine.
+15. Auditors can see every operator, and one always remains.
 
 ## Other rules
 
@@ -64,8 +62,9 @@
 - Retiring a server ends its key. Receipts for it are still accepted, and its statement has
   `has_changed` set if they, or a withdrawal, have changed its counts or gaps.
 - A name is never used again, for a person, a server or an archive.
-- The operator can't be an administrator or an auditor, but is trusted: they see each invitation's
-  code and each archive's key. Auditors can read what they did in the history.
+- An operator can't be an administrator or an auditor, but is trusted: they see the code of each
+  invitation and each archive's key that they ask for. Auditors can read what they did in the
+  history.
 - An invitation lasts a week, and a session twelve hours. A forgotten password can't be reset, since
   whoever reset it could sign as its owner.
 - The limits are 16 archives in use, 20,000 boots for a server, 100 billion records in a boot,

@@ -10,10 +10,15 @@ explanation for. The service sees record numbers, and never the logs themselves.
     stet build
     OPERATOR_NAME=olga OPERATOR_PASSWORD='olga has a long password' tmp/main
 
-It listens on `HOST` and `PORT` (127.0.0.1:8080), and saves to the folder `DATA` (data/). The
-operator's account is made the first time that its name is seen. Beyond one machine, put TLS in
-front of it, set `HOSTS` to its names, and back up `DATA`. For a server that's at all the limits in
-NOTES.md, one request may take up to 1 GiB of memory, and hold up other writes for about two seconds.
+It listens on `HOST` and `PORT` (127.0.0.1:8080), and saves to the folder `DATA` (data/). Beyond
+one machine, put TLS in front of it, set `HOSTS` to its names, and back up `DATA`. For a server
+that's at all the limits in NOTES.md, one request may take up to 1 GiB of memory, and hold up other
+writes for about two seconds.
+
+**Operators** are added only by a start with an `OPERATOR_NAME` that nobody has had. Each is in
+`GET /people`, and the history has `added_operator`. To replace one, start with a new name, and have
+the new operator remove the old. Removing oneself, or changing an operator's role, gets 409
+`is_operator`.
 
 This takes a server from enrollment to a complete statement:
 
@@ -83,7 +88,12 @@ shows each key that was asked for.
 
 A server's key ends, for good, when the server is retired or handed to someone else, or its
 administrator is removed or made an auditor. Its stage, records and gaps stay as they were, and it
-gets 401 until its administrator asks for a new key. Each server and archive shows `has_key`.
+gets 401 until its administrator asks for a new key.
+
+An archive's key ends when it's withdrawn, or the operator who asked for the key is removed. In the
+second case the archive stays in use, and its receipts still count.
+
+Each server and archive shows `has_key`, so look there for the machines that need a new one.
 
 ## Data from an earlier release
 
@@ -91,7 +101,9 @@ The first start on it brings it under today's rules, and adds nothing to the his
 release can't open it afterward, so take a backup first.
 - **Keys:** a server's key ends at that start if, since it was asked for, the server was handed over
   or its administrator was removed or made an auditor, even if that was later undone. The log names
-  those servers, and they show `has_key` false. Every other key goes on working.
+  those servers, and they show `has_key` false. Every other key goes on working, and ends as a new
+  one does. So an archive's ends when the operator who asked for it is removed.
+- **Operators** are all listed in `GET /people`, though with no `added_operator` in the history.
 - **Past write-offs and explanations** count as new ones do, even if the server has checked in
   since. A server that's already retired stays retired, and its statement stays as it was issued.
 
@@ -99,7 +111,7 @@ release can't open it afterward, so take a backup first.
 
 People send their session's token, and machines their key, as `Authorization: Bearer …`. Bodies are
 JSON, and a refusal is `{"error": code, "message": …}`. A list is `{"items", "next"}`, and takes
-`?limit=` and `?from=NEXT`. *Readers* are the operator, the auditors and a server's administrator.
+`?limit=` and `?from=NEXT`. *Readers* are operators, auditors and a server's administrator.
 
 | Who | Route | Body or reply |
 |-|-|-|
@@ -125,7 +137,7 @@ JSON, and a refusal is `{"error": code, "message": …}`. A list is `{"items", "
 | | `GET /servers/:name/gaps` | The gaps now, and their `gaps_digest` |
 | | `GET /servers/:name/explanations` | Each, with its signatures and decision |
 | | `GET /servers/:name/statement` | Once it's retired |
-| Operator, auditors | `GET /people`, `GET /archives`, `GET /history` | History is who changed what |
+| Operators, auditors | `GET /people`, `GET /archives`, `GET /history` | History is who changed what |
 | Anyone | `GET /healthz` | |
 
 ## What's proved, and what isn't
@@ -164,9 +176,14 @@ written as JSON:
   starts out as on the server exactly when it's past all that the server has listed.
 - Only its administrator writes a server off, and only its key undoes that.
 - Only an archive's key adds to its receipts, and no receipt is taken back.
-- Only the operator changes people and archives, or assigns a server, and a withdrawal is final.
+- Only an operator changes people and archives, or assigns a server, and a withdrawal is final.
+  That operator is among the people, and is still an operator afterward, so one always remains.
+- Nobody makes someone else an operator, or changes an operator's role, and one who has left stays
+  gone. A server is assigned only to an administrator.
 - Only a server's administrator gives it a key, or starts or cancels its retirement.
-- A server has no key once it's been handed over, or its administrator has left or changed role.
+- A handover leaves a server with no key. Nor does someone's leaving, or changing role, leave a key
+  on their servers, or on an archive that they asked for it for. That last rests on a check that's
+  made on every call.
 - A server is retired only with a statement that is its report from just before, and that has nothing
   outstanding, and either no gaps or just those of an approved explanation.
 - A server that was ever written off or explained is retired only with an approved explanation, by
@@ -175,12 +192,13 @@ written as JSON:
   on the latest.
 - A statement, a retired server, a decision, an explanation's text and gaps, and the history's
   entries are never changed or removed. Each stamp on them has its maker's id and the time.
-- A person's change to any of these adds to the history. What the entry says is only tested.
+- A person's change to any of these adds to the history. Apart from a write-off's, what the entry
+  says is only tested.
 
 **Proved of access,** for the routes that exist today:
 - Explaining, approving, rejecting and asking for a key each call `database.write` only after the
   caller's password has passed its check.
-- Anyone but the operator, an auditor and its administrator who asks for a server, or its custody,
+- Anyone but an operator, an auditor and its administrator who asks for a server, or its custody,
   gaps, explanations or statement, gets just what they would if there were no data at all.
   `GET /servers` lists only servers that the caller may read.
 
@@ -189,7 +207,12 @@ written as JSON:
   request to the proved functions and send their answer.
 - That valid requests other than check-ins are accepted, and that what they save is what was asked
   for, such as an explanation's text, a withdrawal or a write-off.
-- Signing in: passwords, sessions, invitations, and that each key stands for one machine.
+- Signing in: passwords, sessions, invitations, and that each key stands for one machine. So is
+  that an ended key, or a removed person's session, gets 401. A check-in or a receipt with that key
+  is proved to change nothing.
+- That a start lists the operator whom it adds, and what the first start does with earlier data.
+  It's proved to change no history, boot, explanation or statement, and nothing of a server but to
+  end its key. test/earlier_data.py runs it on data that the earlier release wrote.
 - That retiring a server leaves its report as it was, so a new statement isn't flagged.
 - The digest of the gaps, the limits in NOTES.md, and who may read people, archives and the history.
 - That refused writes and the paging of lists give away nothing about another's server. Timing isn't

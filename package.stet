@@ -8,3 +8,6 @@ limits src/main.stet
   may edit ($DATA or data) including $MORE_DATA
   // A change that skipped its proof would only be checked at run time.
   nobody may use saved_state.Tx.skip_proof
+  // Only a start makes an operator, and only src/access decides who may remove one.
+  nobody may use members.set_role
+  only src/access may use members.allowed_by_app

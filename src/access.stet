@@ -1,4 +1,4 @@
-// Who may do what. The operator's own routes say so by taking an `http.Staff`.
+// Who may do what.
 import error
 import server/account { Password }
 import server/http { SignedIn }
@@ -6,7 +6,7 @@ import server/members
 import server/saved_state { Tx }
 import ./state { Server, State, operator_level }
 
-// The operator and the auditors may read everything.
+// Operators and auditors may read everything.
 fn sees_everything(state: State, caller: SignedIn<Text>) -> Bool {
   caller.role >= operator_level or state.role_of(caller.id) == :auditor
 }
@@ -15,8 +15,22 @@ pub fn check_sees_everything(state: State, caller: SignedIn<Text>) {
   if not sees_everything(state, caller) { fail error.forbidden(code: "not_allowed") }
 }
 
-pub fn check_is_operator(tx: Tx) {
-  if tx.role < operator_level { fail error.forbidden(code: "not_allowed") }
+// `State.rules` needs this in each of an operator's changes, even if the route takes `http.Staff`.
+pub fn check_is_operator(state: State, tx: Tx) {
+  if tx.role < operator_level or state.role_of(tx.user_id) != :operator {
+    fail error.forbidden(code: "not_allowed")
+  }
+}
+
+// Returns what the library needs to disable an account. An operator may remove anyone but
+// themselves, so one always remains. `members.as_staff` wouldn't let them remove another operator.
+pub fn permission_to_remove(state: State, tx: Tx, id: Str) -> members.Permission {
+  check_is_operator(state, tx)
+  if id == tx.user_id {
+    fail error.conflict("An operator can't remove themselves.", code: "is_operator")
+  }
+
+  members.allowed_by_app()
 }
 
 fn administers(state: State, person_id: Str, server: Server) -> Bool {

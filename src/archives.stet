@@ -1,4 +1,4 @@
-// Registering archives, and withdrawing them. Only the operator does that, so a server's
+// Registering archives, and withdrawing them. Only an operator does that, so a server's
 // administrator can't make up the two archives that an erasure needs.
 import error
 import json { Json }
@@ -40,6 +40,7 @@ data NewArchive is Json { name: Name }
 
 fn register(operator: Staff<Text>, request: Request, new: NewArchive) -> Response {
   database.write(request, operator, (state, tx) => {
+    access.check_is_operator(state, tx)
     if state.archives.has(new.name) {
       fail error.conflict("That name has been used.", code: "taken")
     }
@@ -64,9 +65,10 @@ fn issue_key(caller: SignedIn<Text>, request: Request, name: Str, sent: KeyReque
   members.confirm_password(request, caller, sent.password, database)
   token = auth.new_prefixed_token("key_")
   response = database.write(request, caller, (state, tx) => {
-    access.check_is_operator(tx)
+    access.check_is_operator(state, tx)
     check_in_use(state, name)
-    archive = Archive { key_id: machine_keys.issue(edit tx, caller, :archive, name, token) }
+    key_id = machine_keys.issue(edit tx, caller, :archive, name, token)
+    archive = Archive { key_id, key_issuer: tx.user_id }
     state.archives.put(name, archive)
     state.record(edit tx, :issued_archive_key, name)
     http.json_of(201, view(name, archive))
@@ -78,6 +80,7 @@ fn issue_key(caller: SignedIn<Text>, request: Request, name: Str, sent: KeyReque
 // For an archive that has closed, lost its data or lied. Its receipts no longer count.
 fn withdraw(operator: Staff<Text>, request: Request, name: Str) -> Response {
   database.write(request, operator, (state, tx) => {
+    access.check_is_operator(state, tx)
     check_in_use(state, name)
     machine_keys.revoke(edit tx, :archive, name)
     state.archives.put(name, Archive { is_withdrawn: true })

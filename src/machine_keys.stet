@@ -47,4 +47,17 @@ pub fn end_server_keys(edit state: State, edit tx: Tx, person_id: Str) {
   if state.servers.count_by(it => it.keys, person_id) != 0 { panic("a key was left") }
 }
 
+// Ends the archives' keys that this person asked for. The archives stay in use.
+pub fn end_archive_keys(edit state: State, edit tx: Tx, person_id: Str) {
+  for name in state.archives.all_with_key(it => it.keys, person_id).keys() {
+    revoke(edit tx, :archive, name)
+    _ = state.archives.update(name, archive => {
+      archive.key_id = none
+      archive.key_issuer = none
+    })
+  }
+
+  if state.archives.count_by(it => it.keys, person_id) != 0 { panic("a key was left") }
+}
+
 fn owner(machine: Machine, name: Str) -> Text { "{machine.name}:{name}" }

@@ -64,7 +64,7 @@ fn main() {
 
   with saved_state.Store = database.open(store_options) {
     upgrade.run_once()
-    members.add_admin_from_env("OPERATOR_NAME", "OPERATOR_PASSWORD", database, operator_level)
+    people.add_operator_from_settings()
     cores.each(config.core_count(port), _ => {
       http.serve(
         host,

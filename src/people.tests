@@ -66,7 +66,7 @@ test "a role applies at once, and so does leaving" with scenarios {
     expect ann.client.get("/people").status() == 403
     expect ann.client.put("/people/{ann.id}/role", `{"role":"auditor"}`).status() == 403
     expect olga.put("/people/{ann.id}/role", `{"role":"auditor"}`).status() == 200
-    expect ann.client.get("/people").text_at("items.0.role") == "auditor"
+    expect ann.client.get("/people").text_at("items.1.role") == "auditor"
 
     expect olga.delete("/people/{ann.id}").status() == 204
     expect ann.client.get("/people").status() == 401
@@ -78,8 +78,8 @@ test "auditors can page through what the operator did" with scenarios {
   with_service(() => {
     (ann, urs) = (hire("ann", "administrator"), hire("urs", "auditor"))
     expect ann.client.get("/history").status() == 403
-    first = urs.client.get("/history?limit=1")
-    expect first.text_at("items.0.by.name") == "olga" and first.text_at("items.0.subject") == "ann"
+    first = urs.client.get("/history?limit=2")
+    expect first.text_at("items.1.by.name") == "olga" and first.text_at("items.1.subject") == "ann"
 
     second = urs.client.get("/history?from={first.text_at("next")}")
     expect second.text_at("items.0.detail") == "auditor" and second.json_at("next") == "null"

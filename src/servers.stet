@@ -89,6 +89,7 @@ data NewServer is Json { name: Name, administrator: Text }
 
 fn enroll(operator: Staff<Text>, request: Request, new: NewServer) -> Response {
   database.write(request, operator, (state, tx) => {
+    access.check_is_operator(state, tx)
     if state.servers.has(new.name) {
       fail error.conflict("That name has been used.", code: "taken")
     }
@@ -105,6 +106,7 @@ data Handover is Json { administrator: Text }
 
 fn hand_over(operator: Staff<Text>, request: Request, name: Str, to: Handover) -> Response {
   database.write(request, operator, (state, tx) => {
+    access.check_is_operator(state, tx)
     var server = error.found(state.servers.get(name))
     server.check_not_retired()
     administrator_name = name_of_administrator(state, to.administrator)

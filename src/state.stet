@@ -41,6 +41,7 @@ pub type Action =
   | explained_gaps
   | approved_explanation
   | rejected_explanation
+  | added_operator
 
 // Something that a person did. `subject` is the name of the person, archive or server.
 pub data Event { by: Stamp, action: Action, subject: Text, detail: Text? = none }
@@ -522,9 +523,11 @@ pub State is saved_state.Stored {
 }
 
 fn State.is_upgrade_of(self, before: State) -> Bool {
-  @people.all_changes(before.people, (_, _, _) => false)
+  @people.all_changes(before.people, (_, was, now) => was is none and now?.role == :operator)
     and @history.all_changes(before.history, (_, _, _) => false)
-    and @archives.all_changes(before.archives, (_, _, _) => false)
+    and @archives.all_changes(before.archives, (_, was, now) => {
+      was is some(earlier) and now == Archive { ..earlier, key_issuer: now?.key_issuer }
+    })
     and @servers.all_changes(before.servers, (_, was, now) => {
       was is some(earlier) and now == Server { ..earlier, key_id: none }
     })

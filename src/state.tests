@@ -568,6 +568,7 @@ test "earlier data is upgraded once, and no evidence changes" {
   expect breaks_upgrade(state => state.set_key("key:new"))
   expect breaks_upgrade(state => state.set_stage(:in_service))
   expect breaks_upgrade(state => state.people.remove("ann"))
+  expect breaks_upgrade(state => state.people.put("ann", Person { name: "ann", role: :operator }))
   expect breaks_upgrade(state => state.history.remove("1"))
   expect breaks_upgrade(state => state.archives.put("closed", Archive {}))
   expect breaks_upgrade(state => state.boots.remove(("db", 1)))

@@ -2,15 +2,39 @@
 import server/rules
 import server/saved_state { Tx }
 import ./machine_keys
-import ./state { database, State }
+import ./state { database, Person, State, operator_level }
 
 pub fn run_once() {
   database.change(rules.no_caller(), (state, tx) => {
     if state.is_upgraded { return }
     tx.allow_when_full()
+    list_operators(edit state, tx)
+    note_key_issuers(edit state)
     end_outdated_keys(edit state, edit tx)
     state.is_upgraded = true
   })
+}
+
+fn list_operators(edit state: State, tx: Tx) {
+  for member in tx.members.list().items {
+    if member.role >= operator_level {
+      state.people.insert(member.id, Person { name: member.name, role: :operator })
+    }
+  }
+}
+
+fn note_key_issuers(edit state: State) {
+  var issuers = Map<Text, Text>()
+  for row in state.history.all() {
+    event = row.value()
+    if event.action == :issued_archive_key { issuers[event.subject] = event.by.id }
+  }
+
+  for name, id in issuers {
+    _ = state.archives.update(name, archive => {
+      if archive.key_id is not none { archive.key_issuer = id }
+    })
+  }
 }
 
 fn end_outdated_keys(edit state: State, edit tx: Tx) {

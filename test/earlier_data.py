@@ -96,6 +96,10 @@ def check():
         with running():
             urs = log_in("urs")
             assert len(call(urs, "/history?limit=200")["items"]) == facts["history_size"]
+            people = call(urs, "/people")["items"]
+            operators = {one["name"]: one["id"] for one in people if one["role"] == "operator"}
+            assert sorted(operators) == ["olga", "otto"]
+            assert [archive["has_key"] for archive in call(urs, "/archives")["items"]] == [True] * 2
             servers = call(urs, "/servers")["items"]
             assert {server["name"]: server["has_key"] for server in servers} == WORKS
             for server, works in WORKS.items():
@@ -105,6 +109,14 @@ def check():
         ann = log_in("ann")
         assert call(ann, "/servers/revived/retirement", {}, 202)["gaps"] == []
         call(ann, "/servers/kept/retirement", {}, 200)
+
+        call(log_in("otto"), f"/people/{operators['olga']}", None, 204, "DELETE")
+        receipt = {"server": "revived", "boot": 1, "records": [{"first": 1, "last": 1}]}
+        call(keys["basel"], "/archives/basel/receipts", receipt, 401)
+        call(keys["geneva"], "/archives/geneva/receipts", receipt, 204)
+
+    with running():
+        call(None, "/login", {"name": "olga", **SIGNED}, 403)
 
 
 if __name__ == "__main__":
