@@ -2,21 +2,11 @@
 
 ## Open questions about the spec
 
-- **Should a withdrawn archive's receipts still make records known?** They do, so that a withdrawal
-  can't hide a gap. So a mistaken receipt ends up as a gap to explain, and if it's for a boot that
-  never happened, a server that has signed off has to check in again or be written off first.
-- **Should people have quotas?** They have none, and nothing that they sign or do is ever removed.
-  An administrator can add some 1,500 entries a second to the history, or about 220 MB of
-  explanations for each of their servers. A full store refuses everyone's new data.
-- **What is a record that one archive has, and its server no longer does?** It's counted as pending,
-  since a copy exists and a second archive may still get it. At retirement it's a gap.
-- **What does "signed" mean?** The administrator who writes an explanation and the auditor who
-  approves it each enter their password again, and the service keeps who signed what, and when.
-  It isn't a qualified electronic signature, and can't be checked outside the service.
-- **Is a former administrator "responsible"?** Yes: nobody who was ever a server's administrator can
-  approve its explanation, even after becoming an auditor.
-- **What makes archives "separate", and people different?** That the operator registered them
-  separately. The service can't tell if two archives share a disk, or one person has two accounts.
+- **Should removing an operator end the invitations that nobody has accepted yet?** It doesn't,
+  since people whom they invited stay. But the operator saw each code, and for up to a week could
+  join as that person. Inviting the person again ends the old code.
+- **Should a server that has used all of its 100 explanations get another?** It doesn't. If the last
+  is rejected, or its gaps change, the server can never be retired, even with no gaps.
 
 ## Rules that must always hold
 
@@ -25,7 +15,8 @@
 3. A record that was once known is never forgotten, whatever a server or an archive says later.
 4. A server is retired only when every record is archived, or is in a gap that an approved
    explanation covers.
-5. Nobody who is or was responsible for a server approves the explanation for its gaps.
+5. Nobody who is or was responsible for a server approves the explanation for its gaps. That's
+   anyone who was ever its administrator, even after they become an auditor.
 6. A server speaks only for itself, and an archive confirms only for itself. The one exception is
    that a server's administrator may write it off.
 7. What was signed, and a custody statement that was issued, never change.
@@ -53,9 +44,12 @@
   reopens one. A server that loses its newest records has to keep its count, and leave them out of
   `held`.
 - A `final` boot may be reported as `closed` later, for a machine that's kept after all.
-- Records are known by number alone. A server must never reuse one, as after a restore from a
-  snapshot, since the service only notices if a count goes down or a closed boot changes.
+- A record that one archive has, and its server no longer does, is pending, since a second archive
+  may still get it. At retirement it's a gap.
 - A receipt makes every lower record of its boot known, and every lower boot.
+- A withdrawn archive's receipts still make records known, so that a withdrawal can't hide a gap. A
+  mistaken receipt ends up as a gap to explain, and if it's for a boot that never happened, a server
+  that has signed off has to check in again or be written off first.
 - Records past an open boot's reported count are outstanding, while the boot is still on its server.
 - Only a server's latest explanation can be decided, once, and it can be approved only while the
   server's gaps are exactly the ones that it was written for.
@@ -67,6 +61,16 @@
   history.
 - An invitation lasts a week, and a session twelve hours. A forgotten password can't be reset, since
   whoever reset it could sign as its owner.
+- To sign, an explanation's author and its auditor each enter their password again, and the service
+  keeps who signed what, and when. It isn't a qualified electronic signature, and can't be checked
+  outside the service.
+- Archives are separate, and people different, if they were registered separately. The service can't
+  tell if two archives share a disk, or one person has two accounts.
+- Records are known by number alone. A server must never reuse one, as after a restore from a
+  snapshot, since the service only notices if a count goes down or a closed boot changes.
+- People have no quotas, and nothing that they sign or do is ever removed. An administrator can add
+  some 1,500 entries a second to the history, or about 220 MB of explanations for each of their
+  servers. A full store refuses everyone's new data.
 - The limits are 16 archives in use, 20,000 boots for a server, 100 billion records in a boot,
   20,000 holes in one archive's copy of one server's log, 100 explanations for a server, 20,000
   bytes of text in one, and 2 MB in a check-in or a receipt.

@@ -47,6 +47,9 @@ test "someone who hasn't joined can be invited again" with scenarios {
     second = operator().post("/people", `{"name":"ann","role":"auditor"}`)
     expect second.status() == 201
     expect second.text_at("id") == first.text_at("id")
+
+    acceptance = json.object().put("code", first.text_at("code")).put("password", "ann's password")
+    expect anonymous().post("/join", acceptance.finish()).status() == 403
   })
 }
 
