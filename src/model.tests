@@ -14,6 +14,7 @@ type Step =
   | reboot
   | check_in_and_erase
   | withdraw_lugano
+  | write_off  // By mistake, since the server goes on.
 
 data Record {
   boot: Int,
@@ -23,7 +24,12 @@ data Record {
   sites: List<Site> = [],
 }
 
-data World { boot: Int = 1, records: List<Record> = [], trusts_lugano: Bool = true }
+data World {
+  boot: Int = 1,
+  records: List<Record> = [],
+  trusts_lugano: Bool = true,
+  was_written_off: Bool = false,
+}
 
 data Orders is Json { boots: List<BootOrders> }
 data BootOrders { erase: List<AnyRange>, keep: List<AnyRange>, resend: List<Resend> }
@@ -127,6 +133,10 @@ test "orders, counts and retirement agree with what really happened" (steps: Lis
           _ = bank.olga.delete("/archives/lugano")
           world.trusts_lugano = false
         }
+        :write_off => {
+          expect bank.ann.client.post("/servers/db/write-off", "").status() == 204
+          world.was_written_off = true
+        }
       }
     }
 
@@ -144,6 +154,7 @@ test "orders, counts and retirement agree with what really happened" (steps: Lis
     expect world.records.all(record => not record.is_on_disk)
 
     is_whole = world.records.all(record => world.copies(record) >= 2)
-    expect bank.retire().text_at("stage") == if is_whole { "retired" } else { "retiring" }
+    needs_approval = world.was_written_off or not is_whole
+    expect bank.retire().text_at("stage") == if needs_approval { "retiring" } else { "retired" }
   })
 }
