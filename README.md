@@ -181,9 +181,7 @@ written as JSON:
 - Nobody makes someone else an operator, or changes an operator's role, and one who has left stays
   gone. A server is assigned only to an administrator.
 - Only a server's administrator gives it a key, or starts or cancels its retirement.
-- A handover leaves a server with no key. Nor does someone's leaving, or changing role, leave a key
-  on their servers, or on an archive that they asked for it for. That last rests on a check that's
-  made on every call.
+- A handover leaves a server with no key.
 - A server is retired only with a statement that is its report from just before, and that has nothing
   outstanding, and either no gaps or just those of an approved explanation.
 - A server that was ever written off or explained is retired only with an approved explanation, by
@@ -192,8 +190,11 @@ written as JSON:
   on the latest.
 - A statement, a retired server, a decision, an explanation's text and gaps, and the history's
   entries are never changed or removed. Each stamp on them has its maker's id and the time.
-- A person's change to any of these adds to the history. Apart from a write-off's, what the entry
-  says is only tested.
+- A person's change to any of these adds to the history. A server that's written off is named there
+  for good, but otherwise what an entry says is only tested.
+
+**Checked on every change,** which saves nothing if it fails: someone who stops being an
+administrator has no server with a key, and no archive has a key that a removed operator asked for.
 
 **Proved of access,** for the routes that exist today:
 - Explaining, approving, rejecting and asking for a key each call `database.write` only after the
@@ -207,12 +208,12 @@ written as JSON:
   request to the proved functions and send their answer.
 - That valid requests other than check-ins are accepted, and that what they save is what was asked
   for, such as an explanation's text, a withdrawal or a write-off.
-- Signing in: passwords, sessions, invitations, and that each key stands for one machine. So is
-  that an ended key, or a removed person's session, gets 401. A check-in or a receipt with that key
-  is proved to change nothing.
+- Signing in: passwords, sessions, invitations, and that each key stands for one machine.
+- That an ended key gets 401 and never works again, that `has_key` says so, and that a removed
+  person can't sign in.
 - That a start lists the operator whom it adds, and what the first start does with earlier data.
-  It's proved to change no history, boot, explanation or statement, and nothing of a server but to
-  end its key. test/earlier_data.py runs it on data that the earlier release wrote.
+  The upgrade is proved to change no history, boot, explanation or statement, and nothing of a
+  server but to end its key. test/earlier_data.py runs it on data that the earlier release wrote.
 - That retiring a server leaves its report as it was, so a new statement isn't flagged.
 - The digest of the gaps, the limits in NOTES.md, and who may read people, archives and the history.
 - That refused writes and the paging of lists give away nothing about another's server. Timing isn't

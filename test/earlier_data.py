@@ -103,7 +103,8 @@ def check():
             servers = call(urs, "/servers")["items"]
             assert {server["name"]: server["has_key"] for server in servers} == WORKS
             for server, works in WORKS.items():
-                call(keys[server], f"/servers/{server}/check-ins", SIGNED_OFF, 200 if works else 401)
+                status = 200 if works else 401
+                call(keys[server], f"/servers/{server}/check-ins", SIGNED_OFF, status)
 
     with running():
         ann = log_in("ann")
