@@ -81,7 +81,18 @@ fn answer(edit state: State, tx: Tx, name: Str, declarations: Declarations) -> R
   server = access.calling_server(state, tx, name)
   state.servers.put(name, checked_in(server, tx.now, declarations.keys()))
   state.leave_server(name, kept: Set.of(declarations.keys()))
-  for number, declaration in declarations { declare(edit state, name, number, declaration) }
+  for number, declaration in declarations {
+    // No receipt changes, which `State.rules` needs to know.
+    invariant every key: (Text, Int) {
+      identical(
+        (state.boots.row(key) else Boot()).receipts,
+        ((old state).boots.row(key) else Boot()).receipts,
+      )
+    }
+
+    declare(edit state, name, number, declaration)
+  }
+
   http.json_of(200, orders_view(state, name, declarations.keys()))
 }
 
