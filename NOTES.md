@@ -2,11 +2,12 @@
 
 ## Open questions about the spec
 
-- **Should removing an operator end the invitations that nobody has accepted yet?** It doesn't,
-  since people whom they invited stay. But the operator saw each code, and for up to a week could
-  join as that person. Inviting the person again ends the old code.
-- **Should a server that has used all of its 100 explanations get another?** It doesn't. If the last
-  is rejected, or its gaps change, the server can never be retired, even with no gaps.
+- **Should an auditor be able to take a changed statement off the attention list?** Nobody can. A
+  statement never changes, so withdrawing an archive may list many retired servers until another
+  archive confirms their records, and a late receipt for a new record lists one for good.
+- **Should a written-off server's last boot be a finding, if it was never closed?** It isn't, as for
+  a running machine. So a dead server whose known records are all archived is only listed as
+  `silent`, and that boot is explained at retirement.
 
 ## Rules that must always hold
 
@@ -15,8 +16,8 @@
 3. A record that was once known is never forgotten, whatever a server or an archive says later.
 4. A server is retired only when every record is archived, or is in a gap that an approved
    explanation covers.
-5. Nobody who is or was responsible for a server approves the explanation for its gaps. That's
-   anyone who was ever its administrator, even after they become an auditor.
+5. Nobody who is or was responsible for a server approves an explanation or an incident for it.
+   That's anyone who was ever its administrator, even after they become an auditor.
 6. A server speaks only for itself, and an archive confirms only for itself. The one exception is
    that a server's administrator may write it off.
 7. What was signed, and a custody statement that was issued, never change.
@@ -24,12 +25,18 @@
 9. Only an operator assigns a server, and only its administrator gives it a key or asks to retire
    it.
 10. A report's gaps are exactly the true ones, since that list is what gets signed.
-11. Every change that a person makes to roles, archives, servers or explanations is in the history.
+11. Every change that a person makes to roles, archives, servers, explanations or incidents is in
+    the history.
 12. An administrator can read nothing about another's server, not even that it exists.
-13. A server that was ever written off or explained is retired only by an auditor who was never
-    responsible for it.
+13. A server that was ever written off or explained, or has any incident, is retired only by an
+    auditor who was never responsible for it, and not while its latest incident is undecided.
 14. A machine's key ends when whoever asked for it stops being responsible for that machine.
 15. Auditors can see every operator, and one always remains.
+16. Until its server is retired, a finding stays open, and keeps the server on the attention list,
+    unless it's mended or an auditor who had never been responsible for the server approves an
+    incident that names it.
+17. No incident changes a count, a gap, or what a server is told to erase, keep or resend.
+18. An invitation's code ends when the operator who was given it is removed.
 
 ## Other rules
 
@@ -53,6 +60,11 @@
 - Records past an open boot's reported count are outstanding, while the boot is still on its server.
 - Only a server's latest explanation can be decided, once, and it can be approved only while the
   server's gaps are exactly the ones that it was written for.
+- There's no 101st explanation. If the 100th is rejected, or its gaps change, the server can never
+  be retired. After a server's 100th incident, its further findings stay open until it's retired.
+- An incident with a stale digest gets `findings_changed`, even if nothing is open any more.
+- A closed finding that's mended and then comes back, under the same kind, is still closed.
+- A record is `overdue` by its age alone, even if there's no archive in use to resend it to.
 - Retiring a server ends its key. Receipts for it are still accepted, and its statement has
   `has_changed` set if they, or a withdrawal, have changed its counts or gaps.
 - A name is never used again, for a person, a server or an archive.
@@ -61,16 +73,18 @@
   history.
 - An invitation lasts a week, and a session twelve hours. A forgotten password can't be reset, since
   whoever reset it could sign as its owner.
-- To sign, an explanation's author and its auditor each enter their password again, and the service
-  keeps who signed what, and when. It isn't a qualified electronic signature, and can't be checked
-  outside the service.
+- Inviting someone again ends their old code, and the invitation is then that operator's. Someone
+  who has joined stays when their operator is removed, whoever it was that used the code.
+- To sign, the author of an explanation or an incident and its auditor each enter their password
+  again, and the service keeps who signed what, and when. It isn't a qualified electronic signature,
+  and can't be checked outside the service.
 - Archives are separate, and people different, if they were registered separately. The service can't
   tell if two archives share a disk, or one person has two accounts.
 - Records are known by number alone. A server must never reuse one, as after a restore from a
   snapshot, since the service only notices if a count goes down or a closed boot changes.
 - People have no quotas, and nothing that they sign or do is ever removed. An administrator can add
-  some 1,500 entries a second to the history, or about 220 MB of explanations for each of their
-  servers. A full store refuses everyone's new data.
+  some 1,500 entries a second to the history, or about 220 MB of explanations, and as much again of
+  incidents, for each of their servers. A full store refuses everyone's new data.
 - The limits are 16 archives in use, 20,000 boots for a server, 100 billion records in a boot,
-  20,000 holes in one archive's copy of one server's log, 100 explanations for a server, 20,000
-  bytes of text in one, and 2 MB in a check-in or a receipt.
+  20,000 holes in one archive's copy of one server's log, 100 explanations and 100 incidents for a
+  server, 20,000 bytes of text in one, and 2 MB in a check-in or a receipt.
