@@ -33,6 +33,15 @@ pub fn permission_to_remove(state: State, tx: Tx, id: Str) -> members.Permission
   members.allowed_by_app()
 }
 
+// Returns what the library needs to end someone's code, if they haven't joined and the operator who
+// last invited them has been removed.
+pub fn permission_to_end_invitation(state: State, member: members.Member) -> members.Permission? {
+  if not member.invited or member.disabled { return none }
+  invitations = state.history.all_with_key(it => it.invitations, member.name).values()
+  latest = invitations.last() else panic("every invitation is in the history")
+  if state.role_of(latest.by.id) == :operator { none } else { members.allowed_by_app() }
+}
+
 fn administers(state: State, person_id: Str, server: Server) -> Bool {
   server.administrator == person_id and state.role_of(person_id) == :administrator
 }

@@ -86,16 +86,61 @@ test "a removed operator's archive keys end, and the receipts still count" with 
   })
 }
 
-test "people whom a removed operator invited stay, even if they haven't joined" with scenarios {
-  with_service(() => {
-    (olga, urs) = (log_in("olga"), hire("urs", "auditor"))
-    code = olga.client.post("/people", `{"name":"ann","role":"auditor"}`).text_at("code")
-    start_with("otto")
-    expect log_in("otto").client.delete("/people/{olga.id}").status() == 204
+fn User.invite(self, name: Str) -> Text {
+  invitation = json.object().put("name", name).put("role", "auditor")
+  @client.post("/people", invitation.finish()).text_at("code")
+}
 
-    expect urs.client.get("/people").status() == 200
-    acceptance = json.object().put("code", code).put("password", "ann's password").finish()
-    expect anonymous().post("/join", acceptance).status() == 204
+fn join(name: Str, code: Str) -> scenarios.Reply {
+  acceptance = json.object().put("code", code).put("password", "{name}'s password")
+  anonymous().post("/join", acceptance.finish())
+}
+
+test "a removed operator's unused codes end, and the people whom they invited stay" with scenarios {
+  with_service(() => {
+    olga = log_in("olga")
+    (evas, max) = (olga.invite("eva"), hire("max", "auditor"))
+    start_with("otto")
+    otto = log_in("otto")
+    zoes = otto.invite("zoe")
+    expect otto.client.delete("/people/{olga.id}").status() == 204
+
+    if each(false, true) { start([]) }
+    (refused, wrong) = (join("eva", evas), join("eva", "0".repeat(evas.size)))
+    expect refused.status() == 403 and refused.body == wrong.body
+    expect join("zoe", zoes).status() == 204
+    expect max.client.get("/people").status() == 200
+    people = json.decode<People>(log_in("max").client.get("/people").body).items
+    expect people.has(Listed { name: "eva", role: "auditor", has_left: false })
+
+    expect join("eva", otto.invite("eva")).status() == 204
+    expect log_in("eva").client.get("/people").status() == 200
+  })
+}
+
+test "an invitation is the operator's who made it last" with scenarios {
+  with_service(() => {
+    start_with("otto")
+    (olga, otto) = (log_in("olga"), log_in("otto"))
+    again = each("eva", "Eva")
+    _ = (olga.invite("eva"), otto.invite("zoe@bank.example"))
+    (evas, zoes) = (otto.invite(again), olga.invite("zoe@bank.example"))
+    expect otto.client.delete("/people/{olga.id}").status() == 204
+    expect join("eva", evas).status() == 204 and join("zoe", zoes).status() == 403
+  })
+}
+
+test "a code that races its operator's removal is either used first or ended" with scenarios {
+  with_service(() => {
+    start_with("otto")
+    (olga, otto) = (log_in("olga"), log_in("otto"))
+    code = olga.invite("eva")
+    statuses = simulate(only: [], () => tasks.map_index(2, i => {
+      (if i == 0 { otto.client.delete("/people/{olga.id}") } else { join("eva", code) }).status()
+    }))
+
+    login = anonymous().post("/login", `{"name":"eva","password":"eva's password"}`)
+    expect statuses[0] == 204 and [(204, 200), (403, 401)].has((statuses[1], login.status()))
   })
 }
 

@@ -99,6 +99,7 @@ fn remove(operator: Staff<Text>, request: Request, id: Str) -> Response {
     person = Person { ..present_person(state, id), has_left: true }
     members.disable(edit tx, id, permission, database)
     save(edit state, edit tx, id, person)
+    if person.role == :operator { end_outdated_invitations(state, edit tx) }
     state.record(edit tx, :removed_person, person.name)
     http.empty(204)
   })
@@ -109,6 +110,15 @@ fn save(edit state: State, edit tx: Tx, id: Str, person: Person) {
   state.people.put(id, person)
   if state.role_of(id) != :administrator { machine_keys.end_server_keys(edit state, edit tx, id) }
   if state.role_of(id) != :operator { machine_keys.end_archive_keys(edit state, edit tx, id) }
+}
+
+// An operator saw each of their codes, and could use one to join as someone else after leaving.
+pub fn end_outdated_invitations(state: State, edit tx: Tx) {
+  for member in tx.members.list().items {
+    permission = access.permission_to_end_invitation(state, member) else continue
+    members.end_sessions(edit tx, member.id, permission, database)  // This ends their code too.
+    tx.log_after_commit("{member.name} needs a new invitation, since their operator was removed")
+  }
 }
 
 fn check_role_may_change(state: State, id: Str) {

@@ -47,11 +47,13 @@ pub type Action =
 pub data Event { by: Stamp, action: Action, subject: Text, detail: Text? = none }
 pub Event is Json
 
-pub data EventIndexes { write_offs: store.Index<Text> }  // by server
+// Both are by subject.
+pub data EventIndexes { write_offs: store.Index<Text>, invitations: store.Index<Text> }
 
 pub EventIndexes is store.Indexes<Text, Event> {
   fn add_keys(edit self, _id: Text, event: Event) {
     if event.action == :wrote_off_server { @write_offs.add(event.subject) }
+    if event.action == :invited { @invitations.add(event.subject) }
   }
 }
 
