@@ -126,3 +126,21 @@ pub fn User.reject(self, number: Int, server: Str = "db") -> Reply {
   rejection = json.object().put("comment", "Say more.").put("password", password_of(@name))
   @client.post("/servers/{server}/explanations/{number}/rejection", rejection.finish())
 }
+
+// The server is running, and has lost its first 50 records.
+pub fn with_a_loss() -> Bank {
+  bank = open_bank()
+  _ = check_in(bank.db, [entry(1, 50, "open", [(1, 50)])])
+  _ = check_in(bank.db, [entry(1, 60, "open", [(51, 60)])])
+  bank
+}
+
+pub data AnyGap is json.Json { boot: Int, kind: Text, records: List<AnyRange> }
+
+pub fn gap(boot: Int, kind: Str, ends: [(Int, Int)] = []) -> AnyGap {
+  AnyGap { boot, kind, records: ranges(ends) }
+}
+
+pub fn Bank.findings(self) -> List<AnyGap> {
+  json.decode<List<AnyGap>>(@urs.client.get("/servers/db/findings").json_at("findings"))
+}

@@ -33,7 +33,7 @@ pub fn add_routes(edit router: http.Router<Text>) {
 pub data GapsView is Json { gaps: List<Gap>, gaps_digest: Text }
 
 // An explanation is sent with this, so that nobody signs for gaps that they haven't seen.
-fn digest_of(gaps: List<Gap>) -> Text { codec.hex(sha256.sha256(json.encode(gaps))) }
+pub fn digest_of(gaps: List<Gap>) -> Text { codec.hex(sha256.sha256(json.encode(gaps))) }
 
 fn show_gaps(caller: SignedIn<Text>, request: Request, name: Str) -> GapsView {
   database.read(request, state => gaps_for(state, caller, name))

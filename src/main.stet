@@ -14,6 +14,7 @@ import ./archives
 import ./check_ins
 import ./explanations
 import ./history
+import ./incidents
 import ./people
 import ./privacy
 import ./receipts
@@ -35,6 +36,7 @@ fn add_routes(edit router: http.Router<Text>) {
     receipts.add_routes(edit group)
     retirement.add_routes(edit group)
     explanations.add_routes(edit group)
+    incidents.add_routes(edit group)
   })
 
   router.health("/healthz", () => true)

@@ -2,13 +2,14 @@
 import error
 import server/http { Response, SignedIn }
 import ./explanations
+import ./incidents
 import ./paging { Wanted }
 import ./retirement
 import ./servers
 import ./state { State, operator_level }
 
 // The GET routes about one server. Add a case for each new one.
-pub type Get = server | custody | gaps | explanations(Wanted) | statement
+pub type Get = server | custody | gaps | explanations(Wanted) | statement | findings
 
 type Outcome = replied(Response) | refused(error.Error)
 
@@ -19,6 +20,7 @@ fn reply_to(state: State, caller: SignedIn<Text>, name: Str, get: Get) -> Respon
     :gaps => http.json_of(200, explanations.gaps_for(state, caller, name))
     :explanations(wanted) => explanations.list_for(state, caller, name, wanted)
     :statement => http.json_of(200, retirement.statement_for(state, caller, name))
+    :findings => http.json_of(200, incidents.findings_for(state, caller, name))
   }
 }
 

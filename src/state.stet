@@ -674,6 +674,16 @@ pub fn State.report(self, name: Str) -> Report {
   report
 }
 
+// The highest of the server's boots that anyone has spoken of, or 0 if there's none.
+pub fn State.highest_boot(self, name: Str) -> Int {
+  claim result == 0 or @boots.row((name, result)) is not none
+  claim every number: Int {
+    if number > result { @boots.row((name, number)) is none }
+  }
+
+  @boots.all().under(name).keys().map(key => key.1).max() else 0
+}
+
 // Has a place for each of the server's boots, from the first to the highest that's known.
 fn State.boots_of(self, name: Str) -> List<Boot?> {
   claim every i in 0..result.size { @stands_as(name, i + 1, result[i]) }
@@ -683,9 +693,8 @@ fn State.boots_of(self, name: Str) -> List<Boot?> {
 
   claim result.is_empty() or result[result.size - 1] is not none
 
-  highest = @boots.all().under(name).keys().map(key => key.1).max() else 0
   is_gone = @servers.get(name) is some(server) and server.is_gone()
-  List.filled_by(highest, i => {
+  List.filled_by(@highest_boot(name), i => {
     var boot = try @boots.get((name, i + 1))
     if is_gone { boot.leave_server() }
     boot
