@@ -1,9 +1,7 @@
 // The administrator explains a retiring server's gaps, and an auditor approves or rejects that.
 // Each signs by giving their password.
-import codec
 import error
 import json { Json }
-import sha256
 import server/account { Password }
 import server/http { Request, Response, SignedIn }
 import server/members
@@ -13,17 +11,15 @@ import ./access { is_signed }
 import ./paging { Wanted }
 import ./reports { Gap }
 import ./retirement
+import ./signing { Approval, Rejection, digest_of }
 import ./state { database, Decision, Explanation, Prose, Stamp, State, Statement, stamp }
 
 const max_explanations = 100
 
-// There's room for the longest text and password, though JSON may take six bytes to write one.
-const signing_options = http.Options { ..members.slow, max_body: 256 << 10 }
-
 pub fn add_routes(edit router: http.Router<Text>) {
   router.read("GET /servers/:name/gaps", show_gaps)
   router.read("GET /servers/:name/explanations", list)
-  router.with(signing_options, group => {
+  router.with(signing.route_options, group => {
     group.write("POST /servers/:name/explanations", explain)
     group.write("POST /servers/:name/explanations/:number/approval", approve)
     group.write("POST /servers/:name/explanations/:number/rejection", reject)
@@ -31,9 +27,6 @@ pub fn add_routes(edit router: http.Router<Text>) {
 }
 
 pub data GapsView is Json { gaps: List<Gap>, gaps_digest: Text }
-
-// An explanation is sent with this, so that nobody signs for gaps that they haven't seen.
-pub fn digest_of(gaps: List<Gap>) -> Text { codec.hex(sha256.sha256(json.encode(gaps))) }
 
 fn show_gaps(caller: SignedIn<Text>, request: Request, name: Str) -> GapsView {
   database.read(request, state => gaps_for(state, caller, name))
@@ -101,8 +94,6 @@ fn explain(caller: SignedIn<Text>, request: Request, name: Str, sent: NewExplana
   })
 }
 
-data Approval is Json { comment: Prose?, password: Password }
-
 // Approving retires the server in the same change, so its gaps can't change in between.
 fn approve(
   caller: SignedIn<Text>,
@@ -130,8 +121,6 @@ fn approve(
   })
 }
 
-data Rejection is Json { comment: Prose, password: Password }
-
 fn reject(
   caller: SignedIn<Text>,
   request: Request,
@@ -154,14 +143,8 @@ fn reject(
 
 fn undecided(state: State, name: Str, number: Int) -> Explanation {
   explanation = error.found(state.explanations.get((name, number)))
-  if explanation.decision is not none {
-    fail error.conflict("This explanation has been decided.", code: "already_decided")
-  }
-
-  if number != state.explanations.count_under(name) {
-    fail error.conflict("A later explanation replaces this one.", code: "superseded")
-  }
-
+  is_latest = number == state.explanations.count_under(name)
+  signing.check_awaits_decision("explanation", explanation.decision, is_latest)
   explanation
 }
 

@@ -3,9 +3,9 @@ import json { Json }
 import server/http { Request, SignedIn }
 import server/verbs { Verbs }
 import ./access
-import ./explanations { digest_of }
 import ./findings { open_findings }
 import ./reports { Gap }
+import ./signing { digest_of }
 import ./state { database, State }
 
 pub fn add_routes(edit router: http.Router<Text>) {
