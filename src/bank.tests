@@ -144,3 +144,21 @@ pub fn gap(boot: Int, kind: Str, ends: [(Int, Int)] = []) -> AnyGap {
 pub fn Bank.findings(self) -> List<AnyGap> {
   json.decode<List<AnyGap>>(@urs.client.get("/servers/db/findings").json_at("findings"))
 }
+
+// The body of an incident for the findings that are open now.
+pub fn incident_by(author: User, server: Str = "db") -> Text {
+  digest = author.client.get("/servers/{server}/findings").text_at("findings_digest")
+  json.object()
+    .put("text", "The disk filled up.")
+    .put("findings_digest", digest)
+    .put("password", password_of(author.name))
+    .finish()
+}
+
+pub fn User.report_incident(self, server: Str = "db") -> Reply {
+  @client.post("/servers/{server}/incidents", incident_by(self, server))
+}
+
+pub fn is_conflict(reply: Reply, code: Str) -> Bool {
+  reply.status() == 409 and reply.text_at("error") == code
+}

@@ -1,15 +1,27 @@
-// A server's open findings.
+// The administrator explains a server's open findings when they happen, and an auditor approves or
+// rejects that. Each signs by giving their password.
+import error
 import json { Json }
-import server/http { Request, SignedIn }
+import server/account { Password }
+import server/http { Request, Response, SignedIn }
+import server/members
+import server/saved_state
 import server/verbs { Verbs }
-import ./access
+import ./access { is_signed }
 import ./findings { open_findings }
+import ./paging { Wanted }
 import ./reports { Gap }
 import ./signing { digest_of }
-import ./state { database, State }
+import ./state { database, Decision, Incident, Prose, Stamp, State, stamp }
+
+const max_incidents = 100
 
 pub fn add_routes(edit router: http.Router<Text>) {
   router.read("GET /servers/:name/findings", show_findings)
+  router.read("GET /servers/:name/incidents", list)
+  router.with(signing.route_options, group => {
+    group.write("POST /servers/:name/incidents", report)
+  })
 }
 
 pub data FindingsView is Json { findings: List<Gap>, findings_digest: Text }
@@ -22,4 +34,66 @@ pub fn findings_for(state: State, caller: SignedIn<Text>, name: Str) -> Findings
   _ = access.server_to_read(state, caller, name)
   open = open_findings(state, name, state.report(name).gaps)
   FindingsView { findings: open, findings_digest: digest_of(open) }
+}
+
+data IncidentView {
+  number: Int,
+  text: Text,
+  author: Stamp,
+  decision: Decision?,
+  findings: List<Gap>,
+}
+
+IncidentView is Json { writes_null = true }
+
+fn view(number: Int, incident: Incident) -> IncidentView {
+  Incident { text, author, decision, findings } = incident
+  IncidentView { number, text, author, decision, findings }
+}
+
+fn list(caller: SignedIn<Text>, request: Request, name: Str, wanted: Wanted) -> Response {
+  database.read(request, state => list_for(state, caller, name, wanted))
+}
+
+pub fn list_for(state: State, caller: SignedIn<Text>, name: Str, wanted: Wanted) -> Response {
+  _ = access.server_to_read(state, caller, name)
+  rows = state.incidents.all().under(name)
+  paging.respond(rows.page(wanted.from, wanted.limit, ((_, number), row) => view(number, row)))
+}
+
+data NewIncident is Json { text: Prose, findings_digest: Text, password: Password }
+
+fn report(caller: SignedIn<Text>, request: Request, name: Str, sent: NewIncident) -> Response {
+  claim before saved_state.Database<State>.write(_, _, _, _) { is_signed(caller, sent.password) }
+
+  members.confirm_password(request, caller, sent.password, database)
+  database.write(request, caller, (state, tx) => {
+    _ = access.server_to_administer(state, tx, name)
+    findings = findings_to_sign(state, name, sent.findings_digest)
+    number = state.incidents.count_under(name) + 1
+    if number > max_incidents {
+      fail error.conflict(
+        "A server may have {max_incidents} incidents.",
+        code: "too_many_incidents",
+      )
+    }
+
+    incident = Incident { text: sent.text, findings, author: stamp(tx) }
+    state.incidents.insert((name, number), incident)
+    state.record(edit tx, :reported_incident, name, "{number}")
+    http.json_of(201, view(number, incident))
+  })
+}
+
+fn findings_to_sign(state: State, name: Str, digest: Str) -> List<Gap> {
+  open = open_findings(state, name, state.report(name).gaps)
+  if digest_of(open) != digest {
+    fail error.conflict("These aren't the findings that are open now.", code: "findings_changed")
+  }
+
+  if open.is_empty() {
+    fail error.conflict("There's nothing to explain.", code: "no_findings")
+  }
+
+  open
 }

@@ -113,6 +113,7 @@ fn set_up_administrator(name: Str, with_keys: Bool) -> Customer {
 
   for server in [waiting, retired] {
     _ = administrator.client.post("/servers/{server}/write-off", "")
+    _ = administrator.report_incident(server)
     _ = administrator.client.post("/servers/{server}/retirement", "")
     _ = administrator.explain(server)
     _ = auditor.reject(1, server)

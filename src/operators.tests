@@ -3,8 +3,8 @@ import json { Json }
 import tasks
 import server/scenarios { anonymous, start }
 import ./bank {
-  User, assignment_to, check_in, confirm, enrollment, entry, hire, log_in, machine, open_bank,
-  signed_by,
+  User, assignment_to, check_in, confirm, enrollment, entry, hire, is_conflict, log_in, machine,
+  open_bank, signed_by,
 }
 import ./main { with_service }
 
@@ -31,10 +31,6 @@ fn entries(reader: User, action: Str) -> List<(Text, Text)> {
   json.decode<History>(reader.client.get("/history").body).items
     .filter(done => done.action == action)
     .map(done => (done.by.name, done.subject))
-}
-
-fn is_conflict(reply: scenarios.Reply, code: Str) -> Bool {
-  reply.status() == 409 and reply.text_at("error") == code
 }
 
 test "operators are listed, and one removes another for good" with scenarios {

@@ -9,7 +9,14 @@ import ./servers
 import ./state { State, operator_level }
 
 // The GET routes about one server. Add a case for each new one.
-pub type Get = server | custody | gaps | explanations(Wanted) | statement | findings
+pub type Get =
+  | server
+  | custody
+  | gaps
+  | explanations(Wanted)
+  | statement
+  | findings
+  | incidents(Wanted)
 
 type Outcome = replied(Response) | refused(error.Error)
 
@@ -21,6 +28,7 @@ fn reply_to(state: State, caller: SignedIn<Text>, name: Str, get: Get) -> Respon
     :explanations(wanted) => explanations.list_for(state, caller, name, wanted)
     :statement => http.json_of(200, retirement.statement_for(state, caller, name))
     :findings => http.json_of(200, incidents.findings_for(state, caller, name))
+    :incidents(wanted) => incidents.list_for(state, caller, name, wanted)
   }
 }
 

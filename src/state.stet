@@ -42,6 +42,7 @@ pub type Action =
   | approved_explanation
   | rejected_explanation
   | added_operator
+  | reported_incident
 
 // Something that a person did. `subject` is the name of the person, archive or server.
 pub data Event { by: Stamp, action: Action, subject: Text, detail: Text? = none }
@@ -150,6 +151,9 @@ pub Decision is Json
 
 pub data Explanation { text: Prose, gaps: List<Gap>, author: Stamp, decision: Decision? = none }
 
+// An explanation of a server's open findings, which doesn't wait for its retirement.
+pub data Incident { text: Prose, findings: List<Gap>, author: Stamp, decision: Decision? = none }
+
 // Where a server's records were when it was retired.
 pub data Statement { report: Report, issued: Stamp, explanation_number: Int? = none }
 
@@ -171,6 +175,7 @@ pub type State {
 
   // By server and number, from 1.
   pub explanations: store.Table<(Text, Int), Explanation> = store.Table(),
+  pub incidents: store.Table<(Text, Int), Incident> = store.Table(),
 
   pub is_upgraded: Bool = false,  // upgrade.stet sets it before any request is served.
 }
@@ -193,6 +198,7 @@ pub State is saved_state.Stored {
       holes: _,
       statements,
       explanations,
+      incidents,
       is_upgraded,
     } = after
 
@@ -497,9 +503,48 @@ pub State is saved_state.Stored {
       tx.keeps_rule("explanations are numbered, and only the latest is decided", decides_latest)
     proved require kept_latest
 
+    incident_is_fixed = incidents.all_changes(before.incidents, ((name, _), was, now) => {
+      later = now else return false
+      earlier = was
+        else return later.decision is none
+          and before.servers.get(name) is some(server)
+          and before.is_administrator_of(server, tx.user_id)
+      earlier.decision is none and later == Incident { ..earlier, decision: later.decision }
+    })
+
+    kept_incident_fixed =
+      tx.keeps_rule("the administrator signs an incident, and it's decided once", incident_is_fixed)
+    proved require kept_incident_fixed
+
+    incidents_in_order = incidents.all_changes(before.incidents, ((name, number), was, _) => {
+      count = before.incidents.count_under(name)
+      number == if was is none { count + 1 } else { count }
+    })
+
+    kept_incident_order =
+      tx.keeps_rule("incidents are numbered, and only the latest is decided", incidents_in_order)
+    proved require kept_incident_order
+
+    // Counts, gaps and orders all come from these three tables.
+    incidents_stand_apart = incidents.all_changes(before.incidents, ((name, _), _, _) => {
+      servers.get(name)?.stage != :retired
+        and servers.all_changes(before.servers, (_, _, _) => false)
+        and boots.all_changes(before.boots, (_, _, _) => false)
+        and archives.all_changes(before.archives, (_, _, _) => false)
+    })
+
+    kept_apart = tx.keeps_rule(
+      "an incident comes before retirement, and changes no server, boot or archive",
+      incidents_stand_apart,
+    )
+    proved require kept_apart
+
     stamps_are_true = history.all_changes(before.history, (_, _, now) => is_stamp_of(tx, now?.by))
       and statements.all_changes(before.statements, (_, _, now) => is_stamp_of(tx, now?.issued))
       and explanations.all_changes(before.explanations, (_, was, now) => {
+        is_stamp_of(tx, if was is none { now?.author } else { now?.decision?.by })
+      })
+      and incidents.all_changes(before.incidents, (_, was, now) => {
         is_stamp_of(tx, if was is none { now?.author } else { now?.decision?.by })
       })
 
@@ -510,6 +555,7 @@ pub State is saved_state.Stored {
     is_by_machine = people.all_changes(before.people, (_, _, _) => false)
       and archives.all_changes(before.archives, (_, _, _) => false)
       and explanations.all_changes(before.explanations, (_, _, _) => false)
+      and incidents.all_changes(before.incidents, (_, _, _) => false)
       and servers.all_changes(before.servers, (_, was, now) => {
         earlier = was else return false
         later = now else return false
@@ -536,6 +582,7 @@ fn State.is_upgrade_of(self, before: State) -> Bool {
     and @boots.all_changes(before.boots, (_, _, _) => false)
     and @statements.all_changes(before.statements, (_, _, _) => false)
     and @explanations.all_changes(before.explanations, (_, _, _) => false)
+    and @incidents.all_changes(before.incidents, (_, _, _) => false)
 }
 
 fn is_stamp_of(tx: Tx, made: Stamp?) -> Bool { made?.id == tx.user_id and made?.at == tx.now }

@@ -517,6 +517,46 @@ test "explanations are numbered, and only the latest is decided" {
   expect breaks("the latest", before, "urs", state => state.decide_and_retire("urs", true))
 }
 
+fn incident_by(author: Str) -> Incident {
+  Incident { text: "Leak.", findings: [], author: stamp_of(author) }
+}
+
+fn with_incident() -> State {
+  var state = with_explanation()
+  state.incidents.put(("db", 1), incident_by("ann"))
+  state
+}
+
+test "the administrator signs an incident, and it's decided once" {
+  (rule, before) = ("signs an incident", with_incident())
+  expect allows(before, "ann", state => state.incidents.put(("db", 2), incident_by("ann")))
+  for by in ["bo", "cy", "urs", "olga", "key:db", ""] {
+    expect breaks(rule, before, by, state => state.incidents.put(("db", 2), incident_by(by)))
+  }
+
+  widened = Incident { ..incident_by("ann"), findings: before.report("db").gaps }
+  expect breaks(rule, before, "ann", state => state.incidents.put(("db", 1), widened))
+  expect breaks(rule, before, "ann", state => state.incidents.remove(("db", 1)))
+}
+
+test "incidents are numbered, and only the latest is decided" {
+  expect breaks("incidents are numbered", with_incident(), "ann", state => {
+    state.incidents.put(("db", 3), incident_by("ann"))
+  })
+}
+
+test "an incident comes before retirement, and changes no server, boot or archive" {
+  rule = "an incident comes before"
+  expect breaks(rule, sample(), "ann", state => {
+    state.incidents.put(("db", 1), incident_by("ann"))
+    state.set_stage(:retiring)
+  })
+
+  var retired = with_idle_server()
+  retired.retire("idle", retired.report("idle"))
+  expect breaks(rule, retired, "ann", state => state.incidents.put(("idle", 1), incident_by("ann")))
+}
+
 test "a stamp has its maker's id, and the time" {
   (rule, idle) = ("a stamp has", with_idle_server())
   expect breaks(rule, idle, "ann", state => state.retire("idle", idle.report("idle"), by: "urs"))
@@ -529,6 +569,7 @@ test "a stamp has its maker's id, and the time" {
 
   explanation = Explanation { text: "Fire.", gaps: [], author: backdated }
   expect breaks(rule, sample(), "ann", state => state.explanations.put(("db", 1), explanation))
+  expect breaks(rule, sample(), "ann", state => state.incidents.put(("db", 1), incident_by("cy")))
 
   decision = Decision { is_approved: false, by: Stamp { ..backdated, id: "urs" }, comment: none }
   expect breaks(rule, with_explanation(), "urs", state => {
@@ -547,6 +588,7 @@ test "what a person changes is in the history" {
   expect is_missed(sample(), "olga", state => state.hand_over("cy", ["bo", "ann"]))
   expect is_missed(sample(), "ann", state => state.set_key("key:new"))
   expect is_missed(with_explanation(), "urs", state => state.decide("urs", false))
+  expect is_missed(sample(), "ann", state => state.incidents.put(("db", 1), incident_by("ann")))
   expect broken_by_just(sample(), "key:db", state => state.leave_server("db", kept: Set())) is none
 
   var revived = sample()
@@ -573,6 +615,7 @@ test "earlier data is upgraded once, and no evidence changes" {
   expect breaks_upgrade(state => state.archives.put("closed", Archive {}))
   expect breaks_upgrade(state => state.boots.remove(("db", 1)))
   expect breaks_upgrade(state => state.decide("urs", false))
+  expect breaks_upgrade(state => state.incidents.put(("db", 1), incident_by("")))
   statement = Statement { report: Report {}, issued: stamp_of("") }
   expect breaks_upgrade(state => state.statements.put("db", statement))
 
