@@ -85,7 +85,7 @@ pub fn check_is_archive(state: State, tx: Tx, name: Str) {
   if state.archives.get(name)?.key_id != tx.user_id { fail error.forbidden(code: "not_allowed") }
 }
 
-// Returns the server, if the change is made by someone who may decide on its explanation.
+// Returns the server, if the change is made by someone who may decide on what was signed for it.
 pub fn server_to_judge(state: State, tx: Tx, name: Str) -> Server {
   if state.role_of(tx.user_id) != :auditor { fail error.forbidden(code: "not_allowed") }
   server = error.found(state.servers.get(name))

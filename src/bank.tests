@@ -159,6 +159,15 @@ pub fn User.report_incident(self, server: Str = "db") -> Reply {
   @client.post("/servers/{server}/incidents", incident_by(self, server))
 }
 
+pub fn User.approve_incident(self, number: Int, server: Str = "db") -> Reply {
+  @client.post("/servers/{server}/incidents/{number}/approval", signed_by(@name))
+}
+
+pub fn User.reject_incident(self, number: Int, server: Str = "db") -> Reply {
+  rejection = json.object().put("comment", "Say more.").put("password", password_of(@name))
+  @client.post("/servers/{server}/incidents/{number}/rejection", rejection.finish())
+}
+
 pub fn is_conflict(reply: Reply, code: Str) -> Bool {
   reply.status() == 409 and reply.text_at("error") == code
 }

@@ -5,14 +5,14 @@ import json { Json }
 import server/account { Password }
 import server/http { Request, Response, SignedIn }
 import server/members
-import server/saved_state
+import server/saved_state { Tx }
 import server/verbs { Verbs }
 import ./access { is_signed }
 import ./findings { open_findings }
 import ./paging { Wanted }
 import ./reports { Gap }
-import ./signing { digest_of }
-import ./state { database, Decision, Incident, Prose, Stamp, State, stamp }
+import ./signing { Approval, Rejection, digest_of }
+import ./state { Action, database, Decision, Incident, Prose, Stamp, State, stamp }
 
 const max_incidents = 100
 
@@ -21,6 +21,8 @@ pub fn add_routes(edit router: http.Router<Text>) {
   router.read("GET /servers/:name/incidents", list)
   router.with(signing.route_options, group => {
     group.write("POST /servers/:name/incidents", report)
+    group.write("POST /servers/:name/incidents/:number/approval", approve)
+    group.write("POST /servers/:name/incidents/:number/rejection", reject)
   })
 }
 
@@ -96,4 +98,55 @@ fn findings_to_sign(state: State, name: Str, digest: Str) -> List<Gap> {
   }
 
   open
+}
+
+// An approval closes just what was signed, so it doesn't matter what the findings are by now.
+fn approve(
+  caller: SignedIn<Text>,
+  request: Request,
+  name: Str,
+  number: Int,
+  sent: Approval,
+) -> Response {
+  claim before saved_state.Database<State>.write(_, _, _, _) { is_signed(caller, sent.password) }
+
+  members.confirm_password(request, caller, sent.password, database)
+  database.write(request, caller, (state, tx) => {
+    decide(edit state, edit tx, name, number, is_approved: true, comment: sent.comment)
+  })
+}
+
+fn reject(
+  caller: SignedIn<Text>,
+  request: Request,
+  name: Str,
+  number: Int,
+  sent: Rejection,
+) -> Response {
+  claim before saved_state.Database<State>.write(_, _, _, _) { is_signed(caller, sent.password) }
+
+  members.confirm_password(request, caller, sent.password, database)
+  database.write(request, caller, (state, tx) => {
+    decide(edit state, edit tx, name, number, is_approved: false, comment: sent.comment)
+  })
+}
+
+fn decide(
+  edit state: State,
+  edit tx: Tx,
+  name: Str,
+  number: Int,
+  is_approved: Bool,
+  comment: Prose?,
+) -> Response {
+  _ = access.server_to_judge(state, tx, name)
+  var incident = error.found(state.incidents.get((name, number)))
+  is_latest = number == state.incidents.count_under(name)
+  signing.check_awaits_decision("incident", incident.decision, is_latest)
+
+  incident.decision = Decision { is_approved, by: stamp(tx), comment }
+  state.incidents.put((name, number), incident)
+  action: Action = if is_approved { :approved_incident } else { :rejected_incident }
+  state.record(edit tx, action, name, "{number}")
+  http.json_of(200, view(number, incident))
 }

@@ -1,5 +1,9 @@
-import server/scenarios
-import ./bank { check_in, entry, hire, incident_by, is_conflict, open_bank, with_a_loss }
+import tasks
+import server/scenarios { power_loss, start }
+import ./bank {
+  Bank, assignment_to, check_in, confirm, entry, gap, hire, incident_by, is_conflict, log_in,
+  open_bank, signed_by, with_a_loss,
+}
 import ./main { with_service }
 
 test "a running server's loss is signed for, though records are outstanding" with scenarios {
@@ -62,6 +66,128 @@ test "incidents have their own numbers, and their own limit" with scenarios {
     expect bank.retire().status() == 202 and bank.ann.explain().int_at("number") == 1
     for number in 1..=100 { expect bank.ann.report_incident().int_at("number") == number }
     expect is_conflict(bank.ann.report_incident(), "too_many_incidents")
+    expect bank.urs.approve_incident(100).status() == 200
     expect bank.ann.explain().int_at("number") == 2
+  })
+}
+
+test "an approval closes the loss, and changes nothing else" with scenarios {
+  with_service(() => {
+    bank = with_a_loss()
+    (auditor, running) = (bank.urs.client, [entry(1, 60, "open", [(51, 60)])])
+    (custody, orders) = (auditor.get("/servers/db/custody").body, check_in(bank.db, running).body)
+    _ = bank.ann.report_incident()
+    expect bank.findings() == [gap(1, "lost", [(1, 50)])]
+    approval = bank.urs.approve_incident(1)
+    expect approval.status() == 200 and approval.text_at("decision.by.name") == "urs"
+
+    power_loss()
+    start([])
+    expect bank.findings() == []
+    expect auditor.get("/servers/db").text_at("stage") == "in_service"
+    expect auditor.get("/servers/db").json_at("has_key") == "true"
+    expect auditor.get("/servers/db/custody").body == custody
+    expect bank.tally() == `{"known":60,"archived":0,"pending":10,"lost":50}`
+    expect check_in(bank.db, running).body == orders
+    expect bank.history_ends_with(["reported_incident db 1", "approved_incident db 1"])
+    expect is_conflict(bank.ann.report_incident(), "no_findings")
+  })
+}
+
+fn Bank.history_ends_with(self, lines: List<Text>) -> Bool {
+  history = @urs.client.get("/history")
+  first = history.int_at("items.size") - lines.size
+  lines == List.filled_by(lines.size, i => {
+    ["action", "subject", "detail"]
+      .map(field => history.text_at("items.{first + i}.{field}"))
+      .join(" ")
+  })
+}
+
+test "further records, or the same ones under another kind, are open" with scenarios {
+  with_service(() => {
+    bank = with_a_loss()
+    stale = incident_by(bank.ann)
+    _ = bank.ann.report_incident()
+    _ = check_in(bank.db, [entry(1, 70, "open", [(61, 70)])])
+    expect is_conflict(bank.ann.client.post("/servers/db/incidents", stale), "findings_changed")
+
+    approval = bank.urs.approve_incident(1)
+    expect approval.status() == 200
+    expect approval.json_at("findings") == json.encode([gap(1, "lost", [(1, 50)])])
+    expect bank.findings() == [gap(1, "lost", [(51, 60)])]
+
+    _ = confirm(bank.basel, 1, [(1, 10)])
+    expect bank.findings() == [gap(1, "lost", [(51, 60)]), gap(1, "single_copy", [(1, 10)])]
+
+    // They were closed as lost for good.
+    _ = bank.olga.delete("/archives/basel")
+    expect bank.findings() == [gap(1, "lost", [(51, 60)])]
+  })
+}
+
+test "a finding with no records is closed for just its boot and kind" with scenarios {
+  with_service(() => {
+    bank = open_bank()
+    _ = check_in(bank.db, [entry(1, 5, "open", [])])
+    for archive in [bank.basel, bank.geneva] { _ = confirm(archive, 1, [(1, 5)]) }
+    _ = check_in(bank.db, [entry(3, 0, "open", [])])
+    expect bank.findings() == [gap(1, "open_boot"), gap(2, "missing_boot")]
+
+    _ = bank.ann.report_incident()
+    expect bank.urs.approve_incident(1).status() == 200 and bank.findings() == []
+    _ = confirm(bank.basel, 2, [(1, 4)])
+    expect bank.findings() == [gap(2, "single_copy", [(1, 4)]), gap(2, "open_boot")]
+  })
+}
+
+test "only the latest incident is decided, once, by an auditor who never ran the server"
+    with scenarios {
+  with_service(() => {
+    (bank, bo) = (with_a_loss(), hire("bo", "administrator"))
+    for _ in 0..2 { _ = bank.ann.report_incident() }
+    expect is_conflict(bank.urs.approve_incident(1), "superseded")
+    expect bank.urs.approve_incident(3).status() == 404
+    for user in [bank.ann, bo, log_in("olga")] { expect user.approve_incident(2).status() == 403 }
+    unsigned = bank.urs.client.post("/servers/db/incidents/2/approval", signed_by("ann"))
+    expect unsigned.text_at("error") == "bad_password"
+
+    _ = bank.olga.put("/servers/db/administrator", assignment_to(bo))
+    _ = bank.olga.put("/people/{bank.ann.id}/role", `{"role":"auditor"}`)
+    for refused in [bank.ann.approve_incident(2), bank.ann.reject_incident(2)] {
+      expect refused.status() == 403 and refused.text_at("error") == "own_server"
+    }
+
+    expect bank.urs.reject_incident(2).text_at("decision.comment") == "Say more."
+    expect bank.history_ends_with(["rejected_incident db 2"])
+    expect is_conflict(bank.urs.approve_incident(2), "already_decided")
+    expect bank.findings() == [gap(1, "lost", [(1, 50)])]
+  })
+}
+
+test "an approval stands when its auditor takes the server over" with scenarios {
+  with_service(() => {
+    bank = with_a_loss()
+    _ = bank.ann.report_incident()
+    _ = bank.urs.approve_incident(1)
+    _ = bank.olga.put("/people/{bank.urs.id}/role", `{"role":"administrator"}`)
+    expect bank.olga.put("/servers/db/administrator", assignment_to(bank.urs)).status() == 200
+    expect bank.findings() == []
+  })
+}
+
+test "of an approval, a rejection and a check-in at once, no loss is closed unsigned"
+    with scenarios {
+  with_service(() => {
+    (bank, vera) = (with_a_loss(), hire("vera", "auditor"))
+    _ = bank.ann.report_incident()
+    statuses = simulate(only: [], () => tasks.map_index(3, i => match i {
+      0 => bank.urs.approve_incident(1).status()
+      1 => vera.reject_incident(1).status()
+      else => check_in(bank.db, [entry(1, 60, "open", [])]).status()
+    }))
+
+    expect statuses[..2].sorted() == [200, 409] and statuses[2] == 200
+    expect bank.findings() == [gap(1, "lost", [(if statuses[0] == 200 { 51 } else { 1 }, 60)])]
   })
 }

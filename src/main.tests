@@ -114,12 +114,15 @@ fn set_up_administrator(name: Str, with_keys: Bool) -> Customer {
   for server in [waiting, retired] {
     _ = administrator.client.post("/servers/{server}/write-off", "")
     _ = administrator.report_incident(server)
+    _ = auditor.reject_incident(1, server)
+    _ = administrator.report_incident(server)
     _ = administrator.client.post("/servers/{server}/retirement", "")
     _ = administrator.explain(server)
     _ = auditor.reject(1, server)
     _ = administrator.explain(server)
   }
 
+  expect auditor.approve_incident(2, retired).status() == 200
   expect auditor.approve(2, retired).status() == 200
   for to in [hire("{name}-deputy", "administrator"), administrator] {
     _ = olga.put("/servers/{live}/administrator", assignment_to(to))
@@ -140,6 +143,7 @@ fn set_up_administrator(name: Str, with_keys: Bool) -> Customer {
       "POST /servers",
       "/servers/:name/administrator",
       "/servers/:name/explanations/:number/*",
+      "/servers/:name/incidents/:number/*",
     ],
     leavers: [(spare, spare.new_request("POST", "/logout", ""))],
   }

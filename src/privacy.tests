@@ -23,6 +23,7 @@ test "an administrator can't tell that another has a server" with scenarios {
         _ = confirm(bank.basel, 1, [(1, 3)], "db2")
         _ = bo.client.post("/servers/db2/write-off", "")
         expect bo.report_incident("db2").status() == 201
+        expect bank.urs.approve_incident(1, "db2").status() == 200
         _ = bo.client.post("/servers/db2/retirement", "")
         _ = bo.explain("db2")
         approval = bank.urs.approve(1, "db2")

@@ -43,6 +43,8 @@ pub type Action =
   | rejected_explanation
   | added_operator
   | reported_incident
+  | approved_incident
+  | rejected_incident
 
 // Something that a person did. `subject` is the name of the person, archive or server.
 pub data Event { by: Stamp, action: Action, subject: Text, detail: Text? = none }
@@ -516,6 +518,18 @@ pub State is saved_state.Stored {
       tx.keeps_rule("the administrator signs an incident, and it's decided once", incident_is_fixed)
     proved require kept_incident_fixed
 
+    incident_by_outsider = incidents.all_changes(before.incidents, ((name, _), _, now) => {
+      if now?.decision is none { return true }
+      server = servers.get(name) else return false
+      before.role_of(tx.user_id) == :auditor and not server.was_ever_run_by(tx.user_id)
+    })
+
+    kept_incident_outsider = tx.keeps_rule(
+      "only an auditor who has never run a server decides on its incidents",
+      incident_by_outsider,
+    )
+    proved require kept_incident_outsider
+
     incidents_in_order = incidents.all_changes(before.incidents, ((name, number), was, _) => {
       count = before.incidents.count_under(name)
       number == if was is none { count + 1 } else { count }
@@ -651,6 +665,15 @@ pub fn State.trusted_archives(self) -> Set<Text> {
       .filter(((_, archive)) => not archive.is_withdrawn)
       .map(((name, _)) => name)
   )
+}
+
+// Their numbers, in ascending order.
+pub fn State.approved_incidents(self, name: Str) -> List<Int> {
+  @incidents.all()
+    .under(name)
+    .keys()
+    .filter(key => @incidents.read(key, row => row.decision?.is_approved == true) == true)
+    .map(key => key.1)
 }
 
 // Notes that the server has nothing left of its boots, apart from those in `kept`.

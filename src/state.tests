@@ -527,6 +527,11 @@ fn with_incident() -> State {
   state
 }
 
+fn State.decide_incident(edit self, by: Str, is_approved: Bool) {
+  decision = Decision { is_approved, by: stamp_of(by), comment: none }
+  _ = @incidents.update(("db", 1), incident => incident.decision = decision)
+}
+
 test "the administrator signs an incident, and it's decided once" {
   (rule, before) = ("signs an incident", with_incident())
   expect allows(before, "ann", state => state.incidents.put(("db", 2), incident_by("ann")))
@@ -537,12 +542,30 @@ test "the administrator signs an incident, and it's decided once" {
   widened = Incident { ..incident_by("ann"), findings: before.report("db").gaps }
   expect breaks(rule, before, "ann", state => state.incidents.put(("db", 1), widened))
   expect breaks(rule, before, "ann", state => state.incidents.remove(("db", 1)))
+
+  var rejected = with_incident()
+  rejected.decide_incident("urs", false)
+  expect breaks(rule, rejected, "urs", state => state.decide_incident("urs", true))
+}
+
+test "only an auditor who has never run a server decides on its incidents" {
+  var before = with_incident()
+  is_approved = each(false, true)
+  expect allows(before, "urs", state => state.decide_incident("urs", is_approved))
+
+  before.people.put("ann", Person { name: "ann", role: :auditor })
+  for by in ["ann", "bo", "cy", "olga", "key:db", ""] {
+    expect breaks("its incidents", before, by, state => state.decide_incident(by, is_approved))
+  }
 }
 
 test "incidents are numbered, and only the latest is decided" {
-  expect breaks("incidents are numbered", with_incident(), "ann", state => {
-    state.incidents.put(("db", 3), incident_by("ann"))
-  })
+  var before = with_incident()
+  rule = "incidents are numbered"
+  expect breaks(rule, before, "ann", state => state.incidents.put(("db", 3), incident_by("ann")))
+
+  before.incidents.put(("db", 2), incident_by("ann"))
+  expect breaks(rule, before, "urs", state => state.decide_incident("urs", true))
 }
 
 test "an incident comes before retirement, and changes no server, boot or archive" {
