@@ -109,6 +109,13 @@ fn approve(
     server = access.server_to_judge(state, tx, name)
     var explanation = undecided(state, name, number)
     retirement.check_is_retiring(server)
+    if state.has_undecided_incident(name) {
+      fail error.conflict(
+        "The latest incident has to be decided first.",
+        code: "incident_undecided",
+      )
+    }
+
     report = retirement.settled_report(state, name)
     if report.gaps != explanation.gaps { fail gaps_changed() }
 

@@ -39,6 +39,7 @@ pub fn needs_approval(state: State, name: Str, gaps: [Gap]) -> Bool {
   not gaps.is_empty()
     or state.history.count_by(it => it.write_offs, name) > 0
     or state.explanations.count_under(name) > 0
+    or state.incidents.count_under(name) > 0
 }
 
 // Fails while there are records that a resend could save, since no explanation stands in for those.
@@ -101,6 +102,7 @@ pub data StatementView {
   is_complete: Bool,
   has_changed: Bool,  // A later receipt or withdrawal has changed the counts or the gaps.
   explanation: SignedExplanation?,
+  incidents: List<Int>,  // The approved ones, which are fixed once the server is retired.
   custody: Report,
 }
 
@@ -123,6 +125,7 @@ pub fn statement_for(state: State, caller: SignedIn<Text>, name: Str) -> Stateme
         == (state.report(name).tally != stored.report.tally
           or state.report(name).gaps != stored.report.gaps)
       and result.explanation?.number == stored.explanation_number
+      and result.incidents == state.approved_incidents(name)
   }
 
   claim if succeeds and result.explanation is some(shown) {
@@ -141,6 +144,7 @@ pub fn statement_for(state: State, caller: SignedIn<Text>, name: Str) -> Stateme
     is_complete: report.is_complete(),
     has_changed: current.tally != report.tally or current.gaps != report.gaps,
     explanation: explanation_number.map(number => signed_explanation(state, name, number)),
+    incidents: state.approved_incidents(name),
     custody: report,
   }
 }

@@ -1,7 +1,8 @@
+import tasks
 import server/scenarios { start }
 import ./bank {
-  Bank, assignment_to, check_in, confirm, enroll, entry, hire, machine, open_bank, register,
-  signed_by,
+  Bank, assignment_to, check_in, confirm, enroll, entry, hire, incident_by, is_conflict, machine,
+  open_bank, register, retiring_with_a_gap, signed_by,
 }
 import ./main { with_service }
 
@@ -213,5 +214,86 @@ test "a server that was never written off or explained has nothing to explain" w
     expect retired.status() == 200 and retired.text_at("stage") == "retired"
     expect bank.statement().json_at("is_complete") == "true"
     expect bank.statement().json_at("explanation") == "null"
+    expect bank.statement().json_at("incidents") == "[]"
+  })
+}
+
+test "an incident calls for an approval, and is decided before the explanation" with scenarios {
+  with_service(() => {
+    bank = open_bank()
+    _ = check_in(bank.db, [entry(1, 10, "final", [])])
+    _ = confirm(bank.basel, 1, [(1, 10)])
+    expect bank.ann.report_incident().text_at("findings.0.kind") == "single_copy"
+    _ = confirm(bank.geneva, 1, [(1, 10)])
+    expect waits_with_no_gaps(bank.retire())
+    explained = bank.ann.explain()
+    expect explained.status() == 201 and explained.int_at("number") == 1
+    expect is_conflict(bank.urs.approve(1), "incident_undecided")
+
+    expect bank.urs.approve_incident(1).status() == 200 and bank.statement().status() == 404
+    expect bank.urs.approve(1).status() == 200
+    expect bank.statement().json_at("is_complete") == "true"
+    expect bank.statement().json_at("incidents") == "[1]"
+
+    _ = bank.olga.delete("/archives/geneva")
+    expect bank.findings() == [] and is_conflict(bank.ann.report_incident(), "retired")
+    expect is_conflict(bank.urs.reject_incident(1), "retired")
+  })
+}
+
+test "a rejected incident calls for an approval too" with scenarios {
+  with_service(() => {
+    bank = open_bank()
+    _ = check_in(bank.db, [entry(1, 10, "final", [])])
+    _ = bank.ann.report_incident()
+    expect bank.urs.reject_incident(1).status() == 200
+    bank.archive(10)
+    expect waits_with_no_gaps(bank.retire())
+  })
+}
+
+test "a closed finding is still a gap, and the statement lists the approved incidents"
+    with scenarios {
+  with_service(() => {
+    bank = open_bank()
+
+    // The first is superseded and the third rejected, and each of the others closes a record.
+    for number in 1..=11 {
+      _ = check_in(bank.db, [entry(1, number, if number < 11 { "open" } else { "final" }, [])])
+      _ = bank.ann.report_incident()
+      if number == 3 {
+        _ = bank.urs.reject_incident(3)
+      } else if number > 1 {
+        _ = bank.urs.approve_incident(number)
+      }
+    }
+
+    expect bank.findings() == [] and bank.retire().status() == 202
+    expect bank.ann.explain().json_at("gaps")
+      == `[{"boot":1,"kind":"lost","records":[{"first":1,"last":11}]}]`
+    expect bank.urs.approve(1).status() == 200
+    expect bank.statement().json_at("is_complete") == "false"
+    expect bank.statement().json_at("incidents") == "[2,4,5,6,7,8,9,10,11]"
+  })
+}
+
+test "an incident that races a retirement either stops it or is refused" with scenarios {
+  with_service(() => {
+    bank = retiring_with_a_gap()
+    _ = bank.ann.explain()
+    incident = incident_by(bank.ann)
+    replies = simulate(only: [], () => tasks.map_index(2, i => {
+      if i == 0 {
+        bank.urs.approve(1)
+      } else {
+        bank.ann.client.post("/servers/db/incidents", incident)
+      }
+    }))
+
+    if replies[0].status() == 200 {
+      expect is_conflict(replies[1], "retired")
+    } else {
+      expect is_conflict(replies[0], "incident_undecided") and replies[1].status() == 201
+    }
   })
 }

@@ -482,8 +482,9 @@ pub State is saved_state.Stored {
 
     retired_by_outsider = servers.all_changes(before.servers, (name, _, now) => {
       later = now else return false
-      was_in_doubt =
-        history.count_by(it => it.write_offs, name) > 0 or explanations.count_under(name) > 0
+      was_in_doubt = history.count_by(it => it.write_offs, name) > 0
+        or explanations.count_under(name) > 0
+        or incidents.count_under(name) > 0
       if later.stage != :retired or not was_in_doubt { return true }
       statements.get(name)?.explanation_number is not none
         and before.role_of(tx.user_id) == :auditor
@@ -538,6 +539,16 @@ pub State is saved_state.Stored {
     kept_incident_order =
       tx.keeps_rule("incidents are numbered, and only the latest is decided", incidents_in_order)
     proved require kept_incident_order
+
+    incidents_are_decided = servers.all_changes(before.servers, (name, _, now) => {
+      now?.stage != :retired or not after.has_undecided_incident(name)
+    })
+
+    kept_decided = tx.keeps_rule(
+      "a server isn't retired while its latest incident is undecided",
+      incidents_are_decided,
+    )
+    proved require kept_decided
 
     // Counts, gaps and orders all come from these three tables.
     incidents_stand_apart = incidents.all_changes(before.incidents, ((name, _), _, _) => {
@@ -665,6 +676,12 @@ pub fn State.trusted_archives(self) -> Set<Text> {
       .filter(((_, archive)) => not archive.is_withdrawn)
       .map(((name, _)) => name)
   )
+}
+
+// Only the latest counts, since an earlier one can't be decided any more.
+pub fn State.has_undecided_incident(self, name: Str) -> Bool {
+  latest = (name, @incidents.count_under(name))
+  @incidents.read(latest, incident => incident.decision is none) == true
 }
 
 // Their numbers, in ascending order.

@@ -480,7 +480,9 @@ test "only an outside auditor retires a server that was ever written off or expl
   written_off.note_write_off("idle")
   explanation = Explanation { text: "Fire.", gaps: [], author: stamp_of("ann") }
   explained.explanations.put(("idle", 1), explanation)
-  for before in [written_off, explained] {
+  var reported = with_idle_server()
+  reported.incidents.put(("idle", 1), incident_by("ann"))
+  for before in [written_off, explained, reported] {
     expect breaks("outside auditor", before, "ann", state => {
       state.retire("idle", before.report("idle"))
     })
@@ -566,6 +568,14 @@ test "incidents are numbered, and only the latest is decided" {
 
   before.incidents.put(("db", 2), incident_by("ann"))
   expect breaks(rule, before, "urs", state => state.decide_incident("urs", true))
+}
+
+test "a server isn't retired while its latest incident is undecided" {
+  var before = with_incident()
+  expect breaks("is undecided", before, "urs", state => state.decide_and_retire("urs", true))
+
+  before.decide_incident("urs", each(false, true))
+  expect allows(before, "urs", state => state.decide_and_retire("urs", true))
 }
 
 test "an incident comes before retirement, and changes no server, boot or archive" {
