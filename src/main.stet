@@ -11,6 +11,7 @@ import server/members
 import server/saved_state
 import ./accounts
 import ./archives
+import ./attention
 import ./check_ins
 import ./explanations
 import ./history
@@ -37,6 +38,7 @@ fn add_routes(edit router: http.Router<Text>) {
     retirement.add_routes(edit group)
     explanations.add_routes(edit group)
     incidents.add_routes(edit group)
+    attention.add_routes(edit group)
   })
 
   router.health("/healthz", () => true)

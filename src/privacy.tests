@@ -34,6 +34,6 @@ test "an administrator can't tell that another has a server" with scenarios {
 
     expect bank.ann.client.delete("/servers/db2/retirement").status() == 404
     expect bank.ann.client.delete("/servers/db/retirement").status() == 204
-    worlds.also_get(["/servers?limit=1", "/servers?stage=retired"])
+    worlds.also_get(["/servers?limit=1", "/servers?stage=retired", "/attention?limit=1"])
   })
 }

@@ -137,16 +137,19 @@ pub fn statement_for(state: State, caller: SignedIn<Text>, name: Str) -> Stateme
 
   _ = access.server_to_read(state, caller, name)
   Statement { report, issued, explanation_number } = error.found(state.statements.get(name))
-  current = state.report(name)
   StatementView {
     server: name,
     issued,
     is_complete: report.is_complete(),
-    has_changed: current.tally != report.tally or current.gaps != report.gaps,
+    has_changed: has_changed(report, state.report(name)),
     explanation: explanation_number.map(number => signed_explanation(state, name, number)),
     incidents: state.approved_incidents(name),
     custody: report,
   }
+}
+
+pub fn has_changed(issued: Report, current: Report) -> Bool {
+  current.tally != issued.tally or current.gaps != issued.gaps
 }
 
 fn signed_explanation(state: State, name: Str, number: Int) -> SignedExplanation {

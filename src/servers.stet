@@ -33,7 +33,7 @@ pub data ServerView {
 
 ServerView is Json { writes_null = true }
 
-fn view(name: Str, server: Server) -> ServerView {
+pub fn view(name: Str, server: Server) -> ServerView {
   ServerView {
     name,
     stage: server.stage,

@@ -1,0 +1,90 @@
+// The servers that somebody should look at, and why. Nothing is stored for this, so the list is
+// true as of each request, and costs check-ins and receipts nothing.
+import format
+import json { Json }
+import server/http { Request, Response, SignedIn }
+import server/store
+import server/verbs { Verbs }
+import ./access
+import ./findings { open_findings }
+import ./paging { Wanted }
+import ./reports { Report }
+import ./retirement
+import ./servers { ServerView }
+import ./state { database, Server, State }
+
+pub fn add_routes(edit router: http.Router<Text>) { router.read("GET /attention", list) }
+
+// They're shown in this order.
+type Reason = open_findings | awaiting_decision | overdue | silent | statement_changed
+
+type SilentSeconds = Int where 1 <= it <= 31_536_000
+
+data Filter is http.Query { reason: Reason?, silent_after: SilentSeconds = 86_400 }
+
+data Item is Json { server: format.Flat<ServerView>, reasons: List<Reason> }
+
+fn list(caller: SignedIn<Text>, request: Request, wanted: Wanted, filter: Filter) -> Response {
+  silent_before = Clock.now() - Duration.from_seconds(filter.silent_after)
+  database.read(request, state => {
+    paging.respond(page_for(state, caller, wanted, filter.reason, silent_before))
+  })
+}
+
+fn page_for(
+  state: State,
+  caller: SignedIn<Text>,
+  wanted: Wanted,
+  only: Reason?,
+  silent_before: Moment,
+) -> store.Page<Item> {
+  state.servers.all().page(wanted.from, wanted.limit, (name, server) => {
+    if not access.may_see(state, caller, server) { return none }
+    item_for(state, name, server, only, silent_before)
+  })
+}
+
+// Returns none if the server doesn't belong on the list.
+fn item_for(
+  state: State,
+  name: Str,
+  server: Server,
+  only: Reason?,
+  silent_before: Moment,
+) -> Item? {
+  reasons = reasons_for(state, name, server, silent_before)
+  if not reasons.any(reason => only is none or only == reason) { return none }
+  Item { server: format.Flat(servers.view(name, server)), reasons }
+}
+
+fn reasons_for(state: State, name: Str, server: Server, silent_before: Moment) -> List<Reason> {
+  report = state.report(name)
+  Reason.all.filter(reason => match reason {
+    :open_findings => not open_findings(state, name, report.gaps).is_empty()
+    :awaiting_decision => state.has_undecided_incident(name)
+      or (server.stage == :retiring and has_undecided_explanation(state, name))
+    :overdue => is_overdue(state, name, report)
+    :silent => server.stage != :retired and is_silent(server, silent_before)
+    :statement_changed =>
+      state.statements.read(name, issued => retirement.has_changed(issued.report, report)) == true
+  })
+}
+
+fn has_undecided_explanation(state: State, name: Str) -> Bool {
+  latest = (name, state.explanations.count_under(name))
+  state.explanations.read(latest, explanation => explanation.decision is none) == true
+}
+
+// As in orders.stet, a record is old enough to be resent once an earlier check-in has counted it.
+fn is_overdue(state: State, name: Str, report: Report) -> Bool {
+  report.outstanding.any(item => {
+    counted = state.boots.read((name, item.boot), boot => boot.produced_earlier)
+      else panic("an outstanding record's boot is stored")
+    item.records.any(range => range.first <= counted)
+  })
+}
+
+fn is_silent(server: Server, silent_before: Moment) -> Bool {
+  last = server.last_check_in else return true
+  last < silent_before
+}

@@ -1,0 +1,170 @@
+import server/scenarios { TestClient, anonymous, start, wait }
+import ./bank {
+  Bank, Entry, check_in, confirm, enroll, entry, hire, open_bank, ranges, retiring_with_a_gap,
+  with_a_loss,
+}
+import ./main { with_service }
+
+data Listing is Json { items: List<Listed>, next: Text? }
+data Listed { name: Text, reasons: List<Text> }
+
+// Follows `next` to the end. Each line of a page is a server's name and its reasons.
+fn pages(reader: TestClient, query: Str) -> List<List<Text>> {
+  var found = List<List<Text>>(), from = ""
+  loop {
+    page = json.decode<Listing>(reader.get("/attention?from={from}&{query}").body)
+    found.push(page.items.map(item => "{item.name}: {item.reasons.join(" ")}"))
+    from = page.next else return found
+  }
+}
+
+fn Bank.attention(self, query: Str = "") -> Text {
+  pages(@urs.client, query).map(page => page.join(", ")).join(" | ")
+}
+
+test "a server is listed while it's silent, or its records are overdue" with scenarios {
+  with_service(() => {
+    (bank, running) = (open_bank(), [entry(1, 10, "open", [(1, 10)])])
+    shown = bank.urs.client.get("/servers").json_at("items.0")
+    expect bank.urs.client.get("/attention").json_at("items.0")
+      == shown.replace("}", `,"reasons":["silent"]}`)
+
+    _ = check_in(bank.db, running)
+    expect bank.attention() == ""
+    _ = check_in(bank.db, running)
+    expect bank.attention() == "db: overdue"
+    for archive in [bank.basel, bank.geneva] { _ = confirm(archive, 1, [(1, 10)]) }
+    expect bank.attention() == ""
+
+    wait(2s)
+    expect bank.attention("silent_after=1") == "db: silent"
+      and bank.attention("silent_after=3") == ""
+  })
+}
+
+test "a bad query gets 400, and only people read the list" with scenarios {
+  with_service(() => {
+    bank = open_bank()
+    for query in [
+      "silent_after=0", "silent_after=31536001", "silent_after=1.5", "reason=lost", "limit=0",
+    ] {
+      expect bank.urs.client.get("/attention?{query}").status() == 400
+    }
+
+    expect bank.attention("silent_after=31536000") == "db: silent"
+    expect anonymous().get("/attention").status() == 401
+    expect bank.db.get("/attention").status() == bank.db.get("/servers").status()
+  })
+}
+
+test "a server is silent after more than a day" with scenarios {
+  with_service(() => {
+    _ = check_in(open_bank().db, [])
+    wait(24h - 1m)
+    vera = hire("vera", "auditor").client
+    expect pages(vera, "") == [[]]
+    wait(2m)
+    expect pages(vera, "") == [["db: silent"]]
+  })
+}
+
+expect not is_silent(Server { administrator: "", last_check_in: Moment.epoch() }, Moment.epoch())
+
+test "a loss is listed until an incident for it is approved" with scenarios {
+  with_service(() => {
+    bank = with_a_loss()
+    expect bank.attention() == "db: open_findings"
+    expect pages(hire("bo", "administrator").client, "") == [[]]
+
+    for _ in 0..2 { _ = bank.ann.report_incident() }
+    _ = bank.urs.reject_incident(2)
+    expect bank.attention() == "db: open_findings"
+
+    _ = bank.ann.report_incident()
+    expect bank.attention() == "db: open_findings awaiting_decision"
+    _ = bank.urs.approve_incident(3)
+    expect bank.attention() == ""
+    start([])
+    expect bank.attention() == ""
+  })
+}
+
+test "a filter shows all of a server's reasons, in order" with scenarios {
+  with_service(() => {
+    bank = with_a_loss()
+    _ = check_in(bank.db, [entry(1, 60, "open", [(51, 60)])])
+    _ = bank.ann.report_incident()
+    wait(2s)
+    expect bank.attention("reason=overdue&silent_after=1")
+      == "db: open_findings awaiting_decision overdue silent"
+    expect bank.attention("reason=silent") == ""
+
+    // A dead machine has nothing to resend.
+    _ = bank.ann.client.post("/servers/db/write-off", "")
+    expect bank.attention() == "db: open_findings awaiting_decision"
+  })
+}
+
+test "a withdrawal shows at once" with scenarios {
+  with_service(() => {
+    bank = open_bank()
+    for archive in [bank.basel, bank.geneva] { _ = confirm(archive, 1, [(1, 10)]) }
+    (held, reason) = each((ranges([(1, 10)]), "overdue"), (ranges([]), "open_findings"))
+    for _ in 0..2 {
+      _ = check_in(bank.db, [Entry { boot: 1, produced: 10, ending: "open", held }])
+    }
+
+    expect bank.attention() == ""
+    _ = bank.olga.delete("/archives/geneva")
+    expect bank.attention() == "db: {reason}"
+  })
+}
+
+test "a retired server is listed only once its statement has changed" with scenarios {
+  with_service(() => {
+    bank = open_bank()
+    _ = check_in(bank.db, [entry(1, 10, "final", [])])
+    _ = confirm(bank.basel, 1, [(1, 10)])
+    _ = bank.ann.report_incident()
+    _ = confirm(bank.geneva, 1, [(1, 10)])
+    expect bank.attention() == "db: awaiting_decision"
+
+    _ = (bank.retire(), bank.ann.explain(), bank.urs.approve_incident(1), bank.urs.approve(1))
+    wait(2s)
+    expect bank.attention("silent_after=1") == ""
+    _ = bank.olga.delete("/archives/geneva")
+    expect bank.attention() == "db: statement_changed"
+  })
+}
+
+test "an explanation awaits a decision only while its server is retiring" with scenarios {
+  with_service(() => {
+    bank = retiring_with_a_gap()
+    expect bank.attention() == "db: open_findings"
+    _ = bank.ann.explain()
+    expect bank.attention() == "db: open_findings awaiting_decision"
+    _ = bank.ann.client.delete("/servers/db/retirement")
+    expect bank.attention() == "db: open_findings"
+    _ = (bank.retire(), bank.urs.reject(1))
+    expect bank.attention() == "db: open_findings"
+  })
+}
+
+test "each reader pages through the servers that they may read" with scenarios {
+  with_service(() => {
+    bank = open_bank()
+    _ = (enroll(bank.olga, "web", hire("bo", "administrator")), enroll(bank.olga, "db2", bank.ann))
+    _ = check_in(bank.db, [entry(1, 10, "final", [])])
+    expect bank.attention("limit=1") == "db: open_findings | db2: silent | web: silent"
+    expect pages(bank.ann.client, "limit=1") == [["db: open_findings"], ["db2: silent"]]
+    expect pages(bank.olga, "") == pages(bank.urs.client, "")
+    expect bank.attention("reason=silent") == "db2: silent, web: silent"
+
+    _ = (bank.ann.report_incident(), bank.urs.approve_incident(1))
+    waiting = bank.retire()
+    expect waiting.status() == 202
+    expect waiting.json_at("gaps") == `[{"boot":1,"kind":"lost","records":[{"first":1,"last":10}]}]`
+    _ = bank.ann.explain()
+    expect bank.attention("reason=awaiting_decision") == "db: awaiting_decision"
+  })
+}
