@@ -14,7 +14,8 @@ from concurrent.futures import ThreadPoolExecutor
 
 PROJECT = pathlib.Path(__file__).resolve().parent.parent
 sys.path.insert(0, str(PROJECT / "test"))
-from largest import ARCHIVES, BOOTS, PASSWORD, RECORDS, call, hire, log_in, singles, start
+from largest import ARCHIVES, BOOTS, PASSWORD, RECORDS
+from largest import attention, call, hire, log_in, report_incident, singles, start
 
 PORT, SENDERS = 8190, 32
 SIGNED = {"password": PASSWORD}
@@ -67,7 +68,15 @@ def retire_the_fullest_server(copies):
     tally = {"known": known, "archived": archived, "pending": known - archived, "lost": 0}
     assert call(urs, "/servers/db/custody")["tally"] == tally
 
+    assert attention(urs) == [("db", ["open_findings", "overdue"])]
+
     call(ann, "/servers/db/write-off", {}, 204)
+    report_incident(ann)
+    assert attention(urs) == [("db", ["open_findings", "awaiting_decision"])]
+    assert len(call(urs, "/servers/db/incidents")["items"]) == 1
+    call(urs, "/servers/db/incidents/1/approval", SIGNED)
+    assert attention(urs) == []
+
     call(ann, "/servers/db/retirement", {}, 202)
     digest = call(ann, "/servers/db/gaps")["gaps_digest"]
     explanation = {"text": "x" * 20_000, "gaps_digest": digest, **SIGNED}
@@ -80,6 +89,7 @@ def retire_the_fullest_server(copies):
     statement = call(urs, "/servers/db/statement")
     tally.update(pending=confirmed - archived, lost=known - confirmed)
     assert statement["custody"]["tally"] == tally and not statement["has_changed"]
+    assert statement["incidents"] == [1] and attention(urs) == []
     return urs, statement
 
 

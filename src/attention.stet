@@ -13,6 +13,11 @@ import ./retirement
 import ./servers { ServerView }
 import ./state { database, Server, State }
 
+// A page ends early once it has looked at this many servers, or done this much work. So it costs at
+// most some tens of milliseconds more than one server's report, however large the fleet is.
+const servers_per_page = 1_000
+const work_per_page = 100_000
+
 pub fn add_routes(edit router: http.Router<Text>) { router.read("GET /attention", list) }
 
 // They're shown in this order.
@@ -38,10 +43,52 @@ fn page_for(
   only: Reason?,
   silent_before: Moment,
 ) -> store.Page<Item> {
-  state.servers.all().page(wanted.from, wanted.limit, (name, server) => {
-    if not access.may_see(state, caller, server) { return none }
-    item_for(state, name, server, only, silent_before)
+  candidates = readable(state, caller, wanted.from, servers_per_page)
+  var items = List<Item>(), work = 0
+  for done, (name, server) in candidates.items {
+    if work < work_per_page {
+      work += work_for(state, name)
+      item = item_for(state, name, server, only, silent_before) else continue
+      if items.size < wanted.limit {
+        items.push(item)
+        continue
+      }
+    }
+
+    // The next page begins with this server.
+    return store.Page { items, next: readable(state, caller, wanted.from, done).next }
+  }
+
+  store.Page { items, next: candidates.next }
+}
+
+// A cursor shows a server's name, and a short page shows that there was work. So both have to come
+// from just the servers that the caller may read.
+fn readable(
+  state: State,
+  caller: SignedIn<Text>,
+  from: Str,
+  limit: Int,
+) -> store.Page<(Text, Server)> {
+  state.servers.all().page(from, limit, (name, server) => {
+    if access.may_see(state, caller, server) { (name, server) } else { none }
   })
+}
+
+// About how many boots, findings and ranges have to be read to find the server's reasons.
+fn work_for(state: State, name: Str) -> Int {
+  var work = state.highest_boot(name)
+  for row in state.boots.all().under(name) {
+    work += row.read(boot => {
+      boot.held.list.size + boot.receipts.values().sum(received => received.list.size)
+    })
+  }
+
+  for row in state.incidents.all().under(name) {
+    work += row.read(incident => incident.findings.sum(finding => 1 + finding.records.size))
+  }
+
+  work
 }
 
 // Returns none if the server doesn't belong on the list.

@@ -1,6 +1,6 @@
 import server/scenarios { TestClient, anonymous, start, wait }
 import ./bank {
-  Bank, Entry, check_in, confirm, enroll, entry, hire, open_bank, ranges, retiring_with_a_gap,
+  Bank, Entry, User, check_in, confirm, enroll, entry, hire, open_bank, ranges, retiring_with_a_gap,
   with_a_loss,
 }
 import ./main { with_service }
@@ -166,5 +166,28 @@ test "each reader pages through the servers that they may read" with scenarios {
     expect waiting.json_at("gaps") == `[{"boot":1,"kind":"lost","records":[{"first":1,"last":10}]}]`
     _ = bank.ann.explain()
     expect bank.attention("reason=awaiting_decision") == "db: awaiting_decision"
+  })
+}
+
+// It has 19,999 missing boots, so five of these are as much as a page looks at.
+fn enroll_costly(bank: Bank, name: Str, administrator: User) {
+  _ = check_in(enroll(bank.olga, name, administrator), [entry(20_000, 0, "open", [])])
+}
+
+test "pages are short where servers are large, and reach each server once" with scenarios {
+  with_service(() => {
+    (bank, bo) = (open_bank(), hire("bo", "administrator"))
+    for i in 0..11 { enroll_costly(bank, "big{i.zero_pad(2)}", bo) }
+    all = List.filled_by(11, i => "big{i.zero_pad(2)}: open_findings") + ["db: silent"]
+    for (limit, sizes) in [(50, "5 5 2"), (5, "5 5 2"), (4, "4 4 4")] {
+      found = pages(bank.urs.client, "limit={limit}")
+      expect found.flat_map(page => page) == all
+      expect found.map(page => "{page.size}").join(" ") == sizes
+    }
+
+    expect pages(bank.urs.client, "reason=silent") == [[], [], ["db: silent"]]
+
+    // Bo's servers neither shorten Ann's page nor give her a cursor.
+    expect pages(bank.ann.client, "") == [["db: silent"]]
   })
 }

@@ -47,6 +47,22 @@ def hire(operator, name, role):
     return invited["id"], log_in(name)
 
 
+def attention(token, query=""):
+    """Follows `next` to the end, and returns each server's name and reasons."""
+    found, cursor = [], ""
+    while cursor is not None:
+        page = call(token, f"/attention?from={cursor}&{query}")
+        found += [(item["name"], item["reasons"]) for item in page["items"]]
+        cursor = page["next"]
+    return found
+
+
+def report_incident(administrator, server="db"):
+    digest = call(administrator, f"/servers/{server}/findings")["findings_digest"]
+    incident = {"text": "x" * 20_000, "findings_digest": digest, "password": PASSWORD}
+    return call(administrator, f"/servers/{server}/incidents", incident, 201)
+
+
 def singles(records):
     return [{"first": record, "last": record} for record in records]
 
@@ -86,7 +102,15 @@ def retire_the_largest_server():
     assert call(urs, "/servers/db/custody")["tally"]["pending"] == BOOTS * RECORDS - HOLES - 1
     assert call(ann, "/servers/db/retirement", {}, 409)["error"] == "records_outstanding"
 
+    assert attention(urs) == [("db", ["open_findings", "overdue"])]
+
     call(ann, "/servers/db/write-off", {}, 204)
+    report_incident(ann)
+    assert attention(urs) == [("db", ["open_findings", "awaiting_decision"])]
+    assert len(call(urs, "/servers/db/incidents")["items"]) == 1
+    call(urs, "/servers/db/incidents/1/approval", signed)
+    assert attention(urs) == []
+
     call(ann, "/servers/db/retirement", {}, 202)
     digest = call(ann, "/servers/db/gaps")["gaps_digest"]
     explanation = {"text": "x" * 20_000, "gaps_digest": digest, **signed}
@@ -99,6 +123,7 @@ def retire_the_largest_server():
     lost = BOOTS * RECORDS - archived - pending
     tally = {"known": BOOTS * RECORDS, "archived": archived, "pending": pending, "lost": lost}
     assert statement["custody"]["tally"] == tally
+    assert statement["incidents"] == [1] and attention(urs) == []
     return urs, statement
 
 

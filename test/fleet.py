@@ -1,0 +1,43 @@
+#!/usr/bin/env python3
+"""Follows the attention list through a fleet that's too large for one page to look at.
+
+`fleet.py SERVERS` tries another size.
+"""
+import sys
+from concurrent.futures import ThreadPoolExecutor
+
+from largest import attention, call, hire, log_in, start
+
+SERVERS = int(sys.argv[1]) if sys.argv[1:] else 2_500
+
+
+def check():
+    olga = log_in("olga")
+    (ann_id, ann), (bo_id, bo) = (hire(olga, name, "administrator") for name in ["ann", "bo"])
+
+    # Ann has only the last server.
+    names = [f"s{number:07}" for number in range(SERVERS)]
+
+    def enroll(name):
+        administrator = ann_id if name == names[-1] else bo_id
+        call(olga, "/servers", {"name": name, "administrator": administrator}, 201)
+
+    with ThreadPoolExecutor(16) as pool:
+        list(pool.map(enroll, names))
+
+    silent = [(name, ["silent"]) for name in names]
+    assert attention(olga, "limit=200") == silent
+    assert attention(bo, "limit=200") == silent[:-1]
+    assert call(ann, "/attention")["next"] is None and attention(ann) == silent[-1:]
+
+    first = call(olga, "/attention?reason=overdue")
+    assert first["items"] == [] and first["next"] is not None
+    assert attention(olga, "reason=overdue") == []
+
+
+service = start()
+try:
+    check()
+finally:
+    service.kill()
+    service.wait()
