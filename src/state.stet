@@ -179,7 +179,9 @@ pub type State {
   pub explanations: store.Table<(Text, Int), Explanation> = store.Table(),
   pub incidents: store.Table<(Text, Int), Incident> = store.Table(),
 
-  pub is_upgraded: Bool = false,  // upgrade.stet sets it before any request is served.
+  // upgrade.stet sets these before any request is served.
+  pub is_upgraded: Bool = false,
+  pub are_invitations_upgraded: Bool = false,
 }
 
 pub State is store.Tables
@@ -202,6 +204,7 @@ pub State is saved_state.Stored {
       explanations,
       incidents,
       is_upgraded,
+      are_invitations_upgraded: _,
     } = after
 
     // No person makes the upgrade, so it has this rule in place of the others.

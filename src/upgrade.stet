@@ -2,6 +2,7 @@
 import server/rules
 import server/saved_state { Tx }
 import ./machine_keys
+import ./people
 import ./state { database, Person, State, operator_level }
 
 pub fn run_once() {
@@ -12,6 +13,14 @@ pub fn run_once() {
     note_key_issuers(edit state)
     end_outdated_keys(edit state, edit tx)
     state.is_upgraded = true
+  })
+
+  // A later release added this, so data that has had the change above may still need it.
+  database.change(rules.no_caller(), (state, tx) => {
+    if state.are_invitations_upgraded { return }
+    tx.allow_when_full()
+    people.end_outdated_invitations(state, edit tx)
+    state.are_invitations_upgraded = true
   })
 }
 

@@ -29,8 +29,8 @@ WORKS = {
 
 
 @contextlib.contextmanager
-def running(operator="olga"):
-    service = start(operator)
+def running(operator="olga", log=None):
+    service = start(operator, log)
     try:
         yield
     finally:

@@ -12,9 +12,10 @@ PASSWORD = "a long enough password"
 opener = urllib.request.build_opener(urllib.request.ProxyHandler({}))
 
 
-def start(operator="olga"):
+def start(operator="olga", log=None):
     settings = dict(os.environ, OPERATOR_NAME=operator, OPERATOR_PASSWORD=PASSWORD)
-    service = subprocess.Popen([os.environ["PROGRAM"]], env=settings, stdout=subprocess.PIPE)
+    program = [os.environ["PROGRAM"]]
+    service = subprocess.Popen(program, env=settings, stdout=subprocess.PIPE, stderr=log)
     assert service.stdout.readline(), "the service didn't start"
     return service
 

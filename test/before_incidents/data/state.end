@@ -1,0 +1,2 @@
+
+2675230540 16470 28 4 6744
