@@ -7,6 +7,8 @@ import ./main { with_service }
 type Site = basel | geneva | lugano
 type Pick = Int where 0 <= it < 12
 
+type Verdict = approved | rejected | undecided
+
 type Step =
   | produce
   | deliver(Site, Pick)
@@ -15,6 +17,7 @@ type Step =
   | check_in_and_erase
   | withdraw_lugano
   | write_off  // By mistake, since the server goes on.
+  | report_incident(Verdict)
 
 data Record {
   boot: Int,
@@ -22,6 +25,7 @@ data Record {
   is_on_disk: Bool = true,
   is_reported: Bool = false,
   sites: List<Site> = [],
+  closed_as: List<Text> = [],  // The kinds that approved incidents have named it under.
 }
 
 data World {
@@ -29,6 +33,7 @@ data World {
   records: List<Record> = [],
   trusts_lugano: Bool = true,
   was_written_off: Bool = false,
+  incidents: List<Verdict> = [],
 }
 
 data Orders is Json { boots: List<BootOrders> }
@@ -37,6 +42,9 @@ data Resend { archive: Text, records: List<AnyRange> }
 
 data Gaps is Json { gaps: List<Gap> }
 data Gap { boot: Int, kind: Text, records: List<AnyRange> }
+
+data Attention is Json { items: List<Listed> }
+data Listed { reasons: List<Text> }
 
 fn includes(ranges: [AnyRange], number: Int) -> Bool {
   ranges.any(range => range.first <= number <= range.last)
@@ -62,6 +70,23 @@ fn World.gap_kinds(self, record: Record) -> List<Text> {
   }
 }
 
+fn World.open_kinds(self, record: Record) -> List<Text> {
+  @gap_kinds(record).filter(kind => not record.closed_as.has(kind))
+}
+
+fn World.has_open_findings(self) -> Bool {
+  @records.any(record => not @open_kinds(record).is_empty())
+}
+
+// Why the server needs attention, just after a check-in.
+fn World.reasons(self) -> List<Text> {
+  var reasons = List<Text>()
+  if @has_open_findings() { reasons.push("open_findings") }
+  if @incidents.last() == :undecided { reasons.push("awaiting_decision") }
+  if @records.any(record => not @owed(record).is_empty()) { reasons.push("overdue") }
+  reasons
+}
+
 fn World.produced_in(self, boot: Int) -> Int { @records.count(record => record.boot == boot) }
 
 fn World.inventory(self, last_ending: Str) -> List<Entry> {
@@ -79,7 +104,8 @@ fn World.deliver(edit self, archives: [scenarios.TestClient], site: Site, at: In
   @records[at].sites.push_unique(site)
 }
 
-// Checks in, compares the orders, counts and gaps with the truth, and erases as it's told to.
+// Checks in, compares the orders, counts, gaps and findings with the truth, and erases as it's
+// told.
 fn World.check_in(edit self, bank: Bank, last_ending: Str) -> Orders {
   orders = json.decode<Orders>(check_in(bank.db, @inventory(last_ending)).body)
   known = @records.size
@@ -92,7 +118,11 @@ fn World.check_in(edit self, bank: Bank, last_ending: Str) -> Orders {
     .put("lost", lost)
   expect bank.tally() == tally.finish()
 
+  listed = json.decode<Attention>(bank.urs.client.get("/attention").body).items
+  expect listed.flat_map(item => item.reasons) == @reasons()
+
   gaps = json.decode<Gaps>(bank.urs.client.get("/servers/db/gaps").body).gaps
+  findings = bank.findings()
   for at in 0..known {
     record = copy @records[at]
     BootOrders { erase, keep, resend } = orders.boots[record.boot - 1]
@@ -106,6 +136,10 @@ fn World.check_in(edit self, bank: Bank, last_ending: Str) -> Orders {
         .filter(gap => gap.boot == record.boot and includes(gap.records, record.number))
         .map(gap => gap.kind)
       == @gap_kinds(record)
+    expect findings
+        .filter(gap => gap.boot == record.boot and includes(gap.records, record.number))
+        .map(gap => gap.kind)
+      == @open_kinds(record)
 
     @records[at].is_reported = true
     if includes(erase, record.number) { @records[at].is_on_disk = false }
@@ -114,7 +148,24 @@ fn World.check_in(edit self, bank: Bank, last_ending: Str) -> Orders {
   orders
 }
 
-test "orders, counts and retirement agree with what really happened" (steps: List<Step>)
+fn World.report_incident(edit self, bank: Bank, verdict: Verdict) {
+  _ = @check_in(bank, "open")  // The service then knows all that has happened.
+  signed = bank.ann.report_incident()
+  expect signed.status() == if @has_open_findings() { 201 } else { 409 }
+  if not @has_open_findings() { return }
+
+  @incidents.push(verdict)
+  match verdict {
+    :approved => {
+      expect bank.urs.approve_incident(@incidents.size).status() == 200
+      for at, record in copy @records { @records[at].closed_as.append(@open_kinds(record)) }
+    }
+    :rejected => expect bank.urs.reject_incident(@incidents.size).status() == 200
+    :undecided => {}
+  }
+}
+
+test "orders, counts, findings and retirement agree with what really happened" (steps: List<Step>)
     with scenarios {
   set_time_limit(2m)
   with_service(() => {
@@ -137,6 +188,7 @@ test "orders, counts and retirement agree with what really happened" (steps: Lis
           expect bank.ann.client.post("/servers/db/write-off", "").status() == 204
           world.was_written_off = true
         }
+        :report_incident(verdict) => world.report_incident(bank, verdict)
       }
     }
 
@@ -154,7 +206,7 @@ test "orders, counts and retirement agree with what really happened" (steps: Lis
     expect world.records.all(record => not record.is_on_disk)
 
     is_whole = world.records.all(record => world.copies(record) >= 2)
-    needs_approval = world.was_written_off or not is_whole
+    needs_approval = world.was_written_off or not world.incidents.is_empty() or not is_whole
     expect bank.retire().text_at("stage") == if needs_approval { "retiring" } else { "retired" }
   })
 }
