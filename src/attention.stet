@@ -6,12 +6,12 @@ import server/http { Request, Response, SignedIn }
 import server/store
 import server/verbs { Verbs }
 import ./access
-import ./findings { open_findings }
+import ./findings { is_record_closed, open_findings }
 import ./paging { Wanted }
 import ./reports { Report }
 import ./retirement
 import ./servers { ServerView }
-import ./state { database, Server, State }
+import ./state { BootNumber, database, Server, State }
 
 // A page ends early once it has looked at this many servers, or done this much work. So it costs at
 // most some tens of milliseconds more than one server's report, however large the fleet is.
@@ -43,6 +43,12 @@ fn page_for(
   only: Reason?,
   silent_before: Moment,
 ) -> store.Page<Item> {
+  claim every item in result.items {
+    state.servers.row(item.server.value.name) is some(server)
+      and access.may_see(state, caller, server)
+      and item.reasons == reasons_for(state, item.server.value.name, server, silent_before)
+  }
+
   candidates = readable(state, caller, wanted.from, servers_per_page)
   var items = List<Item>(), work = 0
   for done, (name, server) in candidates.items {
@@ -99,12 +105,35 @@ fn item_for(
   only: Reason?,
   silent_before: Moment,
 ) -> Item? {
+  claim (result is not none) == match only {
+    some(reason) => reasons_for(state, name, server, silent_before).has(reason)
+    none => not reasons_for(state, name, server, silent_before).is_empty()
+  }
+
   reasons = reasons_for(state, name, server, silent_before)
   if not reasons.any(reason => only is none or only == reason) { return none }
   Item { server: format.Flat(servers.view(name, server)), reasons }
 }
 
 fn reasons_for(state: State, name: Str, server: Server, silent_before: Moment) -> List<Reason> {
+  claim result.has(:open_findings)
+    == not open_findings(state, name, state.report(name).gaps).is_empty()
+
+  // No record that's beyond a resend goes unnoticed, unless an auditor has approved an incident.
+  claim every number: BootNumber {
+    every record: Int {
+      if state.servers.row(name)?.stage != :retired
+          and state.boots.row((name, number)) is some(boot)
+          and 1 <= record <= boot.known
+          and not state.is_safe(boot, record)
+          and not boot.server_may_have(record) {
+        result.has(:open_findings)
+          or is_record_closed(state, name, number, :lost, record)
+          or is_record_closed(state, name, number, :single_copy, record)
+      }
+    }
+  }
+
   report = state.report(name)
   Reason.all.filter(reason => match reason {
     :open_findings => not open_findings(state, name, report.gaps).is_empty()

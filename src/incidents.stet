@@ -33,6 +33,10 @@ fn show_findings(caller: SignedIn<Text>, request: Request, name: Str) -> Finding
 }
 
 pub fn findings_for(state: State, caller: SignedIn<Text>, name: Str) -> FindingsView {
+  claim if succeeds {
+    result.findings == open_findings(state, name, state.report(name).gaps)
+  }
+
   _ = access.server_to_read(state, caller, name)
   open = open_findings(state, name, state.report(name).gaps)
   FindingsView { findings: open, findings_digest: digest_of(open) }
@@ -88,6 +92,10 @@ fn report(caller: SignedIn<Text>, request: Request, name: Str, sent: NewIncident
 }
 
 fn findings_to_sign(state: State, name: Str, digest: Str) -> List<Gap> {
+  claim if succeeds {
+    result == open_findings(state, name, state.report(name).gaps) and not result.is_empty()
+  }
+
   open = open_findings(state, name, state.report(name).gaps)
   if digest_of(open) != digest {
     fail error.conflict("These aren't the findings that are open now.", code: "findings_changed")

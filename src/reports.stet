@@ -107,6 +107,18 @@ pub fn report_on(boots: [Boot?], trusted: Set<Text>) -> Report {
   report
 }
 
+// A record that isn't archived, and that its server can't resend, is in one of two kinds of gap.
+pub proof fn stranded_is_a_gap(boots: [Boot?], trusted: Set<Text>, number: Int, record: Int) {
+  require 1 <= number <= boots.size
+  claim if boots[number - 1] is some(boot)
+      and 1 <= record <= boot.known
+      and boot.copies(record, trusted) < 2
+      and not boot.server_may_have(record) {
+    names(report_on(boots, trusted).gaps, number, :lost, record)
+      or names(report_on(boots, trusted).gaps, number, :single_copy, record)
+  }
+}
+
 fn is_signed_off(boots: [Boot?]) -> Bool {
   claim result == (boots.size > 0 and boots[boots.size - 1]?.ending == :final)
 
@@ -329,8 +341,14 @@ spec fn has_gaps_of(gaps: [Gap], number: Int, slot: Boot?, trusted: Set<Text>) -
   }
 }
 
-spec fn has_gap(gaps: [Gap], number: Int, kind: GapKind) -> Bool {
+pub spec fn has_gap(gaps: [Gap], number: Int, kind: GapKind) -> Bool {
   any gap in gaps { gap.boot == number and gap.kind == kind }
+}
+
+pub spec fn names(gaps: [Gap], boot: Int, kind: GapKind, record: Int) -> Bool {
+  any gap in gaps {
+    gap.boot == boot and gap.kind == kind and covers(gap.records, record)
+  }
 }
 
 spec fn has_no_repeats(outstanding: [Outstanding], gaps: [Gap]) -> Bool {

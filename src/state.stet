@@ -5,7 +5,7 @@ import unicode
 import server/saved_state { Tx }
 import server/store
 import ./boots { Boot, copies_are_separate }
-import ./reports { Gap, Report, report_on }
+import ./reports { Gap, Report, names, report_on, stranded_is_a_gap }
 
 pub type Role = administrator | auditor | operator
 pub Role is Json
@@ -683,17 +683,26 @@ pub fn State.trusted_archives(self) -> Set<Text> {
 
 // Only the latest counts, since an earlier one can't be decided any more.
 pub fn State.has_undecided_incident(self, name: Str) -> Bool {
+  // The rules and the routes both call this, so only this claim would notice a mistake in it.
+  claim result
+    == (@incidents.row((name, @incidents.count_under(name))) is some(row) and row.decision is none)
+
   latest = (name, @incidents.count_under(name))
   @incidents.read(latest, incident => incident.decision is none) == true
 }
 
+pub spec fn State.is_approved(self, name: Str, number: Int) -> Bool {
+  @incidents.row((name, number)) is some(incident) and incident.decision?.is_approved == true
+}
+
 // Their numbers, in ascending order.
 pub fn State.approved_incidents(self, name: Str) -> List<Int> {
-  @incidents.all()
-    .under(name)
-    .keys()
-    .filter(key => @incidents.read(key, row => row.decision?.is_approved == true) == true)
-    .map(key => key.1)
+  claim every number: Int { result.has(number) == @is_approved(name, number) }
+
+  numbers = @incidents.all().under(name).keys().map(key => key.1)
+  numbers.filter(
+    number => @incidents.read((name, number), row => row.decision?.is_approved == true) == true
+  )
 }
 
 // Notes that the server has nothing left of its boots, apart from those in `kept`.
@@ -735,6 +744,19 @@ pub fn State.report(self, name: Str) -> Report {
     }
   }
 
+  // One that its server doesn't have either is a gap.
+  claim every number: BootNumber {
+    every record: Int {
+      if @boots.row((name, number)) is some(boot)
+          and 1 <= record <= boot.known
+          and not boot.server_may_have(record) {
+        @is_safe(boot, record)
+          or names(result.gaps, number, :lost, record)
+          or names(result.gaps, number, :single_copy, record)
+      }
+    }
+  }
+
   // Auditors are never told to wait for a server that can't send anything.
   claim if @servers.row(name) is some(server)
       and (server.stage == :retired or server.is_written_off) {
@@ -759,6 +781,21 @@ pub fn State.report(self, name: Str) -> Report {
     }
   } by {
     prove @stands_as(name, number, slots[number - 1])
+  }
+
+  prove every number: BootNumber {
+    every record: Int {
+      if @boots.row((name, number)) is some(boot)
+          and 1 <= record <= boot.known
+          and not boot.server_may_have(record) {
+        boot.copies(record, trusted) >= 2
+          or names(report.gaps, number, :lost, record)
+          or names(report.gaps, number, :single_copy, record)
+      }
+    }
+  } by {
+    prove @stands_as(name, number, slots[number - 1])
+    stranded_is_a_gap(slots, trusted, number, record)
   }
 
   report
