@@ -60,6 +60,8 @@
 - Records past an open boot's reported count are outstanding, while the boot is still on its server.
 - Only a server's latest explanation can be decided, once, and it can be approved only while the
   server's gaps are exactly the ones that it was written for.
+- A page of the attention list looks at up to 1,000 of the caller's servers, and fewer if they're
+  large.
 - There's no 101st explanation. If the 100th is rejected, or its gaps change, the server can never
   be retired. After a server's 100th incident, its further findings stay open until it's retired.
 - An incident with a stale digest gets `findings_changed`, even if nothing is open any more.

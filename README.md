@@ -3,7 +3,8 @@
 An HTTP service that reconciles what servers say they logged with what archives received. It tells
 each server what to resend, keep or erase. When a server is retired, auditors get a custody
 statement, which is either complete or has gaps that an independent auditor has approved an
-explanation for. The service sees record numbers, and never the logs themselves.
+explanation for. Until then, a loss is explained when it happens, and one list shows the servers
+that need attention. The service sees record numbers, and never the logs themselves.
 
 ## Running it
 
@@ -18,7 +19,8 @@ writes for about two seconds.
 **Operators** are added only by a start with an `OPERATOR_NAME` that nobody has had. Each is in
 `GET /people`, and the history has `added_operator`. To replace one, start with a new name, and have
 the new operator remove the old. Removing oneself, or changing an operator's role, gets 409
-`is_operator`.
+`is_operator`. Removing an operator ends the codes of their invitations that nobody has accepted.
+Those people stay listed, the log names them, and they can be invited again.
 
 This takes a server from enrollment to a complete statement:
 
@@ -48,6 +50,28 @@ call $ann /servers/db/retirement '{}'
 call $olga /servers/db/statement
 ```
 
+This goes on to a running server that loses 50 records, which are found, explained and approved:
+
+```sh
+urss='"password": "urs has a long password"'
+code=$(call $olga /people '{"name": "urs", "role": "auditor"}' | field code)
+call '' /join "{\"code\": \"$code\", $urss}"
+urs=$(call '' /login "{\"name\": \"urs\", $urss}" | field token)
+call $olga /servers "{\"name\": \"web\", \"administrator\": \"$(echo "$invited" | field id)\"}"
+web=$(call $ann /servers/web/key "{$anns}" | field key)
+
+call $web /servers/web/check-ins \
+  '{"boots": [{"boot": 1, "produced": 60, "ending": "open", "held": [{"first": 51, "last": 60}]}]}'
+call $urs /attention             # web, with the reason open_findings
+call $urs /servers/web/findings  # lost, 1 to 50 of boot 1
+
+digest=$(call $ann /servers/web/findings | field findings_digest)
+call $ann /servers/web/incidents \
+  "{\"text\": \"The disk filled up.\", \"findings_digest\": \"$digest\", $anns}"
+call $urs /servers/web/incidents/1/approval "{$urss}"
+call $urs /attention             # empty, though /custody still counts 50 as lost
+```
+
 ## How records are tracked
 
 A server numbers its boots from 1, and each boot's records from 1. Ranges include both ends.
@@ -67,7 +91,7 @@ archive.
 **Retirement** is refused while there are `outstanding` records, which the server can still send.
 Otherwise, a server with gaps is `retiring` until its administrator signs an explanation and an
 auditor approves it, which retires it. So is one that has ever been written off or had an
-explanation signed, even if it has no gaps now. Any other server is retired at once.
+explanation or an incident signed, even if it has no gaps now. Any other server is retired at once.
 
 **The service can't tell a machine from a person who has its key,** and a server's administrator can
 always get one. So an administrator who neither writes a dead machine off nor explains it can sign
@@ -83,6 +107,33 @@ shows each key that was asked for.
 | `open_boot` | The boot was never closed, so it may have records that nobody knows of |
 | `missing_boot` | A later boot is known, but nothing of this one |
 | `no_sign_off` | The highest known boot isn't `final`, so the next one may have happened |
+
+## Findings and incidents
+
+A server's **findings** are its gaps, except the two that any running machine has: `no_sign_off`,
+and `open_boot` for its highest known boot. A retired server has none.
+
+Its administrator explains all the open findings in an **incident**, at any stage before retirement,
+even while records are outstanding. A stale digest gets 409 `findings_changed`, and nothing open
+gets 409 `no_findings`. An auditor who has never been responsible for the server approves or rejects
+the latest incident, once, even if the findings have since grown or been mended.
+
+An approval closes just the boots, kinds and records that were signed, for good. Further records, or
+the same ones under another kind, are open. A closed finding is still a gap, which the final
+explanation has to cover. Approving that gets 409 `incident_undecided` while the latest incident is
+undecided, and the statement's `incidents` are the numbers of the approved ones.
+
+`GET /attention` lists, by name, each server that the caller may read and that has any of these
+`reasons`, as of the request. **A page may be short or even empty, so follow `next` until it's
+null.**
+
+| Reason | Meaning |
+|-|-|
+| `open_findings` | It has any |
+| `awaiting_decision` | Its latest incident is undecided, or it's retiring and its latest explanation is |
+| `overdue` | An outstanding record is old enough to be resent |
+| `silent` | It isn't retired, and has never checked in, or not for more than `?silent_after=` seconds (1 to 31,536,000, by default 86,400) |
+| `statement_changed` | Its statement has `has_changed` set |
 
 ## When a key ends
 
@@ -105,7 +156,11 @@ release can't open it afterward, so take a backup first.
   one does. So an archive's ends when the operator who asked for it is removed.
 - **Operators** are all listed in `GET /people`, though with no `added_operator` in the history.
 - **Past write-offs and explanations** count as new ones do, even if the server has checked in
-  since. A server that's already retired stays retired, and its statement stays as it was issued.
+  since. A server that's already retired stays retired, and its statement stays as it was issued,
+  with no `incidents`.
+- **Past losses** are open findings, unless their server is retired.
+- **Invitations** that nobody has accepted end at that start if their operator was already removed,
+  and the log names those people. Anyone who has joined with such a code stays.
 
 ## Routes
 
@@ -130,12 +185,16 @@ JSON, and a refusal is `{"error": code, "message": …}`. A list is `{"items", "
 | | `POST /servers/:name/write-off` | For a dead machine: it holds nothing any more |
 | | `POST /servers/:name/retirement` | 200 if it's retired, or 202 with any gaps. `DELETE` cancels |
 | | `POST /servers/:name/explanations` | `{text, gaps_digest, password}` |
+| | `POST /servers/:name/incidents` | `{text, findings_digest, password}` |
 | Auditor | `POST /servers/:name/explanations/:number/approval` | `{password}`, and a `comment` if wanted |
 | | `POST /servers/:name/explanations/:number/rejection` | `{comment, password}` |
+| | `POST /servers/:name/incidents/:number/approval`, `…/rejection` | As for an explanation |
 | Readers | `GET /servers`, `GET /servers/:name` | `?stage=` is `in_service`, `retiring` or `retired` |
+| | `GET /attention` | Servers with their `reasons`. `?reason=` keeps those that have that one |
 | | `GET /servers/:name/custody` | The counts, outstanding records, gaps and receipts now |
 | | `GET /servers/:name/gaps` | The gaps now, and their `gaps_digest` |
-| | `GET /servers/:name/explanations` | Each, with its signatures and decision |
+| | `GET /servers/:name/findings` | The open findings, and their `findings_digest` |
+| | `GET /servers/:name/explanations`, `…/incidents` | Each, with its signatures and decision |
 | | `GET /servers/:name/statement` | Once it's retired |
 | Operators, auditors | `GET /people`, `GET /archives`, `GET /history` | History is who changed what |
 | Anyone | `GET /healthz` | |
@@ -167,7 +226,17 @@ written as JSON:
 - It's complete exactly when every boot is known and closed, the last is final, and two archives
   have every record, with none undeclared.
 - A statement is shown as it was issued and signed, with `has_changed` set exactly when the counts
-  or the gaps are now different.
+  or the gaps are now different. It lists just the approved incidents.
+
+**Proved of findings and the attention list:**
+- The open findings are exactly those that "Findings and incidents" describes, less the boots, kinds
+  and records that the server's approved incidents name.
+- A server has the reason `open_findings` exactly when it has any. So until it's retired, it has
+  that reason while a known record is neither archived nor on the server, unless an approved
+  incident names that record.
+- A server that a page looks at belongs on the list exactly when it has a reason, or the one that
+  was asked for, and it's shown with all of its reasons. That the pages reach every server is only
+  tested.
 
 **Proved of every route,** including any that's added later. These are also checked on every change:
 - A boot is never removed, its counts never fall, and once closed it stays closed with the same
@@ -184,12 +253,16 @@ written as JSON:
 - A handover leaves a server with no key.
 - A server is retired only with a statement that is its report from just before, and that has nothing
   outstanding, and either no gaps or just those of an approved explanation.
-- A server that was ever written off or explained is retired only with an approved explanation, by
-  an auditor who has never been its administrator.
-- Only an auditor who has never been the server's administrator decides on its explanation, and only
-  on the latest.
-- A statement, a retired server, a decision, an explanation's text and gaps, and the history's
-  entries are never changed or removed. Each stamp on them has its maker's id and the time.
+- A server that was ever written off or explained, or has any incident, is retired only with an
+  approved explanation, by an auditor who has never been its administrator. It isn't retired while
+  its latest incident is undecided.
+- Only an auditor who has never been the server's administrator decides on its explanation or
+  incident, and only on the latest.
+- Only a server's administrator signs an incident for it. Signing or deciding one comes before
+  retirement, and changes no server, boot or archive, so it changes no count, gap or order.
+- A statement, a retired server, a decision, what an explanation or an incident says, and the
+  history's entries are never changed or removed. Each stamp on them has its maker's id and the
+  time.
 - A person's change to any of these adds to the history. A server that's written off is named there
   for good, but otherwise what an entry says is only tested.
 
@@ -197,26 +270,30 @@ written as JSON:
 administrator has no server with a key, and no archive has a key that a removed operator asked for.
 
 **Proved of access,** for the routes that exist today:
-- Explaining, approving, rejecting and asking for a key each call `database.write` only after the
-  caller's password has passed its check.
+- Explaining, reporting an incident, approving, rejecting and asking for a key each call
+  `database.write` only after the caller's password has passed its check.
 - Anyone but an operator, an auditor and its administrator who asks for a server, or its custody,
-  gaps, explanations or statement, gets just what they would if there were no data at all.
-  `GET /servers` lists only servers that the caller may read.
+  gaps, findings, explanations, incidents or statement, gets just what they would if there were no
+  data at all. `GET /servers` and `GET /attention` list only servers that the caller may read.
 
 **Only tested:**
 - Parsing requests and writing JSON, and the few lines of each handler that pass the caller and the
   request to the proved functions and send their answer.
 - That valid requests other than check-ins are accepted, and that what they save is what was asked
-  for, such as an explanation's text, a withdrawal or a write-off.
+  for, such as an explanation's text, an incident's findings, a withdrawal or a write-off.
+- When a server has each of the other four reasons, and the order of findings, of reasons and of a
+  statement's incidents.
 - Signing in: passwords, sessions, invitations, and that each key stands for one machine.
 - That an ended key gets 401 and never works again, that `has_key` says so, and that a removed
-  person can't sign in.
+  person can't sign in, and that a removed operator's unused codes end.
 - That a start lists the operator whom it adds, and what the first start does with earlier data.
-  The upgrade is proved to change no history, boot, explanation or statement, and nothing of a
-  server but to end its key. test/earlier_data.py runs it on data that the earlier release wrote.
+  The upgrade of keys and operators is proved to change no history, boot, explanation, incident or
+  statement, and nothing of a server but to end its key. test/earlier_data.py and
+  test/before_incidents.py start on data that earlier releases wrote.
 - That retiring a server leaves its report as it was, so a new statement isn't flagged.
-- The digest of the gaps, the limits in NOTES.md, and who may read people, archives and the history.
+- The digests, the limits in NOTES.md, and who may read people, archives and the history.
 - That refused writes and the paging of lists give away nothing about another's server. Timing isn't
   tested.
 - Surviving crashes and races. test/largest.py takes the built service through a server of the
-  largest size, and slow/fullest.py, which is run by hand, through one with the most receipts.
+  largest size, and test/fleet.py through a large fleet. The scripts in slow/, which are run by
+  hand, take it through a server with the most receipts, and one with the most incidents.
