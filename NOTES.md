@@ -2,12 +2,11 @@
 
 ## Open questions about the spec
 
-- **Should an auditor be able to take a changed statement off the attention list?** Nobody can. A
-  statement never changes, so withdrawing an archive may list many retired servers until another
-  archive confirms their records, and a late receipt for a new record lists one for good.
-- **Should a written-off server's last boot be a finding, if it was never closed?** It isn't, as for
-  a running machine. So a dead server whose known records are all archived is only listed as
-  `silent`, and that boot is explained at retirement.
+- **Should a snooze hide a server that has open findings?** It doesn't. The ticket for snoozes says
+  that a snoozed server is left out, but it doesn't mention findings or rule 16, so that rule
+  stands. Otherwise a snooze for a rack move would hide any loss in the next 90 days, with no
+  incident and no signature. The snooze is accepted, and hides the server whenever it has no open
+  findings. If it should hide those too, rule 16 has to change.
 
 ## Rules that must always hold
 
@@ -25,8 +24,8 @@
 9. Only an operator assigns a server, and only its administrator gives it a key or asks to retire
    it.
 10. A report's gaps are exactly the true ones, since that list is what gets signed.
-11. Every change that a person makes to roles, archives, servers, explanations or incidents is in
-    the history.
+11. Every change that a person makes to roles, archives, servers, explanations, incidents or snoozes
+    is in the history.
 12. An administrator can read nothing about another's server, not even that it exists.
 13. A server that was ever written off or explained, or has any incident, is retired only by an
     auditor who was never responsible for it, and not while its latest incident is undecided.
@@ -37,6 +36,9 @@
     incident that names it.
 17. No incident changes a count, a gap, or what a server is told to erase, keep or resend.
 18. An invitation's code ends when the operator who was given it is removed.
+19. Nobody who is or was responsible for a server snoozes it, or ends its snooze.
+20. No snooze changes a count, a gap, a statement, or what a server is told to erase, keep or
+    resend.
 
 ## Other rules
 
@@ -66,6 +68,9 @@
   be retired. After a server's 100th incident, its further findings stay open until it's retired.
 - An incident with a stale digest gets `findings_changed`, even if nothing is open any more.
 - A closed finding that's mended and then comes back, under the same kind, is still closed.
+- A written-off server's last open boot isn't a finding. It's explained at retirement.
+- Nobody can take a changed statement off the attention list for good, but an auditor can snooze it.
+- A snooze stands if its auditor is removed, changes role or takes the server over.
 - A record is `overdue` by its age alone, even if there's no archive in use to resend it to.
 - Retiring a server ends its key. Receipts for it are still accepted, and its statement has
   `has_changed` set if they, or a withdrawal, have changed its counts or gaps.
