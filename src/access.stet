@@ -85,14 +85,20 @@ pub fn check_is_archive(state: State, tx: Tx, name: Str) {
   if state.archives.get(name)?.key_id != tx.user_id { fail error.forbidden(code: "not_allowed") }
 }
 
-// Returns the server, if the change is made by someone who may decide on what was signed for it.
-pub fn server_to_judge(state: State, tx: Tx, name: Str) -> Server {
+// Returns the server, if the change is made by an auditor who has never been responsible for it.
+pub fn server_to_audit(state: State, tx: Tx, name: Str) -> Server {
   if state.role_of(tx.user_id) != :auditor { fail error.forbidden(code: "not_allowed") }
   server = error.found(state.servers.get(name))
   if server.was_ever_run_by(tx.user_id) {
     fail error.forbidden("You have been responsible for this server.", code: "own_server")
   }
 
+  server
+}
+
+// Returns the server, if the change is made by someone who may decide on what was signed for it.
+pub fn server_to_judge(state: State, tx: Tx, name: Str) -> Server {
+  server = server_to_audit(state, tx, name)
   server.check_not_retired()
   server
 }

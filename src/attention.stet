@@ -30,9 +30,10 @@ data Filter is http.Query { reason: Reason?, silent_after: SilentSeconds = 86_40
 data Item is Json { server: format.Flat<ServerView>, reasons: List<Reason> }
 
 fn list(caller: SignedIn<Text>, request: Request, wanted: Wanted, filter: Filter) -> Response {
-  silent_before = Clock.now() - Duration.from_seconds(filter.silent_after)
+  now = Clock.now()
+  silent_before = now - Duration.from_seconds(filter.silent_after)
   database.read(request, state => {
-    paging.respond(page_for(state, caller, wanted, filter.reason, silent_before))
+    paging.respond(page_for(state, caller, wanted, filter.reason, silent_before, now))
   })
 }
 
@@ -42,6 +43,7 @@ fn page_for(
   wanted: Wanted,
   only: Reason?,
   silent_before: Moment,
+  now: Moment,
 ) -> store.Page<Item> {
   claim every item in result.items {
     state.servers.row(item.server.value.name) is some(server)
@@ -54,7 +56,7 @@ fn page_for(
   for done, (name, server) in candidates.items {
     if work < work_per_page {
       work += work_for(state, name)
-      item = item_for(state, name, server, only, silent_before) else continue
+      item = item_for(state, name, server, only, silent_before, now) else continue
       if items.size < wanted.limit {
         items.push(item)
         continue
@@ -104,6 +106,7 @@ fn item_for(
   server: Server,
   only: Reason?,
   silent_before: Moment,
+  now: Moment,
 ) -> Item? {
   claim (result is not none) == match only {
     some(reason) => reasons_for(state, name, server, silent_before).has(reason)
@@ -112,7 +115,7 @@ fn item_for(
 
   reasons = reasons_for(state, name, server, silent_before)
   if not reasons.any(reason => only is none or only == reason) { return none }
-  Item { server: format.Flat(servers.view(name, server)), reasons }
+  Item { server: format.Flat(servers.view(state, name, server, now)), reasons }
 }
 
 fn reasons_for(state: State, name: Str, server: Server, silent_before: Moment) -> List<Reason> {

@@ -168,6 +168,22 @@ pub fn User.reject_incident(self, number: Int, server: Str = "db") -> Reply {
   @client.post("/servers/{server}/incidents/{number}/rejection", rejection.finish())
 }
 
+pub fn User.snooze(self, seconds: Int, server: Str = "db") -> Reply {
+  body = json.object().put("seconds", seconds).put("comment", "Rack move")
+  @client.put("/servers/{server}/snooze", body.finish())
+}
+
+// Each line is an entry's action, subject and detail.
+pub fn Bank.history_ends_with(self, lines: List<Text>) -> Bool {
+  history = @urs.client.get("/history")
+  first = history.int_at("items.size") - lines.size
+  lines == List.filled_by(lines.size, i => {
+    ["action", "subject", "detail"]
+      .map(field => history.text_at("items.{first + i}.{field}"))
+      .join(" ")
+  })
+}
+
 pub fn is_conflict(reply: Reply, code: Str) -> Bool {
   reply.status() == 409 and reply.text_at("error") == code
 }

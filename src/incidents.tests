@@ -94,16 +94,6 @@ test "an approval closes the loss, and changes nothing else" with scenarios {
   })
 }
 
-fn Bank.history_ends_with(self, lines: List<Text>) -> Bool {
-  history = @urs.client.get("/history")
-  first = history.int_at("items.size") - lines.size
-  lines == List.filled_by(lines.size, i => {
-    ["action", "subject", "detail"]
-      .map(field => history.text_at("items.{first + i}.{field}"))
-      .join(" ")
-  })
-}
-
 test "further records, or the same ones under another kind, are open" with scenarios {
   with_service(() => {
     bank = with_a_loss()

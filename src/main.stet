@@ -21,6 +21,7 @@ import ./privacy
 import ./receipts
 import ./retirement
 import ./servers
+import ./snoozes
 import ./state { database, operator_level }
 import ./upgrade
 
@@ -29,6 +30,7 @@ fn add_routes(edit router: http.Router<Text>) {
   people.add_routes(edit router)
   history.add_routes(edit router)
   archives.add_routes(edit router)
+  snoozes.add_routes(edit router)
 
   // These reconcile a server's whole log. The limits leave room for slow/fullest.py.
   router.with(http.Options { cpu: 5s, memory: 1 << 30 }, group => {

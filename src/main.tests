@@ -124,6 +124,7 @@ fn set_up_administrator(name: Str, with_keys: Bool) -> Customer {
 
   expect auditor.approve_incident(2, retired).status() == 200
   expect auditor.approve(2, retired).status() == 200
+  expect auditor.snooze(3_600, waiting).status() == 200
   for to in [hire("{name}-deputy", "administrator"), administrator] {
     _ = olga.put("/servers/{live}/administrator", assignment_to(to))
   }
@@ -144,6 +145,7 @@ fn set_up_administrator(name: Str, with_keys: Bool) -> Customer {
       "/servers/:name/administrator",
       "/servers/:name/explanations/:number/*",
       "/servers/:name/incidents/:number/*",
+      "/servers/:name/snooze",
     ],
     leavers: [(spare, spare.new_request("POST", "/logout", ""))],
   }

@@ -10,7 +10,7 @@ import ./state { State, operator_level }
 
 // The GET routes about one server. Add a case for each new one.
 pub type Get =
-  | server
+  | server(now: Moment)
   | custody
   | gaps
   | explanations(Wanted)
@@ -22,7 +22,7 @@ type Outcome = replied(Response) | refused(error.Error)
 
 fn reply_to(state: State, caller: SignedIn<Text>, name: Str, get: Get) -> Response {
   match get {
-    :server => http.json_of(200, servers.view_for(state, caller, name))
+    :server(now) => http.json_of(200, servers.view_for(state, caller, name, now))
     :custody => http.json_of(200, servers.custody_for(state, caller, name))
     :gaps => http.json_of(200, explanations.gaps_for(state, caller, name))
     :explanations(wanted) => explanations.list_for(state, caller, name, wanted)

@@ -29,11 +29,12 @@ pub data ServerView {
   administrator: Text,
   former_administrators: List<Text>,
   last_check_in: Moment?,
+  snoozed_until: Moment?,
 }
 
 ServerView is Json { writes_null = true }
 
-pub fn view(name: Str, server: Server) -> ServerView {
+pub fn view(state: State, name: Str, server: Server, now: Moment) -> ServerView {
   ServerView {
     name,
     stage: server.stage,
@@ -41,13 +42,15 @@ pub fn view(name: Str, server: Server) -> ServerView {
     administrator: server.administrator,
     former_administrators: server.former_administrators,
     last_check_in: server.last_check_in,
+    snoozed_until: state.snoozed_until(name, now),
   }
 }
 
 data Filter is http.Query { stage: Stage? }
 
 fn list(caller: SignedIn<Text>, request: Request, wanted: Wanted, filter: Filter) -> Response {
-  database.read(request, state => paging.respond(page_for(state, caller, wanted, filter)))
+  now = Clock.now()
+  database.read(request, state => paging.respond(page_for(state, caller, wanted, filter, now)))
 }
 
 fn page_for(
@@ -55,6 +58,7 @@ fn page_for(
   caller: SignedIn<Text>,
   wanted: Wanted,
   filter: Filter,
+  now: Moment,
 ) -> store.Page<ServerView> {
   claim every item in result.items {
     state.servers.row(item.name) is some(server) and access.may_see(state, caller, server)
@@ -62,16 +66,21 @@ fn page_for(
 
   state.servers.all().page(wanted.from, wanted.limit, (name, server) => {
     is_wanted = filter.stage is none or filter.stage == server.stage
-    if is_wanted and access.may_see(state, caller, server) { view(name, server) } else { none }
+    if is_wanted and access.may_see(state, caller, server) {
+      view(state, name, server, now)
+    } else {
+      none
+    }
   })
 }
 
 fn show(caller: SignedIn<Text>, request: Request, name: Str) -> ServerView {
-  database.read(request, state => view_for(state, caller, name))
+  now = Clock.now()
+  database.read(request, state => view_for(state, caller, name, now))
 }
 
-pub fn view_for(state: State, caller: SignedIn<Text>, name: Str) -> ServerView {
-  view(name, access.server_to_read(state, caller, name))
+pub fn view_for(state: State, caller: SignedIn<Text>, name: Str, now: Moment) -> ServerView {
+  view(state, name, access.server_to_read(state, caller, name), now)
 }
 
 fn show_custody(caller: SignedIn<Text>, request: Request, name: Str) -> Report {
@@ -98,7 +107,7 @@ fn enroll(operator: Staff<Text>, request: Request, new: NewServer) -> Response {
     server = Server { administrator: new.administrator }
     state.servers.insert(new.name, server)
     state.record(edit tx, :enrolled_server, new.name, administrator_name)
-    http.json_of(201, view(new.name, server))
+    http.json_of(201, view(state, new.name, server, tx.now))
   })
 }
 
@@ -120,7 +129,7 @@ fn hand_over(operator: Staff<Text>, request: Request, name: Str, to: Handover) -
       state.record(edit tx, :handed_over_server, name, administrator_name)
     }
 
-    http.json_of(200, view(name, server))
+    http.json_of(200, view(state, name, server, tx.now))
   })
 }
 
@@ -143,7 +152,7 @@ fn issue_key(caller: SignedIn<Text>, request: Request, name: Str, sent: KeyReque
     server.key_id = machine_keys.issue(edit tx, caller, :server, name, token)
     state.servers.put(name, server)
     state.record(edit tx, :issued_server_key, name)
-    http.json_of(201, view(name, server))
+    http.json_of(201, view(state, name, server, tx.now))
   })
 
   response.with_token("key", token)

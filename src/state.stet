@@ -45,6 +45,7 @@ pub type Action =
   | reported_incident
   | approved_incident
   | rejected_incident
+  | snoozed_server
 
 // Something that a person did. `subject` is the name of the person, archive or server.
 pub data Event { by: Stamp, action: Action, subject: Text, detail: Text? = none }
@@ -179,6 +180,10 @@ pub type State {
   pub explanations: store.Table<(Text, Int), Explanation> = store.Table(),
   pub incidents: store.Table<(Text, Int), Incident> = store.Table(),
 
+  // When each server's latest snooze ends, which may have passed. It isn't part of the Server,
+  // since a retired one never changes.
+  pub snoozes: store.Table<Text, Moment> = store.Table(),
+
   // upgrade.stet sets these before any request is served.
   pub is_upgraded: Bool = false,
   pub are_invitations_upgraded: Bool = false,
@@ -203,6 +208,7 @@ pub State is saved_state.Stored {
       statements,
       explanations,
       incidents,
+      snoozes,
       is_upgraded,
       are_invitations_upgraded: _,
     } = after
@@ -567,6 +573,38 @@ pub State is saved_state.Stored {
     )
     proved require kept_apart
 
+    snoozed_by_outsider = snoozes.all_changes(before.snoozes, (name, _, _) => {
+      server = servers.get(name) else return false
+      before.role_of(tx.user_id) == :auditor and not server.was_ever_run_by(tx.user_id)
+    })
+
+    kept_snooze_outsider = tx.keeps_rule(
+      "only an auditor who has never run a server changes its snooze",
+      snoozed_by_outsider,
+    )
+    proved require kept_snooze_outsider
+
+    snoozes_run_out = snoozes.all_changes(before.snoozes, (_, _, now) => {
+      until = now else return true
+      until <= tx.now + 24h * 90
+    })
+
+    kept_run_out = tx.keeps_rule("a snooze runs out within 90 days", snoozes_run_out)
+    proved require kept_run_out
+
+    // Counts, gaps, orders, findings and statements all come from these tables.
+    snoozes_stand_apart = snoozes.all_changes(before.snoozes, (_, _, _) => {
+      servers.all_changes(before.servers, (_, _, _) => false)
+        and boots.all_changes(before.boots, (_, _, _) => false)
+        and archives.all_changes(before.archives, (_, _, _) => false)
+        and statements.all_changes(before.statements, (_, _, _) => false)
+        and explanations.all_changes(before.explanations, (_, _, _) => false)
+        and incidents.all_changes(before.incidents, (_, _, _) => false)
+    })
+
+    kept_snoozes_apart = tx.keeps_rule("a snooze changes no evidence", snoozes_stand_apart)
+    proved require kept_snoozes_apart
+
     stamps_are_true = history.all_changes(before.history, (_, _, now) => is_stamp_of(tx, now?.by))
       and statements.all_changes(before.statements, (_, _, now) => is_stamp_of(tx, now?.issued))
       and explanations.all_changes(before.explanations, (_, was, now) => {
@@ -584,6 +622,7 @@ pub State is saved_state.Stored {
       and archives.all_changes(before.archives, (_, _, _) => false)
       and explanations.all_changes(before.explanations, (_, _, _) => false)
       and incidents.all_changes(before.incidents, (_, _, _) => false)
+      and snoozes.all_changes(before.snoozes, (_, _, _) => false)
       and servers.all_changes(before.servers, (_, was, now) => {
         earlier = was else return false
         later = now else return false
@@ -611,6 +650,7 @@ fn State.is_upgrade_of(self, before: State) -> Bool {
     and @statements.all_changes(before.statements, (_, _, _) => false)
     and @explanations.all_changes(before.explanations, (_, _, _) => false)
     and @incidents.all_changes(before.incidents, (_, _, _) => false)
+    and @snoozes.all_changes(before.snoozes, (_, _, _) => false)
 }
 
 fn is_stamp_of(tx: Tx, made: Stamp?) -> Bool { made?.id == tx.user_id and made?.at == tx.now }
@@ -703,6 +743,12 @@ pub fn State.approved_incidents(self, name: Str) -> List<Int> {
   numbers.filter(
     number => @incidents.read((name, number), row => row.decision?.is_approved == true) == true
   )
+}
+
+// Returns none if the server has no snooze, or it has run out.
+pub fn State.snoozed_until(self, name: Str, now: Moment) -> Moment? {
+  until = try @snoozes.get(name)
+  if now < until { until } else { none }
 }
 
 // Notes that the server has nothing left of its boots, apart from those in `kept`.

@@ -590,6 +590,46 @@ test "an incident comes before retirement, and changes no server, boot or archiv
   expect breaks(rule, retired, "ann", state => state.incidents.put(("idle", 1), incident_by("ann")))
 }
 
+fn State.snooze(edit self, time: Duration = 1h) { @snoozes.put("db", Moment.epoch() + time) }
+
+test "only an auditor who has never run a server changes its snooze" {
+  var before = with_explanation()
+  before.snooze()
+  expect allows(before, "urs", state => state.snooze(2h))
+  expect allows(before, "urs", state => state.snoozes.remove("db"))
+  expect breaks("its snooze", before, "urs", state => state.snoozes.put("web", Moment.epoch()))
+
+  before.people.put("ann", Person { name: "ann", role: :auditor })
+  for by in ["ann", "bo", "cy", "olga", "key:db", ""] {
+    expect breaks("its snooze", before, by, state => state.snooze(2h))
+    expect breaks("its snooze", before, by, state => state.snoozes.remove("db"))
+  }
+}
+
+test "a snooze runs out within 90 days" {
+  expect allows(sample(), "urs", state => state.snooze(7_776_000s))
+  expect breaks("runs out", sample(), "urs", state => state.snooze(7_776_001s))
+}
+
+test "a snooze has run out at the time that it ends" {
+  var state = sample()
+  state.snooze()
+  until = Moment.epoch() + 1h
+  expect state.snoozed_until("db", until - 1us) == until
+  expect state.snoozed_until("db", until) is none
+}
+
+test "a snooze changes no evidence" {
+  expect breaks("a snooze changes", with_incident(), "urs", state => {
+    state.snooze()
+    match each(0..3) {
+      0 => state.decide("urs", false)
+      1 => state.decide_incident("urs", true)
+      else => state.edit_server(server => server.last_check_in = Moment.epoch())
+    }
+  })
+}
+
 test "a stamp has its maker's id, and the time" {
   (rule, idle) = ("a stamp has", with_idle_server())
   expect breaks(rule, idle, "ann", state => state.retire("idle", idle.report("idle"), by: "urs"))
@@ -622,6 +662,7 @@ test "what a person changes is in the history" {
   expect is_missed(sample(), "ann", state => state.set_key("key:new"))
   expect is_missed(with_explanation(), "urs", state => state.decide("urs", false))
   expect is_missed(sample(), "ann", state => state.incidents.put(("db", 1), incident_by("ann")))
+  expect is_missed(sample(), "urs", state => state.snooze())
   expect broken_by_just(sample(), "key:db", state => state.leave_server("db", kept: Set())) is none
 
   var revived = sample()
@@ -649,6 +690,7 @@ test "earlier data is upgraded once, and no evidence changes" {
   expect breaks_upgrade(state => state.boots.remove(("db", 1)))
   expect breaks_upgrade(state => state.decide("urs", false))
   expect breaks_upgrade(state => state.incidents.put(("db", 1), incident_by("")))
+  expect breaks_upgrade(state => state.snooze())
   statement = Statement { report: Report {}, issued: stamp_of("") }
   expect breaks_upgrade(state => state.statements.put("db", statement))
 
