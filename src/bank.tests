@@ -173,6 +173,10 @@ pub fn User.snooze(self, seconds: Int, server: Str = "db") -> Reply {
   @client.put("/servers/{server}/snooze", body.finish())
 }
 
+pub fn User.end_snooze(self, server: Str = "db") -> Reply {
+  @client.delete("/servers/{server}/snooze")
+}
+
 // Each line is an entry's action, subject and detail.
 pub fn Bank.history_ends_with(self, lines: List<Text>) -> Bool {
   history = @urs.client.get("/history")

@@ -124,7 +124,8 @@ fn set_up_administrator(name: Str, with_keys: Bool) -> Customer {
 
   expect auditor.approve_incident(2, retired).status() == 200
   expect auditor.approve(2, retired).status() == 200
-  expect auditor.snooze(3_600, waiting).status() == 200
+  for server in [waiting, retired] { expect auditor.snooze(3_600, server).status() == 200 }
+  expect auditor.end_snooze(retired).status() == 204
   for to in [hire("{name}-deputy", "administrator"), administrator] {
     _ = olga.put("/servers/{live}/administrator", assignment_to(to))
   }

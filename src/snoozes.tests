@@ -1,3 +1,4 @@
+import tasks
 import server/scenarios { Reply, anonymous, power_loss, start, wait }
 import ./bank {
   Bank, assignment_to, check_in, confirm, entry, hire, log_in, open_bank, retiring_with_a_gap,
@@ -6,6 +7,14 @@ import ./bank {
 import ./main { with_service }
 
 fn Bank.snoozed_until(self) -> Text { @urs.client.get("/servers/db").json_at("snoozed_until") }
+
+fn Bank.history(self) -> Reply { @urs.client.get("/history") }
+
+// One field of the history's last entry.
+fn Bank.last_entry(self, field: Str) -> Text {
+  history = @history()
+  history.text_at("items.{history.int_at("items.size") - 1}.{field}")
+}
 
 fn refusal(reply: Reply) -> Text { "{reply.status()} {reply.text_at("error")}" }
 
@@ -17,8 +26,7 @@ test "a snooze is shown wherever its server is, and outlasts a restart and a han
     snoozed = bank.urs.snooze(3_600)
     expect snoozed.status() == 200 and snoozed.is_time_near("snoozed_until", 1h)
     expect bank.history_ends_with(["snoozed_server db Rack move"])
-    history = bank.urs.client.get("/history")
-    expect history.text_at("items.{history.int_at("items.size") - 1}.by.name") == "urs"
+    expect bank.last_entry("by.name") == "urs"
 
     power_loss()
     start([])
@@ -41,7 +49,46 @@ test "a new snooze replaces a longer one, and runs out with nothing in the histo
     expect bank.urs.snooze(2).json_at("snoozed_until") != "null"
     wait(3s)
     expect bank.snoozed_until() == "null"
+    expect bank.urs.end_snooze().status() == 204
     expect bank.history_ends_with(["snoozed_server db Rack move", "snoozed_server db Rack move"])
+  })
+}
+
+test "any auditor ends a snooze, and ending none changes nothing" with scenarios {
+  with_service(() => {
+    (bank, vera) = (open_bank(), hire("vera", "auditor"))
+    before = bank.history().body
+    expect vera.end_snooze().status() == 204 and bank.history().body == before
+
+    _ = bank.urs.snooze(3_600)
+    expect vera.end_snooze().status() == 204
+    expect ["action", "subject", "by.name"].map(field => bank.last_entry(field))
+      == ["ended_snooze", "db", "vera"]
+
+    ended = bank.history().body
+    power_loss()
+    start([])
+    expect bank.snoozed_until() == "null"
+    expect vera.end_snooze().status() == 204 and bank.history().body == ended
+  })
+}
+
+test "of snoozes and an end at the same time, the last in the history stands" with scenarios {
+  with_service(() => {
+    (bank, vera) = (open_bank(), hire("vera", "auditor"))
+    replies = simulate(only: [], () => tasks.map_index(3, i => match i {
+      0 => bank.urs.snooze(3_600)
+      1 => vera.snooze(7_200)
+      else => vera.end_snooze()
+    }))
+
+    expect replies.map(reply => reply.status()) == [200, 200, 204]
+    if bank.last_entry("action") == "ended_snooze" {
+      expect bank.snoozed_until() == "null"
+    } else {
+      last = if bank.last_entry("by.name") == "urs" { replies[0] } else { replies[1] }
+      expect bank.snoozed_until() == last.json_at("snoozed_until")
+    }
   })
 }
 
@@ -87,32 +134,40 @@ test "a retired server is snoozed, and its statement reads as it did" with scena
 
     expect bank.urs.snooze(3_600).status() == 200
     expect bank.statement().body == statement.body
+    expect bank.urs.end_snooze().status() == 204 and bank.snoozed_until() == "null"
   })
 }
 
-test "only an auditor who never ran a server snoozes it" with scenarios {
+test "only an auditor who never ran a server snoozes it, or ends its snooze" with scenarios {
   with_service(() => {
     (bank, bo) = (open_bank(), hire("bo", "administrator"))
     for user in [bank.ann, bo, log_in("olga")] {
       for server in ["db", "web"] {
         expect refusal(user.snooze(3_600, server)) == "403 not_allowed"
+        expect refusal(user.end_snooze(server)) == "403 not_allowed"
       }
     }
 
     for client in [bank.db, bank.basel, anonymous()] {
-      expect refusal(client.put("/servers/db/snooze", `{"seconds":1,"comment":"x"}`))
-        == refusal(client.post("/servers/db/incidents/1/approval", signed_by("urs")))
+      usual = refusal(client.post("/servers/db/incidents/1/approval", signed_by("urs")))
+      expect refusal(client.put("/servers/db/snooze", `{"seconds":1,"comment":"x"}`)) == usual
+      expect refusal(client.delete("/servers/db/snooze")) == usual
     }
 
     expect bank.urs.snooze(3_600, "web").status() == 404
+    expect bank.urs.end_snooze("web").status() == 404
 
     _ = bank.olga.put("/servers/db/administrator", assignment_to(bo))
     for user in [bank.ann, bo] {
       _ = bank.olga.put("/people/{user.id}/role", `{"role":"auditor"}`)
       expect refusal(user.snooze(3_600)) == "403 own_server"
+      expect refusal(user.end_snooze()) == "403 own_server"
     }
 
     expect bank.snoozed_until() == "null"
+
+    until = bank.urs.snooze(3_600).json_at("snoozed_until")
+    expect refusal(bank.ann.end_snooze()) == "403 own_server" and bank.snoozed_until() == until
   })
 }
 

@@ -46,6 +46,7 @@ pub type Action =
   | approved_incident
   | rejected_incident
   | snoozed_server
+  | ended_snooze
 
 // Something that a person did. `subject` is the name of the person, archive or server.
 pub data Event { by: Stamp, action: Action, subject: Text, detail: Text? = none }
