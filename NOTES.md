@@ -70,6 +70,8 @@
 - A closed finding that's mended and then comes back, under the same kind, is still closed.
 - A written-off server's last open boot isn't a finding. It's explained at retirement.
 - Nobody can take a changed statement off the attention list for good, but an auditor can snooze it.
+- A snoozed server with open findings is listed with all of its reasons, but only with no `?reason=`
+  or with `?reason=open_findings`.
 - A snooze stands if its auditor is removed, changes role or takes the server over.
 - A record is `overdue` by its age alone, even if there's no archive in use to resend it to.
 - Retiring a server ends its key. Receipts for it are still accepted, and its statement has

@@ -108,14 +108,30 @@ fn item_for(
   silent_before: Moment,
   now: Moment,
 ) -> Item? {
-  claim (result is not none) == match only {
-    some(reason) => reasons_for(state, name, server, silent_before).has(reason)
-    none => not reasons_for(state, name, server, silent_before).is_empty()
+  claim if not is_snoozed(state, name, now) {
+    (result is not none) == match only {
+      some(reason) => reasons_for(state, name, server, silent_before).has(reason)
+      none => not reasons_for(state, name, server, silent_before).is_empty()
+    }
+  }
+
+  claim if is_snoozed(state, name, now) {
+    (result is not none)
+      == ((only is none or only == :open_findings)
+        and not open_findings(state, name, state.report(name).gaps).is_empty())
   }
 
   reasons = reasons_for(state, name, server, silent_before)
   if not reasons.any(reason => only is none or only == reason) { return none }
+
+  // A snooze doesn't stand in for an incident, so it can't hide open findings (NOTES.md, rule 16).
+  shows_findings = reasons.has(:open_findings) and (only is none or only == :open_findings)
+  if state.snoozed_until(name, now) is not none and not shows_findings { return none }
   Item { server: format.Flat(servers.view(state, name, server, now)), reasons }
+}
+
+spec fn is_snoozed(state: State, name: Str, now: Moment) -> Bool {
+  state.snoozes.row(name) is some(until) and now < until
 }
 
 fn reasons_for(state: State, name: Str, server: Server, silent_before: Moment) -> List<Reason> {

@@ -1,7 +1,7 @@
 import server/scenarios { TestClient, anonymous, start, wait }
 import ./bank {
-  Bank, Entry, User, check_in, confirm, enroll, entry, hire, open_bank, ranges, retiring_with_a_gap,
-  with_a_loss,
+  Bank, Entry, User, assignment_to, check_in, confirm, enroll, entry, hire, open_bank, ranges,
+  retiring_with_a_gap, with_a_loss,
 }
 import ./main { with_service }
 
@@ -166,6 +166,90 @@ test "each reader pages through the servers that they may read" with scenarios {
     expect waiting.json_at("gaps") == `[{"boot":1,"kind":"lost","records":[{"first":1,"last":10}]}]`
     _ = bank.ann.explain()
     expect bank.attention("reason=awaiting_decision") == "db: awaiting_decision"
+  })
+}
+
+test "a snoozed server is left out for every reader, until its snooze is ended" with scenarios {
+  with_service(() => {
+    (bank, bo) = (open_bank(), hire("bo", "administrator"))
+    expect bank.attention() == "db: silent"
+    expect bank.urs.client.get("/attention").json_at("items.0.snoozed_until") == "null"
+    expect bank.ann.snooze(3_600).status() == 403 and bank.urs.snooze(0).status() == 400
+    expect bank.attention() == "db: silent"
+
+    _ = bank.urs.snooze(3_600)
+    for _ in 0..2 {
+      for reader in [bank.urs.client, bank.olga, bank.ann.client] {
+        expect pages(reader, "") == [[]] and pages(reader, "reason=silent") == [[]]
+      }
+
+      start([])
+    }
+
+    expect bank.olga.put("/servers/db/administrator", assignment_to(bo)).status() == 200
+    expect bank.attention() == ""
+    _ = bank.urs.end_snooze()
+    expect bank.attention() == "db: silent"
+  })
+}
+
+test "a server is listed again when its latest snooze runs out" with scenarios {
+  with_service(() => {
+    bank = open_bank()
+    _ = (bank.urs.snooze(7_776_000), bank.urs.snooze(2))
+    expect bank.attention() == ""
+    wait(3s)
+    expect bank.attention() == "db: silent"
+    expect bank.urs.client.get("/attention").json_at("items.0.snoozed_until") == "null"
+  })
+}
+
+test "a snooze hides overdue records, and a changed statement" with scenarios {
+  with_service(() => {
+    bank = open_bank()
+    for _ in 0..2 { _ = check_in(bank.db, [entry(1, 10, "open", [(1, 10)])]) }
+    expect bank.attention() == "db: overdue"
+    _ = bank.urs.snooze(3_600)
+    expect bank.attention() == ""
+    _ = bank.urs.end_snooze()
+
+    for archive in [bank.basel, bank.geneva] { _ = confirm(archive, 1, [(1, 10)]) }
+    _ = (check_in(bank.db, [entry(1, 10, "final", [])]), bank.retire())
+    _ = bank.olga.delete("/archives/geneva")
+    expect bank.attention() == "db: statement_changed"
+    _ = bank.urs.snooze(3_600)
+    expect bank.attention() == ""
+  })
+}
+
+test "no snooze hides open findings, whether they came before it or after" with scenarios {
+  with_service(() => {
+    bank = with_a_loss()
+    snoozed = bank.urs.snooze(3_600)
+    expect snoozed.status() == 200
+    expect bank.urs.client.get("/attention").json_at("items.0")
+      == snoozed.body.replace("}", `,"reasons":["open_findings"]}`)
+
+    _ = check_in(bank.db, [entry(1, 60, "open", [(51, 60)])])
+    expect bank.attention() == "db: open_findings overdue"
+    expect bank.attention("reason=open_findings") == "db: open_findings overdue"
+    expect bank.attention("reason=overdue") == ""
+
+    _ = (bank.ann.report_incident(), bank.urs.approve_incident(1))
+    expect bank.attention() == ""
+    _ = check_in(bank.db, [entry(1, 60, "open", [])])
+    expect bank.attention() == "db: open_findings"
+  })
+}
+
+test "pages pass over a snoozed server" with scenarios {
+  with_service(() => {
+    (bank, bo) = (open_bank(), hire("bo", "administrator"))
+    _ = (enroll(bank.olga, "db2", bank.ann), enroll(bank.olga, "web", bo))
+    _ = bank.urs.snooze(3_600, "db2")
+    expect bank.attention("limit=1") == "db: silent | web: silent"
+    expect pages(bank.ann.client, "limit=1") == [["db: silent"]]
+    expect pages(bo.client, "limit=1") == [["web: silent"]]
   })
 }
 
