@@ -18,6 +18,8 @@ type Step =
   | withdraw_lugano
   | write_off  // By mistake, since the server goes on.
   | report_incident(Verdict)
+  | snooze
+  | end_snooze
 
 data Record {
   boot: Int,
@@ -34,6 +36,7 @@ data World {
   trusts_lugano: Bool = true,
   was_written_off: Bool = false,
   incidents: List<Verdict> = [],
+  is_snoozed: Bool = false,
 }
 
 data Orders is Json { boots: List<BootOrders> }
@@ -80,6 +83,7 @@ fn World.has_open_findings(self) -> Bool {
 
 // Why the server needs attention, just after a check-in.
 fn World.reasons(self) -> List<Text> {
+  if @is_snoozed and not @has_open_findings() { return [] }
   var reasons = List<Text>()
   if @has_open_findings() { reasons.push("open_findings") }
   if @incidents.last() == :undecided { reasons.push("awaiting_decision") }
@@ -189,6 +193,14 @@ test "orders, counts, findings and retirement agree with what really happened" (
           world.was_written_off = true
         }
         :report_incident(verdict) => world.report_incident(bank, verdict)
+        :snooze => {
+          expect bank.urs.snooze(7_776_000).status() == 200
+          world.is_snoozed = true
+        }
+        :end_snooze => {
+          expect bank.urs.end_snooze().status() == 204
+          world.is_snoozed = false
+        }
       }
     }
 
