@@ -11,7 +11,7 @@ import shutil
 import sys
 
 from earlier_data import SIGNED, SIGNED_OFF, running
-from largest import attention, call, hire, log_in, report_incident
+from largest import attention, call, hire, log_in, report_incident, snooze
 
 EARLIER = pathlib.Path(__file__).resolve().parent / "before_incidents"
 LOST = [{"boot": 1, "kind": "lost", "records": [{"first": 1, "last": 50}]}]
@@ -71,6 +71,8 @@ def check():
         join(invite(log_in("oona"), "eva"), 204)
 
         ann, urs = log_in("ann"), log_in("urs")
+        assert [server["snoozed_until"] for server in call(urs, "/servers")["items"]] == [None] * 2
+        snooze(urs, "old")
         assert call(urs, "/servers/old/statement") == {**facts["statement"], "incidents": []}
         assert call(urs, "/servers/db/findings")["findings"] == LOST
         assert [name for name, _ in attention(urs, "reason=open_findings")] == ["db"]

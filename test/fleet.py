@@ -6,7 +6,7 @@
 import sys
 from concurrent.futures import ThreadPoolExecutor
 
-from largest import attention, call, hire, log_in, start
+from largest import attention, call, hire, log_in, snooze, start
 
 SERVERS = int(sys.argv[1]) if sys.argv[1:] else 2_500
 
@@ -33,6 +33,11 @@ def check():
     first = call(olga, "/attention?reason=overdue")
     assert first["items"] == [] and first["next"] is not None
     assert attention(olga, "reason=overdue") == []
+
+    _, urs = hire(olga, "urs", "auditor")
+    with ThreadPoolExecutor(16) as pool:
+        list(pool.map(lambda name: snooze(urs, name), names[:-1]))
+    assert attention(urs) == silent[-1:] and attention(bo) == []
 
 
 service = start()

@@ -64,6 +64,11 @@ def report_incident(administrator, server="db"):
     return call(administrator, f"/servers/{server}/incidents", incident, 201)
 
 
+def snooze(auditor, server="db"):
+    longest = {"seconds": 7_776_000, "comment": "\x01" * 500}
+    assert call(auditor, f"/servers/{server}/snooze", longest, 200, "PUT")["snoozed_until"]
+
+
 def singles(records):
     return [{"first": record, "last": record} for record in records]
 
@@ -104,6 +109,10 @@ def retire_the_largest_server():
     assert call(ann, "/servers/db/retirement", {}, 409)["error"] == "records_outstanding"
 
     assert attention(urs) == [("db", ["open_findings", "overdue"])]
+    snooze(urs)
+    assert attention(urs) == [("db", ["open_findings", "overdue"])]
+    assert attention(urs, "reason=overdue") == []
+    call(urs, "/servers/db/snooze", None, 204, "DELETE")
 
     call(ann, "/servers/db/write-off", {}, 204)
     report_incident(ann)
