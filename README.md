@@ -124,8 +124,8 @@ explanation has to cover. Approving that gets 409 `incident_undecided` while the
 undecided, and the statement's `incidents` are the numbers of the approved ones.
 
 `GET /attention` lists, by name, each server that the caller may read and that has any of these
-`reasons`, as of the request. **A page may be short or even empty, so follow `next` until it's
-null.**
+`reasons`, as of the request, unless a snooze hides it. **A page may be short or even empty, so
+follow `next` until it's null.**
 
 | Reason | Meaning |
 |-|-|
@@ -134,6 +134,28 @@ null.**
 | `overdue` | An outstanding record is old enough to be resent |
 | `silent` | It isn't retired, and has never checked in, or not for more than `?silent_after=` seconds (1 to 31,536,000, by default 86,400) |
 | `statement_changed` | Its statement has `has_changed` set |
+
+## Snoozing a server
+
+An auditor can put aside a server that they already know about, with `PUT /servers/:name/snooze`. It
+takes 1 to 7,776,000 `seconds` (90 days) and a `comment` of 1 to 500 bytes that aren't all blank,
+and no password. For that long, `GET /attention` leaves the server out for every reader, with or
+without `?reason=`.
+
+**A snooze never hides open findings,** whether they came before it or after. Until they're mended
+or an incident for them is approved, the server stays on the list with all of its reasons, and
+`?reason=open_findings` finds it. Any other `?reason=` leaves it out.
+
+- Only an auditor who has never been responsible for the server may snooze it or end its snooze.
+  Another auditor gets 403 `own_server`, and any other person 403 `not_allowed`.
+- It works at any stage, even retired, and lasts through restarts, handovers and retirement. A new
+  snooze replaces the old one, even if it's shorter.
+- Wherever a server is shown, `snoozed_until` is the time that its snooze ends, or null if it has
+  none or that has passed.
+- `DELETE /servers/:name/snooze` ends it, with 204. With none running, it also gives 204, and
+  changes nothing.
+- The history has `snoozed_server`, with the comment as its `detail`, and `ended_snooze`. A snooze
+  that runs out adds nothing.
 
 ## When a key ends
 
@@ -159,6 +181,7 @@ release can't open it afterward, so take a backup first.
   since. A server that's already retired stays retired, and its statement stays as it was issued,
   with no `incidents`.
 - **Past losses** are open findings, unless their server is retired.
+- **Servers** have no snooze.
 - **Invitations** that nobody has accepted end at that start if their operator was already removed,
   and the log names those people. Anyone who has joined with such a code stays.
 
@@ -189,6 +212,7 @@ JSON, and a refusal is `{"error": code, "message": …}`. A list is `{"items", "
 | Auditor | `POST /servers/:name/explanations/:number/approval` | `{password}`, and a `comment` if wanted |
 | | `POST /servers/:name/explanations/:number/rejection` | `{comment, password}` |
 | | `POST /servers/:name/incidents/:number/approval`, `…/rejection` | As for an explanation |
+| | `PUT /servers/:name/snooze` | `{seconds, comment}`. Replies with the server. `DELETE` ends it |
 | Readers | `GET /servers`, `GET /servers/:name` | `?stage=` is `in_service`, `retiring` or `retired` |
 | | `GET /attention` | Servers with their `reasons`. `?reason=` keeps those that have that one |
 | | `GET /servers/:name/custody` | The counts, outstanding records, gaps and receipts now |
@@ -234,9 +258,10 @@ written as JSON:
 - A server has the reason `open_findings` exactly when it has any. So until it's retired, it has
   that reason while a known record is neither archived nor on the server, unless an approved
   incident names that record.
-- A server that a page looks at belongs on the list exactly when it has a reason, or the one that
-  was asked for, and it's shown with all of its reasons. That the pages reach every server is only
-  tested.
+- A server that a page looks at, and that has no snooze running, belongs on the list exactly when it
+  has a reason, or the one that was asked for. A snoozed one belongs there exactly when it has open
+  findings and no other reason was asked for. Each is shown with all of its reasons. That the pages
+  reach every server, and leave out those that don't belong, is only tested.
 
 **Proved of every route,** including any that's added later. These are also checked on every change:
 - A boot is never removed, its counts never fall, and once closed it stays closed with the same
@@ -260,6 +285,9 @@ written as JSON:
   incident, and only on the latest.
 - Only a server's administrator signs an incident for it. Signing or deciding one comes before
   retirement, and changes no server, boot or archive, so it changes no count, gap or order.
+- Only an auditor who has never been the server's administrator snoozes it or ends its snooze, and
+  no snooze is set for more than 90 days. Doing either changes no server, boot, archive, statement,
+  explanation or incident, so it changes no count, gap or order.
 - A statement, a retired server, a decision, what an explanation or an incident says, and the
   history's entries are never changed or removed. Each stamp on them has its maker's id and the
   time.
@@ -280,15 +308,17 @@ administrator has no server with a key, and no archive has a key that a removed 
 - Parsing requests and writing JSON, and the few lines of each handler that pass the caller and the
   request to the proved functions and send their answer.
 - That valid requests other than check-ins are accepted, and that what they save is what was asked
-  for, such as an explanation's text, an incident's findings, a withdrawal or a write-off.
+  for, such as an explanation's text, an incident's findings, a withdrawal, a write-off or a
+  snooze's length.
+- What `snoozed_until` shows, and that ending no snooze changes nothing.
 - When a server has each of the other four reasons, and the order of findings, of reasons and of a
   statement's incidents.
 - Signing in: passwords, sessions, invitations, and that each key stands for one machine.
 - That an ended key gets 401 and never works again, that `has_key` says so, and that a removed
   person can't sign in, and that a removed operator's unused codes end.
 - That a start lists the operator whom it adds, and what the first start does with earlier data.
-  The upgrade of keys and operators is proved to change no history, boot, explanation, incident or
-  statement, and nothing of a server but to end its key. test/earlier_data.py and
+  The upgrade of keys and operators is proved to change no history, boot, explanation, incident,
+  snooze or statement, and nothing of a server but to end its key. test/earlier_data.py and
   test/before_incidents.py start on data that earlier releases wrote.
 - That retiring a server leaves its report as it was, so a new statement isn't flagged.
 - The digests, the limits in NOTES.md, and who may read people, archives and the history.
