@@ -228,6 +228,11 @@ JSON, and a refusal is `{"error": code, "message": …}`. A list is `{"items", "
 The proofs take the server library's code on trust. They're about requests that run to their end,
 and not those that a limit on size, time, memory or disk stops.
 
+They also take each machine at its word, with one assumption. If an archive reports a record past an
+open boot's count, the records from that count up to it are taken to be on the server, until it
+closes the boot or leaves it out of a check-in. **So those records aren't lost, overdue or a
+finding, even if nobody has them.**
+
 **Proved of check-ins and receipts,** from the request as it was parsed to the reply before it's
 written as JSON:
 - A server is told to erase exactly the records that it holds and that two different archives in
@@ -258,10 +263,12 @@ written as JSON:
 - A server has the reason `open_findings` exactly when it has any. So until it's retired, it has
   that reason while a known record is neither archived nor on the server, unless an approved
   incident names that record.
-- A server that a page looks at, and that has no snooze running, belongs on the list exactly when it
-  has a reason, or the one that was asked for. A snoozed one belongs there exactly when it has open
-  findings and no other reason was asked for. Each is shown with all of its reasons. That the pages
-  reach every server, and leave out those that don't belong, is only tested.
+- A server with no snooze running is picked for the list exactly when it has a reason, or with
+  `?reason=`, that reason.
+- A snoozed server is picked exactly when it has open findings, and `?reason=` is absent or is
+  `open_findings`.
+- A listed server is shown with all of its reasons. That the pages show every server that's picked,
+  and no other, is only tested.
 
 **Proved of every route,** including any that's added later. These are also checked on every change:
 - A boot is never removed, its counts never fall, and once closed it stays closed with the same
@@ -270,10 +277,12 @@ written as JSON:
   starts out as on the server exactly when it's past all that the server has listed.
 - Only its administrator writes a server off, and only its key undoes that.
 - Only an archive's key adds to its receipts, and no receipt is taken back.
-- Only an operator changes people and archives, or assigns a server, and a withdrawal is final.
-  That operator is among the people, and is still an operator afterward, so one always remains.
-- Nobody makes someone else an operator, or changes an operator's role, and one who has left stays
-  gone. A server is assigned only to an administrator.
+- Only an operator changes people and archives, and a withdrawal is final.
+- Only an operator assigns a server, and only to an administrator.
+- An operator who makes such a change is listed among the people, and is still an operator
+  afterward, so one always remains.
+- Nobody makes someone else an operator, changes an operator's role, or brings back a removed
+  operator.
 - Only a server's administrator gives it a key, or starts or cancels its retirement.
 - A handover leaves a server with no key.
 - A server is retired only with a statement that is its report from just before, and that has nothing
@@ -289,20 +298,22 @@ written as JSON:
   no snooze is set for more than 90 days. Doing either changes no server, boot, archive, statement,
   explanation or incident, so it changes no count, gap or order.
 - A statement, a retired server, a decision, what an explanation or an incident says, and the
-  history's entries are never changed or removed. Each stamp on them has its maker's id and the
-  time.
-- A person's change to any of these adds to the history. A server that's written off is named there
-  for good, but otherwise what an entry says is only tested.
+  history's entries are never changed or removed. Whatever is signed, issued or added to the history
+  has the id of the person who did it, and the time.
+- A person's change to people, archives, servers, explanations, incidents or snoozes adds to the
+  history. A server that's written off is named there for good, but otherwise what an entry says is
+  only tested.
 
 **Checked on every change,** which saves nothing if it fails: someone who stops being an
 administrator has no server with a key, and no archive has a key that a removed operator asked for.
 
 **Proved of access,** for the routes that exist today:
-- Explaining, reporting an incident, approving, rejecting and asking for a key each call
-  `database.write` only after the caller's password has passed its check.
-- Anyone but an operator, an auditor and its administrator who asks for a server, or its custody,
-  gaps, findings, explanations, incidents or statement, gets just what they would if there were no
-  data at all. `GET /servers` and `GET /attention` list only servers that the caller may read.
+- An explanation, an incident, a decision or a new key is saved only after the caller's password has
+  passed its check.
+- Only operators, auditors and its administrator can read a server, or its custody, gaps, findings,
+  explanations, incidents or statement. Anyone else gets just what they would if there were no data
+  at all.
+- `GET /servers` and `GET /attention` list only servers that the caller may read.
 
 **Only tested:**
 - Parsing requests and writing JSON, and the few lines of each handler that pass the caller and the
@@ -314,8 +325,9 @@ administrator has no server with a key, and no archive has a key that a removed 
 - When a server has each of the other four reasons, and the order of findings, of reasons and of a
   statement's incidents.
 - Signing in: passwords, sessions, invitations, and that each key stands for one machine.
-- That an ended key gets 401 and never works again, that `has_key` says so, and that a removed
-  person can't sign in, and that a removed operator's unused codes end.
+- That an ended key gets 401 and never works again, and that `has_key` says so.
+- That a removed person can't sign in or read anything, that a removed administrator or auditor
+  can't be brought back, and that a removed operator's unused codes end.
 - That a start lists the operator whom it adds, and what the first start does with earlier data.
   The upgrade of keys and operators is proved to change no history, boot, explanation, incident,
   snooze or statement, and nothing of a server but to end its key. test/earlier_data.py and
