@@ -1,0 +1,161 @@
+#!/usr/bin/env python3
+"""Starts the built service on data from the first release (72d6209), both as that left it and after
+a later one (8ab3e98) has used it.
+
+Those two wrote test/first_release/, as the programs of `first_release.py --write FIRST LATER`.
+"""
+import json
+import os
+import pathlib
+import shutil
+import sys
+
+from earlier_data import SIGNED, running
+from largest import attention, call, hire, log_in
+
+EARLIER = pathlib.Path(__file__).resolve().parent / "first_release"
+
+
+def span(first, last):
+    return [{"first": first, "last": last}]
+
+
+def gap(boot, kind, records=()):
+    return {"boot": boot, "kind": kind, "records": list(records)}
+
+
+class Bank:
+    """Ann administers every server, and Urs audits."""
+
+    def __init__(self, keys):
+        self.keys = keys
+        self.olga, self.ann, self.urs = (log_in(name) for name in ["olga", "ann", "urs"])
+
+    def enroll(self, server):
+        people = call(self.olga, "/people")["items"]
+        ann_id = next(person["id"] for person in people if person["name"] == "ann")
+        call(self.olga, "/servers", {"name": server, "administrator": ann_id}, 201)
+        self.keys[server] = call(self.ann, f"/servers/{server}/key", SIGNED, 201)["key"]
+
+    def play(self, server, steps):
+        for step in steps:
+            step(self, server)
+
+    def shows(self, server):
+        """Its archived, pending and lost counts, outstanding records, findings and reasons."""
+        custody = call(self.urs, f"/servers/{server}/custody")
+        return (
+            [custody["tally"][count] for count in ["archived", "pending", "lost"]],
+            {item["boot"]: item["records"] for item in custody["outstanding"]},
+            call(self.urs, f"/servers/{server}/findings")["findings"],
+            # The saved check-ins get older with each day, so they may be silent by now.
+            [reason for reason in self.reasons(server) if reason != "silent"],
+        )
+
+    def reasons(self, server):
+        return dict(attention(self.urs, "limit=200")).get(server, [])
+
+
+def entry(boot, produced, ending, held=()):
+    return {"boot": boot, "produced": produced, "ending": ending, "held": list(held)}
+
+
+def check_in(*boots):
+    def step(bank, server):
+        call(bank.keys[server], f"/servers/{server}/check-ins", {"boots": boots})
+
+    return step
+
+
+def confirm(boot, first, last, archive="basel"):
+    def step(bank, server):
+        receipt = {"server": server, "boot": boot, "records": span(first, last)}
+        call(bank.keys[archive], f"/archives/{archive}/receipts", receipt, 204)
+
+    return step
+
+
+def write_off(bank, server):
+    call(bank.ann, f"/servers/{server}/write-off", {}, 204)
+
+
+def retire(bank, server):
+    call(bank.ann, f"/servers/{server}/retirement", {}, 202)
+
+
+def expect(*shown):
+    def step(bank, server):
+        assert bank.shows(server) == shown, (server, bank.shows(server))
+
+    return step
+
+
+def cases():
+    """Each server's steps on the first release, on the later one, and on today's."""
+    found = {}
+
+    def add(name, earlier, receipt, today):
+        found[f"{name}-receipt-first"] = (earlier + [receipt], [], today)
+        found[f"{name}-receipt-later"] = (earlier, [receipt], today)
+        found[f"{name}-receipt-today"] = (earlier, [], [receipt] + today)
+
+    def loss(boot):
+        return [gap(boot, "lost", span(1, 50)), gap(boot, "single_copy", span(51, 60))]
+
+    archived = [check_in(entry(1, 10, "closed")), confirm(1, 1, 10), confirm(1, 1, 10, "geneva")]
+    is_lost = expect([10, 10, 50], {}, loss(2), ["open_findings"])
+    add("written-off", archived + [write_off], confirm(2, 51, 60), [is_lost, retire])
+
+    holding = check_in(entry(1, 10, "closed", span(1, 10)))
+    is_pending = expect([0, 70, 0], {1: span(1, 10), 2: span(1, 60)}, [], ["overdue"])
+    add("came-back", [holding, write_off, holding], confirm(2, 51, 60), [is_pending])
+
+    findings = loss(1) + [gap(1, "open_boot")]
+    is_lost = expect([0, 10, 50], {}, findings, ["open_findings"])
+    has_begun = expect([0, 15, 50], {3: span(1, 5)}, findings, ["open_findings"])
+    today = [is_lost, retire, confirm(3, 1, 5), has_begun]
+    add("left-out", [check_in(entry(2, 0, "final"))], confirm(1, 51, 60), today)
+    return found
+
+
+def write(first, later):
+    keys = {}
+    for release, (program, folder) in enumerate([(first, "untouched"), (later, "reopened")]):
+        os.environ["PROGRAM"] = program
+        with running():
+            if release == 0:
+                olga = log_in("olga")
+                hire(olga, "ann", "administrator")
+                hire(olga, "urs", "auditor")
+                for archive in ["basel", "geneva"]:
+                    call(olga, "/archives", {"name": archive}, 201)
+                    keys[archive] = call(olga, f"/archives/{archive}/key", SIGNED, 201)["key"]
+
+            bank = Bank(keys)
+            for server, steps in cases().items():
+                if release == 0:
+                    bank.enroll(server)
+                bank.play(server, steps[release])
+
+        # state.room is only disk space that the store keeps in reserve.
+        shutil.copytree("data", EARLIER / folder, ignore=shutil.ignore_patterns("state.room"))
+
+    (EARLIER / "keys.json").write_text(json.dumps(keys, indent=2) + "\n")
+
+
+def check(folder):
+    keys = json.loads((EARLIER / "keys.json").read_text())
+    shutil.copytree(EARLIER / folder, "data")
+    with running():
+        bank = Bank(keys)
+        for server, (_, later, today) in cases().items():
+            bank.play(server, later + today if folder == "untouched" else today)
+
+    shutil.rmtree("data")
+
+
+if sys.argv[1:2] == ["--write"]:
+    write(*sys.argv[2:])
+else:
+    check("untouched")
+    check("reopened")

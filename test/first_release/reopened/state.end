@@ -1,0 +1,2 @@
+
+868479213 35390 75 2 5439

@@ -1,0 +1,2 @@
+
+231449218 27754 66 2 5439

@@ -1,0 +1,1 @@
+JæªkVËTDÉZ¼(Ö˜ÈÄ/1oXÜØ>k©Ð=]$V
