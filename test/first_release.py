@@ -7,6 +7,7 @@ Those two wrote test/first_release/, as the programs of `first_release.py --writ
 import json
 import os
 import pathlib
+import random
 import shutil
 import sys
 
@@ -115,7 +116,53 @@ def cases():
     has_begun = expect([0, 15, 50], {3: span(1, 5)}, findings, ["open_findings"])
     today = [is_lost, retire, confirm(3, 1, 5), has_begun]
     add("left-out", [check_in(entry(2, 0, "final"))], confirm(1, 51, 60), today)
+
+    # An open boot that has produced nothing shows that it was listed, unless it has a receipt.
+    just_begun = check_in(entry(2, 0, "open"))
+    add("just-begun", [just_begun], confirm(1, 51, 60), [is_lost])
+    outstanding = {1: span(1, 60), 2: span(1, 5)}
+    is_pending = expect([0, 65, 0], outstanding, [gap(1, "open_boot")], ["open_findings"])
+    is_lost = expect([0, 15, 50], {2: span(1, 5)}, findings, ["open_findings"])
+    today = [is_pending, just_begun, is_lost]
+    add("unclear", [just_begun, confirm(2, 1, 5)], confirm(1, 51, 60), today)
     return found
+
+
+def drawn():
+    """Each server's steps on the first release and on the later one. A boot has three records, and
+    a server that lists it holds the first."""
+    rng = random.Random(1)
+
+    def below(limit):
+        return int(rng.random() * limit)  # Only random() is the same in every version of Python.
+
+    def step():
+        kind = below(5)
+        if kind < 2:
+            listed = [boot for boot in range(1, 5) if below(3) == 0]
+            endings = {boot: "closed" if boot % 2 else "open" for boot in listed}
+            return check_in(*(entry(boot, 3, endings[boot], span(1, 1)) for boot in listed))
+        if kind < 4:
+            record = 1 + below(3)
+            return confirm(1 + below(5), record, record, ["basel", "geneva"][below(2)])
+        return write_off
+
+    def steps(count):
+        return [step() for _ in range(count)]
+
+    return {f"drawn-{i}": (steps(1 + below(4)), steps(below(3))) for i in range(60)}
+
+
+def compare_with_twin(bank, server, steps):
+    """It mustn't matter which release took the steps, now or when archives report more boots."""
+    twin = f"{server}-twin"
+    bank.enroll(twin)
+    bank.play(twin, steps)
+    for further in [[], [confirm(boot, 2, 2) for boot in range(1, 6)]]:
+        for name in [server, twin]:
+            bank.play(name, further)
+        ours, theirs = (call(bank.urs, f"/servers/{name}/custody") for name in [server, twin])
+        assert ours == theirs, (server, ours["tally"], theirs["tally"])
 
 
 def write(first, later):
@@ -132,7 +179,7 @@ def write(first, later):
                     keys[archive] = call(olga, f"/archives/{archive}/key", SIGNED, 201)["key"]
 
             bank = Bank(keys)
-            for server, steps in cases().items():
+            for server, steps in {**cases(), **drawn()}.items():
                 if release == 0:
                     bank.enroll(server)
                 bank.play(server, steps[release])
@@ -148,6 +195,8 @@ def check(folder):
     shutil.copytree(EARLIER / folder, "data")
     with running():
         bank = Bank(keys)
+        for server, (first, later) in drawn().items():
+            compare_with_twin(bank, server, first if folder == "untouched" else first + later)
         for server, (_, later, today) in cases().items():
             bank.play(server, later + today if folder == "untouched" else today)
 

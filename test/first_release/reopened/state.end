@@ -1,2 +1,3 @@
 
-868479213 35390 75 2 5439
+715315309 138637 423 2 5438
+

@@ -1,2 +1,2 @@
 
-231449218 27754 66 2 5439
+2524993390 116970 359 2 5438

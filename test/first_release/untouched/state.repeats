@@ -1,1 +1,1 @@
-JæªkVËTDÉZ¼(Ö˜ÈÄ/1oXÜØ>k©Ð=]$V
+áÇzA·ÉÏl#Î±2ÚÂFX÷6Ì™ª?µÈÖo‘špÙpÆ:Ï
