@@ -188,6 +188,7 @@ pub type State {
   // upgrade.stet sets these before any request is served.
   pub is_upgraded: Bool = false,
   pub are_invitations_upgraded: Bool = false,
+  pub are_servers_upgraded: Bool = false,
 }
 
 pub State is store.Tables
@@ -212,15 +213,25 @@ pub State is saved_state.Stored {
       snoozes,
       is_upgraded,
       are_invitations_upgraded: _,
+      are_servers_upgraded,
     } = after
 
-    // No person makes the upgrade, so it has this rule in place of the others.
+    // No person makes an upgrade, so each of these two has one rule in place of the others.
     if is_upgraded != before.is_upgraded {
       kept_upgrade = tx.keeps_rule(
         "earlier data is upgraded once, and no evidence changes",
         is_upgraded and after.is_upgrade_of(before),
       )
       proved require kept_upgrade
+      return
+    }
+
+    if are_servers_upgraded != before.are_servers_upgraded {
+      kept_recovery = tx.keeps_rule(
+        "what earlier data left out of a server is recovered once, and no evidence changes",
+        are_servers_upgraded and after.is_recovery_of(before),
+      )
+      proved require kept_recovery
       return
     }
 
@@ -648,6 +659,30 @@ fn State.is_upgrade_of(self, before: State) -> Bool {
       was is some(earlier) and now == Server { ..earlier, key_id: none }
     })
     and @boots.all_changes(before.boots, (_, _, _) => false)
+    and @statements.all_changes(before.statements, (_, _, _) => false)
+    and @explanations.all_changes(before.explanations, (_, _, _) => false)
+    and @incidents.all_changes(before.incidents, (_, _, _) => false)
+    and @snoozes.all_changes(before.snoozes, (_, _, _) => false)
+}
+
+// A boot may leave its server only if that has counted none of its records, so no order changes.
+fn State.is_recovery_of(self, before: State) -> Bool {
+  @servers.all_changes(before.servers, (_, was, now) => {
+    earlier = was else return false
+    later = now else return false
+    Server { latest_boot, is_written_off, .. } = later
+    later == Server { ..earlier, latest_boot, is_written_off }
+      and latest_boot >= earlier.latest_boot
+      and (is_written_off or not earlier.is_written_off)
+  })
+    and @boots.all_changes(before.boots, (_, was, now) => {
+      var gone = was else return false
+      gone.leave_server()
+      gone.produced == 0 and now == gone
+    })
+    and @people.all_changes(before.people, (_, _, _) => false)
+    and @history.all_changes(before.history, (_, _, _) => false)
+    and @archives.all_changes(before.archives, (_, _, _) => false)
     and @statements.all_changes(before.statements, (_, _, _) => false)
     and @explanations.all_changes(before.explanations, (_, _, _) => false)
     and @incidents.all_changes(before.incidents, (_, _, _) => false)

@@ -697,3 +697,48 @@ test "earlier data is upgraded once, and no evidence changes" {
   upgraded = State { ..sample(), is_upgraded: true }
   expect broken_by_just(upgraded, "", state => state.is_upgraded = false) is not none
 }
+
+fn breaks_recovery(make_edit: fn(edit State)) -> Bool {
+  var before = with_explanation()
+  before.reach_boot(2)
+  before.set_written_off(true)
+  before.boots.put(("db", 3), Boot())
+  broken = broken_by_just(before, "", state => {
+    state.are_servers_upgraded = true
+    make_edit(edit state)
+  })
+
+  broken is not none
+}
+
+fn State.edit_boot(edit self, number: Int, make_edit: fn(edit Boot)) {
+  _ = @boots.update(("db", number), make_edit)
+}
+
+test "what earlier data left out of a server is recovered once, and no evidence changes" {
+  expect not breaks_recovery(state => state.reach_boot(3))
+  expect breaks_recovery(state => state.reach_boot(1))
+  expect breaks_recovery(state => state.set_written_off(false))
+  expect breaks_recovery(state => state.set_key(none))
+  expect breaks_recovery(state => state.set_stage(:in_service))
+
+  expect not breaks_recovery(state => state.edit_boot(3, boot => boot.leave_server()))
+  expect breaks_recovery(state => state.edit_boot(2, boot => boot.leave_server()))
+  expect breaks_recovery(state => state.boots.remove(("db", 3)))
+  expect breaks_recovery(state => state.edit_boot(3, boot => {
+    boot.leave_server()
+    boot.add_receipt("basel", Ranges.through(1))
+  }))
+
+  expect breaks_recovery(state => state.dismiss("cy"))
+  expect breaks_recovery(state => state.note_write_off("db"))
+  expect breaks_recovery(state => state.archives.put("closed", Archive {}))
+  expect breaks_recovery(state => state.decide("urs", false))
+  expect breaks_recovery(state => state.incidents.put(("db", 1), incident_by("")))
+  expect breaks_recovery(state => state.snooze())
+  statement = Statement { report: Report {}, issued: stamp_of("") }
+  expect breaks_recovery(state => state.statements.put("db", statement))
+
+  recovered = State { ..sample(), are_servers_upgraded: true }
+  expect broken_by_just(recovered, "", state => state.are_servers_upgraded = false) is not none
+}

@@ -1,9 +1,10 @@
 // Brings data from an earlier release under today's rules, at the first start on it.
 import server/rules
 import server/saved_state { Tx }
+import ./boots { Boot }
 import ./machine_keys
 import ./people
-import ./state { database, Person, State, operator_level }
+import ./state { database, Person, Server, State, operator_level }
 
 pub fn run_once() {
   database.change(rules.no_caller(), (state, tx) => {
@@ -15,12 +16,23 @@ pub fn run_once() {
     state.is_upgraded = true
   })
 
-  // A later release added this, so data that has had the change above may still need it.
+  // Later releases added these, so data that has had the change above may still need them.
   database.change(rules.no_caller(), (state, tx) => {
     if state.are_invitations_upgraded { return }
     tx.allow_when_full()
     people.end_outdated_invitations(state, edit tx)
     state.are_invitations_upgraded = true
+  })
+
+  database.change(rules.no_caller(), (state, tx) => {
+    if state.are_servers_upgraded { return }
+    tx.allow_when_full()
+    for name in state.servers.all().keys() {
+      recover_write_off(edit state, name)
+      recover_latest_boot(edit state, name)
+    }
+
+    state.are_servers_upgraded = true
   })
 }
 
@@ -72,4 +84,40 @@ fn standing_keys(state: State) -> Map<Text, Text> {
   }
 
   askers
+}
+
+// The first release kept a write-off only in the history, and by taking each boot off the server.
+fn recover_write_off(edit state: State, name: Str) {
+  write_offs = state.history.all_with_key(it => it.write_offs, name)
+  latest = write_offs.reversed().limit(1).values().first() else return
+
+  // Only a check-in puts a listed boot back, which shows even if the clock was set back meanwhile.
+  if state.boots.all_with_key(it => it.on_server, name).values().any(was_listed) { return }
+  _ = state.servers.update(name, server => {
+    has_checked_in = server.last_check_in is some(at) and at > latest.by.at
+    if not has_checked_in { server.is_written_off = true }
+  })
+}
+
+// Nor did it keep the highest boot that was listed, so a receipt could put a lower one on the
+// server.
+fn recover_latest_boot(edit state: State, name: Str) {
+  server = state.servers.get(name) else return
+  boots = state.boots.all().under(name).to_list()
+  latest_boot = boots.last_where(((_, boot)) => was_listed(boot))?.0.1 else return
+  if latest_boot <= server.latest_boot { return }
+
+  // Boots up to the saved number are right already, since the check-in that saved it saw to them.
+  state.servers.put(name, Server { ..server, latest_boot })
+  for (key, _) in boots {
+    if server.latest_boot < key.1 < latest_boot {
+      _ = state.boots.update(key, boot => if not was_listed(boot) { boot.leave_server() })
+    }
+  }
+}
+
+// A boot that only archives have reported is open, has produced nothing, and has a receipt. One
+// that was listed may look the same, and then counts as unlisted.
+fn was_listed(boot: Boot) -> Bool {
+  boot.ending != :open or boot.produced > 0 or boot.receipts.is_empty()
 }
