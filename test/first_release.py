@@ -125,6 +125,13 @@ def cases():
     is_lost = expect([0, 15, 50], {2: span(1, 5)}, findings, ["open_findings"])
     today = [is_pending, just_begun, is_lost]
     add("unclear", [just_begun, confirm(2, 1, 5)], confirm(1, 51, 60), today)
+
+    # Only today's check-ins count toward the two that a record may be missing from.
+    stuck = check_in(entry(1, 0, "open"))
+    is_pending = expect([0, 60, 0], {1: span(1, 60)}, [], [])
+    is_lost = expect([0, 10, 50], {}, loss(1), ["open_findings"])
+    today = [is_pending, stuck, is_pending, stuck, is_lost]
+    found["uncounted"] = ([confirm(1, 51, 60), stuck, stuck], [], today)
     return found
 
 

@@ -1,3 +1,2 @@
 
-715315309 138637 423 2 5438
-
+3462229654 140144 428 2 5439

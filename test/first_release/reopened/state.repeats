@@ -1,1 +1,1 @@
-áÇzA·ÉÏl#Î±2ÚÂFX÷6Ì™ª?µÈÖo‘špÙpÆ:Ï
+¥½dé#w­Æ@ñ>Èƒû‰ª^ÚCımÃ¨uÎ	 œa»A

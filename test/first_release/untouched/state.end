@@ -1,2 +1,2 @@
 
-2524993390 116970 359 2 5438
+1021829605 118476 364 2 5439
