@@ -128,6 +128,25 @@ pub spec fn Boot.server_may_have(self, record: Int) -> Bool {
   @held.has(record) or (@is_on_server and @ending == :open and @produced < record <= @known)
 }
 
+// Proves how long a server is taken to have a record that it hasn't counted. Nothing calls this.
+pub fn two_check_ins_settle_a_record(
+  start: Boot,
+  first: Declaration,
+  archive: Str,
+  received: Ranges,
+  second: Declaration,
+  record: Int,
+) -> ProofOnly<Bool> fails Contradiction {
+  claim if succeeds { result }
+
+  var boot = copy start
+  boot.declare(first)
+  boot.add_receipt(archive, received)
+  boot.declare(second)
+  is_new = second.ending == :open and max(start.known, second.produced) < record <= boot.known
+  proof_only(boot.server_may_have(record) == (second.held.has(record) or is_new))
+}
+
 // A boot's known records, by where they are. The middle two are the pending ones.
 pub data Custody {
   archived: Ranges,

@@ -12,7 +12,8 @@ type Verdict = approved | rejected | undecided
 type Step =
   | produce
   | deliver(Site, Pick)
-  | lose(Pick)  // The server's disk loses a record.
+  | run_ahead(Site, Pick)  // An archive confirms a record that the server hasn't produced.
+  | lose(Pick)             // The server's disk loses a record.
   | reboot
   | check_in_and_erase
   | withdraw_lugano
@@ -24,14 +25,17 @@ type Step =
 data Record {
   boot: Int,
   number: Int,
+  is_produced: Bool = true,
   is_on_disk: Bool = true,
   is_reported: Bool = false,
+  check_ins: Int = 0,  // How many have listed its boot since it became known.
   sites: List<Site> = [],
   closed_as: List<Text> = [],  // The kinds that approved incidents have named it under.
 }
 
 data World {
   boot: Int = 1,
+  has_signed_off: Bool = false,
   records: List<Record> = [],
   trusts_lugano: Bool = true,
   was_written_off: Bool = false,
@@ -63,14 +67,21 @@ fn World.owed(self, record: Record) -> List<Text> {
   Site.all.filter(site => @trusts(site) and not record.sites.has(site)).map(site => Text(site.name))
 }
 
+fn World.is_closed(self, boot: Int) -> Bool { boot < @boot or @has_signed_off }
+
+fn World.is_taken_to_be_on_server(self, record: Record) -> Bool {
+  if record.is_produced { return record.is_on_disk }
+  not @is_closed(record.boot) and record.check_ins < 2
+}
+
 // The kinds of gap that the record should be in.
 fn World.gap_kinds(self, record: Record) -> List<Text> {
-  if record.is_on_disk { return [] }
-  match @copies(record) {
-    0 => ["lost"]
-    1 => ["single_copy"]
-    else => []
-  }
+  var kinds = List<Text>()
+  if @is_taken_to_be_on_server(record) { return kinds }
+  if @copies(record) == 0 { kinds.push("lost") }
+  if @copies(record) == 1 { kinds.push("single_copy") }
+  if @is_closed(record.boot) and not record.is_produced { kinds.push("undeclared") }
+  kinds
 }
 
 fn World.open_kinds(self, record: Record) -> List<Text> {
@@ -91,9 +102,28 @@ fn World.reasons(self) -> List<Text> {
   reasons
 }
 
-fn World.produced_in(self, boot: Int) -> Int { @records.count(record => record.boot == boot) }
+fn World.produced_in(self, boot: Int) -> Int {
+  @records.count(record => record.boot == boot and record.is_produced)
+}
 
-fn World.inventory(self, last_ending: Str) -> List<Entry> {
+// Returns the position of a record of the running boot, which makes it and all before it known.
+fn World.reach(edit self, number: Int) -> Int {
+  for lower in @records.count(record => record.boot == @boot) + 1..=number {
+    @records.push(Record { boot: @boot, number: lower, is_produced: false, is_on_disk: false })
+  }
+
+  @records.find_where(record => record.boot == @boot and record.number == number)
+    else panic("it was just added")
+}
+
+fn World.produce(edit self) {
+  at = @reach(@produced_in(@boot) + 1)
+  @records[at].is_produced = true
+  @records[at].is_on_disk = true
+}
+
+fn World.inventory(self) -> List<Entry> {
+  last_ending = if @has_signed_off { "final" } else { "open" }
   List.filled_by(@boot, i => {
     held = @records.filter(record => record.boot == i + 1 and record.is_on_disk)
     ending = if i + 1 == @boot { last_ending } else { "closed" }
@@ -102,19 +132,29 @@ fn World.inventory(self, last_ending: Str) -> List<Entry> {
 }
 
 fn World.deliver(edit self, archives: [scenarios.TestClient], site: Site, at: Int) {
-  Record { boot, number, is_on_disk, .. } = copy @records[at]
-  if not is_on_disk or (site == :lugano and not @trusts_lugano) { return }
+  if @records[at].is_on_disk and @trusts(site) { @confirm(archives, site, at) }
+}
+
+fn World.run_ahead(edit self, archives: [scenarios.TestClient], site: Site, by: Int) {
+  if not @trusts(site) { return }
+  at = @reach(@produced_in(@boot) + by)
+  @confirm(archives, site, at)
+}
+
+fn World.confirm(edit self, archives: [scenarios.TestClient], site: Site, at: Int) {
+  Record { boot, number, .. } = copy @records[at]
   expect confirm(archives[Int(site)], boot, [(number, number)]).status() == 204
   @records[at].sites.push_unique(site)
 }
 
 // Checks in, compares the orders, counts, gaps and findings with the truth, and erases as it's
 // told.
-fn World.check_in(edit self, bank: Bank, last_ending: Str) -> Orders {
-  orders = json.decode<Orders>(check_in(bank.db, @inventory(last_ending)).body)
+fn World.check_in(edit self, bank: Bank) -> Orders {
+  orders = json.decode<Orders>(check_in(bank.db, @inventory()).body)
+  for edit record in @records { record.check_ins += 1 }
   known = @records.size
   archived = @records.count(record => @copies(record) >= 2)
-  lost = @records.count(record => @copies(record) == 0 and not record.is_on_disk)
+  lost = @records.count(record => @copies(record) == 0 and not @is_taken_to_be_on_server(record))
   tally = json.object()
     .put("known", known)
     .put("archived", archived)
@@ -145,7 +185,7 @@ fn World.check_in(edit self, bank: Bank, last_ending: Str) -> Orders {
         .map(gap => gap.kind)
       == @open_kinds(record)
 
-    @records[at].is_reported = true
+    @records[at].is_reported = record.is_produced
     if includes(erase, record.number) { @records[at].is_on_disk = false }
   }
 
@@ -153,7 +193,7 @@ fn World.check_in(edit self, bank: Bank, last_ending: Str) -> Orders {
 }
 
 fn World.report_incident(edit self, bank: Bank, verdict: Verdict) {
-  _ = @check_in(bank, "open")  // The service then knows all that has happened.
+  _ = @check_in(bank)  // The service then knows all that has happened.
   signed = bank.ann.report_incident()
   expect signed.status() == if @has_open_findings() { 201 } else { 409 }
   if not @has_open_findings() { return }
@@ -178,12 +218,12 @@ test "orders, counts, findings and retirement agree with what really happened" (
     var world = World { records: List.filled_by(3, i => Record { boot: 1, number: i + 1 }) }
     for step in steps {
       match step {
-        :produce =>
-          world.records.push(Record { boot: world.boot, number: world.produced_in(world.boot) + 1 })
+        :produce => world.produce()
         :deliver(site, pick) => world.deliver(archives, site, pick % world.records.size)
+        :run_ahead(site, pick) => world.run_ahead(archives, site, 1 + pick % 3)
         :lose(pick) => world.records[pick % world.records.size].is_on_disk = false
         :reboot => world.boot += 1
-        :check_in_and_erase => _ = world.check_in(bank, "open")
+        :check_in_and_erase => _ = world.check_in(bank)
         :withdraw_lugano => {
           _ = bank.olga.delete("/archives/lugano")
           world.trusts_lugano = false
@@ -205,8 +245,9 @@ test "orders, counts, findings and retirement agree with what really happened" (
     }
 
     // A server that signs off and obeys one round of resends has nothing left on its disk.
-    _ = world.check_in(bank, "final")
-    orders = world.check_in(bank, "final")
+    world.has_signed_off = true
+    _ = world.check_in(bank)
+    orders = world.check_in(bank)
     for at, record in copy world.records {
       for order in orders.boots[record.boot - 1].resend {
         site = Site.from_name(order.archive) else panic("there's no such archive")
@@ -214,10 +255,10 @@ test "orders, counts, findings and retirement agree with what really happened" (
       }
     }
 
-    _ = world.check_in(bank, "final")
+    _ = world.check_in(bank)
     expect world.records.all(record => not record.is_on_disk)
 
-    is_whole = world.records.all(record => world.copies(record) >= 2)
+    is_whole = world.records.all(record => record.is_produced and world.copies(record) >= 2)
     needs_approval = world.was_written_off or not world.incidents.is_empty() or not is_whole
     expect bank.retire().text_at("stage") == if needs_approval { "retiring" } else { "retired" }
   })
