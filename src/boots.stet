@@ -20,6 +20,10 @@ pub type Boot {
   pub readonly held: Ranges = Ranges(),
   pub readonly is_on_server: Bool = true,  // False while its server says that it has none of it.
   pub readonly receipts: Map<Text, Ranges> = Map(),  // by archive
+
+  // What `known` was at the latest check-in that listed the boot, and at the one before that.
+  pub readonly known_at_check_in: RecordCount = 0,
+  pub readonly known_earlier: RecordCount = 0,
 }
   claim @held.highest() <= @produced <= @known
   claim @is_on_server or @held.list.is_empty()
@@ -46,6 +50,8 @@ pub spec fn Boot.follows(self, earlier: Boot, declaration: Declaration) -> Bool 
     and @is_on_server
     and @produced_earlier == earlier.produced
     and @known == max(earlier.known, declaration.produced)
+    and @known_at_check_in == @known
+    and @known_earlier == earlier.known_at_check_in
     and identical(@receipts, earlier.receipts)
 }
 
@@ -61,6 +67,8 @@ pub fn Boot.declare(edit self, declaration: Declaration) fails Contradiction {
   }
 
   @known = max(@known, declaration.produced)
+  @known_earlier = @known_at_check_in
+  @known_at_check_in = @known
   @produced_earlier = @produced
   @produced = declaration.produced
   @ending = declaration.ending
@@ -73,6 +81,8 @@ pub spec fn Boot.has_left(self, earlier: Boot) -> Bool {
   not @is_on_server
     and @held.list.is_empty()
     and @known == earlier.known
+    and @known_at_check_in == earlier.known_at_check_in
+    and @known_earlier == earlier.known_earlier
     and @produced == earlier.produced
     and @produced_earlier == earlier.produced_earlier
     and @ending == earlier.ending
@@ -123,9 +133,11 @@ pub spec fn Boot.is_in_two_archives(self, record: Int, trusted: Set<Text>) -> Bo
   }
 }
 
-// An archive may report an open boot's newest records before their server does.
+// An archive may report an open boot's newest records before their server does. One check-in may
+// already have been on its way, but a second would have counted them.
 pub spec fn Boot.server_may_have(self, record: Int) -> Bool {
-  @held.has(record) or (@is_on_server and @ending == :open and @produced < record <= @known)
+  @held.has(record)
+    or (@is_on_server and @ending == :open and max(@produced, @known_earlier) < record <= @known)
 }
 
 // Proves how long a server is taken to have a record that it hasn't counted. Nothing calls this.
@@ -226,7 +238,9 @@ fn Boot.confirmed(self, trusted: Set<Text>) -> (Ranges, Ranges) {
 fn Boot.on_server(self) -> Ranges {
   claim every record: Int { result.has(record) == @server_may_have(record) }
 
-  if @is_on_server and @ending == :open { @held.union(@undeclared()) } else { @held }
+  if not @is_on_server or @ending != :open { return @held }
+  (_, newest) = @undeclared().split(Ranges.through(@known_earlier))
+  @held.union(newest)
 }
 
 // The records that an archive has reported, or that come before one, and the server hasn't.

@@ -37,6 +37,16 @@ test "records that only an archive knows of are lost once the server can't have 
   expect boot.custody(both()).lost == between(1, 3)
 }
 
+test "a check-in that leaves a boot out doesn't count toward the two, or start them again" {
+  var boot = Boot()
+  boot.add_receipt("basel", between(5, 5))
+  for lost in [Ranges(), between(1, 4)] {
+    boot.leave_server()
+    boot.declare(Declaration { produced: 0, ending: :open, held: Ranges() })
+    expect boot.custody(both()).lost == lost
+  }
+}
+
 test "a server can't take back records, or reopen a boot" {
   var boot = declared(9, :closed, Ranges())
   held = Ranges()

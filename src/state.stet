@@ -337,7 +337,10 @@ pub State is saved_state.Stored {
       server = before.servers.get(name) else return false
       (earlier, later) = (was else Boot(), now else Boot())
       was_on_server = was?.is_on_server else (number > server.latest_boot)
-      is_same = later.held == earlier.held and later.is_on_server == was_on_server
+      is_same = later.held == earlier.held
+        and later.is_on_server == was_on_server
+        and later.known_at_check_in == earlier.known_at_check_in
+        and later.known_earlier == earlier.known_earlier
       is_same or (server.stage != :retired and server.key_id == tx.user_id)
     })
 

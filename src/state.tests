@@ -1,5 +1,5 @@
 // The routes never break a rule in `State.rules`, so these tests break each one on purpose.
-import ./boots { Ending, declared }
+import ./boots { Declaration, Ending, declared }
 import ./ranges { Ranges }
 
 // Olga and Otto are operators, Ann and Cy are administrators, and Urs is an auditor.
@@ -296,6 +296,18 @@ test "only a server says what it holds" {
       } else {
         expect breaks("what it holds", before, user_id, state => state.boots.put(("db", 1), later))
       }
+    }
+  }
+}
+
+test "only a server's check-in counts against a record that's past its count" {
+  var before = sample(), boot = behind_its_archive(0, :open)
+  for _ in 0..2 {
+    before.boots.put(("db", 1), boot)
+    boot.declare(Declaration { produced: 0, ending: :open, held: Ranges() })
+    expect allows(before, "key:db", state => state.boots.put(("db", 1), boot))
+    for user_id in ["ann", "key:basel", ""] {
+      expect breaks("what it holds", before, user_id, state => state.boots.put(("db", 1), boot))
     }
   }
 }
