@@ -1,7 +1,7 @@
 import server/scenarios { TestClient, anonymous, start, wait }
 import ./bank {
-  Bank, Entry, User, assignment_to, check_in, confirm, enroll, entry, gap, hire, open_bank, ranges,
-  retiring_with_a_gap, with_a_loss,
+  Bank, Entry, User, assignment_to, check_in, confirm, enroll, entry, gap, hire, is_conflict,
+  open_bank, ranges, retiring_with_a_gap, with_a_loss,
 }
 import ./main { with_service }
 
@@ -322,5 +322,31 @@ test "an archive that stays ahead of a busy server makes no finding" with scenar
       _ = check_in(bank.db, [entry(1, n, "open", [(1, n)])])
       expect bank.outstanding() == of_boot_1(1, n + 5) and bank.findings().is_empty()
     }
+  })
+}
+
+test "an explanation doesn't outlive a canceled retirement" with scenarios {
+  with_service(() => {
+    (bank, bo) = (open_bank(), hire("bo", "administrator"))
+    for archive in [bank.basel, bank.geneva] { _ = confirm(archive, 1, [(1, 5)]) }
+    _ = (check_in(bank.db, [entry(1, 5, "open", [])]), bank.retire())
+    signed = bank.ann.explain()
+    expect bank.ann.client.delete("/servers/db/retirement").status() == 204
+    for reply in [bank.urs.approve(1), bank.urs.reject(1)] {
+      expect is_conflict(reply, "retirement_canceled")
+    }
+
+    _ = bank.olga.put("/servers/db/administrator", assignment_to(bo))
+    expect bo.client.post("/servers/db/retirement", "").status() == 202
+    expect bank.attention() == "" and is_conflict(bank.urs.approve(1), "retirement_canceled")
+    expect bank.urs.client.get("/servers/db/explanations").json_at("items") == "[{signed.body}]"
+    expect signed.json_at("decision") == "null"
+
+    expect bo.explain().int_at("number") == 2
+    expect bo.client.post("/servers/db/retirement", "").status() == 202
+    expect bank.attention() == "db: awaiting_decision"
+    expect is_conflict(bank.urs.approve(1), "superseded") and bank.urs.approve(2).status() == 200
+    expect bank.statement().int_at("explanation.number") == 2
+    expect is_conflict(bank.urs.approve(1), "superseded")
   })
 }

@@ -84,6 +84,28 @@ def retire(bank, server):
     call(bank.ann, f"/servers/{server}/retirement", {}, 202)
 
 
+def cancel(bank, server):
+    call(bank.ann, f"/servers/{server}/retirement", None, 204, "DELETE")
+
+
+def retire_at_once(bank, server):
+    call(bank.ann, f"/servers/{server}/retirement", {}, 200)
+
+
+def explain(bank, server):
+    digest = call(bank.ann, f"/servers/{server}/gaps")["gaps_digest"]
+    explanation = {"text": "It was switched off.", "gaps_digest": digest, **SIGNED}
+    call(bank.ann, f"/servers/{server}/explanations", explanation, 201)
+
+
+def approve(number, refusal=None):
+    def step(bank, server):
+        path = f"/servers/{server}/explanations/{number}/approval"
+        assert call(bank.urs, path, SIGNED, 409 if refusal else 200).get("error") == refusal, server
+
+    return step
+
+
 def expect(*shown):
     def step(bank, server):
         assert bank.shows(server) == shown, (server, bank.shows(server))
@@ -132,6 +154,23 @@ def cases():
     is_lost = expect([0, 10, 50], {}, loss(1), ["open_findings"])
     today = [is_pending, stuck, is_pending, stuck, is_lost]
     found["uncounted"] = ([confirm(1, 51, 60), stuck, stuck], [], today)
+
+    archived = [check_in(entry(1, 5, "open")), confirm(1, 1, 5), confirm(1, 1, 5, "geneva")]
+    canceled = archived + [retire, explain, cancel]
+    is_ended = [approve(1, "retirement_canceled"), expect([5, 0, 0], {}, [], [])]
+    is_awaited = expect([5, 0, 0], {}, [], ["awaiting_decision"])
+    is_next = [is_awaited, approve(1, "superseded"), approve(2)]
+    for name, earlier, today in [
+        ("canceled", canceled, is_ended + [retire] + is_ended + [explain] + is_next),
+        ("asked-again", canceled + [retire], is_ended),
+        ("signed-again", canceled + [retire, explain, retire], is_next),
+    ]:
+        found[f"{name}-first"] = (earlier, [], today)
+        found[f"{name}-later"] = ([], earlier, today)
+
+    # The first release needed no approval once the gaps were gone.
+    signed_off = [check_in(entry(1, 5, "final")), retire_at_once]
+    found["retired"] = (canceled + signed_off, [], is_ended)
     return found
 
 

@@ -1,80 +1,87 @@
 {
-  "basel": "key_33057a7a9e86477604c0ee9e4c58e046",
-  "geneva": "key_e2f2ebb8d0c88f2c80d76df6b4823853",
-  "written-off-receipt-first": "key_e6d5867becb05b1e5df18f1ceeec4ef1",
-  "written-off-receipt-later": "key_1ae91d591b024e10a3df07da2fce3983",
-  "written-off-receipt-today": "key_b08f47f85cf467a797d0cb5f4bdf617f",
-  "came-back-receipt-first": "key_9781b4d8b5385f33b641fd19cb57e490",
-  "came-back-receipt-later": "key_f4feb2cd483248c045876ae64dc326c8",
-  "came-back-receipt-today": "key_464f32f05822d2dac8c13337f9c03085",
-  "left-out-receipt-first": "key_4265bb76e8a52ce309eb0483e44f735e",
-  "left-out-receipt-later": "key_e3dfbefb484dd27b065b43aede0e90be",
-  "left-out-receipt-today": "key_267c4e40883a2d266e65f6fc49b84891",
-  "just-begun-receipt-first": "key_c71a822a90aeef3f74d04770d1105715",
-  "just-begun-receipt-later": "key_1bc2643a9f2da47cd122b513cd3c8cd3",
-  "just-begun-receipt-today": "key_bd69279f40ebbe2fbaeff189ca29b82b",
-  "unclear-receipt-first": "key_921916f88fde9f782a4f496500ea8cc5",
-  "unclear-receipt-later": "key_ba39dea4a732086d7d8acb1b2d6738a3",
-  "unclear-receipt-today": "key_857fd97656e8fe568664ba1cf2722f4a",
-  "uncounted": "key_fd5906e266952ddfd9a9fda8e6b6f422",
-  "drawn-0": "key_635c44a1098379aa3039ba7f3612b7d9",
-  "drawn-1": "key_0183d4bd0d0c5c745dfaa4918b21ac98",
-  "drawn-2": "key_b787aca4103584158f972da61dc6a5e9",
-  "drawn-3": "key_ac5884a6bd9c2ab2a8464f834c352b9b",
-  "drawn-4": "key_c34041a02cffd9c178d8ba765c4ff1d7",
-  "drawn-5": "key_edfd52286305dd09a2313fb8074990bd",
-  "drawn-6": "key_048d48f659a1bd5dcf40f96cd22da530",
-  "drawn-7": "key_bbc8f9ef946b4f03d77e3726c4494cc0",
-  "drawn-8": "key_18c7faa39867e04fbb79e9f0a21b6b1b",
-  "drawn-9": "key_805a823c1b39be5d250486ef4d489a8b",
-  "drawn-10": "key_a21a36f95ebe63a2cead691850fd0b05",
-  "drawn-11": "key_f45514cb23efa3e7e42150ebd1e77e41",
-  "drawn-12": "key_60dd43becc59ebc2e3915cac43000dbf",
-  "drawn-13": "key_658265218299d8f67e73dd5ea68e2f6d",
-  "drawn-14": "key_53481b4bce0d1a622b3ad4cbd6d9f664",
-  "drawn-15": "key_edf2672b373cc7cf29e05cbb3fabd321",
-  "drawn-16": "key_d2b15115b860cefca2b83a33e3e3786d",
-  "drawn-17": "key_e2e4adc3ed341c86e45809b8a4bf1b7f",
-  "drawn-18": "key_47ff3c73b8abeb02fecf396afa672d23",
-  "drawn-19": "key_4e13111b7c693b9ad9ad411f139a1360",
-  "drawn-20": "key_60b524d961e1972b2888d872b58f87a4",
-  "drawn-21": "key_9530ed2088db082c5ea380363c2dc8f0",
-  "drawn-22": "key_253091a401daa7e32d64553f16a0e8c6",
-  "drawn-23": "key_49cc309977580adc06ff01dc4dd6c0a4",
-  "drawn-24": "key_03c10d0d8be10f0a26f3c6789945b00f",
-  "drawn-25": "key_c6d3e355ee0163ac7b3208d94d14a3f5",
-  "drawn-26": "key_d70eccea5234e84503d0cf355a8a840b",
-  "drawn-27": "key_ae148b95daf188c58cdb93708eb830f9",
-  "drawn-28": "key_35bdf7599627fbad5644a6968cadc5c2",
-  "drawn-29": "key_3da7d43877808bd595d5e2eae48b8f39",
-  "drawn-30": "key_03be2d9ff0935183ecc4c47cb52285a1",
-  "drawn-31": "key_c497ab3c48758b29060457241a5498a2",
-  "drawn-32": "key_d7a1dc1def267164654e78c1c9bafa95",
-  "drawn-33": "key_44d18de361a4f8575783914b7f2a13d5",
-  "drawn-34": "key_8c0d6d195797ccd19d6c017d867d55a6",
-  "drawn-35": "key_9803a86ac0175873255323478e13337e",
-  "drawn-36": "key_ffdc8534e213169c637e86bdcf54481e",
-  "drawn-37": "key_95354bcc60509c10394f1526c20afca5",
-  "drawn-38": "key_0c1817696ad0e590fcb5f6e079def155",
-  "drawn-39": "key_3dfe05fd94336e6f89c4cc8a56f37492",
-  "drawn-40": "key_00dd5afa652b6fee918dbd995dfef922",
-  "drawn-41": "key_b03a06fdc7e3b7d37bf5cdc4ef46490a",
-  "drawn-42": "key_cd0151072fee454ca5f7d1cb5147a419",
-  "drawn-43": "key_440dceec09478c464cae921265c10113",
-  "drawn-44": "key_37c394e5b4ec807ca6b0433b5dc76020",
-  "drawn-45": "key_6afd740801dd1f44be6d55b9ce5b08c3",
-  "drawn-46": "key_a23495dfa93da0434c9709f28d50aa0f",
-  "drawn-47": "key_68cacad1fe74b5f66dd3a68c638d3b66",
-  "drawn-48": "key_ba125b55bc7a7c44dabf5910bd2be88e",
-  "drawn-49": "key_a7f584fffe0239333dc2ae71ae49003a",
-  "drawn-50": "key_661b9edce0cdb179ba5fbb84319cb906",
-  "drawn-51": "key_db0851a66835523c603cd00e6e33b944",
-  "drawn-52": "key_a2caab13b6872b8d1114075bf61bb808",
-  "drawn-53": "key_a7baa72a26aad8d2de7e5be487d1bba1",
-  "drawn-54": "key_20c0cea8c2bcfb3ee75d617e33149dc1",
-  "drawn-55": "key_7c43ba6139f139759aa1962a53277492",
-  "drawn-56": "key_c1061e81a44465d8d8b7972ee68518eb",
-  "drawn-57": "key_fd5faf8bb8ad44ee991e6f8cbafc6cfb",
-  "drawn-58": "key_5b4c41fa2d95cea208301d78eb5d21bd",
-  "drawn-59": "key_baeec7773b99bb43e6548509ce1edc1f"
+  "basel": "key_6a791532f81b67966134b1a19eadf97a",
+  "geneva": "key_7463d2172826c9fbb4142a9c69851ff3",
+  "written-off-receipt-first": "key_094e2555d99a27772245aa79748b6d02",
+  "written-off-receipt-later": "key_0221b15dad28cf630c8c49224b5c3dc2",
+  "written-off-receipt-today": "key_8220496ae08eeadf5a127661d2c817ee",
+  "came-back-receipt-first": "key_86c71bed4de3fa3082005b04869f29be",
+  "came-back-receipt-later": "key_1b34dede29d87ebec2ff2c4813b87d43",
+  "came-back-receipt-today": "key_f93b194405327e13696a8aeadb392710",
+  "left-out-receipt-first": "key_d603cd64bfb222090086ca97ff437f6a",
+  "left-out-receipt-later": "key_404e79598b6f90920b4aeaaa7c9efa93",
+  "left-out-receipt-today": "key_43542ec22f521861c74fc2e8b268e621",
+  "just-begun-receipt-first": "key_5269f496a343244e954f62eaaa78187c",
+  "just-begun-receipt-later": "key_115d4e9258b014e295575992acf19493",
+  "just-begun-receipt-today": "key_a4e06db31939eada1e84e192baa3bf11",
+  "unclear-receipt-first": "key_89368b84c44105f3687198dceec91766",
+  "unclear-receipt-later": "key_9205db8d2306eb9865a4c373831d9bb4",
+  "unclear-receipt-today": "key_d17895361d1a409309a8a9d35591ef42",
+  "uncounted": "key_449ebbc8c29cddcfaeda1c00795f0fd6",
+  "canceled-first": "key_be9918a631d1f8270a2468de21f4a3d5",
+  "canceled-later": "key_2fe1407eded6997eee3a1fde1d000722",
+  "asked-again-first": "key_43d54b983d019a893bc666c71525ac30",
+  "asked-again-later": "key_e8c9ec2d51909a46408717999e2a2eb4",
+  "signed-again-first": "key_1dac2574dd3880347a23a7b6d0131555",
+  "signed-again-later": "key_b47befa00644ffac071a2f74e2466395",
+  "retired": "key_5b8325519e6948613151cea60ab538da",
+  "drawn-0": "key_d00454e766f4588552e0d6f586b88762",
+  "drawn-1": "key_0bf2a8aa6b8d10844ad41cb05b7122a5",
+  "drawn-2": "key_b2252fdcecaeeefc9856e76b6d29da6c",
+  "drawn-3": "key_86c6f0483cba479acc45c7726c715677",
+  "drawn-4": "key_f4e05e410341a4132e38ae35b5344e4a",
+  "drawn-5": "key_c326fc1e2b5927b4e527c4bc84531058",
+  "drawn-6": "key_e35f6cf74e62a8ccfbe08a9ae2b5f83e",
+  "drawn-7": "key_263e5eee8f039e15d448ad5a00ce4e07",
+  "drawn-8": "key_f42c43fb40eba9c993734974e1f39ba2",
+  "drawn-9": "key_5af111a13db7183f27a6447ba7d8c3ed",
+  "drawn-10": "key_8534d3c8318c6cef3c32a669f8762d0b",
+  "drawn-11": "key_125c6150a949002c5aca42a5e847140b",
+  "drawn-12": "key_d3421462708dcd92c6b060ab1eb6f237",
+  "drawn-13": "key_9b2bf5b700cacd99409c0b4ad9abb999",
+  "drawn-14": "key_8b31748bd58eea9eda4ca5cc59d52523",
+  "drawn-15": "key_ba44af1a10372a5b2868dffa0e73c95b",
+  "drawn-16": "key_9fd8452a7b8ca3d1ff32441657b2924b",
+  "drawn-17": "key_e57b148f5d7f9ca64989d21739f6a503",
+  "drawn-18": "key_135f60cb02e1f39d7e04925f286a6aab",
+  "drawn-19": "key_a24c0546b210ce96448e039391396602",
+  "drawn-20": "key_94624343ec3e542f246a4947946e410b",
+  "drawn-21": "key_938e2a7a6eca7c890697baf0f15d247f",
+  "drawn-22": "key_7caba7e4fe86e2d2071d105f43319135",
+  "drawn-23": "key_234fff21943980def8625123af6fd22a",
+  "drawn-24": "key_100e5d64807bd8286678994ec163bb6d",
+  "drawn-25": "key_ef00e03e64d0c7128d29a03f5ab9cdb4",
+  "drawn-26": "key_dbef16afed7a4f433fbf2585e680bec9",
+  "drawn-27": "key_bd726db9cd198c4f6ec52821cceedab1",
+  "drawn-28": "key_d63b354fa32c3dabdfed0cce296a7b11",
+  "drawn-29": "key_684267ab753244524d7ef9cd595aa933",
+  "drawn-30": "key_93ec9b8ac0e26043f8ad0e6fa401e4f7",
+  "drawn-31": "key_617b1e835b12c9c5b4983f3c21acbb84",
+  "drawn-32": "key_443a5d2c527579086b058da5046aa72f",
+  "drawn-33": "key_e44014ba7e0fb03e5fffb701fa8417b2",
+  "drawn-34": "key_9453776f235a1fc5d2e4f361904bcee1",
+  "drawn-35": "key_0de8c29f66eeb9735e744f502337eefc",
+  "drawn-36": "key_17437a123ec69b4f43ce5a4599fea06e",
+  "drawn-37": "key_268ebded5992881a1f897e2565d86662",
+  "drawn-38": "key_a82f364bb1525c3480e0bd432fc4319d",
+  "drawn-39": "key_de0dd68a80f3f126a055636b161e2e9b",
+  "drawn-40": "key_5c99f53c5b815c27368ad26d518f69b5",
+  "drawn-41": "key_3a7473239df6f760fa05c26c457e166e",
+  "drawn-42": "key_4b003b2823579a2762721e029dfbfa01",
+  "drawn-43": "key_fe5da54d9d642075057b7d5761622efe",
+  "drawn-44": "key_ce83433f5dddb3887cc08fb4a65f010c",
+  "drawn-45": "key_658f3726d1b17f1930c23e13a46a07e9",
+  "drawn-46": "key_0ca9f86f9ce9a474d7ed0a26aa6018d6",
+  "drawn-47": "key_fd4b68bd7c3d7f4555a366a71671c8b9",
+  "drawn-48": "key_3d5bf7725443aabfa41216e35c3bde09",
+  "drawn-49": "key_1ad90de85613493b163b2a5edd735268",
+  "drawn-50": "key_a3108b8938a960c14a897950e5dab10e",
+  "drawn-51": "key_2d88e5e72a99461482ae76f13e316ccd",
+  "drawn-52": "key_d6a1149f13e7f19ce5205fbbbc147c10",
+  "drawn-53": "key_0a1c0fae274ac4d2b9a383dd78931714",
+  "drawn-54": "key_03734d46ee22a6337b6741b0a4f1bc28",
+  "drawn-55": "key_a12e0eeae10bbfcb8f318e9efc52d054",
+  "drawn-56": "key_099638d12cdaf52e0e198dfffbd4e74f",
+  "drawn-57": "key_5bb562d6cfd688798e6b543e852377cb",
+  "drawn-58": "key_cc0dfe1c44e8c958379246973b8b2d1e",
+  "drawn-59": "key_20bd6a86ab11e1bb11b850a6b7d78a91"
 }

@@ -1,2 +1,2 @@
 
-3462229654 140144 428 2 5439
+1422903687 160109 494 2 5439

@@ -1,1 +1,1 @@
-¥½dé#w­Æ@ñ>Èƒû‰ª^ÚCımÃ¨uÎ	 œa»A
+âİs	˜¿­Ïººfº÷•*~§×et¼DqÄU4ÒÉ

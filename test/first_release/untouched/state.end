@@ -1,2 +1,2 @@
 
-1021829605 118476 364 2 5439
+905542780 132236 408 2 5439
