@@ -100,6 +100,9 @@ pub data Server {
   last_check_in: Moment? = none,
   latest_boot: Int = 0,          // The highest that any of its check-ins has listed.
   is_written_off: Bool = false,  // Until it checks in again.
+
+  // How many explanations it had when its retirement was last canceled.
+  explanations_at_cancellation: Int = 0,
 }
 
 // The servers that have a key, by the administrator who asked for it.
@@ -529,6 +532,30 @@ pub State is saved_state.Stored {
     kept_latest =
       tx.keeps_rule("explanations are numbered, and only the latest is decided", decides_latest)
     proved require kept_latest
+
+    cancellations_are_noted = servers.all_changes(before.servers, (name, was, now) => {
+      noted = now?.explanations_at_cancellation
+      if was?.stage == :retiring and now?.stage == :in_service {
+        return noted == explanations.count_under(name)
+      }
+
+      noted == (was?.explanations_at_cancellation else 0)
+    })
+
+    // Only an approval lets an explanation retire a server.
+    canceled_stay_undecided = explanations.all_changes(
+      before.explanations,
+      ((name, number), _, now) => {
+        server = servers.get(name) else return false
+        now?.decision is none or number > server.explanations_at_cancellation
+      },
+    )
+
+    kept_canceled = tx.keeps_rule(
+      "an explanation that was signed before a cancellation is never decided",
+      cancellations_are_noted and canceled_stay_undecided,
+    )
+    proved require kept_canceled
 
     incident_is_fixed = incidents.all_changes(before.incidents, ((name, _), was, now) => {
       later = now else return false

@@ -203,10 +203,19 @@ test "a server's key ends with its administrator's job" {
 
 fn State.set_stage(edit self, stage: Stage) { @edit_server(server => server.stage = stage) }
 
+fn State.cancel_retirement(edit self) {
+  @set_stage(:in_service)
+  @note_cancellation(@explanations.count_under("db"))
+}
+
+fn State.note_cancellation(edit self, explanations: Int) {
+  @edit_server(server => server.explanations_at_cancellation = explanations)
+}
+
 test "its administrator decides to retire a server, and an auditor only completes that" {
   (rule, idle) = ("decides to retire", with_idle_server())
   expect allows(sample(), "ann", state => state.set_stage(:retiring))
-  expect allows(with_explanation(), "ann", state => state.set_stage(:in_service))
+  expect allows(with_explanation(), "ann", state => state.cancel_retirement())
   for user_id in ["olga", "cy", "urs", "key:db", ""] {
     expect breaks(rule, sample(), user_id, state => state.set_stage(:retiring))
     expect breaks(rule, with_explanation(), user_id, state => state.set_stage(:in_service))
@@ -529,6 +538,19 @@ test "explanations are numbered, and only the latest is decided" {
   before.explanations.put(("db", 2), other)
   expect breaks("the latest", before, "urs", state => state.decide("urs", false))
   expect breaks("the latest", before, "urs", state => state.decide_and_retire("urs", true))
+}
+
+test "an explanation that was signed before a cancellation is never decided" {
+  rule = "before a cancellation"
+  expect breaks(rule, with_explanation(), "ann", state => state.set_stage(:in_service))
+  expect breaks(rule, with_explanation(), "ann", state => state.note_cancellation(1))
+
+  var again = with_explanation()
+  again.cancel_retirement()
+  again.set_stage(:retiring)
+  expect breaks(rule, again, "urs", state => state.decide("urs", false))
+  expect breaks(rule, again, "urs", state => state.decide_and_retire("urs", true))
+  expect breaks(rule, again, "ann", state => state.note_cancellation(0))
 }
 
 fn incident_by(author: Str) -> Incident {
