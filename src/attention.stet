@@ -157,7 +157,7 @@ fn reasons_for(state: State, name: Str, server: Server, silent_before: Moment) -
   Reason.all.filter(reason => match reason {
     :open_findings => not open_findings(state, name, report.gaps).is_empty()
     :awaiting_decision => state.has_undecided_incident(name)
-      or (server.stage == :retiring and has_undecided_explanation(state, name))
+      or (server.stage == :retiring and has_undecided_explanation(state, name, server))
     :overdue => is_overdue(state, name, report)
     :silent => server.stage != :retired and is_silent(server, silent_before)
     :statement_changed =>
@@ -165,9 +165,11 @@ fn reasons_for(state: State, name: Str, server: Server, silent_before: Moment) -
   })
 }
 
-fn has_undecided_explanation(state: State, name: Str) -> Bool {
-  latest = (name, state.explanations.count_under(name))
-  state.explanations.read(latest, explanation => explanation.decision is none) == true
+fn has_undecided_explanation(state: State, name: Str, server: Server) -> Bool {
+  latest = state.explanations.count_under(name)
+  state.explanations.read((name, latest), explanation => {
+    explanation.decision is none and not server.has_canceled(latest, explanation)
+  }) == true
 }
 
 // As in orders.stet, a record is old enough to be resent once an earlier check-in has counted it.

@@ -145,8 +145,8 @@ test "an explanation awaits a decision only while its server is retiring" with s
     expect bank.attention() == "db: open_findings awaiting_decision"
     _ = bank.ann.client.delete("/servers/db/retirement")
     expect bank.attention() == "db: open_findings"
-    _ = (bank.retire(), bank.urs.reject(1))
-    expect bank.attention() == "db: open_findings"
+    _ = (bank.retire(), bank.ann.explain())
+    expect bank.urs.reject(2).status() == 200 and bank.attention() == "db: open_findings"
   })
 }
 

@@ -12,7 +12,7 @@ import ./paging { Wanted }
 import ./reports { Gap }
 import ./retirement
 import ./signing { Approval, Rejection, digest_of }
-import ./state { database, Decision, Explanation, Prose, Stamp, State, Statement, stamp }
+import ./state { database, Decision, Explanation, Prose, Server, Stamp, State, Statement, stamp }
 
 const max_explanations = 100
 
@@ -106,8 +106,8 @@ fn approve(
 
   members.confirm_password(request, caller, sent.password, database)
   database.write(request, caller, (state, tx) => {
-    server = access.server_to_judge(state, tx, name)
-    var explanation = undecided(state, name, number)
+    server = access.server_to_audit(state, tx, name)
+    var explanation = undecided(state, name, server, number)
     retirement.check_is_retiring(server)
     if state.has_undecided_incident(name) {
       fail error.conflict(
@@ -139,8 +139,7 @@ fn reject(
 
   members.confirm_password(request, caller, sent.password, database)
   database.write(request, caller, (state, tx) => {
-    _ = access.server_to_judge(state, tx, name)
-    var explanation = undecided(state, name, number)
+    var explanation = undecided(state, name, access.server_to_audit(state, tx, name), number)
     explanation.decision = Decision { is_approved: false, by: stamp(tx), comment: sent.comment }
     state.explanations.put((name, number), explanation)
     state.record(edit tx, :rejected_explanation, name, "{number}")
@@ -148,10 +147,22 @@ fn reject(
   })
 }
 
-fn undecided(state: State, name: Str, number: Int) -> Explanation {
-  explanation = error.found(state.explanations.get((name, number)))
+fn undecided(state: State, name: Str, server: Server, number: Int) -> Explanation {
+  stored = state.explanations.get((name, number))
+  is_canceled = stored is some(row) and server.has_canceled(number, row)
+
+  // A canceled one is refused in the same way at every stage.
+  if not is_canceled { server.check_not_retired() }
+  explanation = error.found(stored)
   is_latest = number == state.explanations.count_under(name)
   signing.check_awaits_decision("explanation", explanation.decision, is_latest)
+  if is_canceled {
+    fail error.conflict(
+      "The retirement that this was signed for was canceled.",
+      code: "retirement_canceled",
+    )
+  }
+
   explanation
 }
 

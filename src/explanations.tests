@@ -111,9 +111,19 @@ test "a rejection is final, and a canceled retirement can't be approved" with sc
 
     _ = bank.ann.explain()
     _ = bank.ann.client.delete("/servers/db/retirement")
-    expect bank.urs.approve(2).text_at("error") == "not_retiring"
+    expect bank.urs.approve(2).text_at("error") == "retirement_canceled"
+    expect bank.urs.approve(1).text_at("error") == "already_decided"
     expect bank.ann.explain().text_at("error") == "not_retiring"
     expect bank.urs.client.get("/servers/db/explanations").int_at("items.size") == 2
+  })
+}
+
+test "a cancellation leaves an incident to be decided" with scenarios {
+  with_service(() => {
+    bank = retiring_with_a_gap()
+    _ = (bank.ann.report_incident(), bank.ann.explain())
+    expect bank.ann.client.delete("/servers/db/retirement").status() == 204
+    expect bank.urs.approve_incident(1).status() == 200
   })
 }
 

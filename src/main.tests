@@ -4,8 +4,8 @@ import server/access_test { Customer }
 import server/request_search
 import server/scenarios { power_loss, start, wait }
 import ./bank {
-  assignment_to, check_in, confirm, enroll, entry, hire, log_in, machine, open_bank, operator,
-  register, retiring_with_a_gap, signed_by,
+  assignment_to, check_in, confirm, enroll, entry, hire, is_conflict, log_in, machine, open_bank,
+  operator, register, retiring_with_a_gap, signed_by,
 }
 
 pub fn with_service(scene: fn()) {
@@ -77,6 +77,26 @@ test "of an approval and a rejection at the same time, one stands" with scenario
 
     expect statuses.sorted() == [200, 409]
     expect bank.statement().status() == if statuses[0] == 200 { 200 } else { 404 }
+  })
+}
+
+test "an approval that races a cancellation and a new request comes first, or is refused"
+    with scenarios {
+  with_service(() => {
+    bank = retiring_with_a_gap()
+    _ = bank.ann.explain()
+    replies = simulate(only: [], () => tasks.map_index(2, i => {
+      if i == 0 { return bank.urs.approve(1) }
+      canceled = bank.ann.client.delete("/servers/db/retirement")
+      _ = bank.retire()
+      canceled
+    }))
+
+    if replies[1].status() == 204 {
+      expect is_conflict(replies[0], "retirement_canceled") and bank.statement().status() == 404
+    } else {
+      expect replies[0].status() == 200 and is_conflict(replies[1], "retired")
+    }
   })
 }
 

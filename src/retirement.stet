@@ -72,7 +72,8 @@ fn cancel_retirement(caller: SignedIn<Text>, request: Request, name: Str) -> Res
   database.write(request, caller, (state, tx) => {
     server = access.server_to_administer(state, tx, name)
     check_is_retiring(server)
-    state.servers.put(name, Server { ..server, stage: :in_service })
+    explanations_at_cancellation = state.explanations.count_under(name)
+    state.servers.put(name, Server { ..server, stage: :in_service, explanations_at_cancellation })
     state.record(edit tx, :canceled_retirement, name)
     http.empty(204)
   })

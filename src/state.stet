@@ -131,6 +131,11 @@ pub fn Server.check_not_retired(self) {
   }
 }
 
+// Canceling a retirement ends the explanations that were undecided, for good.
+pub fn Server.has_canceled(self, number: Int, explanation: Explanation) -> Bool {
+  number <= @explanations_at_cancellation and explanation.decision is none
+}
+
 pub fn Server.was_ever_run_by(self, person_id: Str) -> Bool {
   claim result
     == (person_id == @administrator or any id in @former_administrators { id == person_id })
@@ -700,8 +705,8 @@ fn State.is_recovery_of(self, before: State) -> Bool {
   @servers.all_changes(before.servers, (_, was, now) => {
     earlier = was else return false
     later = now else return false
-    Server { latest_boot, is_written_off, .. } = later
-    later == Server { ..earlier, latest_boot, is_written_off }
+    Server { latest_boot, is_written_off, explanations_at_cancellation, .. } = later
+    later == Server { ..earlier, latest_boot, is_written_off, explanations_at_cancellation }
       and latest_boot >= earlier.latest_boot
       and (is_written_off or not earlier.is_written_off)
   })

@@ -4,7 +4,7 @@ import server/saved_state { Tx }
 import ./boots { Boot }
 import ./machine_keys
 import ./people
-import ./state { database, Person, Server, State, operator_level }
+import ./state { database, Event, Person, Server, State, operator_level }
 
 pub fn run_once() {
   database.change(rules.no_caller(), (state, tx) => {
@@ -32,6 +32,7 @@ pub fn run_once() {
       recover_latest_boot(edit state, name)
     }
 
+    recover_cancellations(edit state)
     state.are_servers_upgraded = true
   })
 }
@@ -120,4 +121,20 @@ fn recover_latest_boot(edit state: State, name: Str) {
 // that was listed may look the same, and then counts as unlisted.
 fn was_listed(boot: Boot) -> Bool {
   boot.ending != :open or boot.produced > 0 or boot.receipts.is_empty()
+}
+
+// The history is in the order that things happened, even if the clock was set back.
+fn recover_cancellations(edit state: State) {
+  var signed = Map<Text, Int>(), canceled = Map<Text, Int>()
+  for row in state.history.all() {
+    Event { action, subject, .. } = row.value()
+    if action == :explained_gaps { signed.increment(subject) }
+    if action == :canceled_retirement and signed.get(subject) is some(count) {
+      canceled[subject] = count
+    }
+  }
+
+  for name, count in canceled {
+    _ = state.servers.update(name, server => server.explanations_at_cancellation = count)
+  }
 }

@@ -1,7 +1,7 @@
 // What the scripts in test/ can't get an earlier release to write.
 import ./boots { declared }
 import ./ranges { Ranges }
-import ./state { Event, Stamp }
+import ./state { Stamp }
 
 // The server's last check-in has a time that's `delay` after its write-off's.
 fn is_still_written_off(delay: Duration, boot: Boot) -> Bool {
