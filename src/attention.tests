@@ -350,3 +350,21 @@ test "an explanation doesn't outlive a canceled retirement" with scenarios {
     expect is_conflict(bank.urs.approve(1), "superseded")
   })
 }
+
+test "a server is silent until a check-in has listed a boot" with scenarios {
+  with_service(() => {
+    bank = open_bank()
+    expect check_in(bank.db, []).status() == 200
+    expect bank.urs.client.get("/servers/db").json_at("last_check_in") != "null"
+    expect bank.attention() == "db: silent"
+    expect bank.attention("silent_after=31536000") == "db: silent"
+    for archive in [bank.basel, bank.geneva] { _ = confirm(archive, 1, [(1, 10)]) }
+    expect bank.attention() == "db: silent"
+
+    _ = check_in(bank.db, [entry(1, 10, "open", [])])
+    expect bank.attention() == ""
+    wait(3s)
+    _ = check_in(bank.db, [])
+    expect bank.attention("silent_after=2") == ""
+  })
+}
