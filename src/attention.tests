@@ -368,3 +368,37 @@ test "a server is silent until a check-in has listed a boot" with scenarios {
     expect bank.attention("silent_after=2") == ""
   })
 }
+
+type Happening =
+  | lists_a_boot
+  | lists_nothing
+  | is_refused
+  | is_confirmed
+  | is_written_off
+  | a_minute_passes
+
+test "a server is silent unless it has shown a boot, and has been heard from lately" (
+  happenings: List<Happening>,
+) with scenarios {
+  set_time_limit(2m)
+  with_service(() => {
+    bank = open_bank()
+    var has_shown_boot = false, was_heard_lately = false
+    for happening in happenings {
+      match happening {
+        :lists_a_boot => expect check_in(bank.db, [entry(1, 0, "open", [])]).status() == 200
+        :lists_nothing => expect check_in(bank.db, []).status() == 200
+        :is_refused => expect check_in(bank.db, [entry(1, 0, "open", [(1, 1)])]).status() == 400
+        :is_confirmed => expect confirm(bank.basel, 1, [(1, 1)]).status() == 204
+        :is_written_off => expect bank.ann.client.post("/servers/db/write-off", "").status() == 204
+        :a_minute_passes => wait(1m)
+      }
+
+      if happening == :lists_a_boot { has_shown_boot = true }
+      if happening is :lists_a_boot | :lists_nothing { was_heard_lately = true }
+      if happening == :a_minute_passes { was_heard_lately = false }
+      is_healthy = has_shown_boot and was_heard_lately
+      expect bank.attention("reason=silent&silent_after=59").is_empty() == is_healthy
+    }
+  })
+}
