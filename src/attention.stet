@@ -181,7 +181,8 @@ fn is_overdue(state: State, name: Str, report: Report) -> Bool {
   })
 }
 
+// A running machine has a boot, so one that has never listed any isn't logging.
 fn is_silent(server: Server, silent_before: Moment) -> Bool {
   last = server.last_check_in else return true
-  last < silent_before
+  server.latest_boot == 0 or last < silent_before
 }

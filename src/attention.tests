@@ -59,7 +59,7 @@ test "a bad query gets 400, and only people read the list" with scenarios {
 
 test "a server is silent after more than a day" with scenarios {
   with_service(() => {
-    _ = check_in(open_bank().db, [])
+    _ = check_in(open_bank().db, [entry(1, 0, "open", [])])
     wait(24h - 1m)
     vera = hire("vera", "auditor").client
     expect pages(vera, "") == [[]]
@@ -68,7 +68,10 @@ test "a server is silent after more than a day" with scenarios {
   })
 }
 
-expect not is_silent(Server { administrator: "", last_check_in: Moment.epoch() }, Moment.epoch())
+test "a server isn't silent at the very end of the time allowed" {
+  server = Server { administrator: "", last_check_in: Moment.epoch(), latest_boot: 1 }
+  expect not is_silent(server, Moment.epoch())
+}
 
 test "a loss is listed until an incident for it is approved" with scenarios {
   with_service(() => {

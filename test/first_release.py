@@ -210,6 +210,11 @@ def compare_with_twin(bank, server, steps):
         ours, theirs = (call(bank.urs, f"/servers/{name}/custody") for name in [server, twin])
         assert ours == theirs, (server, ours["tally"], theirs["tally"])
 
+    # Each is now silent just if it has never listed a boot.
+    for name in [server, twin]:
+        bank.play(name, [check_in()])
+    assert bank.reasons(server) == bank.reasons(twin), server
+
 
 def write(first, later):
     keys = {}
