@@ -2,11 +2,9 @@
 
 ## Open questions about the spec
 
-- **Should a snooze hide a server that has open findings?** It doesn't. The ticket for snoozes says
-  that a snoozed server is left out, but it doesn't mention findings or rule 16, so that rule
-  stands. Otherwise a snooze for a rack move would hide any loss in the next 90 days, with no
-  incident and no signature. The snooze is accepted, and hides the server whenever it has no open
-  findings. If it should hide those too, rule 16 has to change.
+- **Should an explanation that a cancellation ended still say so once its server is retired?** It
+  does. The ticket says "at any stage", so deciding on it gets `superseded` or
+  `retirement_canceled`, where any other explanation of a retired server gets `retired`.
 
 ## Rules that must always hold
 
@@ -33,12 +31,17 @@
 15. Auditors can see every operator, and one always remains.
 16. Until its server is retired, a finding stays open, and keeps the server on the attention list,
     unless it's mended or an auditor who had never been responsible for the server approves an
-    incident that names it.
+    incident that names it. No snooze hides it.
 17. No incident changes a count, a gap, or what a server is told to erase, keep or resend.
 18. An invitation's code ends when the operator who was given it is removed.
 19. Nobody who is or was responsible for a server snoozes it, or ends its snooze.
 20. No snooze changes a count, a gap, a statement, or what a server is told to erase, keep or
     resend.
+21. A record that isn't archived is a gap once its server is written off, has left its boot out, or
+    has twice failed to count it, whichever release wrote the data. README.md gives the limits.
+22. No explanation that was signed before a cancellation retires a server.
+23. No upgrade changes an order to erase, keep or resend, a receipt, or anything that was signed or
+    issued.
 
 ## Other rules
 
@@ -59,13 +62,15 @@
 - A withdrawn archive's receipts still make records known, so that a withdrawal can't hide a gap. A
   mistaken receipt ends up as a gap to explain, and if it's for a boot that never happened, a server
   that has signed off has to check in again or be written off first.
-- Records past an open boot's reported count are outstanding, while the boot is still on its server.
+- A check-in that's sent twice counts twice against a record past an open boot's count. One that
+  leaves the boot out doesn't count, and neither it nor a write-off starts the two again.
 - Only a server's latest explanation can be decided, once, and it can be approved only while the
   server's gaps are exactly the ones that it was written for.
 - A page of the attention list looks at up to 1,000 of the caller's servers, and fewer if they're
   large.
-- There's no 101st explanation. If the 100th is rejected, or its gaps change, the server can never
-  be retired. After a server's 100th incident, its further findings stay open until it's retired.
+- There's no 101st explanation. If the 100th is rejected or ended by a cancellation, or its gaps
+  change, the server can never be retired. After a server's 100th incident, its further findings
+  stay open until it's retired.
 - An incident with a stale digest gets `findings_changed`, even if nothing is open any more.
 - A closed finding that's mended and then comes back, under the same kind, is still closed.
 - A written-off server's last open boot isn't a finding. It's explained at retirement.

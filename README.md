@@ -88,10 +88,20 @@ archive.
 | pending | It isn't archived, but its server or one archive has it |
 | lost | Nobody has it |
 
+**A record past an open boot's count** may be newer than the check-in, so at first it's taken to be
+on the server. That ends once two accepted check-ins have listed its boot since it became known, and
+it's still past the count. Unless it's archived, it's then a `lost` or `single_copy` gap, until a
+later check-in holds it.
+
 **Retirement** is refused while there are `outstanding` records, which the server can still send.
 Otherwise, a server with gaps is `retiring` until its administrator signs an explanation and an
 auditor approves it, which retires it. So is one that has ever been written off or had an
 explanation or an incident signed, even if it has no gaps now. Any other server is retired at once.
+
+**Canceling a retirement ends an undecided explanation for good.** It stays listed as it was signed,
+with no decision. Approving or rejecting it gets 409 `retirement_canceled` at any stage, or
+`superseded` once there's a later one. The server still needs an approval to retire. Incidents are
+unaffected.
 
 **The service can't tell a machine from a person who has its key,** and a server's administrator can
 always get one. So an administrator who neither writes a dead machine off nor explains it can sign
@@ -130,9 +140,9 @@ follow `next` until it's null.**
 | Reason | Meaning |
 |-|-|
 | `open_findings` | It has any |
-| `awaiting_decision` | Its latest incident is undecided, or it's retiring and its latest explanation is |
+| `awaiting_decision` | Its latest incident is undecided, or it's retiring and its latest explanation is, with no cancellation since |
 | `overdue` | An outstanding record is old enough to be resent |
-| `silent` | It isn't retired, and has never checked in, or not for more than `?silent_after=` seconds (1 to 31,536,000, by default 86,400) |
+| `silent` | It isn't retired, and no check-in has ever listed a boot, or it has made none for more than `?silent_after=` seconds (1 to 31,536,000, by default 86,400) |
 | `statement_changed` | Its statement has `has_changed` set |
 
 ## Snoozing a server
@@ -170,8 +180,8 @@ Each server and archive shows `has_key`, so look there for the machines that nee
 
 ## Data from an earlier release
 
-The first start on it brings it under today's rules, and adds nothing to the history. An earlier
-release can't open it afterward, so take a backup first.
+The first start on it brings it under today's rules, whichever releases have opened it before, and
+adds nothing to the history. An earlier release can't open it afterward, so take a backup first.
 - **Keys:** a server's key ends at that start if, since it was asked for, the server was handed over
   or its administrator was removed or made an auditor, even if that was later undone. The log names
   those servers, and they show `has_key` false. Every other key goes on working, and ends as a new
@@ -180,6 +190,15 @@ release can't open it afterward, so take a backup first.
 - **Past write-offs and explanations** count as new ones do, even if the server has checked in
   since. A server that's already retired stays retired, and its statement stays as it was issued,
   with no `incidents`.
+- **A server that was written off** still is, unless the saved times or its boots show that it has
+  checked in since.
+- **A boot that was left out** isn't on its server, whenever an archive reports it. The first
+  release didn't save which boots were listed, so there's one rule for its data: **a boot that's
+  open, has produced nothing and has a receipt counts as never listed.** So it's off the server if a
+  higher one was listed, it shows nothing about lower ones, and a server with no other is `silent`.
+  A check-in that lists it puts that right.
+- **Past check-ins** don't count toward the two that a record past an open boot's count is allowed.
+- **Past cancellations** end the explanations that were then undecided.
 - **Past losses** are open findings, unless their server is retired.
 - **Servers** have no snooze.
 - **Invitations** that nobody has accepted end at that start if their operator was already removed,
@@ -230,8 +249,8 @@ and not those that a limit on size, time, memory or disk stops.
 
 They also take each machine at its word, with one assumption. If an archive reports a record past an
 open boot's count, the records from that count up to it are taken to be on the server, until it
-closes the boot or leaves it out of a check-in. **So those records aren't lost, overdue or a
-finding, even if nobody has them.**
+closes the boot, leaves it out of a check-in, or lists it twice without counting them. **Until then,
+those records aren't lost, overdue or a finding, even if nobody has them.**
 
 **Proved of check-ins and receipts,** from the request as it was parsed to the reply before it's
 written as JSON:
@@ -242,6 +261,8 @@ written as JSON:
 - A well-formed check-in is accepted if it has the server's key and contradicts no earlier one.
   What's saved is what it declared, a boot that it leaves out is no longer on the server, and any
   write-off ends.
+- After two check-ins that list a boot, the server is taken to have just the records that the second
+  holds, and if the boot is open, those past its count that became known after the first.
 - A receipt that's accepted confirms just the records that it names, for that archive and boot.
 
 **Proved of a report,** which is what `/custody` and `/gaps` show and a statement keeps:
@@ -273,8 +294,9 @@ written as JSON:
 **Proved of every route,** including any that's added later. These are also checked on every change:
 - A boot is never removed, its counts never fall, and once closed it stays closed with the same
   count.
-- Only a server's key changes what it has produced or holds. A boot that only an archive knows of
-  starts out as on the server exactly when it's past all that the server has listed.
+- Only a server's key changes what it has produced or holds, or counts a check-in against a record.
+  A boot that only an archive knows of starts out as on the server exactly when it's past all that
+  the server has listed.
 - Only its administrator writes a server off, and only its key undoes that.
 - Only an archive's key adds to its receipts, and no receipt is taken back.
 - Only an operator changes people and archives, and a withdrawal is final.
@@ -285,13 +307,15 @@ written as JSON:
   operator.
 - Only a server's administrator gives it a key, or starts or cancels its retirement.
 - A handover leaves a server with no key.
-- A server is retired only with a statement that is its report from just before, and that has nothing
-  outstanding, and either no gaps or just those of an approved explanation.
+- A server is retired only with a statement that is its report from just before, and that has
+  nothing outstanding, and either no gaps or just those of an approved explanation.
 - A server that was ever written off or explained, or has any incident, is retired only with an
   approved explanation, by an auditor who has never been its administrator. It isn't retired while
   its latest incident is undecided.
 - Only an auditor who has never been the server's administrator decides on its explanation or
   incident, and only on the latest.
+- No explanation is approved or rejected once a retirement has been canceled after it was signed.
+  Finding the cancellations in earlier data is only tested.
 - Only a server's administrator signs an incident for it. Signing or deciding one comes before
   retirement, and changes no server, boot or archive, so it changes no count, gap or order.
 - Only an auditor who has never been the server's administrator snoozes it or ends its snooze, and
@@ -321,6 +345,7 @@ administrator has no server with a key, and no archive has a key that a removed 
 - That valid requests other than check-ins are accepted, and that what they save is what was asked
   for, such as an explanation's text, an incident's findings, a withdrawal, a write-off or a
   snooze's length.
+- Which refusal a canceled explanation gets.
 - What `snoozed_until` shows, and that ending no snooze changes nothing.
 - When a server has each of the other four reasons, and the order of findings, of reasons and of a
   statement's incidents.
@@ -330,8 +355,11 @@ administrator has no server with a key, and no archive has a key that a removed 
   can't be brought back, and that a removed operator's unused codes end.
 - That a start lists the operator whom it adds, and what the first start does with earlier data.
   The upgrade of keys and operators is proved to change no history, boot, explanation, incident,
-  snooze or statement, and nothing of a server but to end its key. test/earlier_data.py and
-  test/before_incidents.py start on data that earlier releases wrote.
+  snooze or statement, and nothing of a server but to end its key. The upgrade of write-offs, listed
+  boots and cancellations is proved to change no history, person, archive, receipt, explanation,
+  incident, snooze or statement, and nothing of a boot but to take one that has produced nothing off
+  its server. test/first_release.py, test/earlier_data.py and test/before_incidents.py start on data
+  that earlier releases wrote.
 - That retiring a server leaves its report as it was, so a new statement isn't flagged.
 - The digests, the limits in NOTES.md, and who may read people, archives and the history.
 - That refused writes and the paging of lists give away nothing about another's server. Timing isn't
