@@ -191,7 +191,7 @@ adds nothing to the history. An earlier release can't open it afterward, so take
   since. A server that's already retired stays retired, and its statement stays as it was issued,
   with no `incidents`.
 - **A server that was written off** still is, unless the saved times or its boots show that it has
-  checked in since.
+  checked in since. So an empty check-in in the same millisecond counts as before the write-off.
 - **A boot that was left out** isn't on its server, whenever an archive reports it. The first
   release didn't save which boots were listed, so there's one rule for its data: **a boot that's
   open, has produced nothing and has a receipt counts as never listed.** So it's off the server if a

@@ -10,6 +10,7 @@ import pathlib
 import random
 import shutil
 import sys
+import time
 
 from earlier_data import SIGNED, running
 from largest import attention, call, hire, log_in
@@ -78,6 +79,7 @@ def confirm(boot, first, last, archive="basel"):
 
 def write_off(bank, server):
     call(bank.ann, f"/servers/{server}/write-off", {}, 204)
+    time.sleep(0.002)  # Saved times are in milliseconds. src/upgrade.tests has the tie.
 
 
 def retire(bank, server):
