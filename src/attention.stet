@@ -124,7 +124,7 @@ fn item_for(
   reasons = reasons_for(state, name, server, silent_before)
   if not reasons.any(reason => only is none or only == reason) { return none }
 
-  // A snooze doesn't stand in for an incident, so it can't hide open findings (NOTES.md, rule 16).
+  // A snooze doesn't stand in for an incident, so it can't hide open findings (NOTES.md, rule 8).
   shows_findings = reasons.has(:open_findings) and (only is none or only == :open_findings)
   if state.snoozed_until(name, now) is not none and not shows_findings { return none }
   Item { server: format.Flat(servers.view(state, name, server, now)), reasons }
