@@ -16,6 +16,12 @@ one machine, put TLS in front of it, set `HOSTS` to its names, and back up `DATA
 that's at all the limits in NOTES.md, one request may take up to 1 GiB of memory, and hold up other
 writes for about two seconds.
 
+Two things need care:
+- **Restoring a backup brings back the archives that were withdrawn, and the people who were
+  removed, since it was made.** Withdraw and remove them again before you let machines in.
+- **A new password doesn't end the keys that were asked for with the old one.** After a password has
+  been stolen, ask for new keys.
+
 **Operators** are added only by a start with an `OPERATOR_NAME` that nobody has had. Each is in
 `GET /people`, and the history has `added_operator`. To replace one, start with a new name, and have
 the new operator remove the old. Removing oneself, or changing an operator's role, gets 409
