@@ -1,5 +1,5 @@
 import server/scenarios
-import ./bank { hire, operator, signed_by }
+import ./bank { hire, operator, refusal, signed_by }
 import ./main { with_service }
 
 test "only the operator manages archives" with scenarios {
@@ -40,7 +40,7 @@ test "a withdrawn archive makes room for another" with scenarios {
       expect olga.post("/archives", json.object().put("name", "a{i}").finish()).status() == 201
     }
 
-    expect olga.post("/archives", `{"name":"basel"}`).text_at("error") == "too_many_archives"
+    expect refusal(olga.post("/archives", `{"name":"basel"}`)) == "409 too_many_archives"
     expect olga.delete("/archives/a0").status() == 204
     expect olga.post("/archives", `{"name":"basel"}`).status() == 201
   })

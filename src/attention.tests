@@ -1,7 +1,7 @@
 import server/scenarios { TestClient, anonymous, start, wait }
 import ./bank {
-  Bank, Entry, User, assignment_to, check_in, confirm, enroll, entry, gap, hire, is_conflict,
-  open_bank, ranges, retiring_with_a_gap, with_a_loss,
+  Bank, Entry, User, assignment_to, check_in, confirm, enroll, entry, gap, hire, open_bank, ranges,
+  refusal, retiring_with_a_gap, with_a_loss,
 }
 import ./main { with_service }
 
@@ -336,21 +336,21 @@ test "an explanation doesn't outlive a canceled retirement" with scenarios {
     signed = bank.ann.explain()
     expect bank.ann.client.delete("/servers/db/retirement").status() == 204
     for reply in [bank.urs.approve(1), bank.urs.reject(1)] {
-      expect is_conflict(reply, "retirement_canceled")
+      expect refusal(reply) == "409 retirement_canceled"
     }
 
     _ = bank.olga.put("/servers/db/administrator", assignment_to(bo))
     expect bo.client.post("/servers/db/retirement", "").status() == 202
-    expect bank.attention() == "" and is_conflict(bank.urs.approve(1), "retirement_canceled")
+    expect bank.attention() == "" and refusal(bank.urs.approve(1)) == "409 retirement_canceled"
     expect bank.urs.client.get("/servers/db/explanations").json_at("items") == "[{signed.body}]"
     expect signed.json_at("decision") == "null"
 
     expect bo.explain().int_at("number") == 2
     expect bo.client.post("/servers/db/retirement", "").status() == 202
     expect bank.attention() == "db: awaiting_decision"
-    expect is_conflict(bank.urs.approve(1), "superseded") and bank.urs.approve(2).status() == 200
+    expect refusal(bank.urs.approve(1)) == "409 superseded" and bank.urs.approve(2).status() == 200
     expect bank.statement().int_at("explanation.number") == 2
-    expect is_conflict(bank.urs.approve(1), "superseded")
+    expect refusal(bank.urs.approve(1)) == "409 superseded"
   })
 }
 

@@ -188,6 +188,5 @@ pub fn Bank.history_ends_with(self, lines: List<Text>) -> Bool {
   })
 }
 
-pub fn is_conflict(reply: Reply, code: Str) -> Bool {
-  reply.status() == 409 and reply.text_at("error") == code
-}
+// The status and the error's code, as in "409 retired".
+pub fn refusal(reply: Reply) -> Text { "{reply.status()} {reply.text_at("error")}" }

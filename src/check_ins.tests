@@ -1,5 +1,5 @@
 import server/scenarios
-import ./bank { assignment_to, check_in, confirm, enroll, entry, hire, open_bank, signed_by }
+import ./bank { check_in, confirm, enroll, entry, open_bank, refusal, signed_by }
 import ./main { with_service }
 
 test "with no receipts, a server keeps everything and is then told to resend it" with scenarios {
@@ -35,7 +35,7 @@ test "a check-in that makes no sense is refused" with scenarios {
     }
 
     twice = [entry(1, 5, "open", []), entry(1, 6, "open", [])]
-    expect check_in(bank.db, twice).text_at("error") == "repeated_boot"
+    expect refusal(check_in(bank.db, twice)) == "400 repeated_boot"
   })
 }
 
@@ -44,9 +44,9 @@ test "a check-in that contradicts an earlier one saves nothing" with scenarios {
     bank = open_bank()
     expect check_in(bank.db, [entry(1, 9, "closed", [])]).status() == 200
     lower = check_in(bank.db, [entry(2, 7, "open", []), entry(1, 8, "closed", [])])
-    expect lower.status() == 409 and lower.text_at("error") == "count_went_down"
+    expect refusal(lower) == "409 count_went_down"
     expect lower.text_at("message") == "Boot 1 was last reported as closed, with 9 records."
-    expect check_in(bank.db, [entry(1, 9, "open", [])]).text_at("error") == "boot_is_closed"
+    expect refusal(check_in(bank.db, [entry(1, 9, "open", [])])) == "409 boot_is_closed"
     expect check_in(bank.db, [entry(2, 3, "open", [])]).status() == 200
   })
 }

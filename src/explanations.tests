@@ -1,6 +1,6 @@
 import server/scenarios
 import ./bank {
-  assignment_to, check_in, confirm, entry, explanation_by, hire, log_in, open_bank,
+  assignment_to, check_in, confirm, entry, explanation_by, hire, log_in, open_bank, refusal,
   retiring_with_a_gap, signed_by,
 }
 import ./main { with_service }
@@ -19,7 +19,7 @@ test "an approved explanation retires the server, and is on its statement" with 
     expect statement.text_at("explanation.text") == "The disk failed."
     expect statement.text_at("explanation.author.name") == "ann"
     expect statement.text_at("explanation.decision.by.name") == "urs"
-    expect bank.urs.reject(1).text_at("error") == "retired"
+    expect refusal(bank.urs.reject(1)) == "409 retired"
   })
 }
 
@@ -30,11 +30,11 @@ test "nobody who is or was responsible approves, even as an auditor" with scenar
     for user in [bank.ann, bo, log_in("olga")] { expect user.approve(1).status() == 403 }
 
     _ = bank.olga.put("/people/{bank.ann.id}/role", `{"role":"auditor"}`)
-    expect bank.ann.approve(1).text_at("error") == "own_server"
+    expect refusal(bank.ann.approve(1)) == "403 own_server"
 
     _ = bank.olga.put("/servers/db/administrator", assignment_to(bo))
     expect bo.explain().int_at("number") == 2
-    expect bank.ann.approve(2).text_at("error") == "own_server"
+    expect refusal(bank.ann.approve(2)) == "403 own_server"
     expect bank.urs.approve(2).status() == 200
   })
 }
@@ -43,11 +43,10 @@ test "a signature takes the signer's own password" with scenarios {
   with_service(() => {
     bank = retiring_with_a_gap()
     unsigned = `{"text":"Trust me.","gaps_digest":"","password":"a guess"}`
-    expect bank.ann.client.post("/servers/db/explanations", unsigned).text_at("error")
-      == "bad_password"
+    expect refusal(bank.ann.client.post("/servers/db/explanations", unsigned)) == "403 bad_password"
     _ = bank.ann.explain()
     approval = bank.urs.client.post("/servers/db/explanations/1/approval", signed_by("ann"))
-    expect approval.text_at("error") == "bad_password"
+    expect refusal(approval) == "403 bad_password"
   })
 }
 
@@ -57,12 +56,11 @@ test "an explanation covers only the gaps that its author saw" with scenarios {
     stale = explanation_by(bank.ann)
     _ = bank.ann.explain()
     _ = confirm(bank.basel, 1, [(9, 9)])
-    expect bank.urs.approve(1).text_at("error") == "gaps_changed"
-    expect bank.ann.client.post("/servers/db/explanations", stale).text_at("error")
-      == "gaps_changed"
+    expect refusal(bank.urs.approve(1)) == "409 gaps_changed"
+    expect refusal(bank.ann.client.post("/servers/db/explanations", stale)) == "409 gaps_changed"
 
     _ = bank.ann.explain()
-    expect bank.urs.approve(1).text_at("error") == "superseded"
+    expect refusal(bank.urs.approve(1)) == "409 superseded"
     expect bank.urs.approve(3).status() == 404
     expect bank.urs.approve(2).status() == 200
   })
@@ -73,7 +71,7 @@ test "records that turn up again have to be resent, and not explained" with scen
     bank = retiring_with_a_gap()
     _ = bank.ann.explain()
     _ = check_in(bank.db, [entry(1, 5, "final", [(4, 5)])])
-    expect bank.urs.approve(1).text_at("error") == "records_outstanding"
+    expect refusal(bank.urs.approve(1)) == "409 records_outstanding"
 
     for archive in [bank.basel, bank.geneva] { _ = confirm(archive, 1, [(4, 5)]) }
     expect bank.retire().text_at("stage") == "retiring"
@@ -95,7 +93,7 @@ test "an explanation of no gaps is decided as any other is" with scenarios {
     expect bank.ann.explain().status() == 201
     _ = bank.olga.put("/servers/db/administrator", assignment_to(bo))
     _ = bank.olga.put("/people/{bank.ann.id}/role", `{"role":"auditor"}`)
-    expect bank.ann.approve(2).text_at("error") == "own_server"
+    expect refusal(bank.ann.approve(2)) == "403 own_server"
 
     _ = confirm(bank.basel, 1, [(1, 1)])
     expect bank.urs.approve(2).status() == 409 and bank.statement().status() == 404
@@ -107,13 +105,13 @@ test "a rejection is final, and a canceled retirement can't be approved" with sc
     bank = retiring_with_a_gap()
     _ = bank.ann.explain()
     expect bank.urs.reject(1).text_at("decision.comment") == "Say more."
-    expect hire("vera", "auditor").approve(1).text_at("error") == "already_decided"
+    expect refusal(hire("vera", "auditor").approve(1)) == "409 already_decided"
 
     _ = bank.ann.explain()
     _ = bank.ann.client.delete("/servers/db/retirement")
-    expect bank.urs.approve(2).text_at("error") == "retirement_canceled"
-    expect bank.urs.approve(1).text_at("error") == "already_decided"
-    expect bank.ann.explain().text_at("error") == "not_retiring"
+    expect refusal(bank.urs.approve(2)) == "409 retirement_canceled"
+    expect refusal(bank.urs.approve(1)) == "409 already_decided"
+    expect refusal(bank.ann.explain()) == "409 not_retiring"
     expect bank.urs.client.get("/servers/db/explanations").int_at("items.size") == 2
   })
 }
@@ -131,7 +129,7 @@ test "the last explanation that's allowed can still be approved" with scenarios 
   with_service(() => {
     bank = retiring_with_a_gap()
     for _ in 0..100 { expect bank.ann.explain().status() == 201 }
-    expect bank.ann.explain().text_at("error") == "too_many_explanations"
+    expect refusal(bank.ann.explain()) == "409 too_many_explanations"
     expect bank.urs.approve(100).status() == 200
   })
 }

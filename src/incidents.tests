@@ -1,8 +1,8 @@
 import tasks
 import server/scenarios { power_loss, start }
 import ./bank {
-  Bank, assignment_to, check_in, confirm, entry, gap, hire, incident_by, is_conflict, log_in,
-  open_bank, signed_by, with_a_loss,
+  assignment_to, check_in, confirm, entry, gap, hire, incident_by, log_in, open_bank, refusal,
+  signed_by, with_a_loss,
 }
 import ./main { with_service }
 
@@ -33,19 +33,19 @@ test "only the server's administrator signs an incident, with their password" wi
     expect bank.urs.report_incident().status() == 403
 
     unsigned = bank.ann.client.post("/servers/db/incidents", body.replace("ann's", "bo's"))
-    expect unsigned.text_at("error") == "bad_password"
+    expect refusal(unsigned) == "403 bad_password"
   })
 }
 
 test "an incident is for findings that are open, and that its author saw" with scenarios {
   with_service(() => {
     bank = open_bank()
-    expect is_conflict(bank.ann.report_incident(), "no_findings")
+    expect refusal(bank.ann.report_incident()) == "409 no_findings"
 
     _ = check_in(bank.db, [entry(1, 5, "open", [])])
     stale = incident_by(bank.ann)
     _ = check_in(bank.db, [each(entry(1, 6, "open", []), entry(1, 5, "open", [(1, 5)]))])
-    expect is_conflict(bank.ann.client.post("/servers/db/incidents", stale), "findings_changed")
+    expect refusal(bank.ann.client.post("/servers/db/incidents", stale)) == "409 findings_changed"
   })
 }
 
@@ -65,7 +65,7 @@ test "incidents have their own numbers, and their own limit" with scenarios {
     _ = check_in(bank.db, [entry(1, 5, "final", [])])
     expect bank.retire().status() == 202 and bank.ann.explain().int_at("number") == 1
     for number in 1..=100 { expect bank.ann.report_incident().int_at("number") == number }
-    expect is_conflict(bank.ann.report_incident(), "too_many_incidents")
+    expect refusal(bank.ann.report_incident()) == "409 too_many_incidents"
     expect bank.urs.approve_incident(100).status() == 200
     expect bank.ann.explain().int_at("number") == 2
   })
@@ -90,7 +90,7 @@ test "an approval closes the loss, and changes nothing else" with scenarios {
     expect bank.tally() == `{"known":60,"archived":0,"pending":10,"lost":50}`
     expect check_in(bank.db, running).body == orders
     expect bank.history_ends_with(["reported_incident db 1", "approved_incident db 1"])
-    expect is_conflict(bank.ann.report_incident(), "no_findings")
+    expect refusal(bank.ann.report_incident()) == "409 no_findings"
   })
 }
 
@@ -100,7 +100,7 @@ test "further records, or the same ones under another kind, are open" with scena
     stale = incident_by(bank.ann)
     _ = bank.ann.report_incident()
     _ = check_in(bank.db, [entry(1, 70, "open", [(61, 70)])])
-    expect is_conflict(bank.ann.client.post("/servers/db/incidents", stale), "findings_changed")
+    expect refusal(bank.ann.client.post("/servers/db/incidents", stale)) == "409 findings_changed"
 
     approval = bank.urs.approve_incident(1)
     expect approval.status() == 200
@@ -136,21 +136,21 @@ test "only the latest incident is decided, once, by an auditor who never ran the
   with_service(() => {
     (bank, bo) = (with_a_loss(), hire("bo", "administrator"))
     for _ in 0..2 { _ = bank.ann.report_incident() }
-    expect is_conflict(bank.urs.approve_incident(1), "superseded")
+    expect refusal(bank.urs.approve_incident(1)) == "409 superseded"
     expect bank.urs.approve_incident(3).status() == 404
     for user in [bank.ann, bo, log_in("olga")] { expect user.approve_incident(2).status() == 403 }
     unsigned = bank.urs.client.post("/servers/db/incidents/2/approval", signed_by("ann"))
-    expect unsigned.text_at("error") == "bad_password"
+    expect refusal(unsigned) == "403 bad_password"
 
     _ = bank.olga.put("/servers/db/administrator", assignment_to(bo))
     _ = bank.olga.put("/people/{bank.ann.id}/role", `{"role":"auditor"}`)
     for refused in [bank.ann.approve_incident(2), bank.ann.reject_incident(2)] {
-      expect refused.status() == 403 and refused.text_at("error") == "own_server"
+      expect refusal(refused) == "403 own_server"
     }
 
     expect bank.urs.reject_incident(2).text_at("decision.comment") == "Say more."
     expect bank.history_ends_with(["rejected_incident db 2"])
-    expect is_conflict(bank.urs.approve_incident(2), "already_decided")
+    expect refusal(bank.urs.approve_incident(2)) == "409 already_decided"
     expect bank.findings() == [gap(1, "lost", [(1, 50)])]
   })
 }

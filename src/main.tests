@@ -4,8 +4,8 @@ import server/access_test { Customer }
 import server/request_search
 import server/scenarios { power_loss, start, wait }
 import ./bank {
-  assignment_to, check_in, confirm, enroll, entry, hire, is_conflict, log_in, machine, open_bank,
-  operator, register, retiring_with_a_gap, signed_by,
+  assignment_to, check_in, confirm, enroll, entry, hire, log_in, machine, open_bank, operator,
+  refusal, register, retiring_with_a_gap, signed_by,
 }
 
 pub fn with_service(scene: fn()) {
@@ -93,9 +93,9 @@ test "an approval that races a cancellation and a new request comes first, or is
     }))
 
     if replies[1].status() == 204 {
-      expect is_conflict(replies[0], "retirement_canceled") and bank.statement().status() == 404
+      expect refusal(replies[0]) == "409 retirement_canceled" and bank.statement().status() == 404
     } else {
-      expect replies[0].status() == 200 and is_conflict(replies[1], "retired")
+      expect replies[0].status() == 200 and refusal(replies[1]) == "409 retired"
     }
   })
 }
@@ -112,7 +112,7 @@ test "a receipt that races an approval either stops it or flags the statement" w
     if replies[0].status() == 200 {
       expect bank.statement().json_at("has_changed") == "true"
     } else {
-      expect replies[0].text_at("error") == "gaps_changed"
+      expect refusal(replies[0]) == "409 gaps_changed"
     }
   })
 }

@@ -3,8 +3,8 @@ import json { Json }
 import tasks
 import server/scenarios { anonymous, start }
 import ./bank {
-  User, assignment_to, check_in, confirm, enrollment, entry, hire, is_conflict, log_in, machine,
-  open_bank, signed_by,
+  User, assignment_to, check_in, confirm, enrollment, entry, hire, log_in, machine, open_bank,
+  refusal, signed_by,
 }
 import ./main { with_service }
 
@@ -41,16 +41,16 @@ test "operators are listed, and one removes another for good" with scenarios {
     expect entries(bank.urs, "added_operator") == [("olga", "olga"), ("otto", "otto")]
 
     (olga, otto) = (log_in("olga"), log_in("otto"))
-    expect is_conflict(otto.client.delete("/people/{otto.id}"), "is_operator")
+    expect refusal(otto.client.delete("/people/{otto.id}")) == "409 is_operator"
     demotion = otto.client.put("/people/{olga.id}/role", `{"role":"auditor"}`)
-    expect is_conflict(demotion, "is_operator")
+    expect refusal(demotion) == "409 is_operator"
     handover = otto.client.put("/servers/db/administrator", assignment_to(olga))
-    expect is_conflict(handover, "not_an_administrator")
+    expect refusal(handover) == "409 not_an_administrator"
 
     expect otto.client.delete("/people/{olga.id}").status() == 204
     expect olga.client.get("/people").status() == 401
     expect entries(bank.urs, "removed_person") == [("otto", "olga")]
-    expect is_conflict(otto.client.delete("/people/{olga.id}"), "has_left")
+    expect refusal(otto.client.delete("/people/{olga.id}")) == "409 has_left"
 
     start_with(each("olga", "Olga"))
     login = anonymous().post("/login", `{"name":"olga","password":"olga's password"}`)
@@ -163,7 +163,8 @@ test "no request makes an operator, or gives one another job" with scenarios {
     expect olga.client.post("/people", `{"name":"otto","role":"operator"}`).status() == 400
     expect olga.client.put("/people/{urs.id}/role", `{"role":"operator"}`).status() == 400
     expect olga.client.post("/people", `{"name":"olga","role":"administrator"}`).status() == 409
-    expect is_conflict(olga.client.post("/servers", enrollment("db", olga)), "not_an_administrator")
+    expect refusal(olga.client.post("/servers", enrollment("db", olga)))
+      == "409 not_an_administrator"
     expect urs.client.delete("/people/{olga.id}").status() == 403
     expect operators(urs) == [("olga", false)]
   })

@@ -1,5 +1,5 @@
 import server/scenarios
-import ./bank { check_in, confirm, entry, machine, open_bank, register, signed_by }
+import ./bank { check_in, confirm, entry, machine, open_bank, refusal, register, signed_by }
 import ./main { with_service }
 
 test "a server erases what two archives have confirmed, and resends the rest" with scenarios {
@@ -53,7 +53,7 @@ test "a withdrawn archive's receipts stop counting, even for a repeated check-in
 test "a receipt needs records, and a server that's enrolled" with scenarios {
   with_service(() => {
     bank = open_bank()
-    expect confirm(bank.basel, 1, []).text_at("error") == "no_records"
+    expect refusal(confirm(bank.basel, 1, [])) == "400 no_records"
     expect confirm(bank.basel, 1, [(2, 1)]).status() == 400
     receipt = `{"server":"web","boot":1,"records":[{"first":1,"last":5}]}`
     expect bank.basel.post("/archives/basel/receipts", receipt).status() == 404
@@ -65,7 +65,7 @@ test "an archive that has too many holes can still fill them" with scenarios {
     bank = open_bank()
     odd_records = List.filled_by(20_001, i => (2 * i + 1, 2 * i + 1))
     expect confirm(bank.basel, 1, odd_records).status() == 204
-    expect confirm(bank.basel, 2, [(1, 1), (3, 3)]).text_at("error") == "too_many_holes"
+    expect refusal(confirm(bank.basel, 2, [(1, 1), (3, 3)])) == "409 too_many_holes"
     expect confirm(bank.geneva, 2, [(1, 1), (3, 3)]).status() == 204
     expect confirm(bank.basel, 1, [(2, 2)]).status() == 204
     expect confirm(bank.basel, 2, [(1, 1), (3, 3)]).status() == 204

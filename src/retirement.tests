@@ -1,8 +1,8 @@
 import tasks
 import server/scenarios { start }
 import ./bank {
-  Bank, assignment_to, check_in, confirm, enroll, entry, hire, incident_by, is_conflict, machine,
-  open_bank, register, retiring_with_a_gap, signed_by,
+  Bank, assignment_to, check_in, confirm, enroll, entry, hire, incident_by, machine, open_bank,
+  refusal, register, retiring_with_a_gap, signed_by,
 }
 import ./main { with_service }
 
@@ -10,7 +10,7 @@ fn retire_with_five_records() -> Bank {
   bank = open_bank()
   _ = check_in(bank.db, [entry(1, 5, "final", [(1, 5)])])
   _ = confirm(bank.basel, 1, [(1, 5)])
-  expect bank.retire().text_at("error") == "records_outstanding"
+  expect refusal(bank.retire()) == "409 records_outstanding"
   expect bank.statement().status() == 404
 
   _ = confirm(bank.geneva, 1, [(1, 5)])
@@ -39,7 +39,7 @@ test "a retired server stays as it is" with scenarios {
       bank.ann.client.post("/servers/db/key", signed_by("ann")),
       bank.olga.put("/servers/db/administrator", assignment_to(bo)),
     ] {
-      expect refused.text_at("error") == "retired"
+      expect refusal(refused) == "409 retired"
     }
   })
 }
@@ -168,8 +168,7 @@ test "a write-off calls for an approval, whatever happens afterward" with scenar
     (bank, bo) = (open_bank(), hire("bo", "administrator"))
     _ = bank.ann.client.post("/servers/db/write-off", "")
     _ = check_in(bank.db, [entry(1, 10, "final", [(1, 10)])])
-    refused = bank.retire()
-    expect refused.status() == 409 and refused.text_at("error") == "records_outstanding"
+    expect refusal(bank.retire()) == "409 records_outstanding"
 
     bank.archive(10)
     expect waits_with_no_gaps(bank.retire())
@@ -190,8 +189,7 @@ test "an explanation calls for an approval, even once its gaps are mended" with 
     expect bank.ann.explain().status() == 201
 
     _ = confirm(bank.geneva, 1, [(1, 10)])
-    refused = bank.urs.approve(1)
-    expect refused.status() == 409 and refused.text_at("error") == "gaps_changed"
+    expect refusal(bank.urs.approve(1)) == "409 gaps_changed"
     expect waits_with_no_gaps(bank.retire())
   })
 }
@@ -208,8 +206,7 @@ test "a server that was never written off or explained has nothing to explain" w
     expect waiting.status() == 202 and waiting.int_at("gaps.size") == 2
 
     _ = check_in(bank.db, [entry(1, 10, "final", [])])
-    refused = bank.ann.explain()
-    expect refused.status() == 409 and refused.text_at("error") == "no_gaps"
+    expect refusal(bank.ann.explain()) == "409 no_gaps"
     retired = bank.retire()
     expect retired.status() == 200 and retired.text_at("stage") == "retired"
     expect bank.statement().json_at("is_complete") == "true"
@@ -228,7 +225,7 @@ test "an incident calls for an approval, and is decided before the explanation" 
     expect waits_with_no_gaps(bank.retire())
     explained = bank.ann.explain()
     expect explained.status() == 201 and explained.int_at("number") == 1
-    expect is_conflict(bank.urs.approve(1), "incident_undecided")
+    expect refusal(bank.urs.approve(1)) == "409 incident_undecided"
 
     expect bank.urs.approve_incident(1).status() == 200 and bank.statement().status() == 404
     expect bank.urs.approve(1).status() == 200
@@ -236,8 +233,8 @@ test "an incident calls for an approval, and is decided before the explanation" 
     expect bank.statement().json_at("incidents") == "[1]"
 
     _ = bank.olga.delete("/archives/geneva")
-    expect bank.findings() == [] and is_conflict(bank.ann.report_incident(), "retired")
-    expect is_conflict(bank.urs.reject_incident(1), "retired")
+    expect bank.findings() == [] and refusal(bank.ann.report_incident()) == "409 retired"
+    expect refusal(bank.urs.reject_incident(1)) == "409 retired"
   })
 }
 
@@ -291,9 +288,9 @@ test "an incident that races a retirement either stops it or is refused" with sc
     }))
 
     if replies[0].status() == 200 {
-      expect is_conflict(replies[1], "retired")
+      expect refusal(replies[1]) == "409 retired"
     } else {
-      expect is_conflict(replies[0], "incident_undecided") and replies[1].status() == 201
+      expect refusal(replies[0]) == "409 incident_undecided" and replies[1].status() == 201
     }
   })
 }

@@ -1,14 +1,14 @@
 import server/scenarios
-import ./bank { assignment_to, enrollment, hire, operator, signed_by }
+import ./bank { assignment_to, enrollment, hire, operator, refusal, signed_by }
 import ./main { with_service }
 
 test "a server needs a new name and an administrator" with scenarios {
   with_service(() => {
     (olga, ann, urs) = (operator(), hire("ann", "administrator"), hire("urs", "auditor"))
     expect ann.client.post("/servers", enrollment("db", ann)).status() == 403
-    expect olga.post("/servers", enrollment("db", urs)).text_at("error") == "not_an_administrator"
+    expect refusal(olga.post("/servers", enrollment("db", urs))) == "409 not_an_administrator"
     expect olga.post("/servers", enrollment("db", ann)).status() == 201
-    expect olga.post("/servers", enrollment("db", ann)).text_at("error") == "taken"
+    expect refusal(olga.post("/servers", enrollment("db", ann))) == "409 taken"
   })
 }
 

@@ -1,8 +1,8 @@
 import tasks
 import server/scenarios { Reply, anonymous, power_loss, start, wait }
 import ./bank {
-  Bank, assignment_to, check_in, confirm, entry, hire, log_in, open_bank, retiring_with_a_gap,
-  signed_by,
+  Bank, assignment_to, check_in, confirm, entry, hire, log_in, open_bank, refusal,
+  retiring_with_a_gap, signed_by,
 }
 import ./main { with_service }
 
@@ -15,8 +15,6 @@ fn Bank.last_entry(self, field: Str) -> Text {
   history = @history()
   history.text_at("items.{history.int_at("items.size") - 1}.{field}")
 }
-
-fn refusal(reply: Reply) -> Text { "{reply.status()} {reply.text_at("error")}" }
 
 test "a snooze is shown wherever its server is, and outlasts a restart and a handover"
     with scenarios {
