@@ -177,15 +177,25 @@ pub fn User.end_snooze(self, server: Str = "db") -> Reply {
   @client.delete("/servers/{server}/snooze")
 }
 
-// Each line is an entry's action, subject and detail.
-pub fn Bank.history_ends_with(self, lines: List<Text>) -> Bool {
-  history = @urs.client.get("/history")
-  first = history.int_at("items.size") - lines.size
-  lines == List.filled_by(lines.size, i => {
-    ["action", "subject", "detail"]
-      .map(field => history.text_at("items.{first + i}.{field}"))
-      .join(" ")
-  })
+pub data Doer { id: Text, name: Text, at: Moment }
+pub data Deed { by: Doer, action: Text, subject: Text, detail: Text? }
+data HistoryPage is json.Json { items: List<Deed>, next: Text? }
+
+// All of it, from the oldest entry.
+pub fn User.history(self) -> List<Deed> {
+  page = json.decode<HistoryPage>(@client.get("/history?limit=200").body)
+  expect page.next is none
+  page.items
+}
+
+// Who, action, subject and any detail, as in "urs approved_incident db 1".
+pub fn Deed.line(self) -> Text {
+  words = "{@by.name} {@action} {@subject}"
+  if @detail is some(detail) { "{words} {detail}" } else { words }
+}
+
+pub fn Bank.last_in_history(self, count: Int) -> List<Text> {
+  @urs.history().last_items(count).map(deed => deed.line())
 }
 
 // The status and the error's code, as in "409 retired".

@@ -89,7 +89,7 @@ test "an approval closes the loss, and changes nothing else" with scenarios {
     expect auditor.get("/servers/db/custody").body == custody
     expect bank.tally() == `{"known":60,"archived":0,"pending":10,"lost":50}`
     expect check_in(bank.db, running).body == orders
-    expect bank.history_ends_with(["reported_incident db 1", "approved_incident db 1"])
+    expect bank.last_in_history(2) == ["ann reported_incident db 1", "urs approved_incident db 1"]
     expect refusal(bank.ann.report_incident()) == "409 no_findings"
   })
 }
@@ -149,7 +149,7 @@ test "only the latest incident is decided, once, by an auditor who never ran the
     }
 
     expect bank.urs.reject_incident(2).text_at("decision.comment") == "Say more."
-    expect bank.history_ends_with(["rejected_incident db 2"])
+    expect bank.last_in_history(1) == ["urs rejected_incident db 2"]
     expect refusal(bank.urs.approve_incident(2)) == "409 already_decided"
     expect bank.findings() == [gap(1, "lost", [(1, 50)])]
   })

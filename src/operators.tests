@@ -22,15 +22,8 @@ fn operators(reader: User) -> List<(Text, Bool)> {
     .map(person => (person.name, person.has_left))
 }
 
-data History is Json { items: List<Done> }
-data Done { by: Doer, action: Text, subject: Text }
-data Doer { name: Text }
-
-// Who has done this, and to whom.
-fn entries(reader: User, action: Str) -> List<(Text, Text)> {
-  json.decode<History>(reader.client.get("/history").body).items
-    .filter(done => done.action == action)
-    .map(done => (done.by.name, done.subject))
+fn entries(reader: User, action: Str) -> List<Text> {
+  reader.history().filter(deed => deed.action == action).map(deed => deed.line())
 }
 
 test "operators are listed, and one removes another for good" with scenarios {
@@ -38,7 +31,8 @@ test "operators are listed, and one removes another for good" with scenarios {
     bank = open_bank()
     for _ in 0..2 { start_with("otto") }
     expect operators(bank.urs) == [("olga", false), ("otto", false)]
-    expect entries(bank.urs, "added_operator") == [("olga", "olga"), ("otto", "otto")]
+    expect entries(bank.urs, "added_operator")
+      == ["olga added_operator olga", "otto added_operator otto"]
 
     (olga, otto) = (log_in("olga"), log_in("otto"))
     expect refusal(otto.client.delete("/people/{otto.id}")) == "409 is_operator"
@@ -49,7 +43,7 @@ test "operators are listed, and one removes another for good" with scenarios {
 
     expect otto.client.delete("/people/{olga.id}").status() == 204
     expect olga.client.get("/people").status() == 401
-    expect entries(bank.urs, "removed_person") == [("otto", "olga")]
+    expect entries(bank.urs, "removed_person") == ["otto removed_person olga"]
     expect refusal(otto.client.delete("/people/{olga.id}")) == "409 has_left"
 
     start_with(each("olga", "Olga"))
@@ -176,6 +170,6 @@ test "a start with someone else's name adds no operator" with scenarios {
     _ = log_in("olga").client.post("/people", `{"name":"ann","role":"administrator"}`)
     start_with(each("urs", "ann"))
     expect operators(urs) == [("olga", false)]
-    expect entries(urs, "added_operator") == [("olga", "olga")]
+    expect entries(urs, "added_operator") == ["olga added_operator olga"]
   })
 }

@@ -8,14 +8,6 @@ import ./main { with_service }
 
 fn Bank.snoozed_until(self) -> Text { @urs.client.get("/servers/db").json_at("snoozed_until") }
 
-fn Bank.history(self) -> Reply { @urs.client.get("/history") }
-
-// One field of the history's last entry.
-fn Bank.last_entry(self, field: Str) -> Text {
-  history = @history()
-  history.text_at("items.{history.int_at("items.size") - 1}.{field}")
-}
-
 test "a snooze is shown wherever its server is, and outlasts a restart and a handover"
     with scenarios {
   with_service(() => {
@@ -23,8 +15,7 @@ test "a snooze is shown wherever its server is, and outlasts a restart and a han
     expect bank.snoozed_until() == "null"
     snoozed = bank.urs.snooze(3_600)
     expect snoozed.status() == 200 and snoozed.is_time_near("snoozed_until", 1h)
-    expect bank.history_ends_with(["snoozed_server db Rack move"])
-    expect bank.last_entry("by.name") == "urs"
+    expect bank.last_in_history(1) == ["urs snoozed_server db Rack move"]
 
     power_loss()
     start([])
@@ -48,26 +39,26 @@ test "a new snooze replaces a longer one, and runs out with nothing in the histo
     wait(3s)
     expect bank.snoozed_until() == "null"
     expect bank.urs.end_snooze().status() == 204
-    expect bank.history_ends_with(["snoozed_server db Rack move", "snoozed_server db Rack move"])
+    expect bank.last_in_history(2)
+      == ["urs snoozed_server db Rack move", "urs snoozed_server db Rack move"]
   })
 }
 
 test "any auditor ends a snooze, and ending none changes nothing" with scenarios {
   with_service(() => {
     (bank, vera) = (open_bank(), hire("vera", "auditor"))
-    before = bank.history().body
-    expect vera.end_snooze().status() == 204 and bank.history().body == before
+    before = bank.urs.history()
+    expect vera.end_snooze().status() == 204 and bank.urs.history() == before
 
     _ = bank.urs.snooze(3_600)
     expect vera.end_snooze().status() == 204
-    expect ["action", "subject", "by.name"].map(field => bank.last_entry(field))
-      == ["ended_snooze", "db", "vera"]
+    expect bank.last_in_history(1) == ["vera ended_snooze db"]
 
-    ended = bank.history().body
+    ended = bank.urs.history()
     power_loss()
     start([])
     expect bank.snoozed_until() == "null"
-    expect vera.end_snooze().status() == 204 and bank.history().body == ended
+    expect vera.end_snooze().status() == 204 and bank.urs.history() == ended
   })
 }
 
@@ -81,10 +72,11 @@ test "of snoozes and an end at the same time, the last in the history stands" wi
     }))
 
     expect replies.map(reply => reply.status()) == [200, 200, 204]
-    if bank.last_entry("action") == "ended_snooze" {
+    deed = bank.urs.history().last() else panic("two snoozes were recorded")
+    if deed.action == "ended_snooze" {
       expect bank.snoozed_until() == "null"
     } else {
-      last = if bank.last_entry("by.name") == "urs" { replies[0] } else { replies[1] }
+      last = if deed.by.name == "urs" { replies[0] } else { replies[1] }
       expect bank.snoozed_until() == last.json_at("snoozed_until")
     }
   })
@@ -196,7 +188,7 @@ test "a snooze has 1 to 7,776,000 seconds, and up to 500 bytes of comment" with 
     expect bank.snoozed_until() == "null"
     for comment in [Text(" x "), "é".repeat(250)] {
       expect bank.snooze_with(comment).status() == 200
-      expect bank.history_ends_with(["snoozed_server db {comment}"])
+      expect bank.last_in_history(1) == ["urs snoozed_server db {comment}"]
     }
   })
 }
