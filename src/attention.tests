@@ -33,7 +33,7 @@ test "a server is listed while it's silent, or its records are overdue" with sce
     expect bank.attention() == ""
     _ = check_in(bank.db, running)
     expect bank.attention() == "db: overdue"
-    for archive in [bank.basel, bank.geneva] { _ = confirm(archive, 1, [(1, 10)]) }
+    bank.archive(1, 10)
     expect bank.attention() == ""
 
     wait(2s)
@@ -111,7 +111,7 @@ test "a filter shows all of a server's reasons, in order" with scenarios {
 test "a withdrawal shows at once" with scenarios {
   with_service(() => {
     bank = open_bank()
-    for archive in [bank.basel, bank.geneva] { _ = confirm(archive, 1, [(1, 10)]) }
+    bank.archive(1, 10)
     (held, reason) = each((ranges([(1, 10)]), "overdue"), (ranges([]), "open_findings"))
     for _ in 0..2 {
       _ = check_in(bank.db, [Entry { boot: 1, produced: 10, ending: "open", held }])
@@ -216,7 +216,7 @@ test "a snooze hides overdue records, and a changed statement" with scenarios {
     expect bank.attention() == ""
     _ = bank.urs.end_snooze()
 
-    for archive in [bank.basel, bank.geneva] { _ = confirm(archive, 1, [(1, 10)]) }
+    bank.archive(1, 10)
     _ = (check_in(bank.db, [entry(1, 10, "final", [])]), bank.retire())
     _ = bank.olga.delete("/archives/geneva")
     expect bank.attention() == "db: statement_changed"
@@ -291,7 +291,7 @@ test "records that two check-ins have failed to count are a finding, until one h
     with scenarios {
   with_service(() => {
     (bank, stuck) = (open_bank(), [entry(1, 10, "open", [])])
-    for archive in [bank.basel, bank.geneva] { _ = confirm(archive, 1, [(1, 10)]) }
+    bank.archive(1, 10)
     _ = (check_in(bank.db, stuck), confirm(bank.basel, 1, [(100, 100)]), check_in(bank.db, stuck))
     for _ in 0..2 {
       expect bank.tally() == `{"known":100,"archived":10,"pending":90,"lost":0}`
@@ -331,7 +331,7 @@ test "an archive that stays ahead of a busy server makes no finding" with scenar
 test "an explanation doesn't outlive a canceled retirement" with scenarios {
   with_service(() => {
     (bank, bo) = (open_bank(), hire("bo", "administrator"))
-    for archive in [bank.basel, bank.geneva] { _ = confirm(archive, 1, [(1, 5)]) }
+    bank.archive(1, 5)
     _ = (check_in(bank.db, [entry(1, 5, "open", [])]), bank.retire())
     signed = bank.ann.explain()
     expect bank.ann.client.delete("/servers/db/retirement").status() == 204
@@ -361,7 +361,7 @@ test "a server is silent until a check-in has listed a boot" with scenarios {
     expect bank.urs.client.get("/servers/db").json_at("last_check_in") != "null"
     expect bank.attention() == "db: silent"
     expect bank.attention("silent_after=31536000") == "db: silent"
-    for archive in [bank.basel, bank.geneva] { _ = confirm(archive, 1, [(1, 10)]) }
+    bank.archive(1, 10)
     expect bank.attention() == "db: silent"
 
     _ = check_in(bank.db, [entry(1, 10, "open", [])])

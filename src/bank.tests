@@ -12,10 +12,23 @@ pub fn log_in(name: Str) -> User {
 
 pub fn operator() -> TestClient { log_in("olga").client }
 
+pub fn send_invitation(by: TestClient, name: Str, role: Str = "auditor") -> Reply {
+  by.post("/people", json.object().put("name", name).put("role", role).finish())
+}
+
+// Invites someone, and returns the code that they join with.
+pub fn code_from(by: TestClient, name: Str, role: Str = "auditor") -> Text {
+  send_invitation(by, name, role).text_at("code")
+}
+
+// Uses the code, and chooses this person's password.
+pub fn join(name: Str, code: Str) -> Reply {
+  acceptance = json.object().put("code", code).put("password", password_of(name))
+  anonymous().post("/join", acceptance.finish())
+}
+
 pub fn hire(name: Str, role: Str) -> User {
-  invited = operator().post("/people", json.object().put("name", name).put("role", role).finish())
-  acceptance = json.object().put("code", invited.text_at("code")).put("password", password_of(name))
-  expect anonymous().post("/join", acceptance.finish()).status() == 204
+  expect join(name, code_from(operator(), name, role)).status() == 204
   log_in(name)
 }
 
@@ -91,6 +104,11 @@ pub fn confirm(archive: TestClient, boot: Int, ends: [(Int, Int)], server: Str =
   archive.post("/archives/{archive.name}/receipts", receipt.finish())
 }
 
+// Both archives confirm these records of db's first boot.
+pub fn Bank.archive(self, first: Int, last: Int) {
+  for archive in [@basel, @geneva] { expect confirm(archive, 1, [(first, last)]).status() == 204 }
+}
+
 pub fn Bank.tally(self) -> Text { @urs.client.get("/servers/db/custody").json_at("tally") }
 
 pub fn Bank.retire(self) -> Reply { @ann.client.post("/servers/db/retirement", "") }
@@ -100,13 +118,13 @@ pub fn Bank.statement(self) -> Reply { @urs.client.get("/servers/db/statement") 
 pub fn retiring_with_a_gap() -> Bank {
   bank = open_bank()
   _ = check_in(bank.db, [entry(1, 5, "final", [])])
-  for archive in [bank.basel, bank.geneva] { _ = confirm(archive, 1, [(1, 3)]) }
+  bank.archive(1, 3)
   expect bank.retire().status() == 202
   bank
 }
 
-// The body of an explanation for the gaps that the server has now.
-pub fn explanation_by(author: User, server: Str = "db") -> Text {
+// It's for the gaps that the server has now.
+pub fn explanation_body(author: User, server: Str = "db") -> Text {
   json.object()
     .put("text", "The disk failed.")
     .put("gaps_digest", author.client.get("/servers/{server}/gaps").text_at("gaps_digest"))
@@ -115,7 +133,7 @@ pub fn explanation_by(author: User, server: Str = "db") -> Text {
 }
 
 pub fn User.explain(self, server: Str = "db") -> Reply {
-  @client.post("/servers/{server}/explanations", explanation_by(self, server))
+  @client.post("/servers/{server}/explanations", explanation_body(self, server))
 }
 
 pub fn User.approve(self, number: Int, server: Str = "db") -> Reply {
@@ -145,8 +163,8 @@ pub fn Bank.findings(self) -> List<AnyGap> {
   json.decode<List<AnyGap>>(@urs.client.get("/servers/db/findings").json_at("findings"))
 }
 
-// The body of an incident for the findings that are open now.
-pub fn incident_by(author: User, server: Str = "db") -> Text {
+// It's for the findings that are open now.
+pub fn incident_body(author: User, server: Str = "db") -> Text {
   digest = author.client.get("/servers/{server}/findings").text_at("findings_digest")
   json.object()
     .put("text", "The disk filled up.")
@@ -156,7 +174,7 @@ pub fn incident_by(author: User, server: Str = "db") -> Text {
 }
 
 pub fn User.report_incident(self, server: Str = "db") -> Reply {
-  @client.post("/servers/{server}/incidents", incident_by(self, server))
+  @client.post("/servers/{server}/incidents", incident_body(self, server))
 }
 
 pub fn User.approve_incident(self, number: Int, server: Str = "db") -> Reply {

@@ -1,6 +1,6 @@
 import server/scenarios
 import ./bank {
-  assignment_to, check_in, confirm, entry, explanation_by, hire, log_in, open_bank, refusal,
+  assignment_to, check_in, confirm, entry, explanation_body, hire, log_in, open_bank, refusal,
   retiring_with_a_gap, signed_by,
 }
 import ./main { with_service }
@@ -53,7 +53,7 @@ test "a signature takes the signer's own password" with scenarios {
 test "an explanation covers only the gaps that its author saw" with scenarios {
   with_service(() => {
     bank = retiring_with_a_gap()
-    stale = explanation_by(bank.ann)
+    stale = explanation_body(bank.ann)
     _ = bank.ann.explain()
     _ = confirm(bank.basel, 1, [(9, 9)])
     expect refusal(bank.urs.approve(1)) == "409 gaps_changed"
@@ -73,7 +73,7 @@ test "records that turn up again have to be resent, and not explained" with scen
     _ = check_in(bank.db, [entry(1, 5, "final", [(4, 5)])])
     expect refusal(bank.urs.approve(1)) == "409 records_outstanding"
 
-    for archive in [bank.basel, bank.geneva] { _ = confirm(archive, 1, [(4, 5)]) }
+    bank.archive(4, 5)
     expect bank.retire().text_at("stage") == "retiring"
     expect bank.ann.explain().json_at("gaps") == "[]"
     expect bank.urs.approve(2).status() == 200
@@ -138,7 +138,7 @@ test "the longest text is accepted, however its JSON is escaped" with scenarios 
   with_service(() => {
     bank = retiring_with_a_gap()
     escaped = `\u003c`.repeat(20_000)  // This is how Go writes "<".
-    body = explanation_by(bank.ann).replace("The disk failed.", escaped)
+    body = explanation_body(bank.ann).replace("The disk failed.", escaped)
     expect bank.ann.client.post("/servers/db/explanations", body).text_at("text").size == 20_000
 
     rejection = "\{\"comment\":\"{escaped}\",\"password\":\"urs's password\"}"

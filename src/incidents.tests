@@ -1,7 +1,7 @@
 import tasks
 import server/scenarios { power_loss, start }
 import ./bank {
-  assignment_to, check_in, confirm, entry, gap, hire, incident_by, log_in, open_bank, refusal,
+  assignment_to, check_in, confirm, entry, gap, hire, incident_body, log_in, open_bank, refusal,
   signed_by, with_a_loss,
 }
 import ./main { with_service }
@@ -27,7 +27,7 @@ test "a running server's loss is signed for, though records are outstanding" wit
 test "only the server's administrator signs an incident, with their password" with scenarios {
   with_service(() => {
     (bank, bo) = (with_a_loss(), hire("bo", "administrator"))
-    body = incident_by(bank.ann)
+    body = incident_body(bank.ann)
     expect bo.client.post("/servers/db/incidents", body.replace("ann's", "bo's")).status() == 404
     expect bo.client.get("/servers/db/incidents").status() == 404
     expect bank.urs.report_incident().status() == 403
@@ -43,7 +43,7 @@ test "an incident is for findings that are open, and that its author saw" with s
     expect refusal(bank.ann.report_incident()) == "409 no_findings"
 
     _ = check_in(bank.db, [entry(1, 5, "open", [])])
-    stale = incident_by(bank.ann)
+    stale = incident_body(bank.ann)
     _ = check_in(bank.db, [each(entry(1, 6, "open", []), entry(1, 5, "open", [(1, 5)]))])
     expect refusal(bank.ann.client.post("/servers/db/incidents", stale)) == "409 findings_changed"
   })
@@ -54,7 +54,7 @@ test "an incident's text is limited as an explanation's is" with scenarios {
     bank = with_a_loss()
     (text, status) =
       each((`\u003c`.repeat(20_000), 201), ("x".repeat(20_001), 400), (Text(" "), 400))
-    body = incident_by(bank.ann).replace("The disk filled up.", text)
+    body = incident_body(bank.ann).replace("The disk filled up.", text)
     expect bank.ann.client.post("/servers/db/incidents", body).status() == status
   })
 }
@@ -97,7 +97,7 @@ test "an approval closes the loss, and changes nothing else" with scenarios {
 test "further records, or the same ones under another kind, are open" with scenarios {
   with_service(() => {
     bank = with_a_loss()
-    stale = incident_by(bank.ann)
+    stale = incident_body(bank.ann)
     _ = bank.ann.report_incident()
     _ = check_in(bank.db, [entry(1, 70, "open", [(61, 70)])])
     expect refusal(bank.ann.client.post("/servers/db/incidents", stale)) == "409 findings_changed"
@@ -120,7 +120,7 @@ test "a finding with no records is closed for just its boot and kind" with scena
   with_service(() => {
     bank = open_bank()
     _ = check_in(bank.db, [entry(1, 5, "open", [])])
-    for archive in [bank.basel, bank.geneva] { _ = confirm(archive, 1, [(1, 5)]) }
+    bank.archive(1, 5)
     _ = check_in(bank.db, [entry(3, 0, "open", [])])
     expect bank.findings() == [gap(1, "open_boot"), gap(2, "missing_boot")]
 

@@ -3,8 +3,8 @@ import json { Json }
 import tasks
 import server/scenarios { anonymous, start }
 import ./bank {
-  User, assignment_to, check_in, confirm, enrollment, entry, hire, log_in, machine, open_bank,
-  refusal, signed_by,
+  User, assignment_to, check_in, code_from, confirm, enrollment, entry, hire, join, log_in, machine,
+  open_bank, refusal, send_invitation, signed_by,
 }
 import ./main { with_service }
 
@@ -59,7 +59,7 @@ test "a removed operator's archive keys end, and the receipts still count" with 
     bank = open_bank()
     running = [entry(1, 10, "open", [(1, 10)])]
     _ = check_in(bank.db, running)
-    for archive in [bank.basel, bank.geneva] { _ = confirm(archive, 1, [(1, 10)]) }
+    bank.archive(1, 10)
 
     start_with("otto")
     otto = log_in("otto").client
@@ -76,23 +76,13 @@ test "a removed operator's archive keys end, and the receipts still count" with 
   })
 }
 
-fn User.invite(self, name: Str) -> Text {
-  invitation = json.object().put("name", name).put("role", "auditor")
-  @client.post("/people", invitation.finish()).text_at("code")
-}
-
-fn join(name: Str, code: Str) -> scenarios.Reply {
-  acceptance = json.object().put("code", code).put("password", "{name}'s password")
-  anonymous().post("/join", acceptance.finish())
-}
-
 test "a removed operator's unused codes end, and the people whom they invited stay" with scenarios {
   with_service(() => {
     olga = log_in("olga")
-    (evas, max) = (olga.invite("eva"), hire("max", "auditor"))
+    (evas, max) = (code_from(olga.client, "eva"), hire("max", "auditor"))
     start_with("otto")
     otto = log_in("otto")
-    zoes = otto.invite("zoe")
+    zoes = code_from(otto.client, "zoe")
     expect otto.client.delete("/people/{olga.id}").status() == 204
 
     if each(false, true) { start([]) }
@@ -103,7 +93,7 @@ test "a removed operator's unused codes end, and the people whom they invited st
     people = json.decode<People>(log_in("max").client.get("/people").body).items
     expect people.has(Listed { name: "eva", role: "auditor", has_left: false })
 
-    expect join("eva", otto.invite("eva")).status() == 204
+    expect join("eva", code_from(otto.client, "eva")).status() == 204
     expect log_in("eva").client.get("/people").status() == 200
   })
 }
@@ -113,8 +103,8 @@ test "an invitation is the operator's who made it last" with scenarios {
     start_with("otto")
     (olga, otto) = (log_in("olga"), log_in("otto"))
     again = each("eva", "Eva")
-    _ = (olga.invite("eva"), otto.invite("zoe@bank.example"))
-    (evas, zoes) = (otto.invite(again), olga.invite("zoe@bank.example"))
+    _ = (code_from(olga.client, "eva"), code_from(otto.client, "zoe@bank.example"))
+    (evas, zoes) = (code_from(otto.client, again), code_from(olga.client, "zoe@bank.example"))
     expect otto.client.delete("/people/{olga.id}").status() == 204
     expect join("eva", evas).status() == 204 and join("zoe", zoes).status() == 403
   })
@@ -124,7 +114,7 @@ test "a code that races its operator's removal is either used first or ended" wi
   with_service(() => {
     start_with("otto")
     (olga, otto) = (log_in("olga"), log_in("otto"))
-    code = olga.invite("eva")
+    code = code_from(olga.client, "eva")
     statuses = simulate(only: [], () => tasks.map_index(2, i => {
       (if i == 0 { otto.client.delete("/people/{olga.id}") } else { join("eva", code) }).status()
     }))
@@ -154,9 +144,9 @@ test "of two operators who remove each other at once, one remains" with scenario
 test "no request makes an operator, or gives one another job" with scenarios {
   with_service(() => {
     (olga, urs) = (log_in("olga"), hire("urs", "auditor"))
-    expect olga.client.post("/people", `{"name":"otto","role":"operator"}`).status() == 400
+    expect send_invitation(olga.client, "otto", "operator").status() == 400
     expect olga.client.put("/people/{urs.id}/role", `{"role":"operator"}`).status() == 400
-    expect olga.client.post("/people", `{"name":"olga","role":"administrator"}`).status() == 409
+    expect send_invitation(olga.client, "olga", "administrator").status() == 409
     expect refusal(olga.client.post("/servers", enrollment("db", olga)))
       == "409 not_an_administrator"
     expect urs.client.delete("/people/{olga.id}").status() == 403
@@ -167,7 +157,7 @@ test "no request makes an operator, or gives one another job" with scenarios {
 test "a start with someone else's name adds no operator" with scenarios {
   with_service(() => {
     urs = hire("urs", "auditor")
-    _ = log_in("olga").client.post("/people", `{"name":"ann","role":"administrator"}`)
+    _ = send_invitation(log_in("olga").client, "ann", "administrator")
     start_with(each("urs", "ann"))
     expect operators(urs) == [("olga", false)]
     expect entries(urs, "added_operator") == ["olga added_operator olga"]

@@ -1,33 +1,30 @@
 import server/scenarios { anonymous, wait }
-import ./bank { hire, operator }
+import ./bank { code_from, hire, join, operator, send_invitation }
 import ./main { with_service }
 
 test "an invitation works once" with scenarios {
   with_service(() => {
-    code = operator().post("/people", `{"name":"ann","role":"auditor"}`).text_at("code")
-    acceptance = json.object().put("code", code).put("password", "ann's password").finish()
-    expect anonymous().post("/join", acceptance).status() == 204
-    expect anonymous().post("/join", acceptance).status() == 403
-    expect operator().post("/people", `{"name":"Ann","role":"auditor"}`).status() == 409
+    code = code_from(operator(), "ann")
+    expect join("ann", code).status() == 204
+    expect join("ann", code).status() == 403
+    expect send_invitation(operator(), "Ann").status() == 409
   })
 }
 
 test "an invitation lasts a week" with scenarios {
   with_service(() => {
     (hours, status) = each((167, 204), (169, 403))
-    code = operator().post("/people", `{"name":"ann","role":"auditor"}`).text_at("code")
+    code = code_from(operator(), "ann")
     wait(1h * hours)
-    acceptance = json.object().put("code", code).put("password", "ann's password").finish()
-    expect anonymous().post("/join", acceptance).status() == status
+    expect join("ann", code).status() == status
   })
 }
 
 test "only the operator invites people" with scenarios {
   with_service(() => {
-    invitation = `{"name":"puppet","role":"auditor"}`
-    expect hire("ann", "administrator").client.post("/people", invitation).status() == 403
-    expect hire("urs", "auditor").client.post("/people", invitation).status() == 403
-    expect anonymous().post("/people", invitation).status() == 401
+    expect send_invitation(hire("ann", "administrator").client, "puppet").status() == 403
+    expect send_invitation(hire("urs", "auditor").client, "puppet").status() == 403
+    expect send_invitation(anonymous(), "puppet").status() == 401
   })
 }
 
@@ -43,23 +40,20 @@ test "a new password replaces the old one" with scenarios {
 
 test "someone who hasn't joined can be invited again" with scenarios {
   with_service(() => {
-    first = operator().post("/people", `{"name":"ann","role":"auditor"}`)
-    second = operator().post("/people", `{"name":"ann","role":"auditor"}`)
+    first = send_invitation(operator(), "ann")
+    second = send_invitation(operator(), "ann")
     expect second.status() == 201
     expect second.text_at("id") == first.text_at("id")
-
-    acceptance = json.object().put("code", first.text_at("code")).put("password", "ann's password")
-    expect anonymous().post("/join", acceptance.finish()).status() == 403
+    expect join("ann", first.text_at("code")).status() == 403
   })
 }
 
 test "a code that the operator kept can't replace the password that someone signs with"
     with scenarios {
   with_service(() => {
-    kept = operator().post("/people", `{"name":"urs","role":"auditor"}`).text_at("code")
+    kept = code_from(operator(), "urs")
     _ = hire("urs", "auditor")
-    takeover = json.object().put("code", kept).put("password", "olga's choice").finish()
-    expect anonymous().post("/join", takeover).status() == 403
+    expect join("olga", kept).status() == 403
   })
 }
 
@@ -91,10 +85,9 @@ test "auditors can page through what the operator did" with scenarios {
 
 test "removing someone ends their invitation" with scenarios {
   with_service(() => {
-    invited = operator().post("/people", `{"name":"ann","role":"auditor"}`)
+    invited = send_invitation(operator(), "ann")
     expect operator().delete("/people/{invited.text_at("id")}").status() == 204
-    acceptance = json.object().put("code", invited.text_at("code")).put("password", "a password!")
-    expect anonymous().post("/join", acceptance.finish()).status() == 403
-    expect operator().post("/people", `{"name":"ann","role":"auditor"}`).status() == 409
+    expect join("ann", invited.text_at("code")).status() == 403
+    expect send_invitation(operator(), "ann").status() == 409
   })
 }

@@ -38,7 +38,7 @@ test "a withdrawn archive's receipts stop counting, even for a repeated check-in
   with_service(() => {
     bank = open_bank()
     (db, inventory) = (bank.db.with_header("idempotency-key", "k"), [entry(1, 5, "open", [(1, 5)])])
-    for archive in [bank.basel, bank.geneva] { _ = confirm(archive, 1, [(1, 5)]) }
+    bank.archive(1, 5)
     expect check_in(db, inventory).int_at("boots.0.erase.size") == 1
 
     expect bank.olga.delete("/archives/geneva").status() == 204
@@ -78,7 +78,7 @@ test "custody follows records from pending to archived or lost" with scenarios {
     _ = check_in(bank.db, [entry(1, 10, "closed", [(1, 10)]), entry(2, 3, "open", [(1, 3)])])
     expect bank.tally() == `{"known":13,"archived":0,"pending":13,"lost":0}`
 
-    for archive in [bank.basel, bank.geneva] { _ = confirm(archive, 1, [(1, 8)]) }
+    bank.archive(1, 8)
     expect bank.tally() == `{"known":13,"archived":8,"pending":5,"lost":0}`
 
     // A boot that's left out is no longer on the server.

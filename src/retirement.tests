@@ -1,7 +1,7 @@
 import tasks
 import server/scenarios { start }
 import ./bank {
-  Bank, assignment_to, check_in, confirm, enroll, entry, hire, incident_by, machine, open_bank,
+  Bank, assignment_to, check_in, confirm, enroll, entry, hire, incident_body, machine, open_bank,
   refusal, register, retiring_with_a_gap, signed_by,
 }
 import ./main { with_service }
@@ -125,10 +125,6 @@ test "gaps that are mended need no explanation" with scenarios {
   })
 }
 
-fn Bank.archive(self, count: Int) {
-  for archive in [@basel, @geneva] { expect confirm(archive, 1, [(1, count)]).status() == 204 }
-}
-
 fn waits_with_no_gaps(reply: scenarios.Reply) -> Bool {
   reply.status() == 202 and reply.body == `{"stage":"retiring","gaps":[]}`
 }
@@ -137,7 +133,7 @@ test "signing off in a dead machine's name doesn't get round the auditor" with s
   with_service(() => {
     bank = open_bank()
     _ = check_in(bank.db, [entry(1, 100, "open", [(1, 100)])])
-    bank.archive(100)
+    bank.archive(1, 100)
     _ = bank.ann.client.post("/servers/db/write-off", "")
     waiting = bank.retire()
     expect waiting.status() == 202
@@ -170,7 +166,7 @@ test "a write-off calls for an approval, whatever happens afterward" with scenar
     _ = check_in(bank.db, [entry(1, 10, "final", [(1, 10)])])
     expect refusal(bank.retire()) == "409 records_outstanding"
 
-    bank.archive(10)
+    bank.archive(1, 10)
     expect waits_with_no_gaps(bank.retire())
     expect bank.ann.client.delete("/servers/db/retirement").status() == 204
     start([])
@@ -201,7 +197,7 @@ test "a server that was never written off or explained has nothing to explain" w
     expect bank.ann.client.post("/servers/db2/write-off", "").status() == 204
 
     _ = check_in(bank.db, [entry(1, 10, "open", [(1, 10)])])
-    bank.archive(10)
+    bank.archive(1, 10)
     waiting = bank.retire()
     expect waiting.status() == 202 and waiting.int_at("gaps.size") == 2
 
@@ -244,7 +240,7 @@ test "a rejected incident calls for an approval too" with scenarios {
     _ = check_in(bank.db, [entry(1, 10, "final", [])])
     _ = bank.ann.report_incident()
     expect bank.urs.reject_incident(1).status() == 200
-    bank.archive(10)
+    bank.archive(1, 10)
     expect waits_with_no_gaps(bank.retire())
   })
 }
@@ -278,7 +274,7 @@ test "an incident that races a retirement either stops it or is refused" with sc
   with_service(() => {
     bank = retiring_with_a_gap()
     _ = bank.ann.explain()
-    incident = incident_by(bank.ann)
+    incident = incident_body(bank.ann)
     replies = simulate(only: [], () => tasks.map_index(2, i => {
       if i == 0 {
         bank.urs.approve(1)

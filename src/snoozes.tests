@@ -1,8 +1,8 @@
 import tasks
 import server/scenarios { Reply, anonymous, power_loss, start, wait }
 import ./bank {
-  Bank, assignment_to, check_in, confirm, entry, hire, log_in, open_bank, refusal,
-  retiring_with_a_gap, signed_by,
+  Bank, assignment_to, check_in, entry, hire, log_in, open_bank, refusal, retiring_with_a_gap,
+  signed_by,
 }
 import ./main { with_service }
 
@@ -115,7 +115,7 @@ test "a snooze changes no count and no order" with scenarios {
 test "a retired server is snoozed, and its statement reads as it did" with scenarios {
   with_service(() => {
     bank = open_bank()
-    for archive in [bank.basel, bank.geneva] { _ = confirm(archive, 1, [(1, 10)]) }
+    bank.archive(1, 10)
     _ = check_in(bank.db, [entry(1, 10, "final", [])])
     expect bank.retire().status() == 200
     _ = bank.olga.delete("/archives/geneva")
