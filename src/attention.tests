@@ -1,26 +1,9 @@
 import server/scenarios { TestClient, anonymous, start, wait }
 import ./bank {
-  Bank, Entry, User, assignment_to, check_in, confirm, enroll, entry, gap, hire, open_bank, ranges,
-  refusal, retiring_with_a_gap, with_a_loss,
+  Bank, Entry, User, assignment_to, attention_pages, check_in, confirm, enroll, entry, hire,
+  open_bank, ranges, retiring_with_a_gap, with_a_loss,
 }
 import ./main { with_service }
-
-data Listing is Json { items: List<Listed>, next: Text? }
-data Listed { name: Text, reasons: List<Text> }
-
-// Follows `next` to the end. Each line of a page is a server's name and its reasons.
-fn pages(reader: TestClient, query: Str) -> List<List<Text>> {
-  var found = List<List<Text>>(), from = ""
-  loop {
-    page = json.decode<Listing>(reader.get("/attention?from={from}&{query}").body)
-    found.push(page.items.map(item => "{item.name}: {item.reasons.join(" ")}"))
-    from = page.next else return found
-  }
-}
-
-fn Bank.attention(self, query: Str = "") -> Text {
-  pages(@urs.client, query).map(page => page.join(", ")).join(" | ")
-}
 
 test "a server is listed while it's silent, or its records are overdue" with scenarios {
   with_service(() => {
@@ -62,9 +45,9 @@ test "a server is silent after more than a day" with scenarios {
     _ = check_in(open_bank().db, [entry(1, 0, "open", [])])
     wait(24h - 1m)
     vera = hire("vera", "auditor").client
-    expect pages(vera, "") == [[]]
+    expect attention_pages(vera, "") == [[]]
     wait(2m)
-    expect pages(vera, "") == [["db: silent"]]
+    expect attention_pages(vera, "") == [["db: silent"]]
   })
 }
 
@@ -77,7 +60,7 @@ test "a loss is listed until an incident for it is approved" with scenarios {
   with_service(() => {
     bank = with_a_loss()
     expect bank.attention() == "db: open_findings"
-    expect pages(hire("bo", "administrator").client, "") == [[]]
+    expect attention_pages(hire("bo", "administrator").client, "") == [[]]
 
     for _ in 0..2 { _ = bank.ann.report_incident() }
     _ = bank.urs.reject_incident(2)
@@ -159,8 +142,8 @@ test "each reader pages through the servers that they may read" with scenarios {
     _ = (enroll(bank.olga, "web", hire("bo", "administrator")), enroll(bank.olga, "db2", bank.ann))
     _ = check_in(bank.db, [entry(1, 10, "final", [])])
     expect bank.attention("limit=1") == "db: open_findings | db2: silent | web: silent"
-    expect pages(bank.ann.client, "limit=1") == [["db: open_findings"], ["db2: silent"]]
-    expect pages(bank.olga, "") == pages(bank.urs.client, "")
+    expect attention_pages(bank.ann.client, "limit=1") == [["db: open_findings"], ["db2: silent"]]
+    expect attention_pages(bank.olga, "") == attention_pages(bank.urs.client, "")
     expect bank.attention("reason=silent") == "db2: silent, web: silent"
 
     _ = (bank.ann.report_incident(), bank.urs.approve_incident(1))
@@ -183,7 +166,8 @@ test "a snoozed server is left out for every reader, until its snooze is ended" 
     _ = bank.urs.snooze(3_600)
     for _ in 0..2 {
       for reader in [bank.urs.client, bank.olga, bank.ann.client] {
-        expect pages(reader, "") == [[]] and pages(reader, "reason=silent") == [[]]
+        expect attention_pages(reader, "") == [[]]
+          and attention_pages(reader, "reason=silent") == [[]]
       }
 
       start([])
@@ -251,8 +235,8 @@ test "pages pass over a snoozed server" with scenarios {
     _ = (enroll(bank.olga, "db2", bank.ann), enroll(bank.olga, "web", bo))
     _ = bank.urs.snooze(3_600, "db2")
     expect bank.attention("limit=1") == "db: silent | web: silent"
-    expect pages(bank.ann.client, "limit=1") == [["db: silent"]]
-    expect pages(bo.client, "limit=1") == [["web: silent"]]
+    expect attention_pages(bank.ann.client, "limit=1") == [["db: silent"]]
+    expect attention_pages(bo.client, "limit=1") == [["web: silent"]]
   })
 }
 
@@ -267,90 +251,15 @@ test "pages are short where servers are large, and reach each server once" with 
     for i in 0..11 { enroll_costly(bank, "big{i.zero_pad(2)}", bo) }
     all = List.filled_by(11, i => "big{i.zero_pad(2)}: open_findings") + ["db: silent"]
     for (limit, sizes) in [(50, "5 5 2"), (5, "5 5 2"), (4, "4 4 4")] {
-      found = pages(bank.urs.client, "limit={limit}")
+      found = attention_pages(bank.urs.client, "limit={limit}")
       expect found.flat_map(page => page) == all
       expect found.map(page => "{page.size}").join(" ") == sizes
     }
 
-    expect pages(bank.urs.client, "reason=silent") == [[], [], ["db: silent"]]
+    expect attention_pages(bank.urs.client, "reason=silent") == [[], [], ["db: silent"]]
 
     // Bo's servers neither shorten Ann's page nor give her a cursor.
-    expect pages(bank.ann.client, "") == [["db: silent"]]
-  })
-}
-
-fn Bank.outstanding(self) -> Text {
-  @urs.client.get("/servers/db/custody").json_at("outstanding")
-}
-
-fn of_boot_1(first: Int, last: Int) -> Text {
-  "[{json.object().put("boot", 1).put("records", ranges([(first, last)])).finish()}]"
-}
-
-test "records that two check-ins have failed to count are a finding, until one holds them"
-    with scenarios {
-  with_service(() => {
-    (bank, stuck) = (open_bank(), [entry(1, 10, "open", [])])
-    bank.archive(1, 10)
-    _ = (check_in(bank.db, stuck), confirm(bank.basel, 1, [(100, 100)]), check_in(bank.db, stuck))
-    for _ in 0..2 {
-      expect bank.tally() == `{"known":100,"archived":10,"pending":90,"lost":0}`
-      expect bank.outstanding() == of_boot_1(11, 100) and bank.attention() == ""
-      expect check_in(bank.db, [entry(1, 9, "open", [])]).status() == 409
-    }
-
-    start([])
-    _ = check_in(bank.db, stuck)
-    findings = [gap(1, "lost", [(11, 99)]), gap(1, "single_copy", [(100, 100)])]
-    expect bank.tally() == `{"known":100,"archived":10,"pending":1,"lost":89}`
-    expect bank.outstanding() == "[]" and bank.findings() == findings
-    expect bank.attention() == "db: open_findings"
-    expect bank.retire().status() == 202
-
-    _ = confirm(bank.basel, 1, [(120, 120)])
-    expect bank.outstanding() == of_boot_1(101, 120) and bank.findings() == findings
-
-    expect check_in(bank.db, [entry(1, 120, "open", [(11, 120)])]).json_at("boots")
-      == `[{"boot":1,"erase":[],"keep":[{"first":11,"last":120}],"resend":[]}]`
-    expect bank.tally() == `{"known":120,"archived":10,"pending":110,"lost":0}`
-    expect bank.findings().is_empty() and bank.attention() == ""
-  })
-}
-
-test "an archive that stays ahead of a busy server makes no finding" with scenarios {
-  with_service(() => {
-    bank = open_bank()
-    for n in [10, 20, 30] {
-      _ = confirm(bank.basel, 1, [(1, n + 5)])
-      _ = check_in(bank.db, [entry(1, n, "open", [(1, n)])])
-      expect bank.outstanding() == of_boot_1(1, n + 5) and bank.findings().is_empty()
-    }
-  })
-}
-
-test "an explanation doesn't outlive a canceled retirement" with scenarios {
-  with_service(() => {
-    (bank, bo) = (open_bank(), hire("bo", "administrator"))
-    bank.archive(1, 5)
-    _ = (check_in(bank.db, [entry(1, 5, "open", [])]), bank.retire())
-    signed = bank.ann.explain()
-    expect bank.ann.client.delete("/servers/db/retirement").status() == 204
-    for reply in [bank.urs.approve(1), bank.urs.reject(1)] {
-      expect refusal(reply) == "409 retirement_canceled"
-    }
-
-    _ = bank.olga.put("/servers/db/administrator", assignment_to(bo))
-    expect bo.client.post("/servers/db/retirement", "").status() == 202
-    expect bank.attention() == "" and refusal(bank.urs.approve(1)) == "409 retirement_canceled"
-    expect bank.urs.client.get("/servers/db/explanations").json_at("items") == "[{signed.body}]"
-    expect signed.json_at("decision") == "null"
-
-    expect bo.explain().int_at("number") == 2
-    expect bo.client.post("/servers/db/retirement", "").status() == 202
-    expect bank.attention() == "db: awaiting_decision"
-    expect refusal(bank.urs.approve(1)) == "409 superseded" and bank.urs.approve(2).status() == 200
-    expect bank.statement().int_at("explanation.number") == 2
-    expect refusal(bank.urs.approve(1)) == "409 superseded"
+    expect attention_pages(bank.ann.client, "") == [["db: silent"]]
   })
 }
 

@@ -186,6 +186,24 @@ pub fn User.reject_incident(self, number: Int, server: Str = "db") -> Reply {
   @client.post("/servers/{server}/incidents/{number}/rejection", rejection.finish())
 }
 
+data Listing is json.Json { items: List<Listed>, next: Text? }
+data Listed { name: Text, reasons: List<Text> }
+
+// Follows `next` to the end. Each line of a page is a server's name and its reasons.
+pub fn attention_pages(reader: TestClient, query: Str) -> List<List<Text>> {
+  var found = List<List<Text>>(), from = ""
+  loop {
+    page = json.decode<Listing>(reader.get("/attention?from={from}&{query}").body)
+    found.push(page.items.map(item => "{item.name}: {item.reasons.join(" ")}"))
+    from = page.next else return found
+  }
+}
+
+// The pages that Urs gets, with a bar between them.
+pub fn Bank.attention(self, query: Str = "") -> Text {
+  attention_pages(@urs.client, query).map(page => page.join(", ")).join(" | ")
+}
+
 pub fn User.snooze(self, seconds: Int, server: Str = "db") -> Reply {
   body = json.object().put("seconds", seconds).put("comment", "Rack move")
   @client.put("/servers/{server}/snooze", body.finish())

@@ -116,6 +116,32 @@ test "a rejection is final, and a canceled retirement can't be approved" with sc
   })
 }
 
+test "an explanation doesn't outlive a canceled retirement" with scenarios {
+  with_service(() => {
+    (bank, bo) = (open_bank(), hire("bo", "administrator"))
+    bank.archive(1, 5)
+    _ = (check_in(bank.db, [entry(1, 5, "open", [])]), bank.retire())
+    signed = bank.ann.explain()
+    expect bank.ann.client.delete("/servers/db/retirement").status() == 204
+    for reply in [bank.urs.approve(1), bank.urs.reject(1)] {
+      expect refusal(reply) == "409 retirement_canceled"
+    }
+
+    _ = bank.olga.put("/servers/db/administrator", assignment_to(bo))
+    expect bo.client.post("/servers/db/retirement", "").status() == 202
+    expect bank.attention() == "" and refusal(bank.urs.approve(1)) == "409 retirement_canceled"
+    expect bank.urs.client.get("/servers/db/explanations").json_at("items") == "[{signed.body}]"
+    expect signed.json_at("decision") == "null"
+
+    expect bo.explain().int_at("number") == 2
+    expect bo.client.post("/servers/db/retirement", "").status() == 202
+    expect bank.attention() == "db: awaiting_decision"
+    expect refusal(bank.urs.approve(1)) == "409 superseded" and bank.urs.approve(2).status() == 200
+    expect bank.statement().int_at("explanation.number") == 2
+    expect refusal(bank.urs.approve(1)) == "409 superseded"
+  })
+}
+
 test "a cancellation leaves an incident to be decided" with scenarios {
   with_service(() => {
     bank = retiring_with_a_gap()
