@@ -106,6 +106,17 @@ test "a withdrawal shows at once" with scenarios {
   })
 }
 
+test "records are overdue even with no archive to resend them to" with scenarios {
+  with_service(() => {
+    (bank, running) = (open_bank(), [entry(1, 10, "open", [(1, 10)])])
+    for name in ["basel", "geneva"] { expect bank.olga.delete("/archives/{name}").status() == 204 }
+    _ = check_in(bank.db, running)
+    expect check_in(bank.db, running).json_at("boots")
+      == `[{"boot":1,"erase":[],"keep":[{"first":1,"last":10}],"resend":[]}]`
+    expect bank.attention() == "db: overdue"
+  })
+}
+
 test "a retired server is listed only once its statement has changed" with scenarios {
   with_service(() => {
     bank = open_bank()

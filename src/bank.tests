@@ -35,7 +35,7 @@ pub fn hire(name: Str, role: Str) -> User {
 // The body of a request that only needs this person's password.
 pub fn signed_by(name: Str) -> Text { json.object().put("password", password_of(name)).finish() }
 
-fn password_of(name: Str) -> Text { "{name}'s password" }
+pub fn password_of(name: Str) -> Text { "{name}'s password" }
 
 pub fn enrollment(name: Str, administrator: User) -> Text {
   json.object().put("name", name).put("administrator", administrator.id).finish()

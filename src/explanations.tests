@@ -81,6 +81,36 @@ test "records that turn up again have to be resent, and not explained" with scen
   })
 }
 
+test "an approval waits for the incident, then for resends, and then needs the same gaps"
+    with scenarios {
+  with_service(() => {
+    bank = retiring_with_a_gap()
+    _ = (bank.ann.explain(), bank.ann.report_incident())
+    _ = check_in(bank.db, [entry(1, 5, "final", [(4, 5)])])
+    expect refusal(bank.urs.approve(1)) == "409 incident_undecided"
+    expect bank.urs.reject_incident(1).status() == 200
+    expect refusal(bank.urs.approve(1)) == "409 records_outstanding"
+    bank.archive(4, 5)
+    expect refusal(bank.urs.approve(1)) == "409 gaps_changed"
+
+    expect bank.urs.reject(1).status() == 200
+    expect bank.urs.client.get("/servers/db").text_at("stage") == "retiring"
+  })
+}
+
+test "explanations are listed in pages of 1 to 200" with scenarios {
+  with_service(() => {
+    (bank, list) = (retiring_with_a_gap(), "/servers/db/explanations")
+    for _ in 0..2 { _ = bank.ann.explain() }
+    first = bank.urs.client.get("{list}?limit=1")
+    expect first.int_at("items.size") == 1 and first.int_at("items.0.number") == 1
+    second = bank.urs.client.get("{list}?limit=1&from={first.text_at("next")}")
+    expect second.int_at("items.0.number") == 2 and second.json_at("next") == "null"
+    expect [200, 0, 201].map(limit => bank.urs.client.get("{list}?limit={limit}").status())
+      == [200, 400, 400]
+  })
+}
+
 test "an explanation of no gaps is decided as any other is" with scenarios {
   with_service(() => {
     (bank, bo) = (open_bank(), hire("bo", "administrator"))
