@@ -1,4 +1,6 @@
 // The stored data, and the rules that every change to it has to pass.
+part state/queries, state/reporting
+
 import error
 import json { Json }
 import unicode
@@ -746,211 +748,4 @@ fn State.may_change_receipts(self, caller_id: Str, was: Boot, now: Boot) -> Bool
     earlier == later
       or (@archives.get(archive)?.key_id == caller_id and earlier.split(later).1.is_empty())
   })
-}
-
-// Returns none for someone who has left, and for a caller who isn't a Person.
-pub fn State.role_of(self, id: Str) -> Role? {
-  // The rules and the routes both call this, so only this claim would notice a mistake in it.
-  claim every role: Role {
-    (result == role) == (@people.row(id) is some(row) and row.role == role and not row.has_left)
-  }
-
-  person = try @people.get(id)
-  if person.has_left { none } else { person.role }
-}
-
-pub fn State.record(edit self, edit tx: Tx, action: Action, subject: Str, detail: Text? = none) {
-  @history.insert(tx.new_id(), Event { by: stamp(tx), action, subject, detail })
-}
-
-pub spec fn State.is_in_use(self, archive: Str) -> Bool {
-  @archives.row(archive) is some(row) and not row.is_withdrawn
-}
-
-// Two different archives that are in use have confirmed this record of the boot.
-pub spec fn State.is_safe(self, boot: Boot, record: Int) -> Bool {
-  any one: Text {
-    any other: Text {
-      one != other
-        and @is_in_use(one)
-        and @is_in_use(other)
-        and boot.is_confirmed_by(one, record)
-        and boot.is_confirmed_by(other, record)
-    }
-  }
-}
-
-// The archives whose receipts count.
-pub fn State.trusted_archives(self) -> Set<Text> {
-  claim every name: Text { result.has(name) == @is_in_use(name) }
-
-  Set.of(
-    @archives.all()
-      .to_list()
-      .filter(((_, archive)) => not archive.is_withdrawn)
-      .map(((name, _)) => name)
-  )
-}
-
-// Only the latest counts, since an earlier one can't be decided any more.
-pub fn State.has_undecided_incident(self, name: Str) -> Bool {
-  // The rules and the routes both call this, so only this claim would notice a mistake in it.
-  claim result
-    == (@incidents.row((name, @incidents.count_under(name))) is some(row) and row.decision is none)
-
-  latest = (name, @incidents.count_under(name))
-  @incidents.read(latest, incident => incident.decision is none) == true
-}
-
-pub spec fn State.is_approved(self, name: Str, number: Int) -> Bool {
-  @incidents.row((name, number)) is some(incident) and incident.decision?.is_approved == true
-}
-
-// Their numbers, in ascending order.
-pub fn State.approved_incidents(self, name: Str) -> List<Int> {
-  claim every number: Int { result.has(number) == @is_approved(name, number) }
-
-  numbers = @incidents.all().under(name).keys().map(key => key.1)
-  numbers.filter(
-    number => @incidents.read((name, number), row => row.decision?.is_approved == true) == true
-  )
-}
-
-// Returns none if the server has no snooze, or it has run out.
-pub fn State.snoozed_until(self, name: Str, now: Moment) -> Moment? {
-  until = try @snoozes.get(name)
-  if now < until { until } else { none }
-}
-
-// Notes that the server has nothing left of its boots, apart from those in `kept`.
-pub fn State.leave_server(edit self, name: Str, kept: Set<Int>) {
-  claim every key: (Text, Int) {
-    if key.0 == name and not kept.has(key.1) and (old self).boots.row(key) is some(earlier) {
-      @boots.row(key) is some(boot) and boot.has_left(earlier)
-    } else {
-      identical(@boots.row(key), (old self).boots.row(key))
-    }
-  }
-
-  keys = @boots.all_with_key(it => it.on_server, name).keys()
-  for done, key in keys {
-    invariant every other: (Text, Int) {
-      if keys[..done].has(other) and not kept.has(other.1) {
-        (old self).boots.row(other) is some(earlier)
-          and @boots.row(other) is some(boot)
-          and boot.has_left(earlier)
-      } else {
-        identical(@boots.row(other), (old self).boots.row(other))
-      }
-    }
-
-    if not kept.has(key.1) { _ = @boots.update(key, boot => boot.leave_server()) }
-  }
-}
-
-// Where the server's records are now.
-pub fn State.report(self, name: Str) -> Report {
-  claim result == report_on(@boots_of(name), @trusted_archives())
-
-  // No stored record goes missing without the auditors being told.
-  claim every number: BootNumber {
-    every record: Int {
-      if @boots.row((name, number)) is some(boot) and 1 <= record <= boot.known {
-        @is_safe(boot, record) or result.lists(number, record)
-      }
-    }
-  }
-
-  // One that its server doesn't have either is a gap.
-  claim every number: BootNumber {
-    every record: Int {
-      if @boots.row((name, number)) is some(boot)
-          and 1 <= record <= boot.known
-          and not boot.server_may_have(record) {
-        @is_safe(boot, record)
-          or names(result.gaps, number, :lost, record)
-          or names(result.gaps, number, :single_copy, record)
-      }
-    }
-  }
-
-  // Auditors are never told to wait for a server that can't send anything.
-  claim if @servers.row(name) is some(server)
-      and (server.stage == :retired or server.is_written_off) {
-    result.outstanding.is_empty()
-  }
-
-  (slots, trusted) = (@boots_of(name), @trusted_archives())
-  prove every boot: Boot {
-    every record: Int {
-      if boot.copies(record, trusted) >= 2 { @is_safe(boot, record) }
-    }
-  } by {
-    copies_are_separate(boot, record, trusted)
-  }
-
-  report = report_on(slots, trusted)
-  prove every number: BootNumber {
-    every record: Int {
-      if @boots.row((name, number)) is some(boot) and 1 <= record <= boot.known {
-        boot.copies(record, trusted) >= 2 or report.lists(number, record)
-      }
-    }
-  } by {
-    prove @stands_as(name, number, slots[number - 1])
-  }
-
-  prove every number: BootNumber {
-    every record: Int {
-      if @boots.row((name, number)) is some(boot)
-          and 1 <= record <= boot.known
-          and not boot.server_may_have(record) {
-        boot.copies(record, trusted) >= 2
-          or names(report.gaps, number, :lost, record)
-          or names(report.gaps, number, :single_copy, record)
-      }
-    }
-  } by {
-    prove @stands_as(name, number, slots[number - 1])
-    stranded_is_a_gap(slots, trusted, number, record)
-  }
-
-  report
-}
-
-// The highest of the server's boots that anyone has spoken of, or 0 if there's none.
-pub fn State.highest_boot(self, name: Str) -> Int {
-  claim result == 0 or @boots.row((name, result)) is not none
-  claim every number: Int {
-    if number > result { @boots.row((name, number)) is none }
-  }
-
-  @boots.all().under(name).keys().map(key => key.1).max() else 0
-}
-
-// Has a place for each of the server's boots, from the first to the highest that's known.
-fn State.boots_of(self, name: Str) -> List<Boot?> {
-  claim every i in 0..result.size { @stands_as(name, i + 1, result[i]) }
-  claim every number: Int {
-    if number > result.size { @boots.row((name, number)) is none }
-  }
-
-  claim result.is_empty() or result[result.size - 1] is not none
-
-  is_gone = @servers.get(name) is some(server) and server.is_gone()
-  List.filled_by(@highest_boot(name), i => {
-    var boot = try @boots.get((name, i + 1))
-    if is_gone { boot.leave_server() }
-    boot
-  })
-}
-
-// The slot has the stored boot, but a server that's retired or written off has none of its records.
-spec fn State.stands_as(self, name: Str, number: Int, slot: Boot?) -> Bool {
-  stored = @boots.row((name, number)) else return slot is none
-  if @servers.row(name) is some(server) and (server.stage == :retired or server.is_written_off) {
-    slot is some(boot) and boot.has_left(stored)
-  } else {
-    identical(slot, some(stored))
-  }
 }
