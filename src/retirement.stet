@@ -34,7 +34,8 @@ fn request_retirement(caller: SignedIn<Text>, request: Request, name: Str) -> Re
 }
 
 // Whoever has a server's key can make some gaps go away, and its administrator can always get one.
-// So a server that was ever written off or explained needs an approval even if it has none now.
+// So a server that was ever written off, or has any explanation or incident, needs an approval even
+// if it has no gaps now.
 pub fn needs_approval(state: State, name: Str, gaps: [Gap]) -> Bool {
   not gaps.is_empty()
     or state.history.count_by(it => it.write_offs, name) > 0

@@ -409,8 +409,8 @@ pub State is saved_state.Stored {
     // It's the report from just before, since retiring turns whatever is outstanding into gaps.
     statements_are_true = statements.all_changes(before.statements, (name, _, now) => {
       now?.report == before.report(name)
-        and boots.all_changes(before.boots, (_, _, _) => false)
-        and archives.all_changes(before.archives, (_, _, _) => false)
+        and is_unchanged(boots, before.boots)
+        and is_unchanged(archives, before.archives)
     })
 
     kept_true = tx.keeps_rule("a statement is true when it's issued", statements_are_true)
@@ -436,8 +436,7 @@ pub State is saved_state.Stored {
       decision = now?.decision else return true
       server = servers.get(name) else return false
       decision.by.id == tx.user_id
-        and before.role_of(tx.user_id) == :auditor
-        and not server.was_ever_run_by(tx.user_id)
+        and before.is_outside_auditor_of(server, tx.user_id)
         and (server.stage == :retired or not decision.is_approved)
     })
 
@@ -521,12 +520,11 @@ pub State is saved_state.Stored {
         or incidents.count_under(name) > 0
       if later.stage != :retired or not was_in_doubt { return true }
       statements.get(name)?.explanation_number is not none
-        and before.role_of(tx.user_id) == :auditor
-        and not later.was_ever_run_by(tx.user_id)
+        and before.is_outside_auditor_of(later, tx.user_id)
     })
 
     kept_retired_by_outsider = tx.keeps_rule(
-      "only an outside auditor retires a server that was ever written off or explained",
+      "only an outside auditor retires a server with any write-off, explanation or incident",
       retired_by_outsider,
     )
     proved require kept_retired_by_outsider
@@ -580,7 +578,7 @@ pub State is saved_state.Stored {
     incident_by_outsider = incidents.all_changes(before.incidents, ((name, _), _, now) => {
       if now?.decision is none { return true }
       server = servers.get(name) else return false
-      before.role_of(tx.user_id) == :auditor and not server.was_ever_run_by(tx.user_id)
+      before.is_outside_auditor_of(server, tx.user_id)
     })
 
     kept_incident_outsider = tx.keeps_rule(
@@ -611,9 +609,9 @@ pub State is saved_state.Stored {
     // Counts, gaps and orders all come from these three tables.
     incidents_stand_apart = incidents.all_changes(before.incidents, ((name, _), _, _) => {
       servers.get(name)?.stage != :retired
-        and servers.all_changes(before.servers, (_, _, _) => false)
-        and boots.all_changes(before.boots, (_, _, _) => false)
-        and archives.all_changes(before.archives, (_, _, _) => false)
+        and is_unchanged(servers, before.servers)
+        and is_unchanged(boots, before.boots)
+        and is_unchanged(archives, before.archives)
     })
 
     kept_apart = tx.keeps_rule(
@@ -624,7 +622,7 @@ pub State is saved_state.Stored {
 
     snoozed_by_outsider = snoozes.all_changes(before.snoozes, (name, _, _) => {
       server = servers.get(name) else return false
-      before.role_of(tx.user_id) == :auditor and not server.was_ever_run_by(tx.user_id)
+      before.is_outside_auditor_of(server, tx.user_id)
     })
 
     kept_snooze_outsider = tx.keeps_rule(
@@ -643,12 +641,12 @@ pub State is saved_state.Stored {
 
     // Counts, gaps, orders, findings and statements all come from these tables.
     snoozes_stand_apart = snoozes.all_changes(before.snoozes, (_, _, _) => {
-      servers.all_changes(before.servers, (_, _, _) => false)
-        and boots.all_changes(before.boots, (_, _, _) => false)
-        and archives.all_changes(before.archives, (_, _, _) => false)
-        and statements.all_changes(before.statements, (_, _, _) => false)
-        and explanations.all_changes(before.explanations, (_, _, _) => false)
-        and incidents.all_changes(before.incidents, (_, _, _) => false)
+      is_unchanged(servers, before.servers)
+        and is_unchanged(boots, before.boots)
+        and is_unchanged(archives, before.archives)
+        and is_unchanged(statements, before.statements)
+        and is_unchanged(explanations, before.explanations)
+        and is_unchanged(incidents, before.incidents)
     })
 
     kept_snoozes_apart = tx.keeps_rule("a snooze changes no evidence", snoozes_stand_apart)
@@ -667,11 +665,11 @@ pub State is saved_state.Stored {
     proved require kept_stamps
 
     // Of the changes to these tables, the history leaves out only check-ins and receipts.
-    is_by_machine = people.all_changes(before.people, (_, _, _) => false)
-      and archives.all_changes(before.archives, (_, _, _) => false)
-      and explanations.all_changes(before.explanations, (_, _, _) => false)
-      and incidents.all_changes(before.incidents, (_, _, _) => false)
-      and snoozes.all_changes(before.snoozes, (_, _, _) => false)
+    is_by_machine = is_unchanged(people, before.people)
+      and is_unchanged(archives, before.archives)
+      and is_unchanged(explanations, before.explanations)
+      and is_unchanged(incidents, before.incidents)
+      and is_unchanged(snoozes, before.snoozes)
       and servers.all_changes(before.servers, (_, was, now) => {
         earlier = was else return false
         later = now else return false
@@ -688,18 +686,18 @@ pub State is saved_state.Stored {
 
 fn State.is_upgrade_of(self, before: State) -> Bool {
   @people.all_changes(before.people, (_, was, now) => was is none and now?.role == :operator)
-    and @history.all_changes(before.history, (_, _, _) => false)
+    and is_unchanged(@history, before.history)
     and @archives.all_changes(before.archives, (_, was, now) => {
       was is some(earlier) and now == Archive { ..earlier, key_issuer: now?.key_issuer }
     })
     and @servers.all_changes(before.servers, (_, was, now) => {
       was is some(earlier) and now == Server { ..earlier, key_id: none }
     })
-    and @boots.all_changes(before.boots, (_, _, _) => false)
-    and @statements.all_changes(before.statements, (_, _, _) => false)
-    and @explanations.all_changes(before.explanations, (_, _, _) => false)
-    and @incidents.all_changes(before.incidents, (_, _, _) => false)
-    and @snoozes.all_changes(before.snoozes, (_, _, _) => false)
+    and is_unchanged(@boots, before.boots)
+    and is_unchanged(@statements, before.statements)
+    and is_unchanged(@explanations, before.explanations)
+    and is_unchanged(@incidents, before.incidents)
+    and is_unchanged(@snoozes, before.snoozes)
 }
 
 // A boot may leave its server only if that has counted none of its records, so no order changes.
@@ -717,19 +715,32 @@ fn State.is_recovery_of(self, before: State) -> Bool {
       gone.leave_server()
       gone.produced == 0 and now == gone
     })
-    and @people.all_changes(before.people, (_, _, _) => false)
-    and @history.all_changes(before.history, (_, _, _) => false)
-    and @archives.all_changes(before.archives, (_, _, _) => false)
-    and @statements.all_changes(before.statements, (_, _, _) => false)
-    and @explanations.all_changes(before.explanations, (_, _, _) => false)
-    and @incidents.all_changes(before.incidents, (_, _, _) => false)
-    and @snoozes.all_changes(before.snoozes, (_, _, _) => false)
+    and is_unchanged(@people, before.people)
+    and is_unchanged(@history, before.history)
+    and is_unchanged(@archives, before.archives)
+    and is_unchanged(@statements, before.statements)
+    and is_unchanged(@explanations, before.explanations)
+    and is_unchanged(@incidents, before.incidents)
+    and is_unchanged(@snoozes, before.snoozes)
 }
 
 fn is_stamp_of(tx: Tx, made: Stamp?) -> Bool { made?.id == tx.user_id and made?.at == tx.now }
 
 fn State.is_administrator_of(self, server: Server, id: Str) -> Bool {
   server.administrator == id and @role_of(id) == :administrator
+}
+
+// An auditor who has never been responsible for the server.
+fn State.is_outside_auditor_of(self, server: Server, id: Str) -> Bool {
+  @role_of(id) == :auditor and not server.was_ever_run_by(id)
+}
+
+// No row was added, edited or removed.
+inline fn is_unchanged<K: store.SavedKey, V: Equal + Copy + Owned, By: store.Indexes<K, V>>(
+  after: store.Table<K, V, store.InMemory, By>,
+  before: store.Table<K, V, store.InMemory, By>,
+) -> Bool {
+  after.all_changes(before, (_, _, _) => false)
 }
 
 fn State.is_accounted_for(self, name: Str, statement: Statement) -> Bool {

@@ -496,7 +496,7 @@ test "only an auditor who never ran a server decides on its gaps" {
   expect breaks("never ran", with_explanation(), "urs", state => state.decide("urs", true))
 }
 
-test "only an outside auditor retires a server that was ever written off or explained" {
+test "only an outside auditor retires a server with any write-off, explanation or incident" {
   var written_off = with_idle_server(), explained = with_idle_server()
   written_off.note_write_off("idle")
   explanation = Explanation { text: "Fire.", gaps: [], author: stamp_of("ann") }
