@@ -218,7 +218,7 @@ test "its administrator decides to retire a server, and an auditor only complete
   expect allows(with_explanation(), "ann", state => state.cancel_retirement())
   for user_id in ["olga", "cy", "urs", "key:db", ""] {
     expect breaks(rule, sample(), user_id, state => state.set_stage(:retiring))
-    expect breaks(rule, with_explanation(), user_id, state => state.set_stage(:in_service))
+    expect breaks(rule, with_explanation(), user_id, state => state.cancel_retirement())
     expect breaks(rule, idle, user_id, state => state.retire("idle", idle.report("idle")))
   }
 
