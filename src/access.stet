@@ -96,13 +96,6 @@ pub fn server_to_audit(state: State, tx: Tx, name: Str) -> Server {
   server
 }
 
-// Returns the server, if the change is made by someone who may decide on what was signed for it.
-pub fn server_to_judge(state: State, tx: Tx, name: Str) -> Server {
-  server = server_to_audit(state, tx, name)
-  server.check_not_retired()
-  server
-}
-
 // This request has checked that the password is the caller's.
 pub spec fn is_signed(caller: SignedIn<Text>, password: Password) -> Bool {
   members.confirm_password(_, caller, password, _) returned _

@@ -157,19 +157,12 @@ fn reasons_for(state: State, name: Str, server: Server, silent_before: Moment) -
   Reason.all.filter(reason => match reason {
     :open_findings => not open_findings(state, name, report.gaps).is_empty()
     :awaiting_decision => state.has_undecided_incident(name)
-      or (server.stage == :retiring and has_undecided_explanation(state, name, server))
+      or (server.stage == :retiring and state.has_undecided_explanation(name, server))
     :overdue => is_overdue(state, name, report)
     :silent => server.stage != :retired and is_silent(server, silent_before)
     :statement_changed =>
       state.statements.read(name, issued => retirement.has_changed(issued.report, report)) == true
   })
-}
-
-fn has_undecided_explanation(state: State, name: Str, server: Server) -> Bool {
-  latest = state.explanations.count_under(name)
-  state.explanations.read((name, latest), explanation => {
-    explanation.decision is none and not server.has_canceled(latest, explanation)
-  }) == true
 }
 
 // As in orders.stet, a record is old enough to be resent once an earlier check-in has counted it.

@@ -1,20 +1,21 @@
 // The administrator explains a retiring server's gaps, and an auditor approves or rejects that.
-// Each signs by giving their password.
+// Unlike an incident, an explanation ends if the retirement is canceled, can be approved only while
+// its gaps are the server's, and retires the server when it is. signing.stet has what they share.
 import error
 import json { Json }
 import server/account { Password }
 import server/http { Request, Response, SignedIn }
 import server/members
-import server/saved_state
+import server/saved_state { Tx }
 import server/verbs { Verbs }
 import ./access { is_signed }
 import ./paging { Wanted }
-import ./reports { Gap }
+import ./reports { Gap, Report }
 import ./retirement
 import ./signing { Approval, Rejection, digest_of }
-import ./state { database, Decision, Explanation, Prose, Server, Stamp, State, Statement, stamp }
-
-const max_explanations = 100
+import ./state {
+  Action, database, Decision, Explanation, Prose, Server, Stamp, State, Statement, stamp,
+}
 
 pub fn add_routes(edit router: http.Router<Text>) {
   router.read("GET /servers/:name/gaps", show_gaps)
@@ -61,8 +62,7 @@ fn list(caller: SignedIn<Text>, request: Request, name: Str, wanted: Wanted) -> 
 
 pub fn list_for(state: State, caller: SignedIn<Text>, name: Str, wanted: Wanted) -> Response {
   _ = access.server_to_read(state, caller, name)
-  rows = state.explanations.all().under(name)
-  paging.respond(rows.page(wanted.from, wanted.limit, ((_, number), row) => view(number, row)))
+  signing.list(state.explanations, name, wanted, view)
 }
 
 data NewExplanation is Json { text: Prose, gaps_digest: Text, password: Password }
@@ -79,22 +79,13 @@ fn explain(caller: SignedIn<Text>, request: Request, name: Str, sent: NewExplana
       fail error.conflict("There's nothing to explain.", code: "no_gaps")
     }
 
-    number = state.explanations.count_under(name) + 1
-    if number > max_explanations {
-      fail error.conflict(
-        "A server may have {max_explanations} explanations.",
-        code: "too_many_explanations",
-      )
-    }
-
     explanation = Explanation { text: sent.text, gaps, author: stamp(tx) }
-    state.explanations.insert((name, number), explanation)
+    number = signing.add(edit state.explanations, name, explanation)
     state.record(edit tx, :explained_gaps, name, "{number}")
     http.json_of(201, view(number, explanation))
   })
 }
 
-// Approving retires the server in the same change, so its gaps can't change in between.
 fn approve(
   caller: SignedIn<Text>,
   request: Request,
@@ -106,25 +97,7 @@ fn approve(
 
   members.confirm_password(request, caller, sent.password, database)
   database.write(request, caller, (state, tx) => {
-    server = access.server_to_audit(state, tx, name)
-    var explanation = undecided(state, name, server, number)
-    retirement.check_is_retiring(server)
-    if state.has_undecided_incident(name) {
-      fail error.conflict(
-        "The latest incident has to be decided first.",
-        code: "incident_undecided",
-      )
-    }
-
-    report = retirement.settled_report(state, name)
-    if report.gaps != explanation.gaps { fail gaps_changed() }
-
-    explanation.decision = Decision { is_approved: true, by: stamp(tx), comment: sent.comment }
-    state.explanations.put((name, number), explanation)
-    state.record(edit tx, :approved_explanation, name, "{number}")
-    statement = Statement { report, issued: stamp(tx), explanation_number: number }
-    retirement.retire(edit state, edit tx, name, server, statement)
-    http.json_of(200, view(number, explanation))
+    decide(edit state, edit tx, name, number, is_approved: true, comment: sent.comment)
   })
 }
 
@@ -139,31 +112,60 @@ fn reject(
 
   members.confirm_password(request, caller, sent.password, database)
   database.write(request, caller, (state, tx) => {
-    var explanation = undecided(state, name, access.server_to_audit(state, tx, name), number)
-    explanation.decision = Decision { is_approved: false, by: stamp(tx), comment: sent.comment }
-    state.explanations.put((name, number), explanation)
-    state.record(edit tx, :rejected_explanation, name, "{number}")
-    http.json_of(200, view(number, explanation))
+    decide(edit state, edit tx, name, number, is_approved: false, comment: sent.comment)
   })
 }
 
-fn undecided(state: State, name: Str, server: Server, number: Int) -> Explanation {
-  stored = state.explanations.get((name, number))
-  is_canceled = stored is some(row) and server.has_canceled(number, row)
-
-  // A canceled one is refused in the same way at every stage.
-  if not is_canceled { server.check_not_retired() }
-  explanation = error.found(stored)
-  is_latest = number == state.explanations.count_under(name)
-  signing.check_awaits_decision("explanation", explanation.decision, is_latest)
-  if is_canceled {
-    fail error.conflict(
-      "The retirement that this was signed for was canceled.",
-      code: "retirement_canceled",
-    )
+// An approval retires the server in the same change, so its gaps can't change in between.
+fn decide(
+  edit state: State,
+  edit tx: Tx,
+  name: Str,
+  number: Int,
+  is_approved: Bool,
+  comment: Prose?,
+) -> Response {
+  server = access.server_to_audit(state, tx, name)
+  check_not_canceled(state, name, server, number)  // That's refused in the same way at every stage.
+  server.check_not_retired()
+  var explanation = signing.awaiting_decision(state.explanations, name, number)
+  final_report = if is_approved {
+    report_to_approve(state, name, server, explanation)
+  } else {
+    none
   }
 
-  explanation
+  explanation.decision = Decision { is_approved, by: stamp(tx), comment }
+  state.explanations.put((name, number), explanation)
+  action: Action = if is_approved { :approved_explanation } else { :rejected_explanation }
+  state.record(edit tx, action, name, "{number}")
+  if take final_report is some(report) {
+    statement = Statement { report, issued: stamp(tx), explanation_number: number }
+    retirement.retire(edit state, edit tx, name, server, statement)
+  }
+
+  http.json_of(200, view(number, explanation))
+}
+
+fn check_not_canceled(state: State, name: Str, server: Server, number: Int) {
+  if not state.is_canceled_explanation(name, server, number) { return }
+  signing.check_is_latest(state.explanations, name, number)
+  fail error.conflict(
+    "The retirement that this was signed for was canceled.",
+    code: "retirement_canceled",
+  )
+}
+
+// Fails unless the server can be retired now, with just the gaps that were explained.
+fn report_to_approve(state: State, name: Str, server: Server, explanation: Explanation) -> Report {
+  retirement.check_is_retiring(server)
+  if state.has_undecided_incident(name) {
+    fail error.conflict("The latest incident has to be decided first.", code: "incident_undecided")
+  }
+
+  report = retirement.settled_report(state, name)
+  if report.gaps != explanation.gaps { fail gaps_changed() }
+  report
 }
 
 fn gaps_changed() -> error.Error {

@@ -1,5 +1,5 @@
 // The administrator explains a server's open findings when they happen, and an auditor approves or
-// rejects that. Each signs by giving their password.
+// rejects that. signing.stet has what incidents share with explanations.
 import error
 import json { Json }
 import server/account { Password }
@@ -13,8 +13,6 @@ import ./paging { Wanted }
 import ./reports { Gap }
 import ./signing { Approval, Rejection, digest_of }
 import ./state { Action, database, Decision, Incident, Prose, Stamp, State, stamp }
-
-const max_incidents = 100
 
 pub fn add_routes(edit router: http.Router<Text>) {
   router.read("GET /servers/:name/findings", show_findings)
@@ -63,8 +61,7 @@ fn list(caller: SignedIn<Text>, request: Request, name: Str, wanted: Wanted) -> 
 
 pub fn list_for(state: State, caller: SignedIn<Text>, name: Str, wanted: Wanted) -> Response {
   _ = access.server_to_read(state, caller, name)
-  rows = state.incidents.all().under(name)
-  paging.respond(rows.page(wanted.from, wanted.limit, ((_, number), row) => view(number, row)))
+  signing.list(state.incidents, name, wanted, view)
 }
 
 data NewIncident is Json { text: Prose, findings_digest: Text, password: Password }
@@ -76,16 +73,8 @@ fn report(caller: SignedIn<Text>, request: Request, name: Str, sent: NewIncident
   database.write(request, caller, (state, tx) => {
     _ = access.server_to_administer(state, tx, name)
     findings = findings_to_sign(state, name, sent.findings_digest)
-    number = state.incidents.count_under(name) + 1
-    if number > max_incidents {
-      fail error.conflict(
-        "A server may have {max_incidents} incidents.",
-        code: "too_many_incidents",
-      )
-    }
-
     incident = Incident { text: sent.text, findings, author: stamp(tx) }
-    state.incidents.insert((name, number), incident)
+    number = signing.add(edit state.incidents, name, incident)
     state.record(edit tx, :reported_incident, name, "{number}")
     http.json_of(201, view(number, incident))
   })
@@ -147,11 +136,8 @@ fn decide(
   is_approved: Bool,
   comment: Prose?,
 ) -> Response {
-  _ = access.server_to_judge(state, tx, name)
-  var incident = error.found(state.incidents.get((name, number)))
-  is_latest = number == state.incidents.count_under(name)
-  signing.check_awaits_decision("incident", incident.decision, is_latest)
-
+  access.server_to_audit(state, tx, name).check_not_retired()
+  var incident = signing.awaiting_decision(state.incidents, name, number)
   incident.decision = Decision { is_approved, by: stamp(tx), comment }
   state.incidents.put((name, number), incident)
   action: Action = if is_approved { :approved_incident } else { :rejected_incident }

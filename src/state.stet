@@ -136,11 +136,6 @@ pub fn Server.check_not_retired(self) {
   }
 }
 
-// Canceling a retirement ends the explanations that were undecided, for good.
-pub fn Server.has_canceled(self, number: Int, explanation: Explanation) -> Bool {
-  number <= @explanations_at_cancellation and explanation.decision is none
-}
-
 pub fn Server.was_ever_run_by(self, person_id: Str) -> Bool {
   claim result
     == (person_id == @administrator or any id in @former_administrators { id == person_id })
@@ -170,6 +165,25 @@ pub data Explanation { text: Prose, gaps: List<Gap>, author: Stamp, decision: De
 
 // An explanation of a server's open findings, which doesn't wait for its retirement.
 pub data Incident { text: Prose, findings: List<Gap>, author: Stamp, decision: Decision? = none }
+
+// An explanation or an incident, which an administrator signs and an auditor decides on.
+pub trait Signed: Equal + Copy + Owned {
+  const noun: Literal
+  verdict(self) -> Decision?
+}
+
+pub Explanation is Signed {
+  noun = "explanation"
+  fn verdict(self) -> Decision? { @decision }
+}
+
+pub Incident is Signed {
+  noun = "incident"
+  fn verdict(self) -> Decision? { @decision }
+}
+
+// By server and number, from 1.
+pub type Numbered<T: Signed> = store.Table<(Text, Int), T>
 
 // Where a server's records were when it was retired.
 pub data Statement { report: Report, issued: Stamp, explanation_number: Int? = none }

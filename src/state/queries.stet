@@ -46,13 +46,27 @@ pub fn State.trusted_archives(self) -> Set<Text> {
 }
 
 // Only the latest counts, since an earlier one can't be decided any more.
+fn is_latest_undecided<T: Signed>(rows: Numbered<T>, name: Str) -> Bool {
+  rows.read((name, rows.count_under(name)), row => row.verdict() is none) == true
+}
+
 pub fn State.has_undecided_incident(self, name: Str) -> Bool {
   // The rules and the routes both call this, so only this claim would notice a mistake in it.
   claim result
     == (@incidents.row((name, @incidents.count_under(name))) is some(row) and row.decision is none)
 
-  latest = (name, @incidents.count_under(name))
-  @incidents.read(latest, incident => incident.decision is none) == true
+  is_latest_undecided(@incidents, name)
+}
+
+pub fn State.has_undecided_explanation(self, name: Str, server: Server) -> Bool {
+  is_latest_undecided(@explanations, name)
+    and not @is_canceled_explanation(name, server, @explanations.count_under(name))
+}
+
+// Canceling a retirement ends the explanations that were undecided, for good.
+pub fn State.is_canceled_explanation(self, name: Str, server: Server, number: Int) -> Bool {
+  number <= server.explanations_at_cancellation
+    and @explanations.read((name, number), row => row.decision is none) == true
 }
 
 pub spec fn State.is_approved(self, name: Str, number: Int) -> Bool {
