@@ -1,7 +1,7 @@
 // The stored data. The files in state/ look things up in it, and say how it may change.
 part state/queries, state/reporting, state/rules
-part state/rules/operators, state/rules/records, state/rules/write_offs, state/rules/explanations
-part state/rules/incidents, state/rules/retirement, state/rules/keys, state/rules/snoozes
+part state/rules/operators, state/rules/records, state/rules/write_offs, state/rules/signing
+part state/rules/retirement, state/rules/keys, state/rules/snoozes
 part state/rules/history, state/rules/upgrades
 
 import error
@@ -169,17 +169,25 @@ pub data Incident { text: Prose, findings: List<Gap>, author: Stamp, decision: D
 // An explanation or an incident, which an administrator signs and an auditor decides on.
 pub trait Signed: Equal + Copy + Owned {
   const noun: Literal
+  signer(self) -> Stamp
   verdict(self) -> Decision?
+  with_decision(take self, decision: Decision?) -> Self
 }
 
 pub Explanation is Signed {
   noun = "explanation"
+  fn signer(self) -> Stamp { @author }
   fn verdict(self) -> Decision? { @decision }
+  fn with_decision(take self, decision: Decision?) -> Explanation {
+    Explanation { ..self, decision }
+  }
 }
 
 pub Incident is Signed {
   noun = "incident"
+  fn signer(self) -> Stamp { @author }
   fn verdict(self) -> Decision? { @decision }
+  fn with_decision(take self, decision: Decision?) -> Incident { Incident { ..self, decision } }
 }
 
 // By server and number, from 1.

@@ -493,7 +493,11 @@ test "only an auditor who never ran a server decides on its gaps" {
   }
 
   expect breaks("never ran", with_explanation(), "urs", state => state.decide("vera", false))
-  expect breaks("never ran", with_explanation(), "urs", state => state.decide("urs", true))
+}
+
+test "approving an explanation retires its server" {
+  expect allows(with_explanation(), "urs", state => state.decide("urs", false))
+  expect breaks("retires its server", with_explanation(), "urs", state => state.decide("urs", true))
 }
 
 test "only an outside auditor retires a server with any write-off, explanation or incident" {
@@ -569,11 +573,13 @@ fn State.decide_incident(edit self, by: Str, is_approved: Bool) {
 }
 
 test "the administrator signs an incident, and it's decided once" {
-  (rule, before) = ("signs an incident", with_incident())
+  (rule, before) = ("decided once", with_incident())
   expect allows(before, "ann", state => state.incidents.put(("db", 2), incident_by("ann")))
   for by in ["bo", "cy", "urs", "olga", "key:db", ""] {
     expect breaks(rule, before, by, state => state.incidents.put(("db", 2), incident_by(by)))
   }
+
+  expect breaks(rule, before, "ann", state => state.incidents.put(("db", 2), incident_by("cy")))
 
   widened = Incident { ..incident_by("ann"), findings: before.report("db").gaps }
   expect breaks(rule, before, "ann", state => state.incidents.put(("db", 1), widened))
@@ -591,7 +597,7 @@ test "only an auditor who has never run a server decides on its incidents" {
 
   before.people.put("ann", Person { name: "ann", role: :auditor })
   for by in ["ann", "bo", "cy", "olga", "key:db", ""] {
-    expect breaks("its incidents", before, by, state => state.decide_incident(by, is_approved))
+    expect breaks("never ran", before, by, state => state.decide_incident(by, is_approved))
   }
 }
 
@@ -676,7 +682,9 @@ test "a stamp has its maker's id, and the time" {
 
   explanation = Explanation { text: "Fire.", gaps: [], author: backdated }
   expect breaks(rule, sample(), "ann", state => state.explanations.put(("db", 1), explanation))
-  expect breaks(rule, sample(), "ann", state => state.incidents.put(("db", 1), incident_by("cy")))
+
+  incident = Incident { ..incident_by("ann"), author: backdated }
+  expect breaks(rule, sample(), "ann", state => state.incidents.put(("db", 1), incident))
 
   decision = Decision { is_approved: false, by: Stamp { ..backdated, id: "urs" }, comment: none }
   expect breaks(rule, with_explanation(), "urs", state => {

@@ -13,12 +13,8 @@ fn keep_history_rules(before: State, after: State, edit tx: Tx) {
     (_, _, now) => is_stamp_of(tx, now?.by),
   )
     and after.statements.all_changes(before.statements, (_, _, now) => is_stamp_of(tx, now?.issued))
-    and after.explanations.all_changes(before.explanations, (_, was, now) => {
-      is_stamp_of(tx, if was is none { now?.author } else { now?.decision?.by })
-    })
-    and after.incidents.all_changes(before.incidents, (_, was, now) => {
-      is_stamp_of(tx, if was is none { now?.author } else { now?.decision?.by })
-    })
+    and are_stamped_by(tx, after.explanations, before.explanations)
+    and are_stamped_by(tx, after.incidents, before.incidents)
 
   kept_stamps = tx.keeps_rule("a stamp has its maker's id, and the time", stamps_are_true)
   proved require kept_stamps
@@ -43,3 +39,11 @@ fn keep_history_rules(before: State, after: State, edit tx: Tx) {
 }
 
 fn is_stamp_of(tx: Tx, made: Stamp?) -> Bool { made?.id == tx.user_id and made?.at == tx.now }
+
+// A new row has the stamp as its author's, and an edited one as its decision's.
+fn are_stamped_by<T: Signed>(tx: Tx, rows: Numbered<T>, rows_before: Numbered<T>) -> Bool {
+  rows.all_changes(rows_before, (_, was, now) => {
+    row = now else return false
+    is_stamp_of(tx, if was is none { row.signer() } else { row.verdict()?.by })
+  })
+}
