@@ -69,7 +69,7 @@ fn main() {
   }
 
   with saved_state.Store = database.open(store_options) {
-    upgrade.run_once()
+    upgrade.run_all()
     people.add_operator_from_settings()
     cores.each(config.core_count(port), _ => {
       http.serve(

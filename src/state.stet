@@ -220,12 +220,17 @@ pub type State {
   // since a retired one never changes.
   pub snoozes: store.Table<Text, Moment> = store.Table(),
 
-  // upgrade.stet sets these before any request is served.
-  pub is_upgraded: Bool = false,
-  pub are_invitations_upgraded: Bool = false,
-  pub are_servers_upgraded: Bool = false,
+  // One for each of the upgrades in upgrade.stet, which sets them before any request is served.
+  pub has_mended_operators_and_keys: Bool = false,
+  pub has_mended_invitation_codes: Bool = false,
+  pub has_mended_write_offs_boots_and_cancellations: Bool = false,
 }
 
-pub State is store.Tables
+// Earlier releases saved the upgrades' flags under these names.
+pub State is store.Tables {
+  has_mended_operators_and_keys as "is_upgraded"
+  has_mended_invitation_codes as "are_invitations_upgraded"
+  has_mended_write_offs_boots_and_cancellations as "are_servers_upgraded"
+}
 
 pub const database = saved_state.Database<State>.new()

@@ -712,9 +712,20 @@ test "what a person changes is in the history" {
   expect is_missed(revived, "ann", state => state.set_written_off(true))
 }
 
-fn breaks_upgrade(make_edit: fn(edit State)) -> Bool {
-  broken = broken_by_just(with_explanation(), "", state => {
-    state.is_upgraded = true
+fn State.set_flag(edit self, upgrade: Upgrade, is_set: Bool) {
+  match upgrade {
+    :operators_and_keys => @has_mended_operators_and_keys = is_set
+    :write_offs_boots_and_cancellations => @has_mended_write_offs_boots_and_cancellations = is_set
+  }
+}
+
+fn Upgrade.refuses(self, make_edit: fn(edit State)) -> Bool {
+  var before = with_explanation()
+  before.reach_boot(2)
+  before.set_written_off(true)
+  before.boots.put(("db", 3), Boot())
+  broken = broken_by_just(before, "", state => {
+    state.set_flag(self, true)
     make_edit(edit state)
   })
 
@@ -722,65 +733,51 @@ fn breaks_upgrade(make_edit: fn(edit State)) -> Bool {
 }
 
 test "earlier data is upgraded once, and no evidence changes" {
-  expect not breaks_upgrade(state => state.set_key(none))
-  expect breaks_upgrade(state => state.set_key("key:new"))
-  expect breaks_upgrade(state => state.set_stage(:in_service))
-  expect breaks_upgrade(state => state.people.remove("ann"))
-  expect breaks_upgrade(state => state.people.put("ann", Person { name: "ann", role: :operator }))
-  expect breaks_upgrade(state => state.history.remove("1"))
-  expect breaks_upgrade(state => state.archives.put("closed", Archive {}))
-  expect breaks_upgrade(state => state.boots.remove(("db", 1)))
-  expect breaks_upgrade(state => state.decide("urs", false))
-  expect breaks_upgrade(state => state.incidents.put(("db", 1), incident_by("")))
-  expect breaks_upgrade(state => state.snooze())
-  statement = Statement { report: Report {}, issued: stamp_of("") }
-  expect breaks_upgrade(state => state.statements.put("db", statement))
+  upgrade = each(Upgrade.all)
+  expect not upgrade.refuses(_ => {})
+  expect upgrade.refuses(state => state.set_stage(:in_service))
+  expect upgrade.refuses(state => state.dismiss("cy"))
+  expect upgrade.refuses(state => state.people.remove("ann"))
+  expect upgrade.refuses(state => state.people.put("ann", Person { name: "ann", role: :operator }))
+  expect upgrade.refuses(state => state.history.remove("1"))
+  expect upgrade.refuses(state => state.note_write_off("db"))
+  expect upgrade.refuses(state => state.archives.put("closed", Archive {}))
+  for number in [1, 3] {
+    expect upgrade.refuses(state => state.boots.remove(("db", number)))
+  }
 
-  upgraded = State { ..sample(), is_upgraded: true }
-  expect broken_by_just(upgraded, "", state => state.is_upgraded = false) is not none
+  expect upgrade.refuses(state => state.decide("urs", false))
+  expect upgrade.refuses(state => state.incidents.put(("db", 1), incident_by("")))
+  expect upgrade.refuses(state => state.snooze())
+  statement = Statement { report: Report {}, issued: stamp_of("") }
+  expect upgrade.refuses(state => state.statements.put("db", statement))
+
+  var upgraded = sample()
+  upgraded.set_flag(upgrade, true)
+  expect broken_by_just(upgraded, "", state => state.set_flag(upgrade, false)) is not none
 }
 
-fn breaks_recovery(make_edit: fn(edit State)) -> Bool {
-  var before = with_explanation()
-  before.reach_boot(2)
-  before.set_written_off(true)
-  before.boots.put(("db", 3), Boot())
-  broken = broken_by_just(before, "", state => {
-    state.are_servers_upgraded = true
-    make_edit(edit state)
-  })
-
-  broken is not none
+test "the upgrade of operators and keys may end a key, and not give one" {
+  upgrade = Upgrade.operators_and_keys
+  expect not upgrade.refuses(state => state.set_key(none))
+  expect upgrade.refuses(state => state.set_key("key:new"))
 }
 
 fn State.edit_boot(edit self, number: Int, make_edit: fn(edit Boot)) {
   _ = @boots.update(("db", number), make_edit)
 }
 
-test "what earlier data left out of a server is recovered once, and no evidence changes" {
-  expect not breaks_recovery(state => state.reach_boot(3))
-  expect breaks_recovery(state => state.reach_boot(1))
-  expect breaks_recovery(state => state.set_written_off(false))
-  expect breaks_recovery(state => state.set_key(none))
-  expect breaks_recovery(state => state.set_stage(:in_service))
+test "the upgrade of write-offs and boots only fills in what earlier data left out" {
+  upgrade = Upgrade.write_offs_boots_and_cancellations
+  expect not upgrade.refuses(state => state.reach_boot(3))
+  expect upgrade.refuses(state => state.reach_boot(1))
+  expect upgrade.refuses(state => state.set_written_off(false))
+  expect upgrade.refuses(state => state.set_key(none))
 
-  expect not breaks_recovery(state => state.edit_boot(3, boot => boot.leave_server()))
-  expect breaks_recovery(state => state.edit_boot(2, boot => boot.leave_server()))
-  expect breaks_recovery(state => state.boots.remove(("db", 3)))
-  expect breaks_recovery(state => state.edit_boot(3, boot => {
+  expect not upgrade.refuses(state => state.edit_boot(3, boot => boot.leave_server()))
+  expect upgrade.refuses(state => state.edit_boot(2, boot => boot.leave_server()))
+  expect upgrade.refuses(state => state.edit_boot(3, boot => {
     boot.leave_server()
     boot.add_receipt("basel", Ranges.through(1))
   }))
-
-  expect breaks_recovery(state => state.dismiss("cy"))
-  expect breaks_recovery(state => state.note_write_off("db"))
-  expect breaks_recovery(state => state.archives.put("closed", Archive {}))
-  expect breaks_recovery(state => state.decide("urs", false))
-  expect breaks_recovery(state => state.incidents.put(("db", 1), incident_by("")))
-  expect breaks_recovery(state => state.snooze())
-  statement = Statement { report: Report {}, issued: stamp_of("") }
-  expect breaks_recovery(state => state.statements.put("db", statement))
-
-  recovered = State { ..sample(), are_servers_upgraded: true }
-  expect broken_by_just(recovered, "", state => state.are_servers_upgraded = false) is not none
 }

@@ -6,34 +6,48 @@ import ./machine_keys
 import ./people
 import ./state { database, Event, Person, Server, State, operator_level }
 
-pub fn run_once() {
+// Each upgrade came with another release, so data may have had some of them and not the rest.
+// That's why each has its own flag. state/rules/upgrades.stet says what they may change.
+pub fn run_all() {
+  mend_operators_and_keys()
+  mend_invitation_codes()
+  mend_write_offs_boots_and_cancellations()
+}
+
+// Operators weren't among the people, and a key outlasted the job of whoever asked for it.
+fn mend_operators_and_keys() {
   database.change(rules.no_caller(), (state, tx) => {
-    if state.is_upgraded { return }
+    if state.has_mended_operators_and_keys { return }
     tx.allow_when_full()
     list_operators(edit state, tx)
     note_key_issuers(edit state)
     end_outdated_keys(edit state, edit tx)
-    state.is_upgraded = true
+    state.has_mended_operators_and_keys = true
   })
+}
 
-  // Later releases added these, so data that has had the change above may still need them.
+// An invitation's code outlasted the operator who was given it.
+fn mend_invitation_codes() {
   database.change(rules.no_caller(), (state, tx) => {
-    if state.are_invitations_upgraded { return }
+    if state.has_mended_invitation_codes { return }
     tx.allow_when_full()
     people.end_outdated_invitations(state, edit tx)
-    state.are_invitations_upgraded = true
+    state.has_mended_invitation_codes = true
   })
+}
 
+// A server didn't keep its write-off, its highest listed boot, or which explanations were canceled.
+fn mend_write_offs_boots_and_cancellations() {
   database.change(rules.no_caller(), (state, tx) => {
-    if state.are_servers_upgraded { return }
+    if state.has_mended_write_offs_boots_and_cancellations { return }
     tx.allow_when_full()
     for name in state.servers.all().keys() {
-      recover_write_off(edit state, name)
-      recover_latest_boot(edit state, name)
+      mend_write_off(edit state, name)
+      mend_latest_boot(edit state, name)
     }
 
-    recover_cancellations(edit state)
-    state.are_servers_upgraded = true
+    mend_cancellations(edit state)
+    state.has_mended_write_offs_boots_and_cancellations = true
   })
 }
 
@@ -88,7 +102,7 @@ fn standing_keys(state: State) -> Map<Text, Text> {
 }
 
 // The first release kept a write-off only in the history, and by taking each boot off the server.
-fn recover_write_off(edit state: State, name: Str) {
+fn mend_write_off(edit state: State, name: Str) {
   write_offs = state.history.all_with_key(it => it.write_offs, name)
   latest = write_offs.reversed().limit(1).values().first() else return
 
@@ -102,7 +116,7 @@ fn recover_write_off(edit state: State, name: Str) {
 
 // Nor did it keep the highest boot that was listed, so a receipt could put a lower one on the
 // server.
-fn recover_latest_boot(edit state: State, name: Str) {
+fn mend_latest_boot(edit state: State, name: Str) {
   server = state.servers.get(name) else return
   boots = state.boots.all().under(name).to_list()
   latest_boot = boots.last_where(((_, boot)) => was_listed(boot))?.0.1 else return
@@ -124,7 +138,7 @@ fn was_listed(boot: Boot) -> Bool {
 }
 
 // The history is in the order that things happened, even if the clock was set back.
-fn recover_cancellations(edit state: State) {
+fn mend_cancellations(edit state: State) {
   var signed = Map<Text, Int>(), canceled = Map<Text, Int>()
   for row in state.history.all() {
     Event { action, subject, .. } = row.value()

@@ -10,7 +10,7 @@ fn is_still_written_off(delay: Duration, boot: Boot) -> Bool {
   state.history.put("1", Event { by, action: :wrote_off_server, subject: "db" })
   state.servers.put("db", Server { administrator: "ann", last_check_in: by.at + delay })
   state.boots.put(("db", 1), boot)
-  recover_write_off(edit state, "db")
+  mend_write_off(edit state, "db")
   state.servers.get("db")?.is_written_off == true
 }
 
@@ -28,7 +28,7 @@ test "a boot that a later release knows to have been listed stays on its server"
   state.servers.put("db", Server { administrator: "ann", latest_boot: 1 })
   for number in [1, 2] { state.boots.put(("db", number), begun) }
   state.boots.put(("db", 3), declared(0, :final, Ranges()))
-  recover_latest_boot(edit state, "db")
+  mend_latest_boot(edit state, "db")
   expect state.servers.get("db")?.latest_boot == 3
   expect state.boots.all().values().map(boot => boot.is_on_server) == [true, false, true]
 }

@@ -18,27 +18,18 @@ pub State is saved_state.Stored {
       explanations: _,
       incidents: _,
       snoozes: _,
-      is_upgraded,
-      are_invitations_upgraded: _,
-      are_servers_upgraded,
+      has_mended_operators_and_keys: _,
+      has_mended_invitation_codes: _,
+      has_mended_write_offs_boots_and_cancellations: _,
     } = after
 
-    // No person makes an upgrade, so each of these two has one rule in place of the others.
-    if is_upgraded != before.is_upgraded {
+    // No person makes an upgrade, so it has one rule in place of the others.
+    if upgrade_between(before, after) is some(upgrade) {
       kept_upgrade = tx.keeps_rule(
         "earlier data is upgraded once, and no evidence changes",
-        is_upgraded and after.is_upgrade_of(before),
+        upgrade.allows(before, after),
       )
       proved require kept_upgrade
-      return
-    }
-
-    if are_servers_upgraded != before.are_servers_upgraded {
-      kept_recovery = tx.keeps_rule(
-        "what earlier data left out of a server is recovered once, and no evidence changes",
-        are_servers_upgraded and after.is_recovery_of(before),
-      )
-      proved require kept_recovery
       return
     }
 

@@ -1,25 +1,56 @@
-// What the first start on earlier data may change.
+// What the upgrades in upgrade.stet may change.
 part of state
 
-fn State.is_upgrade_of(self, before: State) -> Bool {
-  @people.all_changes(before.people, (_, was, now) => was is none and now?.role == :operator)
-    and is_unchanged(@history, before.history)
-    and @archives.all_changes(before.archives, (_, was, now) => {
-      was is some(earlier) and now == Archive { ..earlier, key_issuer: now?.key_issuer }
-    })
-    and @servers.all_changes(before.servers, (_, was, now) => {
-      was is some(earlier) and now == Server { ..earlier, key_id: none }
-    })
-    and is_unchanged(@boots, before.boots)
-    and is_unchanged(@statements, before.statements)
-    and is_unchanged(@explanations, before.explanations)
-    and is_unchanged(@incidents, before.incidents)
-    and is_unchanged(@snoozes, before.snoozes)
+// The upgrade of invitation codes isn't here, because it needs no exception. The codes are in the
+// library's tables, so it changes none of State's, and passes the usual rules.
+type Upgrade = operators_and_keys | write_offs_boots_and_cancellations
+
+// A change is an upgrade if it changes that upgrade's flag.
+fn upgrade_between(before: State, after: State) -> Upgrade? {
+  for upgrade in Upgrade.all {
+    if after.has_had(upgrade) != before.has_had(upgrade) { return upgrade }
+  }
+
+  none
 }
 
-// A boot may leave its server only if that has counted none of its records, so no order changes.
-fn State.is_recovery_of(self, before: State) -> Bool {
-  @servers.all_changes(before.servers, (_, was, now) => {
+fn State.has_had(self, upgrade: Upgrade) -> Bool {
+  match upgrade {
+    :operators_and_keys => @has_mended_operators_and_keys
+    :write_offs_boots_and_cancellations => @has_mended_write_offs_boots_and_cancellations
+  }
+}
+
+fn Upgrade.allows(self, before: State, after: State) -> Bool {
+  after.has_had(self)
+    and is_unchanged(after.history, before.history)
+    and is_unchanged(after.statements, before.statements)
+    and is_unchanged(after.explanations, before.explanations)
+    and is_unchanged(after.incidents, before.incidents)
+    and is_unchanged(after.snoozes, before.snoozes)
+    and match self {
+      :operators_and_keys => mends_only_operators_and_keys(before, after)
+      :write_offs_boots_and_cancellations => mends_only_servers_and_boots(before, after)
+    }
+}
+
+fn mends_only_operators_and_keys(before: State, after: State) -> Bool {
+  lists_operators =
+    after.people.all_changes(before.people, (_, was, now) => was is none and now?.role == :operator)
+
+  notes_issuers = after.archives.all_changes(before.archives, (_, was, now) => {
+    was is some(earlier) and now == Archive { ..earlier, key_issuer: now?.key_issuer }
+  })
+
+  ends_keys = after.servers.all_changes(before.servers, (_, was, now) => {
+    was is some(earlier) and now == Server { ..earlier, key_id: none }
+  })
+
+  lists_operators and notes_issuers and ends_keys and is_unchanged(after.boots, before.boots)
+}
+
+fn mends_only_servers_and_boots(before: State, after: State) -> Bool {
+  fills_in_servers = after.servers.all_changes(before.servers, (_, was, now) => {
     earlier = was else return false
     later = now else return false
     Server { latest_boot, is_written_off, explanations_at_cancellation, .. } = later
@@ -27,16 +58,16 @@ fn State.is_recovery_of(self, before: State) -> Bool {
       and latest_boot >= earlier.latest_boot
       and (is_written_off or not earlier.is_written_off)
   })
-    and @boots.all_changes(before.boots, (_, was, now) => {
-      var gone = was else return false
-      gone.leave_server()
-      gone.produced == 0 and now == gone
-    })
-    and is_unchanged(@people, before.people)
-    and is_unchanged(@history, before.history)
-    and is_unchanged(@archives, before.archives)
-    and is_unchanged(@statements, before.statements)
-    and is_unchanged(@explanations, before.explanations)
-    and is_unchanged(@incidents, before.incidents)
-    and is_unchanged(@snoozes, before.snoozes)
+
+  // A boot may leave its server only if that has counted none of its records, so no order changes.
+  takes_off_empty_boots = after.boots.all_changes(before.boots, (_, was, now) => {
+    var gone = was else return false
+    gone.leave_server()
+    gone.produced == 0 and now == gone
+  })
+
+  fills_in_servers
+    and takes_off_empty_boots
+    and is_unchanged(after.people, before.people)
+    and is_unchanged(after.archives, before.archives)
 }
