@@ -85,7 +85,7 @@ fn readable(
 
 // About how many boots, findings and ranges have to be read to find the server's reasons.
 fn work_for(state: State, name: Str) -> Int {
-  var work = state.highest_boot(name)
+  var work = state.highest_known_boot(name)
   for row in state.boots.all().under(name) {
     work += row.read(boot => {
       boot.held.list.size + boot.receipts.values().sum(received => received.list.size)
@@ -177,5 +177,5 @@ fn is_overdue(state: State, name: Str, report: Report) -> Bool {
 // A running machine has a boot, so one that has never listed any isn't logging.
 fn is_silent(server: Server, silent_before: Moment) -> Bool {
   last = server.last_check_in else return true
-  server.latest_boot == 0 or last < silent_before
+  not server.has_listed_a_boot() or last < silent_before
 }

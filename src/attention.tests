@@ -52,7 +52,7 @@ test "a server is silent after more than a day" with scenarios {
 }
 
 test "a server isn't silent at the very end of the time allowed" {
-  server = Server { administrator: "", last_check_in: Moment.epoch(), latest_boot: 1 }
+  server = Server { administrator: "", last_check_in: Moment.epoch(), highest_listed_boot: 1 }
   expect not is_silent(server, Moment.epoch())
 }
 

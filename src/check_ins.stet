@@ -62,9 +62,9 @@ fn answer(edit state: State, tx: Tx, name: Str, declarations: Declarations) -> R
   claim if succeeds {
     state.servers.row(name) is some(saved)
       and not saved.is_written_off
-      and (every number in declarations.keys() { number <= saved.latest_boot })
-      and (saved.latest_boot == (old state).servers.row(name)?.latest_boot
-        or any number in declarations.keys() { number == saved.latest_boot })
+      and (every number in declarations.keys() { number <= saved.highest_listed_boot })
+      and (saved.highest_listed_boot == (old state).servers.row(name)?.highest_listed_boot
+        or any number in declarations.keys() { number == saved.highest_listed_boot })
   }
 
   // It's accepted if it has the server's key, and contradicts nothing that the server has said.
@@ -97,10 +97,11 @@ fn answer(edit state: State, tx: Tx, name: Str, declarations: Declarations) -> R
 }
 
 fn checked_in(server: Server, now: Moment, numbers: [BootNumber]) -> Server {
+  earlier = server.highest_listed_boot
   Server {
     ..server,
     last_check_in: now,
-    latest_boot: max(server.latest_boot, numbers.max() else server.latest_boot),
+    highest_listed_boot: max(earlier, numbers.max() else earlier),
     is_written_off: false,
   }
 }

@@ -30,13 +30,17 @@ pub fn open_findings(state: State, name: Str, gaps: [Gap]) -> List<Gap> {
   }
 
   if state.servers.get(name)?.stage == :retired { return [] }
-  (highest_boot, closed) = (state.highest_boot(name), closed_for(state, name))
-  gaps.filter_map(gap => if is_normal(gap, highest_boot) { none } else { open_part(gap, closed) })
+  (highest_known_boot, closed) = (state.highest_known_boot(name), closed_for(state, name))
+  gaps.filter_map(gap => if is_normal(gap, highest_known_boot) {
+    none
+  } else {
+    open_part(gap, closed)
+  })
 }
 
 // Any running machine has these two gaps.
-fn is_normal(gap: Gap, highest_boot: Int) -> Bool {
-  gap.kind == :no_sign_off or (gap.kind == :open_boot and gap.boot == highest_boot)
+fn is_normal(gap: Gap, highest_known_boot: Int) -> Bool {
+  gap.kind == :no_sign_off or (gap.kind == :open_boot and gap.boot == highest_known_boot)
 }
 
 // The records that approved incidents name, by boot and kind. Some kinds have none.
@@ -108,7 +112,7 @@ fn open_part(finding: Gap, closed: Closed) -> Gap? {
 spec fn is_finding(state: State, name: Str, gap: Gap) -> Bool {
   state.servers.row(name)?.stage != :retired and match gap.kind {
     :no_sign_off => false
-    :open_boot => gap.boot != state.highest_boot(name)
+    :open_boot => gap.boot != state.highest_known_boot(name)
     :lost | :single_copy | :undeclared | :missing_boot => true
   }
 }

@@ -103,12 +103,15 @@ pub data Server {
   key_id: Text? = none,
   stage: Stage = :in_service,
   last_check_in: Moment? = none,
-  latest_boot: Int = 0,          // The highest that any of its check-ins has listed.
+  highest_listed_boot: Int = 0,  // In any of its check-ins, or 0 if none has listed a boot.
   is_written_off: Bool = false,  // Until it checks in again.
 
   // How many explanations it had when its retirement was last canceled.
   explanations_at_cancellation: Int = 0,
 }
+
+// Earlier releases saved the field under this name.
+pub Server is store.Row { highest_listed_boot as "latest_boot" }
 
 // The servers that have a key, by the administrator who asked for it.
 pub data ServerIndexes { keys: store.Index<Text> }
@@ -122,11 +125,13 @@ pub ServerIndexes is store.Indexes<Text, Server> {
 // It has no records any more, whatever it last said that it held.
 fn Server.is_gone(self) -> Bool { @stage == :retired or @is_written_off }
 
+pub fn Server.has_listed_a_boot(self) -> Bool { @highest_listed_boot != 0 }
+
 // A boot that only an archive knows of. If it came before one that the server has listed, the
 // server left it out. Otherwise it may have begun since the last check-in.
 pub fn Server.unlisted_boot(self, number: Int) -> Boot {
   var boot = Boot()
-  if number <= @latest_boot { boot.leave_server() }
+  if number <= @highest_listed_boot { boot.leave_server() }
   boot
 }
 

@@ -359,7 +359,7 @@ test "a write-off is on record for good" {
 
 test "a boot that only an archive knows of is on its server unless a check-in left it out" {
   var before = sample()
-  before.edit_server(server => server.latest_boot = 4)
+  before.edit_server(server => server.highest_listed_boot = 4)
   var present = Boot()
   present.add_receipt("basel", Ranges.through(1))
   var gone = copy present
@@ -375,7 +375,9 @@ test "a boot that only an archive knows of is on its server unless a check-in le
   }
 }
 
-fn State.reach_boot(edit self, number: Int) { @edit_server(server => server.latest_boot = number) }
+fn State.reach_boot(edit self, number: Int) {
+  @edit_server(server => server.highest_listed_boot = number)
+}
 
 test "only a server says which boot it has reached" {
   var before = sample()

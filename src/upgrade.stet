@@ -43,7 +43,7 @@ fn mend_write_offs_boots_and_cancellations() {
     tx.allow_when_full()
     for name in state.servers.all().keys() {
       mend_write_off(edit state, name)
-      mend_latest_boot(edit state, name)
+      mend_highest_listed_boot(edit state, name)
     }
 
     mend_cancellations(edit state)
@@ -116,16 +116,16 @@ fn mend_write_off(edit state: State, name: Str) {
 
 // Nor did it keep the highest boot that was listed, so a receipt could put a lower one on the
 // server.
-fn mend_latest_boot(edit state: State, name: Str) {
+fn mend_highest_listed_boot(edit state: State, name: Str) {
   server = state.servers.get(name) else return
   boots = state.boots.all().under(name).to_list()
-  latest_boot = boots.last_where(((_, boot)) => was_listed(boot))?.0.1 else return
-  if latest_boot <= server.latest_boot { return }
+  highest = boots.last_where(((_, boot)) => was_listed(boot))?.0.1 else return
+  if highest <= server.highest_listed_boot { return }
 
   // Boots up to the saved number are right already, since the check-in that saved it saw to them.
-  state.servers.put(name, Server { ..server, latest_boot })
+  state.servers.put(name, Server { ..server, highest_listed_boot: highest })
   for (key, _) in boots {
-    if server.latest_boot < key.1 < latest_boot {
+    if server.highest_listed_boot < key.1 < highest {
       _ = state.boots.update(key, boot => if not was_listed(boot) { boot.leave_server() })
     }
   }

@@ -25,10 +25,10 @@ test "a write-off stands unless the time or a boot shows that the server has che
 test "a boot that a later release knows to have been listed stays on its server" {
   var state = State {}, begun = declared(0, :open, Ranges())
   begun.add_receipt("basel", Ranges.through(5))
-  state.servers.put("db", Server { administrator: "ann", latest_boot: 1 })
+  state.servers.put("db", Server { administrator: "ann", highest_listed_boot: 1 })
   for number in [1, 2] { state.boots.put(("db", number), begun) }
   state.boots.put(("db", 3), declared(0, :final, Ranges()))
-  mend_latest_boot(edit state, "db")
-  expect state.servers.get("db")?.latest_boot == 3
+  mend_highest_listed_boot(edit state, "db")
+  expect state.servers.get("db")?.highest_listed_boot == 3
   expect state.boots.all().values().map(boot => boot.is_on_server) == [true, false, true]
 }

@@ -72,7 +72,7 @@ pub fn State.report(self, name: Str) -> Report {
 }
 
 // The highest of the server's boots that anyone has spoken of, or 0 if there's none.
-pub fn State.highest_boot(self, name: Str) -> Int {
+pub fn State.highest_known_boot(self, name: Str) -> Int {
   claim result == 0 or @boots.row((name, result)) is not none
   claim every number: Int {
     if number > result { @boots.row((name, number)) is none }
@@ -91,7 +91,7 @@ fn State.boots_of(self, name: Str) -> List<Boot?> {
   claim result.is_empty() or result[result.size - 1] is not none
 
   is_gone = @servers.get(name) is some(server) and server.is_gone()
-  List.filled_by(@highest_boot(name), i => {
+  List.filled_by(@highest_known_boot(name), i => {
     var boot = try @boots.get((name, i + 1))
     if is_gone { boot.leave_server() }
     boot

@@ -28,8 +28,8 @@ fn keep_history_rules(before: State, after: State, edit tx: Tx) {
     and after.servers.all_changes(before.servers, (_, was, now) => {
       earlier = was else return false
       later = now else return false
-      Server { last_check_in, latest_boot, is_written_off, .. } = later
-      later == Server { ..earlier, last_check_in, latest_boot, is_written_off }
+      Server { last_check_in, highest_listed_boot, is_written_off, .. } = later
+      later == Server { ..earlier, last_check_in, highest_listed_boot, is_written_off }
         and earlier.key_id == tx.user_id
     })
 

@@ -44,7 +44,7 @@ fn keep_record_rules(before: State, after: State, edit tx: Tx) {
   holdings_by_server = after.boots.all_changes(before.boots, ((name, number), was, now) => {
     server = before.servers.get(name) else return false
     (earlier, later) = (was else Boot(), now else Boot())
-    was_on_server = was?.is_on_server else (number > server.latest_boot)
+    was_on_server = was?.is_on_server else (number > server.highest_listed_boot)
     is_same = later.held == earlier.held
       and later.is_on_server == was_on_server
       and later.known_at_check_in == earlier.known_at_check_in
@@ -55,13 +55,14 @@ fn keep_record_rules(before: State, after: State, edit tx: Tx) {
   kept_holdings = tx.keeps_rule("only a server says what it holds", holdings_by_server)
   proved require kept_holdings
 
-  latest_by_server = after.servers.all_changes(before.servers, (_, was, now) => {
-    (earlier, later) = (was?.latest_boot else 0, now?.latest_boot else 0)
+  highest_by_server = after.servers.all_changes(before.servers, (_, was, now) => {
+    (earlier, later) = (was?.highest_listed_boot else 0, now?.highest_listed_boot else 0)
     later == earlier or (later > earlier and was?.key_id == tx.user_id)
   })
 
-  kept_latest_boot = tx.keeps_rule("only a server says which boot it has reached", latest_by_server)
-  proved require kept_latest_boot
+  kept_highest_listed_boot =
+    tx.keeps_rule("only a server says which boot it has reached", highest_by_server)
+  proved require kept_highest_listed_boot
 
   receipts_by_archive = after.boots.all_changes(before.boots, (_, was, now) => {
     before.may_change_receipts(tx.user_id, was else Boot(), now else Boot())

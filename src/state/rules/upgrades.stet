@@ -53,9 +53,9 @@ fn mends_only_servers_and_boots(before: State, after: State) -> Bool {
   fills_in_servers = after.servers.all_changes(before.servers, (_, was, now) => {
     earlier = was else return false
     later = now else return false
-    Server { latest_boot, is_written_off, explanations_at_cancellation, .. } = later
-    later == Server { ..earlier, latest_boot, is_written_off, explanations_at_cancellation }
-      and latest_boot >= earlier.latest_boot
+    Server { highest_listed_boot, is_written_off, explanations_at_cancellation, .. } = later
+    later == Server { ..earlier, highest_listed_boot, is_written_off, explanations_at_cancellation }
+      and highest_listed_boot >= earlier.highest_listed_boot
       and (is_written_off or not earlier.is_written_off)
   })
 
