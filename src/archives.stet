@@ -12,7 +12,7 @@ import ./machine_keys { KeyRequest }
 import ./paging { Wanted }
 import ./state { Archive, database, Name, State }
 
-const max_trusted_archives = 16
+const max_archives_in_use = 16
 
 pub fn add_routes(edit router: http.Router<Text>) {
   router.read("GET /archives", list)
@@ -45,9 +45,9 @@ fn register(operator: Staff<Text>, request: Request, new: NewArchive) -> Respons
       fail error.conflict("That name has been used.", code: "taken")
     }
 
-    if state.trusted_archives().size >= max_trusted_archives {
+    if state.archives_in_use().size >= max_archives_in_use {
       fail error.conflict(
-        "At most {max_trusted_archives} archives can be in use.",
+        "At most {max_archives_in_use} archives can be in use.",
         code: "too_many_archives",
       )
     }

@@ -77,7 +77,7 @@ pub fn Boot.declare(edit self, declaration: Declaration) fails Contradiction {
 }
 
 // This is `earlier`, except that its server has none of it.
-pub spec fn Boot.has_left(self, earlier: Boot) -> Bool {
+pub spec fn Boot.is_off_server_copy_of(self, earlier: Boot) -> Bool {
   not @is_on_server
     and @held.list.is_empty()
     and @known == earlier.known
@@ -91,7 +91,7 @@ pub spec fn Boot.has_left(self, earlier: Boot) -> Bool {
 
 // Notes that the server has nothing left of this boot.
 pub fn Boot.leave_server(edit self) {
-  claim @has_left(old self)
+  claim @is_off_server_copy_of(old self)
   claim every record: Int { not @server_may_have(record) }
 
   @held = Ranges()
@@ -120,14 +120,14 @@ pub spec fn Boot.is_confirmed_by(self, archive: Str, record: Int) -> Bool {
   @receipts.get(archive) is some(received) and received.has(record)
 }
 
-// How many of the trusted archives have confirmed the record.
-pub spec fn Boot.copies(self, record: Int, trusted: Set<Text>) -> Int {
-  @receipts.keys().count(archive => trusted.has(archive) and @is_confirmed_by(archive, record))
+// How many of the archives in use have confirmed the record.
+pub spec fn Boot.copies(self, record: Int, in_use: Set<Text>) -> Int {
+  @receipts.keys().count(archive => in_use.has(archive) and @is_confirmed_by(archive, record))
 }
 
-pub spec fn Boot.is_in_two_archives(self, record: Int, trusted: Set<Text>) -> Bool {
-  any one in trusted {
-    any other in trusted {
+pub spec fn Boot.is_in_two_archives(self, record: Int, in_use: Set<Text>) -> Bool {
+  any one in in_use {
+    any other in in_use {
       one != other and @is_confirmed_by(one, record) and @is_confirmed_by(other, record)
     }
   }
@@ -167,23 +167,23 @@ pub data Custody {
   lost: Ranges,
 }
 
-pub fn Boot.custody(self, trusted: Set<Text>) -> Custody {
+pub fn Boot.custody(self, in_use: Set<Text>) -> Custody {
   claim every record: Int {
-    result.archived.has(record) == (1 <= record <= @known and @copies(record, trusted) >= 2)
+    result.archived.has(record) == (1 <= record <= @known and @copies(record, in_use) >= 2)
   }
 
   claim every record: Int {
-    result.outstanding.has(record) == (@copies(record, trusted) < 2 and @server_may_have(record))
+    result.outstanding.has(record) == (@copies(record, in_use) < 2 and @server_may_have(record))
   }
 
   claim every record: Int {
     result.single_copy.has(record)
-      == (@copies(record, trusted) == 1 and not @server_may_have(record))
+      == (@copies(record, in_use) == 1 and not @server_may_have(record))
   }
 
   claim every record: Int {
     result.lost.has(record)
-      == (1 <= record <= @known and @copies(record, trusted) == 0 and not @server_may_have(record))
+      == (1 <= record <= @known and @copies(record, in_use) == 0 and not @server_may_have(record))
   }
 
   // Every known record is in exactly one of the four, and no other is in any.
@@ -199,34 +199,34 @@ pub fn Boot.custody(self, trusted: Set<Text>) -> Custody {
       + result.lost.count()
     == @known
 
-  (once, twice) = @confirmed(trusted)
+  (once, twice) = @confirmed(in_use)
   (archived, unarchived) = Ranges.through(@known).split(twice)
   (outstanding, stranded) = unarchived.split(@on_server())
   (single_copy, lost) = stranded.split(once)
   Custody { archived, outstanding, single_copy, lost }
 }
 
-// Returns the records that at least one trusted archive has, and those that at least two have.
-fn Boot.confirmed(self, trusted: Set<Text>) -> (Ranges, Ranges) {
-  claim every record: Int { result.0.has(record) == (@copies(record, trusted) >= 1) }
-  claim every record: Int { result.1.has(record) == (@copies(record, trusted) >= 2) }
+// Returns the records that at least one archive in use has, and those that at least two have.
+fn Boot.confirmed(self, in_use: Set<Text>) -> (Ranges, Ranges) {
+  claim every record: Int { result.0.has(record) == (@copies(record, in_use) >= 1) }
+  claim every record: Int { result.1.has(record) == (@copies(record, in_use) >= 2) }
 
   archives = @receipts.keys()
   var once = Ranges(), twice = Ranges()
   for done, archive in archives {
     invariant every record: Int {
       once.has(record)
-        == (archives[..done].count(each => trusted.has(each) and @is_confirmed_by(each, record))
+        == (archives[..done].count(each => in_use.has(each) and @is_confirmed_by(each, record))
           >= 1)
     }
 
     invariant every record: Int {
       twice.has(record)
-        == (archives[..done].count(each => trusted.has(each) and @is_confirmed_by(each, record))
+        == (archives[..done].count(each => in_use.has(each) and @is_confirmed_by(each, record))
           >= 2)
     }
 
-    if not trusted.has(archive) { continue }
+    if not in_use.has(archive) { continue }
     received = @received_by(archive)
     twice = twice.union(received.split(once).0)
     once = once.union(received)
@@ -250,12 +250,12 @@ pub fn Boot.undeclared(self) -> Ranges {
   Ranges.through(@known).split(Ranges.through(@produced)).1
 }
 
-pub proof fn copies_are_separate(boot: Boot, record: Int, trusted: Set<Text>) {
-  claim if boot.copies(record, trusted) >= 2 { boot.is_in_two_archives(record, trusted) }
+pub proof fn copies_are_separate(boot: Boot, record: Int, in_use: Set<Text>) {
+  claim if boot.copies(record, in_use) >= 2 { boot.is_in_two_archives(record, in_use) }
 
   two_pass(
     boot.receipts.keys(),
-    archive => trusted.has(archive) and boot.is_confirmed_by(archive, record),
+    archive => in_use.has(archive) and boot.is_confirmed_by(archive, record),
   )
 }
 

@@ -50,7 +50,7 @@ fn answer(edit state: State, tx: Tx, name: Str, declarations: Declarations) -> R
       if declarations.get(number) is some(declaration) {
         now is some(boot) and boot.follows(was else Boot(), declaration)
       } else if was is some(earlier) {
-        now is some(boot) and boot.has_left(earlier)
+        now is some(boot) and boot.is_off_server_copy_of(earlier)
       } else {
         now is none
       }
@@ -167,7 +167,7 @@ fn orders_view(state: State, name: Str, numbers: [BootNumber]) -> OrdersView {
   claim every i, orders in result.boots {
     orders.boot == numbers[i]
       and state.boots.row((name, orders.boot)) is some(boot)
-      and orders == boot_orders(orders.boot, boot, state.trusted_archives())
+      and orders == boot_orders(orders.boot, boot, state.archives_in_use())
   }
 
   // No server is told to erase a record that the stored receipts don't put in two archives in use.
@@ -179,26 +179,26 @@ fn orders_view(state: State, name: Str, numbers: [BootNumber]) -> OrdersView {
     }
   }
 
-  trusted = state.trusted_archives()
+  in_use = state.archives_in_use()
   OrdersView {
     boots: numbers.map(number => {
       boot = state.boots.get((name, number)) else panic("a declared boot is stored")
-      boot_orders(number, boot, trusted)
+      boot_orders(number, boot, in_use)
     }),
   }
 }
 
-fn boot_orders(number: Int, boot: Boot, trusted: Set<Text>) -> BootOrders {
+fn boot_orders(number: Int, boot: Boot, in_use: Set<Text>) -> BootOrders {
   claim result.boot == number
-  claim result.erase == orders_for(boot, trusted).erase.list
-  claim result.keep == orders_for(boot, trusted).keep.list
+  claim result.erase == orders_for(boot, in_use).erase.list
+  claim result.keep == orders_for(boot, in_use).keep.list
   claim result.resend.map(order => (order.archive, order.records))
-    == orders_for(boot, trusted).resend.map(order => (order.archive, order.records.list))
+    == orders_for(boot, in_use).resend.map(order => (order.archive, order.records.list))
   claim every record: Int {
-    if covers(result.erase, record) { boot.is_in_two_archives(record, trusted) }
+    if covers(result.erase, record) { boot.is_in_two_archives(record, in_use) }
   }
 
-  orders = orders_for(boot, trusted)
+  orders = orders_for(boot, in_use)
   BootOrders {
     boot: number,
     erase: orders.erase.list,

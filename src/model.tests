@@ -37,7 +37,7 @@ data World {
   boot: Int = 1,
   has_signed_off: Bool = false,
   records: List<Record> = [],
-  trusts_lugano: Bool = true,
+  is_lugano_in_use: Bool = true,
   was_written_off: Bool = false,
   incidents: List<Verdict> = [],
   is_snoozed: Bool = false,
@@ -57,14 +57,16 @@ fn includes(ranges: [AnyRange], number: Int) -> Bool {
   ranges.any(range => range.first <= number <= range.last)
 }
 
-fn World.trusts(self, site: Site) -> Bool { site != :lugano or @trusts_lugano }
+fn World.is_in_use(self, site: Site) -> Bool { site != :lugano or @is_lugano_in_use }
 
-fn World.copies(self, record: Record) -> Int { record.sites.count(site => @trusts(site)) }
+fn World.copies(self, record: Record) -> Int { record.sites.count(site => @is_in_use(site)) }
 
 // The archives that the record should be resent to.
 fn World.owed(self, record: Record) -> List<Text> {
   if not record.is_on_disk or not record.is_reported or @copies(record) >= 2 { return [] }
-  Site.all.filter(site => @trusts(site) and not record.sites.has(site)).map(site => Text(site.name))
+  Site.all
+    .filter(site => @is_in_use(site) and not record.sites.has(site))
+    .map(site => Text(site.name))
 }
 
 fn World.is_closed(self, boot: Int) -> Bool { boot < @boot or @has_signed_off }
@@ -132,11 +134,11 @@ fn World.inventory(self) -> List<Entry> {
 }
 
 fn World.deliver(edit self, archives: [scenarios.TestClient], site: Site, at: Int) {
-  if @records[at].is_on_disk and @trusts(site) { @confirm(archives, site, at) }
+  if @records[at].is_on_disk and @is_in_use(site) { @confirm(archives, site, at) }
 }
 
 fn World.run_ahead(edit self, archives: [scenarios.TestClient], site: Site, by: Int) {
-  if not @trusts(site) { return }
+  if not @is_in_use(site) { return }
   at = @reach(@produced_in(@boot) + by)
   @confirm(archives, site, at)
 }
@@ -226,7 +228,7 @@ test "orders, counts, findings and retirement agree with what really happened" (
         :check_in_and_erase => _ = world.check_in(bank)
         :withdraw_lugano => {
           _ = bank.olga.delete("/archives/lugano")
-          world.trusts_lugano = false
+          world.is_lugano_in_use = false
         }
         :write_off => {
           expect bank.ann.client.post("/servers/db/write-off", "").status() == 204

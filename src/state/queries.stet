@@ -34,7 +34,7 @@ pub spec fn State.is_safe(self, boot: Boot, record: Int) -> Bool {
 }
 
 // The archives whose receipts count.
-pub fn State.trusted_archives(self) -> Set<Text> {
+pub fn State.archives_in_use(self) -> Set<Text> {
   claim every name: Text { result.has(name) == @is_in_use(name) }
 
   Set.of(
@@ -93,7 +93,7 @@ pub fn State.snoozed_until(self, name: Str, now: Moment) -> Moment? {
 pub fn State.leave_server(edit self, name: Str, kept: Set<Int>) {
   claim every key: (Text, Int) {
     if key.0 == name and not kept.has(key.1) and (old self).boots.row(key) is some(earlier) {
-      @boots.row(key) is some(boot) and boot.has_left(earlier)
+      @boots.row(key) is some(boot) and boot.is_off_server_copy_of(earlier)
     } else {
       identical(@boots.row(key), (old self).boots.row(key))
     }
@@ -105,7 +105,7 @@ pub fn State.leave_server(edit self, name: Str, kept: Set<Int>) {
       if keys[..done].has(other) and not kept.has(other.1) {
         (old self).boots.row(other) is some(earlier)
           and @boots.row(other) is some(boot)
-          and boot.has_left(earlier)
+          and boot.is_off_server_copy_of(earlier)
       } else {
         identical(@boots.row(other), (old self).boots.row(other))
       }

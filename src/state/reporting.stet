@@ -3,7 +3,7 @@ part of state
 
 // Where the server's records are now.
 pub fn State.report(self, name: Str) -> Report {
-  claim result == report_on(@boots_of(name), @trusted_archives())
+  claim result == report_on(@boots_of(name), @archives_in_use())
 
   // No stored record goes missing without the auditors being told.
   claim every number: BootNumber {
@@ -33,20 +33,20 @@ pub fn State.report(self, name: Str) -> Report {
     result.outstanding.is_empty()
   }
 
-  (slots, trusted) = (@boots_of(name), @trusted_archives())
+  (slots, in_use) = (@boots_of(name), @archives_in_use())
   prove every boot: Boot {
     every record: Int {
-      if boot.copies(record, trusted) >= 2 { @is_safe(boot, record) }
+      if boot.copies(record, in_use) >= 2 { @is_safe(boot, record) }
     }
   } by {
-    copies_are_separate(boot, record, trusted)
+    copies_are_separate(boot, record, in_use)
   }
 
-  report = report_on(slots, trusted)
+  report = report_on(slots, in_use)
   prove every number: BootNumber {
     every record: Int {
       if @boots.row((name, number)) is some(boot) and 1 <= record <= boot.known {
-        boot.copies(record, trusted) >= 2 or report.lists(number, record)
+        boot.copies(record, in_use) >= 2 or report.lists(number, record)
       }
     }
   } by {
@@ -58,14 +58,14 @@ pub fn State.report(self, name: Str) -> Report {
       if @boots.row((name, number)) is some(boot)
           and 1 <= record <= boot.known
           and not boot.server_may_have(record) {
-        boot.copies(record, trusted) >= 2
+        boot.copies(record, in_use) >= 2
           or names(report.gaps, number, :lost, record)
           or names(report.gaps, number, :single_copy, record)
       }
     }
   } by {
     prove @stands_as(name, number, slots[number - 1])
-    stranded_is_a_gap(slots, trusted, number, record)
+    stranded_is_a_gap(slots, in_use, number, record)
   }
 
   report
@@ -102,7 +102,7 @@ fn State.boots_of(self, name: Str) -> List<Boot?> {
 spec fn State.stands_as(self, name: Str, number: Int, slot: Boot?) -> Bool {
   stored = @boots.row((name, number)) else return slot is none
   if @servers.row(name) is some(server) and (server.stage == :retired or server.is_written_off) {
-    slot is some(boot) and boot.has_left(stored)
+    slot is some(boot) and boot.is_off_server_copy_of(stored)
   } else {
     identical(slot, some(stored))
   }
