@@ -10,15 +10,12 @@ import re
 import shutil
 import sys
 
-from earlier_data import SIGNED, SIGNED_OFF, running
-from largest import attention, call, hire, log_in, report_incident, snooze
+from support.bank import Bank, attention, entry, gap, ids_by_name, invite, join, log_in, open_bank
+from support.bank import span
+from support.service import call, running
 
 EARLIER = pathlib.Path(__file__).resolve().parent / "before_incidents"
-LOST = [{"boot": 1, "kind": "lost", "records": [{"first": 1, "last": 50}]}]
-
-
-def invite(operator, name):
-    return call(operator, "/people", {"name": name, "role": "auditor"}, 201)["code"]
+LOST = [gap(1, "lost", span(1, 50))]
 
 
 def write():
@@ -26,22 +23,19 @@ def write():
         with running(operator):
             pass
     with running("oona"):
-        olga, otto, oona = (log_in(name) for name in ["olga", "otto", "oona"])
-        ann_id, ann = hire(olga, "ann", "administrator")
-        hire(olga, "urs", "auditor")
+        bank = open_bank()
+        olga, otto, oona = bank.operator, log_in("otto"), log_in("oona")
         invite(olga, "ida")
         inviters = {"eva": olga, "zoe": otto, "ida": oona}
-        codes = {name: invite(operator, name) for name, operator in inviters.items()}
+        codes = {name: invite(operator, name)["code"] for name, operator in inviters.items()}
 
-        loss = {"boots": [{"boot": 1, "produced": 50, "ending": "open", "held": []}]}
-        for server, check_in in [("db", loss), ("old", SIGNED_OFF)]:
-            call(olga, "/servers", {"name": server, "administrator": ann_id}, 201)
-            key = call(ann, f"/servers/{server}/key", SIGNED, 201)["key"]
-            call(key, f"/servers/{server}/check-ins", check_in)
-        call(ann, "/servers/old/retirement", {})
-        statement = call(ann, "/servers/old/statement")
+        for server, boot in [("db", entry(1, 50, "open")), ("old", entry(1, 0, "final"))]:
+            bank.enroll(server)
+            bank.check_in(server, [boot])
+        bank.retire("old", 200)
+        statement = call(bank.ann, "/servers/old/statement")
 
-        ids = {person["name"]: person["id"] for person in call(oona, "/people")["items"]}
+        ids = ids_by_name(oona)
         call(oona, f"/people/{ids['olga']}", None, 204, "DELETE")
 
     shutil.copytree("data", EARLIER / "data", ignore=shutil.ignore_patterns("state.room"))
@@ -61,23 +55,21 @@ def check():
     facts = json.loads((EARLIER / "facts.json").read_text())
     shutil.copytree(EARLIER / "data", "data")
 
-    def join(code, status):
-        call(None, "/join", {"code": code, **SIGNED}, status)
-
     assert ended_invitations() == ["eva"]
     assert ended_invitations() == []
     with running("oona"):
+        bank = Bank({}, operator="oona")
         join(facts["codes"]["eva"], 403)
-        join(invite(log_in("oona"), "eva"), 204)
+        join(invite(bank.operator, "eva")["code"])
 
-        ann, urs = log_in("ann"), log_in("urs")
+        urs = bank.urs
         assert [server["snoozed_until"] for server in call(urs, "/servers")["items"]] == [None] * 2
-        snooze(urs, "old")
+        bank.snooze("old")
         assert call(urs, "/servers/old/statement") == {**facts["statement"], "incidents": []}
         assert call(urs, "/servers/db/findings")["findings"] == LOST
         assert [name for name, _ in attention(urs, "reason=open_findings")] == ["db"]
-        assert report_incident(ann)["findings"] == LOST
-        call(urs, "/servers/db/incidents/1/approval", SIGNED)
+        assert bank.report_incident("db")["findings"] == LOST
+        bank.approve_incident("db", 1)
         assert attention(urs, "reason=open_findings") == []
 
     def remove_otto():

@@ -12,78 +12,48 @@ import shutil
 import sys
 import time
 
-from earlier_data import SIGNED, running
-from largest import attention, call, hire, log_in
+from support.bank import Bank, attention, entry, gap, open_bank, span
+from support.service import call, running
 
 EARLIER = pathlib.Path(__file__).resolve().parent / "first_release"
 
 
-def span(first, last):
-    return [{"first": first, "last": last}]
+def play(bank, server, steps):
+    for step in steps:
+        step(bank, server)
 
 
-def gap(boot, kind, records=()):
-    return {"boot": boot, "kind": kind, "records": list(records)}
+def shows(bank, server):
+    """Its archived, pending and lost counts, outstanding records, findings and reasons."""
+    custody = call(bank.urs, f"/servers/{server}/custody")
+    return (
+        [custody["tally"][count] for count in ["archived", "pending", "lost"]],
+        {item["boot"]: item["records"] for item in custody["outstanding"]},
+        call(bank.urs, f"/servers/{server}/findings")["findings"],
+        # The saved check-ins get older with each day, so they may be silent by now.
+        [reason for reason in reasons(bank, server) if reason != "silent"],
+    )
 
 
-class Bank:
-    """Ann administers every server, and Urs audits."""
-
-    def __init__(self, keys):
-        self.keys = keys
-        self.olga, self.ann, self.urs = (log_in(name) for name in ["olga", "ann", "urs"])
-
-    def enroll(self, server):
-        people = call(self.olga, "/people")["items"]
-        ann_id = next(person["id"] for person in people if person["name"] == "ann")
-        call(self.olga, "/servers", {"name": server, "administrator": ann_id}, 201)
-        self.keys[server] = call(self.ann, f"/servers/{server}/key", SIGNED, 201)["key"]
-
-    def play(self, server, steps):
-        for step in steps:
-            step(self, server)
-
-    def shows(self, server):
-        """Its archived, pending and lost counts, outstanding records, findings and reasons."""
-        custody = call(self.urs, f"/servers/{server}/custody")
-        return (
-            [custody["tally"][count] for count in ["archived", "pending", "lost"]],
-            {item["boot"]: item["records"] for item in custody["outstanding"]},
-            call(self.urs, f"/servers/{server}/findings")["findings"],
-            # The saved check-ins get older with each day, so they may be silent by now.
-            [reason for reason in self.reasons(server) if reason != "silent"],
-        )
-
-    def reasons(self, server):
-        return dict(attention(self.urs, "limit=200")).get(server, [])
-
-
-def entry(boot, produced, ending, held=()):
-    return {"boot": boot, "produced": produced, "ending": ending, "held": list(held)}
+def reasons(bank, server):
+    return dict(attention(bank.urs, "limit=200")).get(server, [])
 
 
 def check_in(*boots):
-    def step(bank, server):
-        call(bank.keys[server], f"/servers/{server}/check-ins", {"boots": boots})
-
-    return step
+    return lambda bank, server: bank.check_in(server, boots)
 
 
 def confirm(boot, first, last, archive="basel"):
-    def step(bank, server):
-        receipt = {"server": server, "boot": boot, "records": span(first, last)}
-        call(bank.keys[archive], f"/archives/{archive}/receipts", receipt, 204)
-
-    return step
+    return lambda bank, server: bank.confirm(archive, server, boot, span(first, last))
 
 
 def write_off(bank, server):
-    call(bank.ann, f"/servers/{server}/write-off", {}, 204)
+    bank.write_off(server)
     time.sleep(0.002)  # Saved times are in milliseconds. src/upgrade.tests has the tie.
 
 
 def retire(bank, server):
-    call(bank.ann, f"/servers/{server}/retirement", {}, 202)
+    bank.retire(server, 202)
 
 
 def cancel(bank, server):
@@ -91,26 +61,23 @@ def cancel(bank, server):
 
 
 def retire_at_once(bank, server):
-    call(bank.ann, f"/servers/{server}/retirement", {}, 200)
+    bank.retire(server, 200)
 
 
 def explain(bank, server):
-    digest = call(bank.ann, f"/servers/{server}/gaps")["gaps_digest"]
-    explanation = {"text": "It was switched off.", "gaps_digest": digest, **SIGNED}
-    call(bank.ann, f"/servers/{server}/explanations", explanation, 201)
+    bank.explain(server, "It was switched off.")
 
 
 def approve(number, refusal=None):
     def step(bank, server):
-        path = f"/servers/{server}/explanations/{number}/approval"
-        assert call(bank.urs, path, SIGNED, 409 if refusal else 200).get("error") == refusal, server
+        assert bank.approve(server, number, 409 if refusal else 200).get("error") == refusal, server
 
     return step
 
 
 def expect(*shown):
     def step(bank, server):
-        assert bank.shows(server) == shown, (server, bank.shows(server))
+        assert shows(bank, server) == shown, (server, shows(bank, server))
 
     return step
 
@@ -205,42 +172,37 @@ def compare_with_twin(bank, server, steps):
     """It mustn't matter which release took the steps, now or when archives report more boots."""
     twin = f"{server}-twin"
     bank.enroll(twin)
-    bank.play(twin, steps)
+    play(bank, twin, steps)
     for further in [[], [confirm(boot, 2, 2) for boot in range(1, 6)]]:
         for name in [server, twin]:
-            bank.play(name, further)
+            play(bank, name, further)
         ours, theirs = (call(bank.urs, f"/servers/{name}/custody") for name in [server, twin])
         assert ours == theirs, (server, ours["tally"], theirs["tally"])
 
     # Each is now silent just if it has never listed a boot.
     for name in [server, twin]:
-        bank.play(name, [check_in()])
-    assert bank.reasons(server) == bank.reasons(twin), server
+        play(bank, name, [check_in()])
+    assert reasons(bank, server) == reasons(bank, twin), server
 
 
 def write(first, later):
-    keys = {}
     for release, (program, folder) in enumerate([(first, "untouched"), (later, "reopened")]):
         os.environ["PROGRAM"] = program
         with running():
             if release == 0:
-                olga = log_in("olga")
-                hire(olga, "ann", "administrator")
-                hire(olga, "urs", "auditor")
+                bank = open_bank()
                 for archive in ["basel", "geneva"]:
-                    call(olga, "/archives", {"name": archive}, 201)
-                    keys[archive] = call(olga, f"/archives/{archive}/key", SIGNED, 201)["key"]
+                    bank.register(archive)
 
-            bank = Bank(keys)
             for server, steps in {**cases(), **drawn()}.items():
                 if release == 0:
                     bank.enroll(server)
-                bank.play(server, steps[release])
+                play(bank, server, steps[release])
 
         # state.room is only disk space that the store keeps in reserve.
         shutil.copytree("data", EARLIER / folder, ignore=shutil.ignore_patterns("state.room"))
 
-    (EARLIER / "keys.json").write_text(json.dumps(keys, indent=2) + "\n")
+    (EARLIER / "keys.json").write_text(json.dumps(bank.keys, indent=2) + "\n")
 
 
 def check(folder):
@@ -251,7 +213,7 @@ def check(folder):
         for server, (first, later) in drawn().items():
             compare_with_twin(bank, server, first if folder == "untouched" else first + later)
         for server, (_, later, today) in cases().items():
-            bank.play(server, later + today if folder == "untouched" else today)
+            play(bank, server, later + today if folder == "untouched" else today)
 
     shutil.rmtree("data")
 

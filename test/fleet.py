@@ -6,14 +6,16 @@
 import sys
 from concurrent.futures import ThreadPoolExecutor
 
-from largest import attention, call, hire, log_in, snooze, start
+from support.bank import attention, hire, ids_by_name, log_in, open_bank
+from support.service import call, running
 
 SERVERS = int(sys.argv[1]) if sys.argv[1:] else 2_500
 
 
-def check():
-    olga = log_in("olga")
-    (ann_id, ann), (bo_id, bo) = (hire(olga, name, "administrator") for name in ["ann", "bo"])
+def check(bank):
+    olga, ann, urs = bank.operator, bank.ann, bank.urs
+    ann_id, bo_id = ids_by_name(olga)["ann"], hire(olga, "bo", "administrator")
+    bo = log_in("bo")
 
     # Ann has only the last server.
     names = [f"s{number:07}" for number in range(SERVERS)]
@@ -34,15 +36,10 @@ def check():
     assert first["items"] == [] and first["next"] is not None
     assert attention(olga, "reason=overdue") == []
 
-    _, urs = hire(olga, "urs", "auditor")
     with ThreadPoolExecutor(16) as pool:
-        list(pool.map(lambda name: snooze(urs, name), names[:-1]))
+        list(pool.map(bank.snooze, names[:-1]))
     assert attention(urs) == silent[-1:] and attention(bo) == []
 
 
-service = start()
-try:
-    check()
-finally:
-    service.kill()
-    service.wait()
+with running(then_kill=True):
+    check(open_bank())
