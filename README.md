@@ -364,8 +364,8 @@ administrator has no server with a key, and no archive has a key that a removed 
   snooze or statement, and nothing of a server but to end its key. The upgrade of write-offs, listed
   boots and cancellations is proved to change no history, person, archive, receipt, explanation,
   incident, snooze or statement, and nothing of a boot but to take one that has produced nothing off
-  its server. test/first_release.py, test/earlier_data.py and test/before_incidents.py start on data
-  that earlier releases wrote.
+  its server. test/first_release.py, test/before_keys_ended.py and test/before_incidents.py start on
+  data that earlier releases wrote.
 - That retiring a server leaves its report as it was, so a new statement isn't flagged.
 - The digests, the limits in NOTES.md, and who may read people, archives and the history.
 - That refused writes and the paging of lists give away nothing about another's server. Timing isn't

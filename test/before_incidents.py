@@ -1,24 +1,20 @@
 #!/usr/bin/env python3
 """Starts the built service on data from the last release that had no incidents, and in which an
-invitation outlasted its operator.
-
-That release wrote test/before_incidents/, as the PROGRAM of `before_incidents.py --write`.
+invitation outlasted its operator. support/earlier_release.py says how that was written.
 """
-import json
 import pathlib
 import re
-import shutil
-import sys
 
+from support import earlier_release
 from support.bank import Bank, attention, entry, gap, ids_by_name, invite, join, log_in, open_bank
 from support.bank import span
 from support.service import call, running
 
-EARLIER = pathlib.Path(__file__).resolve().parent / "before_incidents"
 LOST = [gap(1, "lost", span(1, 50))]
 
 
-def write():
+def write(program):
+    earlier_release.use_program(program)
     for operator in ["olga", "otto"]:
         with running(operator):
             pass
@@ -38,9 +34,8 @@ def write():
         ids = ids_by_name(oona)
         call(oona, f"/people/{ids['olga']}", None, 204, "DELETE")
 
-    shutil.copytree("data", EARLIER / "data", ignore=shutil.ignore_patterns("state.room"))
-    facts = {"codes": codes, "otto": ids["otto"], "statement": statement}
-    (EARLIER / "facts.json").write_text(json.dumps(facts, indent=2) + "\n")
+    earlier_release.save()
+    return {"codes": codes, "otto": ids["otto"], "statement": statement}
 
 
 def ended_invitations(action=lambda: None):
@@ -51,10 +46,8 @@ def ended_invitations(action=lambda: None):
     return re.findall(r"(\w+)\W* needs a new invitation", pathlib.Path("log").read_text())
 
 
-def check():
-    facts = json.loads((EARLIER / "facts.json").read_text())
-    shutil.copytree(EARLIER / "data", "data")
-
+@earlier_release.restored()
+def check(facts):
     assert ended_invitations() == ["eva"]
     assert ended_invitations() == []
     with running("oona"):
@@ -79,4 +72,4 @@ def check():
     assert ended_invitations(remove_otto) == ["zoe"]
 
 
-write() if sys.argv[1:] == ["--write"] else check()
+earlier_release.main(write, check)

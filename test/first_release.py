@@ -1,21 +1,13 @@
 #!/usr/bin/env python3
 """Starts the built service on data from the first release (72d6209), both as that left it and after
-a later one (8ab3e98) has used it.
-
-Those two wrote test/first_release/, as the programs of `first_release.py --write FIRST LATER`.
+a later one (8ab3e98) has used it. support/earlier_release.py says how those two wrote it.
 """
-import json
-import os
-import pathlib
 import random
-import shutil
-import sys
 import time
 
+from support import earlier_release
 from support.bank import Bank, attention, entry, gap, open_bank, span
 from support.service import call, running
-
-EARLIER = pathlib.Path(__file__).resolve().parent / "first_release"
 
 
 def play(bank, server, steps):
@@ -186,8 +178,8 @@ def compare_with_twin(bank, server, steps):
 
 
 def write(first, later):
-    for release, (program, folder) in enumerate([(first, "untouched"), (later, "reopened")]):
-        os.environ["PROGRAM"] = program
+    for release, (program, copy) in enumerate([(first, "untouched"), (later, "reopened")]):
+        earlier_release.use_program(program)
         with running():
             if release == 0:
                 bank = open_bank()
@@ -199,27 +191,19 @@ def write(first, later):
                     bank.enroll(server)
                 play(bank, server, steps[release])
 
-        # state.room is only disk space that the store keeps in reserve.
-        shutil.copytree("data", EARLIER / folder, ignore=shutil.ignore_patterns("state.room"))
+        earlier_release.save(copy)
 
-    (EARLIER / "keys.json").write_text(json.dumps(bank.keys, indent=2) + "\n")
-
-
-def check(folder):
-    keys = json.loads((EARLIER / "keys.json").read_text())
-    shutil.copytree(EARLIER / folder, "data")
-    with running():
-        bank = Bank(keys)
-        for server, (first, later) in drawn().items():
-            compare_with_twin(bank, server, first if folder == "untouched" else first + later)
-        for server, (_, later, today) in cases().items():
-            play(bank, server, later + today if folder == "untouched" else today)
-
-    shutil.rmtree("data")
+    return {"keys": bank.keys}
 
 
-if sys.argv[1:2] == ["--write"]:
-    write(*sys.argv[2:])
-else:
-    check("untouched")
-    check("reopened")
+def check(facts):
+    for copy in ["untouched", "reopened"]:
+        with earlier_release.restored(copy), running():
+            bank = Bank(dict(facts["keys"]))
+            for server, (first, later) in drawn().items():
+                compare_with_twin(bank, server, first if copy == "untouched" else first + later)
+            for server, (_, later, today) in cases().items():
+                play(bank, server, later + today if copy == "untouched" else today)
+
+
+earlier_release.main(write, check)

@@ -1,17 +1,11 @@
 #!/usr/bin/env python3
 """Starts the built service on data from the last release in which keys outlasted a person's job.
-
-That release wrote test/earlier_data/, as the PROGRAM of `earlier_data.py --write`.
+support/earlier_release.py says how that was written.
 """
-import json
-import pathlib
-import shutil
-import sys
-
+from support import earlier_release
 from support.bank import SIGNED, Bank, entry, hire, ids_by_name, log_in, open_bank, span
 from support.service import call, running
 
-EARLIER = pathlib.Path(__file__).resolve().parent / "earlier_data"
 SIGNED_OFF = [entry(1, 0, "final")]
 
 # Whether the latest key of each server should work.
@@ -27,7 +21,8 @@ WORKS = {
 }
 
 
-def write():
+def write(program):
+    earlier_release.use_program(program)
     with running("otto"):
         pass
     with running():
@@ -66,17 +61,13 @@ def write():
         bank.register("geneva", key_issuer=log_in("otto"))
         history = call(olga, "/history?limit=200")["items"]
 
-    # state.room is only disk space that the store keeps in reserve.
-    shutil.copytree("data", EARLIER / "data", ignore=shutil.ignore_patterns("state.room"))
-    facts = {"keys": bank.keys, "history_size": len(history)}
-    (EARLIER / "facts.json").write_text(json.dumps(facts, indent=2) + "\n")
+    earlier_release.save()
+    return {"keys": bank.keys, "history_size": len(history)}
 
 
-def check():
-    facts = json.loads((EARLIER / "facts.json").read_text())
+@earlier_release.restored()
+def check(facts):
     keys = facts["keys"]
-    shutil.copytree(EARLIER / "data", "data")
-
     for _ in range(2):
         with running():
             bank = Bank(keys)
@@ -103,5 +94,4 @@ def check():
         call(None, "/login", {"name": "olga", **SIGNED}, 403)
 
 
-if __name__ == "__main__":
-    write() if sys.argv[1:] == ["--write"] else check()
+earlier_release.main(write, check)
