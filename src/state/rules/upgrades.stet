@@ -5,10 +5,16 @@ part of state
 // library's tables, so it changes none of State's, and passes the usual rules.
 type Upgrade = operators_and_keys | write_offs_boots_and_cancellations
 
-// A change is an upgrade if it changes that upgrade's flag.
+// A change is an upgrade if it changes that upgrade's flag. With a loop over `Upgrade.all` here,
+// the rule isn't proved.
 fn upgrade_between(before: State, after: State) -> Upgrade? {
-  for upgrade in Upgrade.all {
-    if after.has_had(upgrade) != before.has_had(upgrade) { return upgrade }
+  if after.has_mended_operators_and_keys != before.has_mended_operators_and_keys {
+    return :operators_and_keys
+  }
+
+  if after.has_mended_write_offs_boots_and_cancellations
+      != before.has_mended_write_offs_boots_and_cancellations {
+    return :write_offs_boots_and_cancellations
   }
 
   none
