@@ -1,20 +1,128 @@
 # Audit Log Custody Tracker
 
-An HTTP service that reconciles what servers say they logged with what archives received. It tells
-each server what to resend, keep or erase. When a server is retired, auditors get a custody
-statement, which is either complete or has gaps that an independent auditor has approved an
-explanation for. Until then, a loss is explained when it happens, and one list shows the servers
-that need attention. The service sees record numbers, and never the logs themselves.
+This HTTP service gives auditors evidence that no server's activity log has gone missing. Servers
+say which numbered records they have produced, and independent archives say which ones they have
+received. The service compares the two, and tells each server what to resend, keep or erase. It sees
+only the records' numbers, and never the logs themselves.
+
+When a server is retired, auditors get a custody statement. It's either complete, or lists gaps
+whose explanation an independent auditor has approved. A loss can also be explained when it happens,
+and one list shows the servers that need attention.
+
+People have one of three roles. An **operator** invites people, registers archives and enrolls
+servers. An **administrator** is responsible for some of the servers, and explains their losses. An
+**auditor** reads everything, and approves or rejects those explanations.
 
 ## Running it
+
+Build the service, and start it with its first operator:
 
     stet build
     OPERATOR_NAME=olga OPERATOR_PASSWORD='olga has a long password' tmp/main
 
-It listens on `HOST` and `PORT` (127.0.0.1:8080), and saves to the folder `DATA` (data/). Beyond
-one machine, put TLS in front of it, set `HOSTS` to its names, and back up `DATA`. For a server
-that's at all the limits in NOTES.md, one request may take up to 1 GiB of memory, and hold up other
-writes for about two seconds.
+It listens on 127.0.0.1:8080, and saves its data in the folder data/. The examples below start from
+an empty one. Run them in a second terminal, with `curl` and `python3`. A line that begins with `#>`
+shows the reply to the command above it.
+
+### From enrollment to a complete statement
+
+First, the operator Olga invites the administrator Ann, enrolls Ann's server db, and registers two
+archives. Each machine gets a key.
+
+```sh
+# `call TOKEN PATH [BODY]` prints a reply, and `field NAME` picks one field from it.
+call() {
+  curl -s -w '\n' "127.0.0.1:8080$2" -H "Authorization:${1:+ Bearer $1}" ${3:+--json "$3"} | grep .
+}
+field() {
+  python3 -c "import json, sys; v = json.load(sys.stdin)['$1']
+print(v if isinstance(v, str) else json.dumps(v, separators=',:'))"
+}
+olgas='"password": "olga has a long password"' anns='"password": "ann has a long password"'
+
+olga=$(call '' /login "{\"name\": \"olga\", $olgas}" | field token)
+invited=$(call $olga /people '{"name": "ann", "role": "administrator"}')
+ann_id=$(echo "$invited" | field id)
+call '' /join "{\"code\": \"$(echo "$invited" | field code)\", $anns}"
+ann=$(call '' /login "{\"name\": \"ann\", $anns}" | field token)
+
+call $olga /servers "{\"name\": \"db\", \"administrator\": \"$ann_id\"}" | field stage
+#> in_service
+db=$(call $ann /servers/db/key "{$anns}" | field key)
+
+call $olga /archives '{"name": "basel"}'
+#> {"name":"basel","is_withdrawn":false,"has_key":false}
+call $olga /archives '{"name": "geneva"}'
+#> {"name":"geneva","is_withdrawn":false,"has_key":false}
+basel=$(call $olga /archives/basel/key "{$olgas}" | field key)
+geneva=$(call $olga /archives/geneva/key "{$olgas}" | field key)
+```
+
+The server reports that its last boot produced 100 records. It's told to keep them until both
+archives have confirmed them, and then to erase them. Ann can then retire it.
+
+```sh
+records='[{"first": 1, "last": 100}]'
+boots="[{\"boot\": 1, \"produced\": 100, \"ending\": \"final\", \"held\": $records}]"
+call $db /servers/db/check-ins "{\"boots\": $boots}"
+#> {"boots":[{"boot":1,"erase":[],"keep":[{"first":1,"last":100}],"resend":[]}]}
+
+receipt="{\"server\": \"db\", \"boot\": 1, \"records\": $records}"
+call $basel /archives/basel/receipts "$receipt"
+call $geneva /archives/geneva/receipts "$receipt"
+call $db /servers/db/check-ins "{\"boots\": $boots}"
+#> {"boots":[{"boot":1,"erase":[{"first":1,"last":100}],"keep":[],"resend":[]}]}
+
+call $ann /servers/db/retirement '{}'
+#> {"stage":"retired","gaps":[]}
+call $olga /servers/db/statement | field is_complete
+#> true
+call $olga /servers/db/statement | field custody | field tally
+#> {"known":100,"archived":100,"pending":0,"lost":0}
+```
+
+### A loss that's found, explained and approved
+
+Going on from there, the running server web has lost its first 50 records. The auditor Urs sees
+that, Ann explains it, and Urs approves. The server leaves his list, and the records still count as
+lost.
+
+```sh
+urss='"password": "urs has a long password"'
+code=$(call $olga /people '{"name": "urs", "role": "auditor"}' | field code)
+call '' /join "{\"code\": \"$code\", $urss}"
+urs=$(call '' /login "{\"name\": \"urs\", $urss}" | field token)
+call $olga /servers "{\"name\": \"web\", \"administrator\": \"$ann_id\"}" | field stage
+#> in_service
+web=$(call $ann /servers/web/key "{$anns}" | field key)
+
+call $web /servers/web/check-ins \
+  '{"boots": [{"boot": 1, "produced": 60, "ending": "open", "held": [{"first": 51, "last": 60}]}]}'
+#> {"boots":[{"boot":1,"erase":[],"keep":[{"first":51,"last":60}],"resend":[]}]}
+call $urs /attention | grep -o '"name":"[^"]*"\|"reasons":[^}]*'
+#> "name":"web"
+#> "reasons":["open_findings"]
+call $urs /servers/web/findings | field findings
+#> [{"boot":1,"kind":"lost","records":[{"first":1,"last":50}]}]
+
+digest=$(call $ann /servers/web/findings | field findings_digest)
+call $ann /servers/web/incidents \
+  "{\"text\": \"The disk filled up.\", \"findings_digest\": \"$digest\", $anns}" | field number
+#> 1
+call $urs /servers/web/incidents/1/approval "{$urss}" | field decision | field is_approved
+#> true
+call $urs /attention
+#> {"items":[],"next":null}
+call $urs /servers/web/custody | field tally
+#> {"known":60,"archived":0,"pending":10,"lost":50}
+```
+
+### Running it for real
+
+`HOST` and `PORT` set the address, and `DATA` sets the folder, which you should back up. If other
+machines call the service, put TLS in front of it, and set `HOSTS` to its names. For a server that's
+at all the limits in NOTES.md, one request may take up to 1 GiB of memory, and hold up other writes
+for about two seconds.
 
 Two things need care:
 - **Restoring a backup brings back the archives that were withdrawn, and the people who were
@@ -28,56 +136,6 @@ the new operator remove the old. Removing oneself, or changing an operator's rol
 `is_operator`. Removing an operator ends the codes of their invitations that nobody has accepted.
 Those people stay listed, the log names them, and they can be invited again.
 
-This takes a server from enrollment to a complete statement:
-
-```sh
-# call TOKEN PATH [BODY], and field NAME to pick from its reply
-call() { curl -s "127.0.0.1:8080$2" ${1:+-H "Authorization: Bearer $1"} ${3:+--json "$3"}; }
-field() { python3 -c "import json, sys; print(json.load(sys.stdin)['$1'])"; }
-olgas='"password": "olga has a long password"' anns='"password": "ann has a long password"'
-
-olga=$(call '' /login "{\"name\": \"olga\", $olgas}" | field token)
-invited=$(call $olga /people '{"name": "ann", "role": "administrator"}')
-call '' /join "{\"code\": \"$(echo "$invited" | field code)\", $anns}"
-ann=$(call '' /login "{\"name\": \"ann\", $anns}" | field token)
-call $olga /servers "{\"name\": \"db\", \"administrator\": \"$(echo "$invited" | field id)\"}"
-db=$(call $ann /servers/db/key "{$anns}" | field key)
-
-records='[{"first": 1, "last": 100}]'
-for archive in basel geneva; do
-  call $olga /archives "{\"name\": \"$archive\"}"
-  key=$(call $olga /archives/$archive/key "{$olgas}" | field key)
-  call $key /archives/$archive/receipts "{\"server\": \"db\", \"boot\": 1, \"records\": $records}"
-done
-
-call $db /servers/db/check-ins \
-  "{\"boots\": [{\"boot\": 1, \"produced\": 100, \"ending\": \"final\", \"held\": $records}]}"
-call $ann /servers/db/retirement '{}'
-call $olga /servers/db/statement
-```
-
-This goes on to a running server that loses 50 records, which are found, explained and approved:
-
-```sh
-urss='"password": "urs has a long password"'
-code=$(call $olga /people '{"name": "urs", "role": "auditor"}' | field code)
-call '' /join "{\"code\": \"$code\", $urss}"
-urs=$(call '' /login "{\"name\": \"urs\", $urss}" | field token)
-call $olga /servers "{\"name\": \"web\", \"administrator\": \"$(echo "$invited" | field id)\"}"
-web=$(call $ann /servers/web/key "{$anns}" | field key)
-
-call $web /servers/web/check-ins \
-  '{"boots": [{"boot": 1, "produced": 60, "ending": "open", "held": [{"first": 51, "last": 60}]}]}'
-call $urs /attention             # web, with the reason open_findings
-call $urs /servers/web/findings  # lost, 1 to 50 of boot 1
-
-digest=$(call $ann /servers/web/findings | field findings_digest)
-call $ann /servers/web/incidents \
-  "{\"text\": \"The disk filled up.\", \"findings_digest\": \"$digest\", $anns}"
-call $urs /servers/web/incidents/1/approval "{$urss}"
-call $urs /attention             # empty, though /custody still counts 50 as lost
-```
-
 ## How records are tracked
 
 A server numbers its boots from 1, and each boot's records from 1. Ranges include both ends.
@@ -86,7 +144,7 @@ A **check-in** lists every boot that the server holds records of, or has news ab
 gives how many records were `produced`, the ranges still `held`, and an `ending`: `open`, `closed`
 once the count is fixed, or `final` for a closed boot that is the machine's last. The reply divides
 the held records into `erase` and `keep`, and says which of the kept ones to `resend` to which
-archive.
+archive. A boot that a check-in leaves out is taken to be gone from the server.
 
 | A known record is | When |
 |-|-|
@@ -103,6 +161,11 @@ later check-in holds it.
 Otherwise, a server with gaps is `retiring` until its administrator signs an explanation and an
 auditor approves it, which retires it. So is one that has ever been written off or had an
 explanation or an incident signed, even if it has no gaps now. Any other server is retired at once.
+Only the latest explanation can be decided, once, and it can be approved only while the server's
+gaps are exactly the ones that it was written for.
+
+A server that can't check in again is **written off** by its administrator. It's then taken to hold
+nothing, even of a boot that an archive reports later, until it does check in.
 
 **Canceling a retirement ends an undecided explanation for good.** It stays listed as it was signed,
 with no decision. Approving or rejecting it gets 409 `retirement_canceled` at any stage, or
@@ -248,7 +311,23 @@ JSON, and a refusal is `{"error": code, "message": …}`. A list is `{"items", "
 | Operators, auditors | `GET /people`, `GET /archives`, `GET /history` | History is who changed what |
 | Anyone | `GET /healthz` | |
 
-## What's proved, and what isn't
+## What's proved, and what's only tested
+
+SPEC.md makes three promises, and each is proved:
+
+1. **A server is told to erase records only after two separate archives confirm them.** Both have to
+   be in use. Archives count as separate if they were registered separately.
+2. **Every known record is counted exactly once as archived, pending or lost.** This holds for each
+   boot, and for the server's totals.
+3. **The administrator responsible for a server can never approve the explanation for its gaps.**
+   Nor can anyone who was ever its administrator. This holds for every route, and for incidents too.
+
+The proofs begin at a request that has been parsed, from a caller who has been identified, and end
+at the reply before it's written as JSON. **Parsing, signing in, surviving crashes and what an
+upgrade finds in earlier data are only tested.** `stet prove` checks the proofs, and
+`stet test --scripts` runs the tests. The rest of this page has the details.
+
+### What the proofs assume
 
 The proofs take the server library's code on trust. They're about requests that run to their end,
 and not those that a limit on size, time, memory or disk stops.
@@ -258,8 +337,8 @@ open boot's count, the records from that count up to it are taken to be on the s
 closes the boot, leaves it out of a check-in, or lists it twice without counting them. **Until then,
 those records aren't lost, overdue or a finding, even if nobody has them.**
 
-**Proved of check-ins and receipts,** from the request as it was parsed to the reply before it's
-written as JSON:
+### Proved of check-ins and receipts
+
 - A server is told to erase exactly the records that it holds and that two different archives in
   use have confirmed, by the stored receipts. It's told to keep every other record that it holds.
 - It's told to resend exactly the kept records that its previous report of the boot had counted, to
@@ -271,7 +350,9 @@ written as JSON:
   holds, and if the boot is open, those past its count that became known after the first.
 - A receipt that's accepted confirms just the records that it names, for that archive and boot.
 
-**Proved of a report,** which is what `/custody` and `/gaps` show and a statement keeps:
+### Proved of a report
+
+A report is what `/custody` and `/gaps` show, and what a statement keeps.
 - It's made from all of the server's stored boots, each at its own number, and the archives in use.
   A server that's retired or written off is taken to hold none of them, so nothing is outstanding.
 - Each known record is in exactly one of archived, pending and lost, and the totals count each once,
@@ -284,7 +365,8 @@ written as JSON:
 - A statement is shown as it was issued and signed, with `has_changed` set exactly when the counts
   or the gaps are now different. It lists just the approved incidents.
 
-**Proved of findings and the attention list:**
+### Proved of findings and the attention list
+
 - The open findings are exactly those that "Findings and incidents" describes, less the boots, kinds
   and records that the server's approved incidents name.
 - A server has the reason `open_findings` exactly when it has any. So until it's retired, it has
@@ -297,7 +379,9 @@ written as JSON:
 - A listed server is shown with all of its reasons. That the pages show every server that's picked,
   and no other, is only tested.
 
-**Proved of every route,** including any that's added later. These are also checked on every change:
+### Proved of every route
+
+These cover any route that's added later, and are also checked on every change.
 - A boot is never removed, its counts never fall, and once closed it stays closed with the same
   count.
 - Only a server's key changes what it has produced or holds, or counts a check-in against a record.
@@ -334,10 +418,13 @@ written as JSON:
   history. A server that's written off is named there for good, but otherwise what an entry says is
   only tested.
 
-**Checked on every change,** which saves nothing if it fails: someone who stops being an
-administrator has no server with a key, and no archive has a key that a removed operator asked for.
+Two more rules rest on a check at every change, which saves nothing if it fails. Someone who stops
+being an administrator has no server with a key, and no archive has a key that a removed operator
+asked for.
 
-**Proved of access,** for the routes that exist today:
+### Proved of access
+
+These cover the routes that exist today.
 - An explanation, an incident, a decision or a new key is saved only after the caller's password has
   passed its check.
 - Only operators, auditors and its administrator can read a server, or its custody, gaps, findings,
@@ -345,31 +432,38 @@ administrator has no server with a key, and no archive has a key that a removed 
   at all.
 - `GET /servers` and `GET /attention` list only servers that the caller may read.
 
-**Only tested:**
-- Parsing requests and writing JSON, and the few lines of each handler that pass the caller and the
-  request to the proved functions and send their answer.
-- That valid requests other than check-ins are accepted, and that what they save is what was asked
-  for, such as an explanation's text, an incident's findings, a withdrawal, a write-off or a
-  snooze's length.
-- Which refusal a canceled explanation gets.
-- What `snoozed_until` shows, and that ending no snooze changes nothing.
-- When a server has each of the other four reasons, and the order of findings, of reasons and of a
-  statement's incidents.
-- Signing in: passwords, sessions, invitations, and that each key stands for one machine.
-- That an ended key gets 401 and never works again, and that `has_key` says so.
-- That a removed person can't sign in or read anything, that a removed administrator or auditor
-  can't be brought back, and that a removed operator's unused codes end.
-- That a start lists the operator whom it adds, and what the first start does with earlier data.
-  The upgrade of keys and operators is proved to change no history, boot, explanation, incident,
-  snooze or statement, and nothing of a server but to end its key. The upgrade of write-offs, listed
-  boots and cancellations is proved to change no history, person, archive, receipt, explanation,
-  incident, snooze or statement, and nothing of a boot but to take one that has produced nothing off
-  its server. test/first_release.py, test/before_keys_ended.py and test/before_incidents.py start on
-  data that earlier releases wrote.
-- That retiring a server leaves its report as it was, so a new statement isn't flagged.
-- The digests, the limits in NOTES.md, and who may read people, archives and the history.
-- That refused writes and the paging of lists give away nothing about another's server. Timing isn't
+### Proved of an upgrade
+
+- The upgrade of operators and keys changes no history, boot, explanation, incident, snooze or
+  statement, and nothing of a server but to end its key.
+- The upgrade of write-offs, listed boots and cancellations changes no history, person, archive,
+  receipt, explanation, incident, snooze or statement, and nothing of a boot but to take one that
+  has produced nothing off its server.
+
+### Only tested
+
+- Requests are parsed and replies are written correctly, and the few lines of each handler pass the
+  caller and the request to the proved functions and send their answer.
+- Valid requests other than check-ins are accepted, and save what was asked for, such as an
+  explanation's text, an incident's findings, a withdrawal, a write-off or a snooze's length.
+- A canceled explanation gets the refusals that "How records are tracked" gives.
+- `snoozed_until` shows when a snooze ends, and ending no snooze changes nothing.
+- A server has each reason other than `open_findings` when it should. Findings, reasons and a
+  statement's incidents are in order.
+- Passwords, sessions and invitations work, and each key stands for one machine.
+- An ended key gets 401 and never works again, and `has_key` says so.
+- A removed person can't sign in or read anything, a removed administrator or auditor can't be
+  brought back, and a removed operator's unused codes end.
+- A start lists the operator whom it adds.
+- The first start on earlier data does what "Data from an earlier release" says.
+  test/first_release.py, test/before_keys_ended.py and test/before_incidents.py start on data that
+  earlier releases wrote.
+- Retiring a server leaves its report as it was, so a new statement isn't flagged.
+- The digests and the limits in NOTES.md are enforced, and only operators and auditors read people,
+  archives and the history.
+- Refused writes and the paging of lists give away nothing about another's server. Timing isn't
   tested.
-- Surviving crashes and races. test/largest.py takes the built service through a server of the
+- The service survives crashes and races.
+- It copes with the largest sizes. test/largest.py takes the built service through a server of the
   largest size, and test/fleet.py through a large fleet. The scripts in slow/, which are run by
   hand, take it through a server with the most receipts, and one with the most incidents.
